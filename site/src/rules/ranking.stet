@@ -1,0 +1,114 @@
+// The order of the calls, and the fallback.
+import ./directory { Percent, Place, PlaceId }
+import ./fit
+import ./ledger { Ledger }
+import ./prospects { Search, gets_there }
+import ./travel { Trip }
+
+// A count of free beds is trusted less once it's this old.
+const minutes_fresh = 45
+const minutes_for_a_call = 2
+const minutes_to_be_turned_away = 10
+
+pub data Call { place: PlaceId, trip: Trip, chance: Percent, score: Int }
+
+// A guess at how likely the place is to take them. A rule that needs a check counts the same
+// whether its question was declined or was never asked, so declining moves nothing down.
+pub fn chance(search: Search, ledger: Ledger, place: Place) -> Percent {
+  var percent = chance_of_beds(search, ledger, place)
+  if ledger.unanswered_at(place.id) is not none { percent /= 2 }
+  for need in fit.checks(place, search.replies) { percent = percent * need.percent / 100 }
+  percent
+}
+
+fn chance_of_beds(search: Search, ledger: Ledger, place: Place) -> Int {
+  beds = search.party.beds()
+  free = ledger.free(place.id) else return max(10, place.usual_chance - 5 * (beds - 1))
+  if free < beds { return 5 }
+  is_fresh = ledger.heard_at(place.id) is some(at) and search.now - at < minutes_fresh
+  if is_fresh { 95 } else { 75 }
+}
+
+// A door that's about to go out of reach counts for up to twice as much, since the others can
+// still be called afterward. One that will be gone before a call could end gets no such favor.
+fn score(percent: Percent, trip_minutes: Int, spare: Int) -> Int {
+  urgency = if spare < minutes_for_a_call { 100 } else { 200 - min(spare, 100) }
+  nearness = 100 - trip_minutes.clamp(0, 70)
+  percent * urgency * nearness
+}
+
+// Other things being equal, a likelier place comes first, and so does a nearer one, and so does
+// one that has to be left for sooner.
+pub proof fn favors_likely_near_and_closing(percent: Percent, minutes: Int, spare: Int) {
+  spec usual = score(percent, minutes, spare)
+  claim every more: Percent { more <= percent or score(more, minutes, spare) > usual }
+  claim if percent > 0 and 0 < minutes <= 70 { score(percent, minutes - 1, spare) > usual }
+  claim if percent > 0 and 2 < spare <= 100 { score(percent, minutes, spare - 1) > usual }
+}
+
+// They could get there in time, and nothing that they've said keeps them out.
+pub spec fn is_sound(search: Search, call: Call) -> Bool {
+  place = call.place.place()
+  gets_there(search, call.trip, place.corner, place.closes)
+    and call.trip.arrives < place.closes
+    and fit.bar(place, search.party, search.replies) is none
+}
+
+// A call to this place, whatever it said earlier tonight.
+pub fn call_to(search: Search, ledger: Ledger, id: PlaceId) -> Call? {
+  claim if result is some(call) { call.place == id and is_sound(search, call) }
+  claim if search.obstacle(ledger, id.place()) is none { result is not none }
+
+  place = id.place()
+  if fit.bar(place, search.party, search.replies) is not none { return none }
+  trip = try search.trip_to(place.corner, place.closes)
+  percent = chance(search, ledger, place)
+  points = score(percent, trip.minutes(), trip.minutes_to_spare())
+  Call { place: id, trip, chance: percent, score: points }
+}
+
+// Every place that's worth a call, with the best first.
+pub fn calls(search: Search, ledger: Ledger) -> List<Call> {
+  claim every call in result { is_sound(search, call) }
+  claim every id in PlaceId.all {
+    result.any(call => call.place == id) == (search.obstacle(ledger, id.place()) is none)
+  }
+
+  claim every i in 1..result.size { result[i - 1].score >= result[i].score }
+
+  PlaceId.all
+    .filter(id => search.obstacle(ledger, id.place()) is none)
+    .filter_map(id => call_to(search, ledger, id))
+    .sorted_by(call => -call.score)
+}
+
+// Where they'd be, and when, if the place that they're sent to turned them away at its door.
+pub fn turned_away(search: Search, sent: Call) -> Search {
+  claim result.from == sent.place.place().corner and result.now >= sent.trip.arrives
+  claim result.refused_by.has(sent.place)
+  claim result.party == search.party and result.travel == search.travel
+  claim result.replies == search.replies
+
+  Search {
+    ..search,
+    from: sent.place.place().corner,
+    now: sent.trip.arrives + minutes_to_be_turned_away,
+    refused_by: search.refused_by + [sent.place],
+  }
+}
+
+// They get only one more try, so it goes to the likeliest place and not to the most urgent.
+pub fn fallback(search: Search, ledger: Ledger, sent: Call) -> Call? {
+  claim if result is some(call) { is_sound(turned_away(search, sent), call) }
+  claim (result is none) == calls(turned_away(search, sent), ledger).is_empty()
+
+  calls(turned_away(search, sent), ledger).min_by(call => (-call.chance, call.trip.arrives))
+}
+
+pub fn trip_to_warming_room(search: Search) -> Trip? {
+  claim if result is some(trip) {
+    gets_there(search, trip, directory.warming_room, directory.warming_room_closes)
+  }
+
+  search.trip_to(directory.warming_room, directory.warming_room_closes)
+}
