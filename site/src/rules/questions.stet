@@ -57,9 +57,16 @@ pub fn Replies.set(edit self, question: Question, reply: Reply) {
 // What's still known about just some of the party. "Everyone has ID" holds for any of them, but
 // "someone doesn't" may not, so that's asked again if it matters. Nobody who has declined is asked
 // a second time.
-pub fn Replies.for_some(self) -> Replies {
+pub fn Replies.for_some(take self) -> Replies {
   var kept = self
   kept.given.retain((_, reply) => not (reply is :told(fact) and fact.rule() is none))
+  kept
+}
+
+// What's still known once someone has joined the party.
+pub fn Replies.for_more(take self) -> Replies {
+  var kept = self
+  kept.given.retain((_, reply) => reply == :declined)
   kept
 }
 

@@ -1,0 +1,96 @@
+// The people who came to the door together. They're one party unless they choose to split, and then
+// each part is helped in turn.
+import json { Json }
+import ./directory { PlaceId }
+import ./party { Party }
+import ./questions { Replies }
+import ./travel { Travel }
+
+// The place being called is kept, and not worked out afresh as the clock moves. Otherwise it could
+// change in the middle of a call, and the answer would be put down to the wrong place.
+pub type Stage = looking | calling(PlaceId) | held(id: Int)
+
+pub data Notes {
+  replies: Replies = Replies {},
+  travel: Travel? = none,
+  refused_by: List<PlaceId> = [],
+  stage: Stage = :looking,
+}
+
+pub data Group { party: Party, replies: Replies }
+
+// `party` is being helped now, and `notes` are about them.
+pub type Arrival {
+  pub readonly everyone: Party,
+  pub readonly party: Party,
+  pub notes: Notes = Notes {},
+  pub readonly waiting: List<Group> = [],
+  pub readonly gone: List<Party> = [],
+}
+  // Nobody is lost or counted twice, however they split and rejoin.
+  claim @everyone.adults
+    == @party.adults + @waiting.sum(it => it.party.adults) + @gone.sum(it => it.adults)
+  claim @everyone.children
+    == @party.children + @waiting.sum(it => it.party.children) + @gone.sum(it => it.children)
+  claim @everyone.pets == @party.pets + @waiting.sum(it => it.party.pets) + @gone.sum(it => it.pets)
+
+pub Arrival is Json
+
+pub fn Arrival.new(everyone: Party) -> Arrival {
+  claim result.everyone == everyone and result.party == everyone and result.is_together()
+
+  Arrival { everyone, party: everyone }
+}
+
+pub fn Arrival.is_together(self) -> Bool { @waiting.is_empty() and @gone.is_empty() }
+
+// `first` is helped now, and the rest wait. They'll be asked how they travel, since there may be
+// only one car. Returns false, and does nothing, unless both parts have an adult.
+pub fn Arrival.split(edit self, first: Party) -> Bool {
+  claim result == ((old @party).without(first) is not none)
+  claim if result { @party == first and @everyone == old @everyone }
+  claim if not result { identical(self, old self) }
+
+  rest = @party.without(first) else return false
+  replies = @notes.replies.for_some()
+  @waiting.push(Group { party: rest, replies })
+  @party = first
+  @notes = Notes { replies, travel: @notes.travel }
+  true
+}
+
+// Takes back the latest split. Returns false if nobody's waiting.
+pub fn Arrival.rejoin(edit self) -> Bool {
+  claim @waiting.size <= old @waiting.size and @gone == old @gone
+
+  other = @waiting.pop() else return false
+  @party = Party {
+    adults: @party.adults + other.party.adults,
+    children: @party.children + other.party.children,
+    pets: @party.pets + other.party.pets,
+  }
+
+  @notes = Notes { replies: @notes.replies.for_more() }
+  true
+}
+
+// Turns to the next part of the party. Returns false if nobody's waiting.
+pub fn Arrival.move_on(edit self) -> Bool {
+  claim result == not (old @waiting).is_empty()
+
+  next = @waiting.pop() else return false
+  @gone.push(@party)
+  @party = next.party
+  @notes = Notes { replies: next.replies }
+  true
+}
+
+// The same arrival, with a mistake in its numbers put right. What was said about other people
+// can't be relied on, but a pet more or less changes nothing.
+pub fn Arrival.recounted(self, everyone: Party) -> Arrival {
+  claim result.party == everyone and result.is_together()
+
+  has_same_people = everyone.adults == @party.adults and everyone.children == @party.children
+  replies = if has_same_people { @notes.replies } else { @notes.replies.for_more() }
+  Arrival { everyone, party: everyone, notes: Notes { replies, travel: @notes.travel } }
+}
