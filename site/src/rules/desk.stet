@@ -1,0 +1,198 @@
+// All that the front desk knows tonight. It changes only by `apply`, so the claims there cover
+// whatever the page does.
+import json { Json }
+import ./arrival { Arrival, Stage }
+import ./commands { Answer, Command, Entry, Event, Refusal }
+import ./directory { PlaceId }
+import ./fit
+import ./ledger { Beds, Hold, Ledger }
+import ./night { Minute }
+import ./party { Party }
+import ./questions { Question, Reply }
+import ./ranking
+import ./step { search_for }
+
+pub type Desk {
+  pub readonly ledger: Ledger = Ledger(),
+  pub readonly arrival: Arrival? = none,
+  // How many arrivals there have been, which is also the number of the latest.
+  pub readonly guests: Int = 0,
+  pub readonly log: List<Entry> = [],
+}
+  // Everyone who has a bed held was due at its door before intake closed.
+  claim every _, hold in @ledger.holds { hold.due < hold.place.place().closes }
+
+pub Desk is Json
+
+pub fn Desk.new() -> Desk { Desk {} }
+
+spec fn Desk.is_together(self) -> Bool {
+  @arrival is not some(arrival) or (arrival.is_together() and arrival.party == arrival.everyone)
+}
+
+pub fn Desk.apply(edit self, command: Command, now: Minute) {
+  // A party is split only by the command that says they chose to.
+  claim if old @is_together() and command is not :split(_) { @is_together() }
+
+  // Beds are held only when asked for, and for the whole of the party that's being helped. That
+  // leaves the place with exactly that many fewer than it said it had.
+  claim if command is not (:hold(..) | :release(_)) { @ledger.holds == old @ledger.holds }
+  claim if succeeds and command is :hold(place, free) {
+    (old @arrival) is some(arrival) and @ledger.free(place) == free - arrival.party.beds()
+  }
+
+  // Nothing but a call or a release changes a count.
+  claim if command is not (:hold(..) | :release(_) | :hear(_, :beds(_))) {
+    every place: PlaceId { @ledger.free(place) == old @ledger.free(place) }
+  }
+
+  match command {
+    :welcome(party) => @welcome(party)
+    :recount(party) => @recount(party, now)
+    :travel(way) => {
+      var arrival = @still_looking()
+      arrival.notes.travel = way
+      @suggest_for(arrival, now)
+    }
+    :reply(question, reply) => @reply(question, reply, now)
+    :choose(place) => @choose(place, now)
+    :pass_over(place) => {
+      var arrival = @still_looking()
+      arrival.notes.refused_by.push(place)
+      @suggest_for(arrival, now)
+    }
+    :hear(place, answer) => @hear(place, answer, now)
+    :hold(place, free) => @hold(place, free, now)
+    :release(id) => @release(id, now)
+    :split(first) => @split(first, now)
+    :rejoin => {
+      var arrival = @still_looking()
+      if not arrival.rejoin() { fail Refusal.not_now }
+      @suggest_for(arrival, now)
+    }
+    :finish => @finish(now)
+  }
+}
+
+// The arrival, so long as the party that's being helped has no beds yet.
+fn Desk.still_looking(self) -> Arrival {
+  arrival = @arrival else fail Refusal.not_now
+  if arrival.notes.stage is :held(_) { fail Refusal.not_now }
+  arrival
+}
+
+// Stores the arrival, with the best call as its next.
+fn Desk.suggest_for(edit self, take arrival: Arrival, now: Minute) {
+  var next = arrival
+  next.notes.stage = best_call(next, @ledger, now)
+  @arrival = next
+}
+
+fn best_call(arrival: Arrival, ledger: Ledger, now: Minute) -> Stage {
+  search = search_for(arrival, now) else return :looking
+  best = ranking.calls(search, ledger).first() else return :looking
+  :calling(best.place)
+}
+
+fn Desk.note(edit self, event: Event, now: Minute) {
+  @log.push(Entry { at: now, guest: @guests, event })
+}
+
+fn Desk.welcome(edit self, party: Party) {
+  if @arrival is not none { fail Refusal.not_now }
+  @arrival = Arrival(party)
+  @guests += 1
+}
+
+fn Desk.recount(edit self, party: Party, now: Minute) {
+  arrival = @still_looking()
+  if not arrival.is_together() { fail Refusal.not_now }
+  @suggest_for(arrival.recounted(party), now)
+}
+
+fn Desk.reply(edit self, question: Question, reply: Reply, now: Minute) {
+  var arrival = @still_looking()
+  is_correction = arrival.notes.replies.to(question) != :unasked
+  arrival.notes.replies.set(question, reply)
+
+  // Someone who can't take the stairs shouldn't be timed at a brisk walk.
+  if reply == :told(:step_free) and edit arrival.notes.travel is some(way) { way.is_slow = true }
+
+  // The question was asked for one place, so stay with that if it's still possible.
+  if not is_correction
+      and arrival.notes.stage is :calling(place)
+      and @can_call(arrival, place, now) {
+    @arrival = arrival
+  } else {
+    @suggest_for(arrival, now)
+  }
+}
+
+fn Desk.can_call(self, arrival: Arrival, place: PlaceId, now: Minute) -> Bool {
+  search_for(arrival, now) is some(search) and ranking.call_to(search, @ledger, place) is not none
+}
+
+fn Desk.choose(edit self, place: PlaceId, now: Minute) {
+  var arrival = @still_looking()
+  if not @can_call(arrival, place, now) { fail Refusal.out_of_reach }
+  arrival.notes.refused_by.retain(other => other != place)
+  arrival.notes.stage = :calling(place)
+  @arrival = arrival
+}
+
+fn Desk.hear(edit self, place: PlaceId, answer: Answer, now: Minute) {
+  var arrival = @still_looking()
+  match answer {
+    :no_answer => @ledger.hear_nothing(place, now)
+    :refused => arrival.notes.refused_by.push(place)
+    :beds(free) => @ledger.hear(place, free, now)
+  }
+
+  @note(:heard(place, answer), now)
+  @suggest_for(arrival, now)
+}
+
+fn Desk.hold(edit self, place: PlaceId, free: Beds, now: Minute) {
+  var arrival = @still_looking()
+  party = arrival.party
+  search = search_for(arrival, now) else fail Refusal.not_now
+  if fit.bar(place.place(), party, search.replies) is not none { fail Refusal.not_allowed_in }
+  call = ranking.call_to(search, @ledger, place) else fail Refusal.out_of_reach
+  if free < party.beds() { fail Refusal.too_few_beds }
+
+  @ledger.hear(place, free, now)
+  id = @ledger.hold(Hold { place, party, guest: @guests, due: call.trip.arrives }) catch _ {
+    panic("the beds were just counted")
+  }
+
+  @note(:heard(place, :beds(free)), now)
+  @note(:held(place, party), now)
+  arrival.notes.stage = :held(id)
+  @arrival = arrival
+}
+
+fn Desk.release(edit self, id: Int, now: Minute) {
+  hold = @ledger.release(id) catch _ { fail Refusal.not_now }
+  @log.push(Entry { at: now, guest: hold.guest, event: :released(hold.place, hold.party) })
+
+  // If they're still at the door, they need somewhere else.
+  var arrival = @arrival else return
+  if arrival.notes.stage != :held(id) { return }
+  arrival.notes.refused_by.push(hold.place)
+  @suggest_for(arrival, now)
+}
+
+fn Desk.split(edit self, first: Party, now: Minute) {
+  var arrival = @still_looking()
+  whole = arrival.party
+  if not arrival.split(first) { fail Refusal.needs_an_adult }
+  @note(:split(whole), now)
+  @suggest_for(arrival, now)
+}
+
+// The replies go with the party, and only what the places said is kept.
+fn Desk.finish(edit self, now: Minute) {
+  var arrival = @arrival else fail Refusal.not_now
+  if arrival.notes.stage is not :held(_) { @note(:no_bed(arrival.party), now) }
+  @arrival = if arrival.move_on() { arrival } else { none }
+}

@@ -1,0 +1,84 @@
+import ./night { pm }
+import ./step { Step, next_step }
+import ./travel { Travel }
+
+const couple = Party { adults: 2, pets: 1 }
+
+fn desk_after(given: [Command]) -> Desk {
+  var desk = Desk()
+  for command in [Command.welcome(couple), :travel(Travel { mode: :foot })] + given {
+    desk.apply(command, pm(9))
+  }
+
+  desk
+}
+
+fn Desk.step(self, now: Minute = pm(9)) -> Step {
+  next_step(@arrival else panic("someone is at the door"), @ledger, now)
+}
+
+test "a question is asked for the first place, and the answer decides which is called" {
+  expect desk_after([]).step() == :ask(:can_climb, :brendan)
+  expect desk_after([:reply(:stairs, :told(:can_climb))]).step()
+    is :call(ranking.Call { place: :brendan, .. })
+  expect desk_after([:reply(:stairs, :declined)]).step()
+    is :call(ranking.Call { place: :brendan, .. })
+  expect desk_after([:reply(:stairs, :told(:step_free))]).step() is :ask(:sober, :second_wind)
+}
+
+test "the call stays put as time passes, and no bed is held once it's out of reach" {
+  var desk = desk_after([:reply(:stairs, :declined)])
+  expect desk.step(pm(9, 20)) is :call(ranking.Call { place: :brendan, .. })
+  expect desk.step(pm(9, 21)) == :missed(:brendan)
+  expect desk.apply(:hold(:brendan, 4), pm(9, 21)) fails :out_of_reach
+  desk.apply(:hold(:brendan, 4), pm(9, 20))
+  expect desk.step(pm(9, 20)) is :send(_) and desk.step(pm(9, 21)) == :overdue(:brendan)
+}
+
+test "one free bed doesn't split a couple, unless they choose it" {
+  var desk = desk_after([])
+  expect desk.apply(:hold(:boathouse, 1), pm(9)) fails :too_few_beds
+  desk.apply(:split(Party { adults: 1 }), pm(9))
+  desk.apply(:hold(:boathouse, 1), pm(9))
+  desk.apply(:finish, pm(9))
+  expect desk.ledger.free(:boathouse) == 0 and desk.arrival?.party == Party { adults: 1, pets: 1 }
+}
+
+test "holding twice takes the beds once" {
+  var desk = desk_after([:hold(:boathouse, 5)])
+  expect desk.apply(:hold(:boathouse, 3), pm(9)) fails :not_now
+  expect desk.ledger.free(:boathouse) == 3
+}
+
+test "what's saved after a party leaves has none of their replies" {
+  asked = [Command.reply(:sober, :told(:not_sober)), :hold(:boathouse, 5)]
+  expect json.encode(desk_after(asked)).contains("not_sober")
+  expect not json.encode(desk_after(asked + [:finish])).contains("sober")
+}
+
+// The model keeps one number for each place, and changes it as someone with a pencil would.
+test "any night keeps a true count, and can be saved" (given: List<(Command, u8)>) {
+  var desk = desk_after([]), pencil = Map<PlaceId, Int>(), now = pm(9)
+  for (command, pause) in given {
+    now += pause % 8
+    before = copy desk
+    desk.apply(command, now) catch _ {
+      expect desk == before
+      continue
+    }
+
+    people = (before.arrival?.party.adults else 0) + (before.arrival?.party.children else 0)
+    match command {
+      :hear(place, :beds(free)) => pencil[place] = free
+      :hold(place, free) => pencil[place] = free - people
+      :release(id) => if before.ledger.holds.get(id) is some(hold) {
+        pencil.get_or_insert(hold.place, 0) += hold.party.adults + hold.party.children
+      }
+      else => {}
+    }
+
+    expect PlaceId.all.all(place => desk.ledger.free(place) == pencil.get(place))
+  }
+
+  expect json.try_decode<Desk>(json.encode(desk)) == desk
+}
