@@ -74,6 +74,13 @@ pub fn Desk.apply(edit self, command: Command, now: Minute) {
   }
 }
 
+// The desk as it would be after several commands.
+pub fn Desk.after(self, all: [Command], now: Minute) -> Desk {
+  var next = self
+  for command in all { next.apply(command, now) }
+  next
+}
+
 // The arrival, so long as the party that's being helped has no beds yet.
 fn Desk.still_looking(self) -> Arrival {
   arrival = @arrival else fail Refusal.not_now

@@ -1,0 +1,18 @@
+import test_tabs { BrowserTab, css, open_tab }
+
+pub fn heading(tab: BrowserTab) -> Text { tab.texts(css("h1")).join(" / ") }
+
+// The couple with a dog, on foot, at the first question.
+pub fn couple_on_foot() -> BrowserTab {
+  tab = open_tab("/")
+  tab.click("Find 2 beds")
+  tab.click("On foot")
+  tab
+}
+
+// The same, at the first call, which is to St. Brendan's.
+pub fn calling_brendan() -> BrowserTab {
+  tab = couple_on_foot()
+  tab.click("Yes, stairs are fine")
+  tab
+}

@@ -1,0 +1,47 @@
+// The page's state, which is the desk and its clock. They're saved in the browser together.
+import json { Json }
+import storage
+import widgets/toasts
+import ./rules/commands { Command }
+import ./rules/desk { Desk }
+import ./rules/night { NightClock }
+import ./rules/step { next_step, search_for }
+
+data Saved { clock: NightClock, desk: Desk }
+Saved is Json
+
+fn new_night(began: Moment) -> Saved { Saved { clock: NightClock { began }, desk: Desk() } }
+
+var opened_at = Clock.now()
+var moment = Clock.now()
+
+live store = storage.slot("tonight", new_night(@opened_at))
+
+pub live now = @store.value.clock.time_at(@moment)
+pub live guests = @store.value.desk.guests
+pub live ledger = @store.value.desk.ledger
+pub live arrival = @store.value.desk.arrival
+pub live search = if @arrival is some(guest) { search_for(guest, @now) } else { none }
+pub live step = @arrival.map(guest => next_step(guest, @ledger, @now))
+
+task keep_time {
+  loop {
+    @moment = Clock.now()
+    await sleep(2s)
+  }
+}
+
+// Carries out all of the commands or none of them, and tells the coordinator if it's none.
+pub fn perform(all: [Command]) -> ignorable Bool {
+  // The clock is read again here, since a device that has slept may not have ticked yet.
+  at = Clock.now()
+  @moment = at
+  @store.change(
+    saved => saved.desk = saved.desk.after(all, saved.clock.time_at(at))
+  ) catch refusal {
+    toasts.show(refusal.text(), kind: :warning)
+    return false
+  }
+
+  true
+}

@@ -1,0 +1,84 @@
+// The cards that ask the party something.
+import icons { Icon }
+import ../rules/party { Party, beds_text }
+import ../rules/questions { Question, Reply }
+import ../rules/travel { Mode, Travel }
+import ./controls { Card, StepButton, Stepper }
+
+pub view PartyCard(eyebrow: Str, intro: Str, start: Party, button: Str, on.done: Party) {
+  var adults = start.adults
+  var children = start.children
+  var pets = start.pets
+  live counted = Party { adults: @adults, children: @children, pets: @pets }
+
+  <Card eyebrow={eyebrow} title="Who's at the door?">
+    <p class="muted">{intro}</p>
+    <Stepper label="Adults" icon={icons.user} count={edit @adults} least={1}/>
+    <Stepper label="Children" icon={icons.baby} count={edit @children}/>
+    <Stepper label="Pets" icon={icons.dog} count={edit @pets}/>
+    <small class="muted">"A service animal isn't a pet, so leave it out of the count."</small>
+    <StepButton class="primary large" on.press={on.done(@counted)}>
+      "{button} {beds_text(@counted.beds())}"
+    </StepButton>
+  </Card>
+}
+
+pub fn mode_icon(mode: Mode) -> icons.Drawing {
+  match mode {
+    :foot => icons.footprints
+    :bus => icons.bus
+    :taxi => icons.car_taxi_front
+    :car => icons.car
+  }
+}
+
+pub view TravelCard(starts_slow: Bool, chosen: Mode? = none, on.done: Travel) {
+  var is_slow = starts_slow
+
+  <Card eyebrow="Ask them" title="How can you get there?">
+    <label>
+      <input type="checkbox" checked={edit @is_slow}/>
+      "Allow for a slow walk"
+      <small>"For a wheelchair, a cane, small children or heavy bags."</small>
+    </label>
+    <div class="stack" style.gap=".5rem">
+      for mode in Mode.all {
+        <StepButton
+          class="choice"
+          aria-pressed={chosen == mode}
+          on.press={on.done(Travel { mode, is_slow: @is_slow })}
+        >
+          <Icon name={mode_icon(mode)}/>
+          {mode.label}
+        </StepButton>
+      }
+    </div>
+  </Card>
+}
+
+pub view QuestionCard(question: Question, reason: Str, chosen: Reply, on.done: Reply) {
+  <Card eyebrow="Ask them, if they're willing" title={question.wording}>
+    <p class="muted reason">{reason}</p>
+    <div class="stack" style.gap=".5rem">
+      for fact in question.choices() {
+        <StepButton
+          class="choice"
+          aria-pressed={chosen == :told(fact)}
+          on.press={on.done(:told(fact))}
+        >
+          {fact.label}
+        </StepButton>
+      }
+      <StepButton
+        class="choice quiet"
+        aria-pressed={chosen == :declined}
+        on.press={on.done(:declined)}
+      >
+        "They'd rather not say"
+      </StepButton>
+    </div>
+    <small class="muted">
+      "Not saying rules nothing out. The place is just marked as needing a check."
+    </small>
+  </Card>
+}

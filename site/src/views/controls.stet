@@ -1,0 +1,52 @@
+// Small parts that several cards share.
+import icons { Icon }
+import ../rules/party { Count, most_of_a_kind }
+
+// One step. Its heading takes the focus, so that a screen reader reads each step as it comes.
+pub view Card(eyebrow: Str, title: Str, children: view()) {
+  <section class="panel step">
+    <hgroup>
+      <p class="eyebrow">{eyebrow}</p>
+      <h1 tabindex="-1" autofocus>{title}</h1>
+    </hgroup>
+    children()
+  </section>
+}
+
+// A button that moves on to another step. It ignores the second half of a double click, which
+// would otherwise land on the next step's button, and answer for a place that nobody has called.
+pub view StepButton(on.press, children: view(), ...button) {
+  <button type="button" on.click={if event.click_count < 2 { on.press() }} ...>
+    children()
+  </button>
+}
+
+pub view Stepper(
+  label: Str,
+  icon: icons.Drawing,
+  edit count: Count,
+  least: Count = 0,
+  most: Count = most_of_a_kind,
+) {
+  <div class="stepper" role="group" aria-label={label}>
+    <Icon name={icon}/>
+    <span>{label}</span>
+    <button
+      type="button"
+      aria-label="Fewer {label.lower_ascii()}"
+      disabled={@count <= least}
+      on.click={@count -= 1}
+    >
+      <Icon name={icons.minus}/>
+    </button>
+    <output>"{@count}"</output>
+    <button
+      type="button"
+      aria-label="More {label.lower_ascii()}"
+      disabled={@count >= most}
+      on.click={@count += 1}
+    >
+      <Icon name={icons.plus}/>
+    </button>
+  </div>
+}
