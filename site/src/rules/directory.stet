@@ -7,6 +7,7 @@ import ./town { Corner, corner }
 pub const home_name = "Lantern House"
 pub const home = corner(4, 4)
 pub const outreach_phone = "555-0199"
+pub const taxi_phone = "555-0155"
 
 // The warming room has chairs and no beds. It turns nobody away, so it needs no call.
 pub const warming_room_name = "Library Warming Room"

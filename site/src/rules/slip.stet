@@ -1,0 +1,147 @@
+// The slip of paper that a party takes with them.
+import ./buses { Ride }
+import ./directory { PlaceId }
+import ./ledger { Ledger }
+import ./night { Minute, time_text }
+import ./party { beds_text }
+import ./prospects { Search }
+import ./ranking { Call }
+import ./town { Corner, Path }
+import ./travel { Trip }
+import ./wording
+
+pub data Destination {
+  name: Text,
+  corner: Corner,
+  // It's none for the warming room, which needs no call.
+  phone: Text?,
+  closes: Minute,
+  trip: Trip,
+  entrance: Text,
+  checks: Text?,
+}
+
+pub data Slip { promise: Text, first: Destination, fallback: Destination? }
+
+pub const last_resort =
+  "If you're stuck, call the night outreach van on {directory.outreach_phone}."
+
+// The fallback is another shelter if one is in reach of the first, and otherwise the warming room.
+pub fn for_bed(search: Search, ledger: Ledger, sent: Call) -> Slip {
+  other = ranking.fallback(search, ledger, sent).map(call => shelter(search, call))
+  Slip {
+    promise: "{beds_text(search.party.beds())} held for {search.party.text()}",
+    first: shelter(search, sent),
+    fallback: if other is none { warming_room(ranking.turned_away(search, sent)) } else { other },
+  }
+}
+
+// It's none if they can't reach even the warming room before it closes.
+pub fn for_no_bed(search: Search) -> Slip? {
+  Slip {
+    promise: "A warm seat for {search.party.text()}, but no bed",
+    first: try warming_room(search),
+    fallback: none,
+  }
+}
+
+fn shelter(search: Search, call: Call) -> Destination {
+  place = call.place.place()
+  Destination {
+    name: place.name,
+    corner: place.corner,
+    phone: place.phone,
+    closes: place.closes,
+    trip: call.trip,
+    entrance: place.entrance,
+    checks: wording.checks_text(place, search.replies),
+  }
+}
+
+fn warming_room(search: Search) -> Destination? {
+  Destination {
+    name: directory.warming_room_name,
+    corner: directory.warming_room,
+    phone: none,
+    closes: directory.warming_room_closes,
+    trip: try ranking.trip_to_warming_room(search),
+    entrance: "Use the step-free side door. Everyone is let in, and so are pets.",
+    checks: none,
+  }
+}
+
+pub fn Destination.address(self) -> Text {
+  if @phone is some(number) { "{@corner.text()} · {number}" } else { @corner.text() }
+}
+
+pub fn Destination.steps(self) -> List<Text> {
+  way = match @trip.route {
+    :walk(path) => turns("Go", path)
+    :drive(path) => turns("Drive", path)
+    :taxi(_) => [
+      "Call Alder Cabs on {directory.taxi_phone}. They take about {travel.taxi_wait} minutes to come.",
+      "Show the voucher, and ask for {@corner.text()}.",
+    ]
+    :bus(to_stop, ride, from_stop) =>
+      turns("Go", to_stop) + bus_steps(@trip, ride) + turns("Go", from_stop)
+  }
+
+  way + [@entrance]
+}
+
+fn turns(verb: Str, path: Path) -> List<Text> {
+  path.stretches().map(stretch => "{verb} {stretch.text()}.")
+}
+
+fn bus_steps(trip: Trip, ride: Ride) -> List<Text> {
+  timing = trip.route.timing(trip.travel)
+  first = timing.boarding(trip.leaves) else panic("a trip by bus has a bus to catch")
+  last = timing.boarding(trip.leave_by) else panic("a trip still works at its leave_by")
+  warning = if last == first {
+    "No later one gets you there in time."
+  } else {
+    "The last one that gets you there in time is at {time_text(last)}."
+  }
+
+  [
+    "At {ride.start().text()}, take the {time_text(first)} bus {ride.line.number} toward "
+      + "{ride.terminus().text()}. {warning}",
+    "Ride {ride.stop_count().with_noun("stop", "stops")}, and get off at {ride.end().text()}.",
+  ]
+}
+
+// How to use a fallback, which starts from the first door.
+pub fn Destination.fallback_advice(self) -> Text {
+  caution = if @phone is none {
+    "It has seats, not beds."
+  } else {
+    "No bed is held, so call first."
+  }
+
+  "{caution} It's {wording.trip_text(@trip)} from the first door. "
+    + "Set out by {time_text(@trip.leave_by)}, as it closes at {time_text(@closes)}."
+}
+
+// The slip as a message, to send to their phone.
+pub fn Slip.text(self) -> Text {
+  var lines: List<Text> = [
+    "{@first.name}, {@first.address()}",
+    "{@promise}.",
+    "Leave by {time_text(@first.trip.leave_by)}. Intake closes at {time_text(@first.closes)}.",
+  ]
+  lines.append(@first.lines())
+  if @fallback is some(second) {
+    lines.extend(["", "If that falls through: {second.name}, {second.address()}"])
+    lines.push(second.fallback_advice())
+    lines.append(second.lines())
+  }
+
+  (lines + ["", last_resort]).join("\n")
+}
+
+fn Destination.lines(self) -> List<Text> {
+  var lines = List<Text>()
+  for i, step in @steps() { lines.push("{i + 1}. {step}") }
+  if @checks is some(rules) { lines.push("Needs a check: {rules}.") }
+  lines
+}

@@ -1,0 +1,57 @@
+import ./night { am, pm }
+import ./party { Party }
+import ./questions { Replies }
+import ./travel { Mode, Travel }
+
+fn couple(mode: Mode, now: Minute) -> Search {
+  Search {
+    party: Party { adults: 2, pets: 1 },
+    replies: Replies {},
+    travel: Travel { mode },
+    refused_by: [],
+    from: directory.home,
+    now,
+  }
+}
+
+fn slip_to(place: PlaceId, mode: Mode, now: Minute) -> Slip {
+  sent = ranking.call_to(couple(mode, now), Ledger(), place) else panic("it's in reach")
+  for_bed(couple(mode, now), Ledger(), sent)
+}
+
+test "a slip has the bus to catch, the last that will do, and a fallback from the first door" {
+  expect slip_to(:boathouse, :bus, pm(9)).text().lines() == [
+    "The Boathouse, Garnet St & 11th Ave · 555-0163",
+    "2 beds held for 2 adults and 1 pet.",
+    "Leave by 10:00 pm. Intake closes at 10:30 pm.",
+    "1. Go 1 block south on 5th Ave to Foundry St.",
+    "2. At Foundry St & 5th Ave, take the 9:06 pm bus 12 toward Foundry St & 13th Ave. The last one that gets you there in time is at 10:06 pm.",
+    "3. Ride 3 stops, and get off at Foundry St & 11th Ave.",
+    "4. Go 1 block south on 11th Ave to Garnet St.",
+    "5. Follow the lit path to the big sliding door.",
+    "",
+    "If that falls through: Tannery Row Cabins, Harbor St & 13th Ave · 555-0185",
+    "No bed is held, so call first. It's 12 min on foot from the first door. Set out by 11:13 pm, as it closes at 11:30 pm.",
+    "1. Go 2 blocks east on Garnet St to 13th Ave.",
+    "2. Go 1 block south on 13th Ave to Harbor St.",
+    "3. Check in at the first cabin, which has a lamp outside.",
+    "Needs a check: Photo ID needed.",
+    "",
+    "If you're stuck, call the night outreach van on 555-0199.",
+  ]
+}
+
+test "the last bus that gets there is said to be the last" {
+  steps = slip_to(:boathouse, :bus, pm(10)).first.steps()
+  expect steps[1].contains("the 10:06 pm bus")
+    and steps[1].ends_with("No later one gets you there in time.")
+}
+
+test "when no other shelter is in reach, the fallback is the warming room" {
+  expect slip_to(:motel, :car, am(12)).fallback?.name == "Library Warming Room"
+}
+
+test "nobody is sent to the warming room either, if it will have closed" {
+  expect for_no_bed(couple(:foot, am(5, 39)))?.first.trip.arrives == am(5, 55)
+  expect for_no_bed(couple(:foot, am(5, 40))) is none
+}
