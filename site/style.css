@@ -68,3 +68,10 @@ h1:focus { outline: none }
   border-inline-start: 3px solid var(--check);
 }
 .needs-check strong { color: var(--check) }
+
+/* A printout is just the slip. */
+@media print {
+  :root { color-scheme: light }
+  body:has(.paper) :not(.paper, .paper *, :has(.paper)) { display: none }
+  body:has(.paper), body :has(.paper) { display: block; padding: 0; border: 0; background: none }
+}

@@ -16,3 +16,11 @@ pub fn calling_brendan() -> BrowserTab {
   tab.click("Yes, stairs are fine")
   tab
 }
+
+// The couple hold two of St. Brendan's five beds.
+pub fn couple_placed() -> BrowserTab {
+  tab = calling_brendan()
+  tab.click("5 beds free")
+  tab.click("They'll hold 2 beds")
+  tab
+}

@@ -7,6 +7,7 @@ import ./night { Minute }
 import ./prospects { Search }
 import ./questions { Fact }
 import ./ranking { Call, is_sound }
+import ./travel { Trip }
 
 pub type Step =
   | ask_travel
@@ -19,6 +20,15 @@ pub type Step =
   // The beds are held, but it's now too late to set out for them.
   | overdue(PlaceId)
   | no_bed
+
+// The place that's on the phone, with the trip there if it can still be made.
+pub fn Step.phone_call(self) -> (PlaceId, Trip?)? {
+  match self {
+    :call(call) => (call.place, some(call.trip))
+    :missed(place) => (place, none)
+    else => none
+  }
+}
 
 // It's none until they've said how they can travel.
 pub fn search_for(arrival: Arrival, now: Minute) -> Search? {

@@ -3,7 +3,7 @@ import icons { Icon }
 import ../rules/party { Party, beds_text }
 import ../rules/questions { Question, Reply }
 import ../rules/travel { Mode, Travel }
-import ./controls { Card, StepButton, Stepper }
+import ./controls { Card, Stepper }
 
 pub view PartyCard(eyebrow: Str, intro: Str, start: Party, button: Str, on.done: Party) {
   var adults = start.adults
@@ -17,9 +17,9 @@ pub view PartyCard(eyebrow: Str, intro: Str, start: Party, button: Str, on.done:
     <Stepper label="Children" icon={icons.baby} count={edit @children}/>
     <Stepper label="Pets" icon={icons.dog} count={edit @pets}/>
     <small class="muted">"A service animal isn't a pet, so leave it out of the count."</small>
-    <StepButton class="primary large" on.press={on.done(@counted)}>
+    <button class="primary large" on.click={on.done(@counted)}>
       "{button} {beds_text(@counted.beds())}"
-    </StepButton>
+    </button>
   </Card>
 }
 
@@ -43,14 +43,14 @@ pub view TravelCard(starts_slow: Bool, chosen: Mode? = none, on.done: Travel) {
     </label>
     <div class="stack" style.gap=".5rem">
       for mode in Mode.all {
-        <StepButton
+        <button
           class="choice"
           aria-pressed={chosen == mode}
-          on.press={on.done(Travel { mode, is_slow: @is_slow })}
+          on.click={on.done(Travel { mode, is_slow: @is_slow })}
         >
           <Icon name={mode_icon(mode)}/>
           {mode.label}
-        </StepButton>
+        </button>
       }
     </div>
   </Card>
@@ -61,21 +61,13 @@ pub view QuestionCard(question: Question, reason: Str, chosen: Reply, on.done: R
     <p class="muted reason">{reason}</p>
     <div class="stack" style.gap=".5rem">
       for fact in question.choices() {
-        <StepButton
-          class="choice"
-          aria-pressed={chosen == :told(fact)}
-          on.press={on.done(:told(fact))}
-        >
+        <button class="choice" aria-pressed={chosen == :told(fact)} on.click={on.done(:told(fact))}>
           {fact.label}
-        </StepButton>
+        </button>
       }
-      <StepButton
-        class="choice quiet"
-        aria-pressed={chosen == :declined}
-        on.press={on.done(:declined)}
-      >
+      <button class="choice quiet" aria-pressed={chosen == :declined} on.click={on.done(:declined)}>
         "They'd rather not say"
-      </StepButton>
+      </button>
     </div>
     <small class="muted">
       "Not saying rules nothing out. The place is just marked as needing a check."

@@ -11,8 +11,8 @@
 }
 .phone :global(svg) { width: 1.4rem; height: 1.4rem }
 
-.facts { display: flex; justify-content: space-between; gap: .75rem }
-.facts dt { color: var(--dim); font-size: .8rem; font-weight: 400 }
+.facts { margin: 0; display: flex; justify-content: space-between; gap: .75rem }
+.facts dt { margin: 0; color: var(--dim); font-size: .8rem; font-weight: 400 }
 .facts dd { margin: 0; font-weight: 600 }
 .facts .soon dd { color: var(--late) }
 

@@ -1,31 +1,46 @@
 // The card for one phone call.
 import icons { Icon }
-import ../rules/fit
-import ../rules/night { span_text, time_text }
+import ../rules/directory { Place, PlaceId }
+import ../rules/night { time_text }
 import ../rules/prospects { Search }
-import ../rules/ranking { Call }
+import ../rules/travel { Trip }
 import ../rules/wording
 import ../tonight
+import ./answer { AnswerForm }
 import ./controls { Card }
 
-pub view CallCard(search: Search, call: Call) {
-  live place = call.place.place()
+// `trip` turns to none if the place goes out of reach during the call. The card stays, so that what
+// they said can still be noted for the next arrival.
+pub view CallCard(search: Search, id: PlaceId, trip: Trip?) {
+  live place = id.place()
 
-  <Card eyebrow="Call now" title={@place.name}>
-    <p class="phone"><Icon name={icons.phone}/>{@place.phone}</p>
-    <dl class="facts">
-      <div><dt>"Trip"</dt><dd>{wording.trip_text(call.trip)}</dd></div>
-      <div class.soon={wording.is_urgent(call.trip)}>
-        <dt>"Leave by"</dt><dd>{time_text(call.trip.leave_by)}</dd>
-      </div>
-      <div><dt>"Intake closes"</dt><dd>{time_text(@place.closes)}</dd></div>
-    </dl>
-    <blockquote>{wording.script(search.party, tonight.ledger.held(call.place))}</blockquote>
-    if wording.checks_text(@place, search.replies) is some(rules) {
-      <p class="needs-check">
-        <strong>"Needs a check: {rules}. "</strong>
-        "Tell them the rule, or hand them the phone. They don't have to tell you."
+  <Card eyebrow={if trip is none { "Too late" } else { "Call now" }} title={@place.name}>
+    if trip is some(planned) {
+      <Briefing search={search} place={@place} trip={planned}/>
+    } else {
+      <p class="alert danger" role="alert">
+        "They can no longer get there before intake closes at {time_text(@place.closes)}. "
+        "If you got through, note what was said for the next arrival."
       </p>
     }
+    <AnswerForm place={id} party={search.party} is_in_reach={trip is not none}/>
   </Card>
+}
+
+view Briefing(search: Search, place: Place, trip: Trip) {
+  <p class="phone"><Icon name={icons.phone}/>{place.phone}</p>
+  <dl class="facts">
+    <div><dt>"Trip"</dt><dd>{wording.trip_text(trip)}</dd></div>
+    <div class.soon={wording.is_urgent(trip)}>
+      <dt>"Leave by"</dt><dd>{time_text(trip.leave_by)}</dd>
+    </div>
+    <div><dt>"Intake closes"</dt><dd>{time_text(place.closes)}</dd></div>
+  </dl>
+  <blockquote>{wording.script(search.party, tonight.ledger.held(place.id))}</blockquote>
+  if wording.checks_text(place, search.replies) is some(rules) {
+    <p class="needs-check">
+      <strong>"Needs a check: {rules}. "</strong>
+      "Tell your guests the rule, or hand them the phone. They needn't tell you."
+    </p>
+  }
 }

@@ -13,14 +13,6 @@ pub view Card(eyebrow: Str, title: Str, children: view()) {
   </section>
 }
 
-// A button that moves on to another step. It ignores the second half of a double click, which
-// would otherwise land on the next step's button, and answer for a place that nobody has called.
-pub view StepButton(on.press, children: view(), ...button) {
-  <button type="button" on.click={if event.click_count < 2 { on.press() }} ...>
-    children()
-  </button>
-}
-
 pub view Stepper(
   label: Str,
   icon: icons.Drawing,

@@ -6,6 +6,7 @@ import ../rules/step { Step }
 import ../tonight { perform }
 import ./asking { PartyCard, QuestionCard, TravelCard }
 import ./calling { CallCard }
+import ./endings { NoBedCard, OverdueCard, SendCard }
 
 pub view Door() {
   <main class="door">
@@ -38,21 +39,28 @@ view Welcome() {
 }
 
 view CurrentStep(guest: Arrival, next: Step) {
+  if next == :ask_travel {
+    <TravelCard starts_slow={guest.party.children > 0} on.done={perform([:travel(value)])}/>
+  }
+
+  search = tonight.search else return
+
+  // One card serves for both, so that it keeps what's been entered if the place goes out of reach.
+  if next.phone_call() is some((place, trip)) {
+    <CallCard key={place} search={search} id={place} trip={trip}/>
+  }
+
   match next {
-    :ask_travel => <TravelCard
-      starts_slow={guest.party.children > 0}
-      on.done={perform([:travel(value)])}
-    />
     :ask(need, place) => <QuestionCard
       key={need.question}
       question={need.question}
-      reason="This matters for {place.place().name}, the best place to call next: {need.rule() else ""}."
+      reason="The next place to call is {place.place().name}. {need.rule() else ""}."
       chosen={:unasked}
       on.done={perform([:reply(need.question, value)])}
     />
-    :call(call) => if tonight.search is some(search) {
-      <CallCard key={call.place} search={search} call={call}/>
-    }
-    else => {}
+    :send(call) => <SendCard guest={guest} search={search} call={call}/>
+    :overdue(place) => <OverdueCard guest={guest} place={place}/>
+    :no_bed => <NoBedCard guest={guest} search={search}/>
+    :ask_travel | :call(_) | :missed(_) => {}
   }
 }

@@ -1,0 +1,105 @@
+import test_tabs { css, wait }
+import ../helpers { calling_brendan, couple_on_foot, couple_placed, heading }
+
+with test_tabs
+
+test "beds that are held come off the count that the place gave" {
+  tab = calling_brendan()
+  tab.click("2 beds free")
+  expect tab.is_visible("That leaves 0 beds there for the next arrival.")
+  tab.type("Another number", "12")
+  expect tab.is_visible("That leaves 10 beds there for the next arrival.")
+  tab.type("Another number", "-3")
+  expect not tab.is_visible("They'll hold 2 beds")
+}
+
+test "one bed isn't held for two people" {
+  tab = calling_brendan()
+  tab.click("1 bed free")
+  expect tab.is_visible("That's 1 bed short.") and not tab.is_visible("They'll hold 2 beds")
+  tab.click("Keep them together, and call on")
+  expect heading(tab) == "The Boathouse"
+  expect not tab.is_visible("That's 1 bed short.")
+}
+
+test "every kind of no leads to the next call" {
+  answer = each("They're full", "No answer", "Not this party", "Skip this place")
+  tab = calling_brendan()
+  tab.click(answer)
+  expect heading(tab) == "The Boathouse"
+}
+
+test "a double click answers for one place only" {
+  tab = calling_brendan()
+  tab.double_click("They're full")
+  expect heading(tab) == "The Boathouse"
+}
+
+test "a place that goes out of reach during the call can't be held" {
+  tab = calling_brendan()
+  tab.click("4 beds free")
+  wait(20m + 30s)
+  expect tab.is_visible("They'll hold 2 beds")
+  wait(35s)
+  expect heading(tab) == "St. Brendan's Hall" and tab.is_visible("Too late")
+  expect not tab.is_visible("They'll hold 2 beds") and tab.value("Another number") == "4"
+  tab.click("Go to the next call")
+  expect heading(tab) == "The Boathouse"
+}
+
+test "the slip has the way there, and a fallback that's timed from that door" {
+  tab = couple_placed()
+  expect tab.texts(css(".paper h2")) == ["St. Brendan's Hall"]
+  expect tab.texts(css(".promise")) == ["2 beds held for 2 adults and 1 pet"]
+  expect tab.texts(css(".times dd")) == ["9:20 pm", "9:20 pm", "9:45 pm"]
+  wait(3m + 5s)
+  expect tab.texts(css(".times dd")) == ["9:20 pm", "9:23 pm", "9:45 pm"]
+  expect tab.texts(css(".paper > ol li")) == [
+    "Go 2 blocks west on Elm St to 3rd Ave.",
+    "Go 3 blocks north on 3rd Ave to Birch St.",
+    "Use the red door beside the church, and go up one flight.",
+  ]
+  expect tab.texts(css(".fallback h3")) == ["If that falls through: Second Wind"]
+  expect tab.has_text(
+    css(".fallback"),
+    "It's 8 min on foot from the first door. Set out by 10:47 pm",
+  )
+  expect tab.texts(css(".fallback .check")) == ["Needs a check: Sober house."]
+  tab.click("Copy as a message")
+  expect (tab.copied() else "").starts_with("St. Brendan's Hall, Birch St & 3rd Ave · 555-0114\n")
+}
+
+test "a declined question still needs a check on the slip" {
+  tab = couple_on_foot()
+  for label in ["They'd rather not say", "2 beds free", "They'll hold 2 beds"] { tab.click(label) }
+  expect tab.texts(css(".paper > .check")) == ["Needs a check: Up a flight of stairs."]
+}
+
+test "the directions go once it's too late to set out" {
+  tab = couple_placed()
+  wait(21m + 5s)
+  expect heading(tab) == "Have they left for St. Brendan's Hall?" and tab.count(css(".paper")) == 0
+  tab.click("They're still here. Release the beds")
+  expect heading(tab) == "The Boathouse"
+}
+
+test "the next arrival starts with the place that had beds left" {
+  tab = couple_placed()
+  tab.click("They're on their way")
+  for label in ["Find 1 bed", "On foot", "Yes, stairs are fine"] { tab.click(label) }
+  expect heading(tab) == "St. Brendan's Hall"
+  expect tab.has_text(css("blockquote"), "besides the 2 you're holding for us?")
+}
+
+test "when every place is full, they're directed to the warming room" {
+  tab = couple_on_foot()
+  for _ in 0..20 {
+    if tab.is_visible("They're full") { tab.click("They're full") }
+    if tab.is_visible("They'd rather not say") { tab.click("They'd rather not say") }
+  }
+
+  expect tab.texts(css(".paper h2")) == ["Library Warming Room"]
+  expect tab.texts(css(".times dd")) == ["5:39 am", "9:16 pm", "6:00 am"]
+  tab.click("They're on their way")
+  expect heading(tab) == "Who's at the door?"
+}

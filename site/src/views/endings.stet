@@ -1,0 +1,57 @@
+// The cards that end a search, with a bed or without one.
+import ../rules/arrival { Arrival }
+import ../rules/directory { PlaceId }
+import ../rules/night { time_text }
+import ../rules/prospects { Search }
+import ../rules/ranking { Call }
+import ../rules/slip
+import ../tonight { perform }
+import ./controls { Card }
+import ./paper { Paper }
+
+fn release_beds(guest: Arrival) {
+  if guest.notes.stage is :held(id) { perform([:release(id)]) }
+}
+
+pub view SendCard(guest: Arrival, search: Search, call: Call) {
+  <Card eyebrow="Beds held" title="They have somewhere to sleep">
+    <Paper written={slip.for_bed(search, tonight.ledger, call)}/>
+    <FinishButton guest={guest} label="They're on their way"/>
+    <button class="link" on.click={release_beds(guest)}>"They won't go. Release the beds"</button>
+  </Card>
+}
+
+pub view OverdueCard(guest: Arrival, place: PlaceId) {
+  <Card eyebrow="Too late to set out" title="Have they left for {place.place().name}?">
+    <p class="alert danger" role="alert">
+      "If they're still here, don't send them. They can no longer count on getting there before "
+      "intake closes at {time_text(place.place().closes)}."
+    </p>
+    <button class="choice" on.click={release_beds(guest)}>
+      "They're still here. Release the beds"
+    </button>
+    <button class="choice" on.click={perform([:finish])}>"They left in time"</button>
+  </Card>
+}
+
+pub view NoBedCard(guest: Arrival, search: Search) {
+  <Card eyebrow="No bed found" title="They can still get in from the cold">
+    if slip.for_no_bed(search) is some(written) {
+      <Paper written={written}/>
+      <FinishButton guest={guest} label="They're on their way"/>
+    } else {
+      <p class="alert warning">
+        "They can't reach even the warming room while it's open. Let them wait inside, and call "
+        "the night outreach van on {directory.outreach_phone}."
+      </p>
+      <FinishButton guest={guest} label="They're waiting inside"/>
+    }
+  </Card>
+}
+
+view FinishButton(guest: Arrival, label: Str) {
+  <button class="primary large" on.click={perform([:finish])}>
+    {label}
+    if not guest.waiting.is_empty() { ". Help the others" }
+  </button>
+}
