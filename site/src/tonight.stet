@@ -2,6 +2,7 @@
 import json { Json }
 import storage
 import widgets/toasts
+import ./rules/board { Board }
 import ./rules/commands { Command }
 import ./rules/desk { Desk }
 import ./rules/night { NightClock }
@@ -23,6 +24,7 @@ pub live ledger = @store.value.desk.ledger
 pub live arrival = @store.value.desk.arrival
 pub live search = if @arrival is some(guest) { search_for(guest, @now) } else { none }
 pub live step = @arrival.map(guest => next_step(guest, @ledger, @now))
+pub live board = Board(@search, @step?.place(), @ledger, @now)
 
 task keep_time {
   loop {

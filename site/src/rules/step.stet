@@ -21,6 +21,14 @@ pub type Step =
   | overdue(PlaceId)
   | no_bed
 
+pub fn Step.place(self) -> PlaceId? {
+  match self {
+    :ask(_, place) | :missed(place) | :overdue(place) => place
+    :call(call) | :send(call) => call.place
+    :ask_travel | :no_bed => none
+  }
+}
+
 // The place that's on the phone, with the trip there if it can still be made.
 pub fn Step.phone_call(self) -> (PlaceId, Trip?)? {
   match self {

@@ -1,8 +1,10 @@
 // Phrases that several parts of the page share.
-import ./directory { Place }
+import ./directory { Place, PlaceId }
 import ./fit
-import ./night { span_text }
+import ./ledger { Ledger }
+import ./night { span_text, time_text }
 import ./party { Party, beds_text }
+import ./prospects { Obstacle }
 import ./questions { Replies }
 import ./travel { Trip }
 
@@ -21,4 +23,32 @@ pub fn script(party: Party, already_held: Int) -> Text {
 pub fn checks_text(place: Place, replies: Replies) -> Text? {
   rules = fit.checks(place, replies).filter_map(need => need.rule())
   if rules.is_empty() { none } else { rules.join(", ") }
+}
+
+// The latest that's known of a place's beds, or none if it hasn't been called.
+pub fn news(ledger: Ledger, place: PlaceId) -> Text? {
+  if ledger.unanswered_at(place) is some(at) { return "No answer at {time_text(at)}" }
+  free = try ledger.free(place)
+  count = if free == 0 { "Full" } else { "{beds_text(free)} left" }
+  "{count} as of {time_text(try ledger.heard_at(place))}"
+}
+
+pub fn obstacle_text(obstacle: Obstacle) -> Text {
+  match obstacle {
+    :barred(bar) => bar.text()
+    :closed => "Intake has closed"
+    :too_far => "Too far to walk"
+    :too_late => "Can't get there in time"
+    :refused => "Not for this party"
+    :too_few_beds(0) => "Full"
+    :too_few_beds(free) => "Only {beds_text(free)} left"
+    :unanswered(at) => "No answer at {time_text(at)}"
+  }
+}
+
+pub table chance_text(percent: Int) -> Str {
+  75..=100 => "Very likely"
+  45..=74  => "Likely"
+  25..=44  => "Possible"
+  else     => "Long shot"
 }

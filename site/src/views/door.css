@@ -8,7 +8,7 @@
   margin-inline: auto;
   padding: 1.25rem;
 }
-.steps { display: grid; grid-template-columns: minmax(0, 1fr); gap: .75rem }
+.steps, .overview { display: grid; grid-template-columns: minmax(0, 1fr); gap: .75rem }
 
 @media (max-width: 60rem) {
   .door { grid-template-columns: minmax(0, 1fr); max-width: 44rem; padding: .75rem }

@@ -6,6 +6,7 @@ import ../rules/step { Step }
 import ../tonight { perform }
 import ./asking { PartyCard, QuestionCard, TravelCard }
 import ./calling { CallCard }
+import ./call_order { CallOrder }
 import ./endings { NoBedCard, OverdueCard, SendCard }
 
 pub view Door() {
@@ -16,6 +17,9 @@ pub view Door() {
       } else {
         <Welcome key={tonight.guests}/>
       }
+    </div>
+    <div class="overview">
+      <CallOrder/>
     </div>
   </main>
 }

@@ -1,0 +1,70 @@
+import test_tabs { BrowserTab, css, open_tab, wait }
+import ../helpers { calling_brendan, couple_placed, heading }
+
+with test_tabs
+
+fn reason_for(tab: BrowserTab, name: Str) -> Text? {
+  at = try tab.texts(css(".set-aside .about span")).find(name)
+  tab.texts(css(".set-aside small"))[at]
+}
+
+test "the couple's calls are listed in order, with the reason that each other place is out" {
+  // By hand, the scores are 734, 500, 218, 192, 168, 150, 114 and 84 thousand.
+  tab = calling_brendan()
+  expect tab.texts(css(".in-play strong")) == [
+    "St. Brendan's Hall", "The Boathouse", "Second Wind", "Hawthorn Court", "Tannery Row Cabins",
+    "Northgate Motel Rooms", "Marigold House", "The Loft",
+  ]
+  expect tab.texts(css(".in-play small"))[..4] == [
+    "Likely · 20 min on foot",
+    "Likely · 32 min on foot",
+    "Possible · 20 min on foot",
+    "Needs a check: Sober house",
+  ]
+  expect tab.texts(css(".in-play time"))[..3] == ["9:45 pm", "10:30 pm", "11:00 pm"]
+  expect tab.texts(css(".set-aside small")) == List.filled(5, "No pets")
+}
+
+test "a bar is as long as the time left, and its bright part as the trip" {
+  tab = calling_brendan()
+  whole = tab.bounding_box(css(".current .bar")).width
+  expect (tab.bounding_box(css(".current .open")).width / whole * 200.0).round() == 45.0
+  expect (tab.bounding_box(css(".current .trip")).width / whole * 200.0).round() == 20.0
+}
+
+test "the next arrival sees exactly the beds that are left" {
+  tab = couple_placed()
+  tab.click("They're on their way")
+  expect tab.is_visible("3 beds left as of 9:00 pm")
+  for _ in 0..3 { tab.click("More adults") }
+  tab.click("Find 4 beds")
+  tab.click("Their own car")
+  expect reason_for(tab, "St. Brendan's Hall") == "Only 3 beds left"
+}
+
+test "a place that didn't answer can be tried again, and comes back by itself" {
+  tab = calling_brendan()
+  tab.click("No answer")
+  expect reason_for(tab, "St. Brendan's Hall") == "No answer at 9:00 pm"
+  wait(10m + 5s)
+  expect reason_for(tab, "St. Brendan's Hall") is none and heading(tab) == "The Boathouse"
+  tab.click("They're full")
+  tab.click("Try again: The Boathouse")
+  expect heading(tab) == "The Boathouse" and tab.texts(css(".current strong")) == ["The Boathouse"]
+}
+
+test "choosing a place out of turn asks what that place needs to know" {
+  tab = calling_brendan()
+  tab.click("Call: Tannery Row Cabins")
+  expect heading(tab) == "Does every adult have photo ID with them?"
+  tab.click("Yes, they have ID")
+  expect heading(tab) == "Tannery Row Cabins"
+}
+
+test "doors close as the night goes on" {
+  tab = open_tab("/")
+  expect tab.count(css(".in-play li")) == 13 and tab.is_visible("Closes in 40 min")
+  wait(45m + 5s)
+  expect tab.count(css(".in-play li")) == 11
+  expect reason_for(tab, "St. Brendan's Hall") == "Intake has closed"
+}
