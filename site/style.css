@@ -20,12 +20,15 @@
   --card: var(--panel);
   --popover: var(--panel);
   --muted: var(--raised);
-  --accent: var(--raised);
+  --accent: var(--line);
+  --secondary: #263553;
+  --font-size: 15px;
   --border: var(--line);
   --muted-foreground: var(--dim);
 }
 
-h1, h2 { font-weight: 600; letter-spacing: 0 }
+h1, h2, h3, p { margin: 0 }
+h1, h2 { font-family: var(--font-heading); font-weight: 600; letter-spacing: 0 }
 h1:focus { outline: none }
 
 .panel {
@@ -42,7 +45,7 @@ h1:focus { outline: none }
   text-transform: uppercase;
 }
 
-.large { min-height: 3rem; padding-inline: 1.25rem; font-size: 1rem }
+.large { min-height: 3rem; padding-inline: 1.25rem; font-size: 1rem; font-weight: 600 }
 
 /* A large answer, which fills its row. */
 .choice {

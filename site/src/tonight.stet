@@ -6,6 +6,7 @@ import ./rules/board { Board }
 import ./rules/commands { Command }
 import ./rules/desk { Desk }
 import ./rules/night { NightClock }
+import ./rules/slip
 import ./rules/step { next_step, search_for }
 
 data Saved { clock: NightClock, desk: Desk }
@@ -25,6 +26,12 @@ pub live arrival = @store.value.desk.arrival
 pub live search = if @arrival is some(guest) { search_for(guest, @now) } else { none }
 pub live step = @arrival.map(guest => next_step(guest, @ledger, @now))
 pub live board = Board(@search, @step?.place(), @ledger, @now)
+
+pub live handout = if @step is some(next) and @search is some(seeking) {
+  slip.for_step(next, seeking, @ledger)
+} else {
+  none
+}
 
 task keep_time {
   loop {

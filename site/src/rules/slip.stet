@@ -6,6 +6,7 @@ import ./night { Minute, time_text }
 import ./party { beds_text }
 import ./prospects { Search }
 import ./ranking { Call }
+import ./step { Step }
 import ./town { Corner, Path }
 import ./travel { Trip }
 import ./wording
@@ -26,8 +27,17 @@ pub data Slip { promise: Text, first: Destination, fallback: Destination? }
 pub const last_resort =
   "If you're stuck, call the night outreach van on {directory.outreach_phone}."
 
+// The slip that a step hands out, if it's one that does.
+pub fn for_step(step: Step, search: Search, ledger: Ledger) -> Slip? {
+  match step {
+    :send(call) => for_bed(search, ledger, call)
+    :no_bed => for_no_bed(search)
+    else => none
+  }
+}
+
 // The fallback is another shelter if one is in reach of the first, and otherwise the warming room.
-pub fn for_bed(search: Search, ledger: Ledger, sent: Call) -> Slip {
+fn for_bed(search: Search, ledger: Ledger, sent: Call) -> Slip {
   other = ranking.fallback(search, ledger, sent).map(call => shelter(search, call))
   Slip {
     promise: "{beds_text(search.party.beds())} held for {search.party.text()}",
@@ -37,7 +47,7 @@ pub fn for_bed(search: Search, ledger: Ledger, sent: Call) -> Slip {
 }
 
 // It's none if they can't reach even the warming room before it closes.
-pub fn for_no_bed(search: Search) -> Slip? {
+fn for_no_bed(search: Search) -> Slip? {
   Slip {
     promise: "A warm seat for {search.party.text()}, but no bed",
     first: try warming_room(search),

@@ -8,6 +8,7 @@ import ./asking { PartyCard, QuestionCard, TravelCard }
 import ./calling { CallCard }
 import ./call_order { CallOrder }
 import ./endings { NoBedCard, OverdueCard, SendCard }
+import ./town_map { TownMap }
 
 pub view Door() {
   <main class="door">
@@ -19,6 +20,7 @@ pub view Door() {
       }
     </div>
     <div class="overview">
+      <TownMap/>
       <CallOrder/>
     </div>
   </main>
@@ -62,9 +64,9 @@ view CurrentStep(guest: Arrival, next: Step) {
       chosen={:unasked}
       on.done={perform([:reply(need.question, value)])}
     />
-    :send(call) => <SendCard guest={guest} search={search} call={call}/>
+    :send(_) => <SendCard guest={guest}/>
     :overdue(place) => <OverdueCard guest={guest} place={place}/>
-    :no_bed => <NoBedCard guest={guest} search={search}/>
+    :no_bed => <NoBedCard guest={guest}/>
     :ask_travel | :call(_) | :missed(_) => {}
   }
 }

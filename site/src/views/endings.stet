@@ -2,9 +2,6 @@
 import ../rules/arrival { Arrival }
 import ../rules/directory { PlaceId }
 import ../rules/night { time_text }
-import ../rules/prospects { Search }
-import ../rules/ranking { Call }
-import ../rules/slip
 import ../tonight { perform }
 import ./controls { Card }
 import ./paper { Paper }
@@ -13,9 +10,9 @@ fn release_beds(guest: Arrival) {
   if guest.notes.stage is :held(id) { perform([:release(id)]) }
 }
 
-pub view SendCard(guest: Arrival, search: Search, call: Call) {
+pub view SendCard(guest: Arrival) {
   <Card eyebrow="Beds held" title="They have somewhere to sleep">
-    <Paper written={slip.for_bed(search, tonight.ledger, call)}/>
+    if tonight.handout is some(written) { <Paper written={written}/> }
     <FinishButton guest={guest} label="They're on their way"/>
     <button class="link" on.click={release_beds(guest)}>"They won't go. Release the beds"</button>
   </Card>
@@ -34,9 +31,9 @@ pub view OverdueCard(guest: Arrival, place: PlaceId) {
   </Card>
 }
 
-pub view NoBedCard(guest: Arrival, search: Search) {
+pub view NoBedCard(guest: Arrival) {
   <Card eyebrow="No bed found" title="They can still get in from the cold">
-    if slip.for_no_bed(search) is some(written) {
+    if tonight.handout is some(written) {
       <Paper written={written}/>
       <FinishButton guest={guest} label="They're on their way"/>
     } else {
