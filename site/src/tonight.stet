@@ -3,7 +3,7 @@ import json { Json }
 import storage
 import widgets/toasts
 import ./rules/board { Board }
-import ./rules/commands { Command }
+import ./rules/commands { Command, Refusal }
 import ./rules/desk { Desk }
 import ./rules/night { NightClock }
 import ./rules/slip
@@ -53,4 +53,10 @@ pub fn perform(all: [Command]) -> ignorable Bool {
   }
 
   true
+}
+
+// Why `perform` would turn these down just now, if it would.
+pub fn refusal_of(all: [Command]) -> Refusal? {
+  _ = @store.value.desk.after(all, @now) catch refusal { return refusal }
+  none
 }

@@ -4,6 +4,7 @@ import ../rules/directory { PlaceId }
 import ../rules/ledger { Beds }
 import ../rules/party { Party, beds_text }
 import ../tonight { perform }
+import ./splitting { SplitDialog }
 
 const quick_counts: List<Beds> = [1, 2, 3, 4, 5, 6]
 
@@ -63,5 +64,21 @@ view Outcome(place: PlaceId, party: Party, free: Beds, is_in_reach: Bool) {
       if party.beds() > 1 { "Keep them together, and call on" } else { "Call on" }
     </button>
     <p class="muted">"That's {beds_text(party.beds() - free)} short."</p>
+    if free > 0 and party.adults > 1 { <SplitOffer place={place} party={party} free={free}/> }
+  }
+}
+
+view SplitOffer(place: PlaceId, party: Party, free: Beds) {
+  var is_open = false
+
+  <button on.click={@is_open = true}>"Ask if some of them want the {beds_text(free)}…"</button>
+  if @is_open {
+    <SplitDialog
+      party={party}
+      title="Who takes the {beds_text(free)} at {place.place().name}?"
+      first={Party { adults: 1, children: min(party.children, free - 1), pets: party.pets }}
+      then={[:hold(place, free)]}
+      on.close={@is_open = false}
+    />
   }
 }

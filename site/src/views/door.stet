@@ -8,12 +8,14 @@ import ./asking { PartyCard, QuestionCard, TravelCard }
 import ./calling { CallCard }
 import ./call_order { CallOrder }
 import ./endings { NoBedCard, OverdueCard, SendCard }
+import ./party_bar { PartyBar }
 import ./town_map { TownMap }
 
 pub view Door() {
   <main class="door">
     <div class="steps">
       if tonight.arrival is some(guest) and tonight.step is some(next) {
+        <PartyBar guest={guest}/>
         <CurrentStep guest={guest} next={next}/>
       } else {
         <Welcome key={tonight.guests}/>

@@ -1,0 +1,59 @@
+// Splitting a party. Nothing else on the page gives the command to split, and this gives it only
+// when the coordinator confirms that the party chose to.
+import icons
+import widgets/dialog
+import ../rules/commands { Command }
+import ../rules/party { Party }
+import ../tonight
+import ./controls { Stepper }
+
+// `first` is who's offered as the first group, and `then` is done for them along with the split.
+pub view SplitDialog(party: Party, title: Str, first: Party, then: [Command] = [], on.close) {
+  var adults = first.adults
+  var children = first.children
+  var pets = first.pets
+
+  live going = Party { adults: @adults, children: @children, pets: @pets }
+  live commands = [Command.split(@going)] + then
+  live problem = tonight.refusal_of(@commands)
+
+  fn confirm() {
+    all = @commands
+    on.close()
+    tonight.perform(all)
+  }
+
+  <dialog.Dialog aria-label={title} on.close={on.close()}>
+    <div class="stack">
+      <h2>{title}</h2>
+      <p class="muted">
+        "Do this only if they choose it themselves. Each group keeps an adult, and you'll help "
+        "the second straight after the first."
+      </p>
+      <Stepper
+        label="Adults"
+        icon={icons.user}
+        count={edit @adults}
+        least={1}
+        most={party.adults - 1}
+      />
+      if party.children > 0 {
+        <Stepper label="Children" icon={icons.baby} count={edit @children} most={party.children}/>
+      }
+      if party.pets > 0 {
+        <Stepper label="Pets" icon={icons.dog} count={edit @pets} most={party.pets}/>
+      }
+      <dl class="groups">
+        <div><dt>"First"</dt><dd>{@going.text()}</dd></div>
+        <div><dt>"Second"</dt><dd>{party.without(@going)?.text() else ""}</dd></div>
+      </dl>
+      if @problem is some(refusal) { <p class="alert warning" role="alert">{refusal.text()}</p> }
+      <footer class="row">
+        <button autofocus on.click={on.close()}>"Stay together"</button>
+        <button class="primary" disabled={@problem is not none} on.click={confirm()}>
+          "They choose to split"
+        </button>
+      </footer>
+    </div>
+  </dialog.Dialog>
+}

@@ -1,0 +1,72 @@
+import test_tabs { BrowserTab, css, open_tab }
+import ../helpers { calling_brendan, heading }
+
+with test_tabs
+
+fn offered_one_bed() -> BrowserTab {
+  tab = calling_brendan()
+  tab.click("1 bed free")
+  tab.click("Ask if some of them want the 1 bed…")
+  tab
+}
+
+test "looking at a split and backing out changes nothing" {
+  tab = offered_one_bed()
+  expect tab.texts(css(".groups dd")) == ["1 adult and 1 pet", "1 adult"]
+  expect tab.is_focused("Stay together")
+  tab.press("escape")
+  expect heading(tab) == "St. Brendan's Hall" and tab.is_visible("2 adults and 1 pet")
+  expect tab.count(css(".waiting")) == 0
+}
+
+test "a couple who choose to split take the one bed, and then the other is helped" {
+  tab = offered_one_bed()
+  tab.click("Fewer pets")
+  tab.click("They choose to split")
+  expect tab.texts(css(".promise")) == ["1 bed held for 1 adult"]
+  expect tab.texts(css(".waiting span")) == ["Still to help: 1 adult and 1 pet"]
+  tab.click("They're on their way. Help the others")
+  tab.click("On foot")
+  expect heading(tab) == "The Boathouse"
+  expect tab.has_text(css("blockquote"), "I have 1 adult and 1 pet here")
+  expect tab.texts(css(".set-aside .about"))[0].ends_with("Full")
+}
+
+test "a first group has to fit the beds and the place's rules" {
+  tab = open_tab("/")
+  for label in ["Fewer pets", "More children", "More children", "Find 4 beds", "On foot"] {
+    tab.click(label)
+  }
+
+  tab.click("2 beds free")
+  tab.click("Ask if some of them want the 2 beds…")
+  expect tab.is_enabled("They choose to split") and tab.is_disabled("More adults")
+  tab.click("More children")
+  expect tab.is_visible("There aren't enough beds for that many people.")
+  expect tab.is_disabled("They choose to split")
+  tab.click("Fewer children")
+  tab.click("Fewer children")
+  expect tab.is_visible("That place's rules don't take this party.")
+}
+
+test "a lone parent isn't offered a split" {
+  tab = open_tab("/")
+  for label in [
+    "Fewer pets", "Fewer adults", "More children", "Find 2 beds", "On foot", "1 bed free",
+  ] {
+    tab.click(label)
+  }
+
+  expect tab.is_visible("That's 1 bed short.")
+  expect not tab.is_visible("Ask if some of them want the 1 bed…")
+    and not tab.is_visible("Split up…")
+}
+
+test "a party that has split can come back together" {
+  tab = calling_brendan()
+  tab.click("Split up…")
+  tab.click("They choose to split")
+  expect tab.texts(css(".waiting span")) == ["Still to help: 1 adult and 1 pet"]
+  tab.click("Bring them back together")
+  expect tab.is_visible("2 adults and 1 pet") and heading(tab) == "How can you get there?"
+}
