@@ -1,6 +1,7 @@
 // The page's state, which is the desk and its clock. They're saved in the browser together.
 import json { Json }
 import storage
+import extra/undo
 import widgets/toasts
 import ./rules/board { Board }
 import ./rules/commands { Command, Refusal }
@@ -16,10 +17,13 @@ fn new_night(began: Moment) -> Saved { Saved { clock: NightClock { began }, desk
 
 var opened_at = Clock.now()
 var moment = Clock.now()
+var history = undo.History<Saved>.new(max_steps: 100)
 
-live store = storage.slot("tonight", new_night(@opened_at))
+// Undo would wipe out another tab's work, so it can't go back past that.
+live store = storage.slot("tonight", new_night(@opened_at), on.outside_change: @history.clear())
 
 pub live now = @store.value.clock.time_at(@moment)
+pub live can_undo = @history.can_undo()
 pub live guests = @store.value.desk.guests
 pub live ledger = @store.value.desk.ledger
 pub live arrival = @store.value.desk.arrival
@@ -45,13 +49,15 @@ pub fn perform(all: [Command]) -> ignorable Bool {
   // The clock is read again here, since a device that has slept may not have ticked yet.
   at = Clock.now()
   @moment = at
-  @store.change(
-    saved => saved.desk = saved.desk.after(all, saved.clock.time_at(at))
-  ) catch refusal {
+  before = @store.change(saved => {
+    desk = saved.desk.after(all, saved.clock.time_at(at))
+    replace(edit saved, Saved { ..saved, desk })
+  }) catch refusal {
     toasts.show(refusal.text(), kind: :warning)
     return false
   }
 
+  @history.record(before)
   true
 }
 
@@ -59,4 +65,9 @@ pub fn perform(all: [Command]) -> ignorable Bool {
 pub fn refusal_of(all: [Command]) -> Refusal? {
   _ = @store.value.desk.after(all, @now) catch refusal { return refusal }
   none
+}
+
+pub fn take_back() {
+  var saved = copy @store.value
+  if @history.undo(edit saved) { @store.set(saved) }
 }

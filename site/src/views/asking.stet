@@ -5,7 +5,7 @@ import ../rules/questions { Question, Reply }
 import ../rules/travel { Mode, Travel }
 import ./controls { Card, Stepper }
 
-pub view PartyCard(eyebrow: Str, intro: Str, start: Party, button: Str, on.done: Party) {
+pub view PartyCard(eyebrow: Str, intro: Str, start: Party, on.done: Party) {
   var adults = start.adults
   var children = start.children
   var pets = start.pets
@@ -18,7 +18,7 @@ pub view PartyCard(eyebrow: Str, intro: Str, start: Party, button: Str, on.done:
     <Stepper label="Pets" icon={icons.dog} count={edit @pets}/>
     <small class="muted">"A service animal isn't a pet, so leave it out of the count."</small>
     <button class="primary large" on.click={on.done(@counted)}>
-      "{button} {beds_text(@counted.beds())}"
+      "Find {beds_text(@counted.beds())}"
     </button>
   </Card>
 }

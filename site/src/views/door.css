@@ -13,3 +13,5 @@
 @media (max-width: 60rem) {
   .door { grid-template-columns: minmax(0, 1fr); max-width: 44rem; padding: .75rem }
 }
+
+.tools { --gap: .25rem }

@@ -1,4 +1,5 @@
 // The main screen, which shows one step at a time.
+import icons { Icon }
 import ../rules/arrival { Arrival }
 import ../rules/directory
 import ../rules/party { Party }
@@ -7,18 +8,21 @@ import ../tonight { perform }
 import ./asking { PartyCard, QuestionCard, TravelCard }
 import ./calling { CallCard }
 import ./call_order { CallOrder }
+import ./correcting { Correcting }
 import ./endings { NoBedCard, OverdueCard, SendCard }
-import ./party_bar { PartyBar }
+import ./party_bar { Correction, PartyBar }
+import ./splitting { SplitButton }
 import ./town_map { TownMap }
 
 pub view Door() {
   <main class="door">
     <div class="steps">
       if tonight.arrival is some(guest) and tonight.step is some(next) {
-        <PartyBar guest={guest}/>
-        <CurrentStep guest={guest} next={next}/>
+        // A form that's half filled in for one party mustn't carry over to another.
+        <Helping key={(tonight.guests, guest.party, guest.gone.size)} guest={guest} next={next}/>
       } else {
         <Welcome key={tonight.guests}/>
+        if tonight.can_undo { <div class="row tools"><UndoButton/></div> }
       }
     </div>
     <div class="overview">
@@ -41,9 +45,40 @@ view Welcome() {
       }
     }
     start={if @is_first { Party { adults: 2, pets: 1 } } else { Party { adults: 1 } }}
-    button="Find"
     on.done={perform([:welcome(value)])}
   />
+}
+
+view Helping(guest: Arrival, next: Step) {
+  var correcting: Correction? = none
+
+  // Choosing a place from the list, or a step in another tab, abandons the correction.
+  task follow_the_desk {
+    restart on guest.notes.stage
+
+    @correcting = none
+  }
+
+  <PartyBar guest={guest} on.correct={@correcting = value}/>
+  if @correcting is some(answer) {
+    <Correcting key={answer} guest={guest} answer={answer} on.close={@correcting = none}/>
+  } else {
+    <CurrentStep guest={guest} next={next}/>
+    <div class="row tools">
+      <UndoButton/>
+      <SplitButton guest={guest} class="ghost"><Icon name={icons.split}/>"Split up…"</SplitButton>
+      if next is not (:send(_) | :overdue(_) | :no_bed) {
+        <button class="ghost end" on.click={perform([:finish])}>"They've left"</button>
+      }
+    </div>
+  }
+}
+
+view UndoButton() {
+  <button class="ghost" disabled={not tonight.can_undo} on.click={tonight.take_back()}>
+    <Icon name={icons.undo_2}/>
+    "Undo"
+  </button>
 }
 
 view CurrentStep(guest: Arrival, next: Step) {

@@ -1,18 +1,48 @@
 // What's known about the party that's being helped.
+import icons { Icon }
 import ../rules/arrival { Arrival }
-import ../rules/party { Party }
+import ../rules/questions { Question }
 import ../tonight { perform }
-import ./splitting { SplitDialog }
+import ./asking { mode_icon }
 
-pub view PartyBar(guest: Arrival) {
-  var is_splitting = false
+// An answer that the coordinator has gone back to.
+pub type Correction = party | travel | reply(Question)
+
+pub view PartyBar(guest: Arrival, on.correct: Correction) {
   live has_beds = guest.notes.stage is :held(_)
 
   <section class="bar" aria-label="This party">
     <div class="chips">
-      <strong>{guest.party.text()}</strong>
-      if not @has_beds and guest.party.adults > 1 {
-        <button class="ghost small" on.click={@is_splitting = true}>"Split up…"</button>
+      <Chip
+        icon={icons.users}
+        label={guest.party.text()}
+        disabled={@has_beds or not guest.is_together()}
+        on.click={on.correct(:party)}
+      />
+      if guest.notes.travel is some(way) {
+        <Chip
+          icon={mode_icon(way.mode)}
+          label={if way.is_slow { "{way.mode.label}, slow walk" } else { "{way.mode.label}" }}
+          disabled={@has_beds}
+          on.click={on.correct(:travel)}
+        />
+      }
+      for question in Question.all {
+        match guest.notes.replies.to(question) {
+          :unasked => {}
+          :declined => <Chip
+            icon={icons.eye_off}
+            label="{question.topic}: not said"
+            disabled={@has_beds}
+            on.click={on.correct(:reply(question))}
+          />
+          :told(fact) => <Chip
+            icon={icons.check}
+            label={fact.summary}
+            disabled={@has_beds}
+            on.click={on.correct(:reply(question))}
+          />
+        }
       }
     </div>
     if not guest.waiting.is_empty() {
@@ -26,13 +56,8 @@ pub view PartyBar(guest: Arrival) {
       </p>
     }
   </section>
-  if @is_splitting and guest.party.adults > 1 {
-    <SplitDialog
-      key={guest.party}
-      party={guest.party}
-      title="Who should be helped first?"
-      first={Party { adults: 1 }}
-      on.close={@is_splitting = false}
-    />
-  }
+}
+
+view Chip(icon: icons.Drawing, label: Str, ...button) {
+  <button class="chip" aria-label="Change: {label}" ...><Icon name={icon}/>{label}</button>
 }

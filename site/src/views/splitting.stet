@@ -2,6 +2,7 @@
 // when the coordinator confirms that the party chose to.
 import icons
 import widgets/dialog
+import ../rules/arrival { Arrival }
 import ../rules/commands { Command }
 import ../rules/party { Party }
 import ../tonight
@@ -56,4 +57,20 @@ pub view SplitDialog(party: Party, title: Str, first: Party, then: [Command] = [
       </footer>
     </div>
   </dialog.Dialog>
+}
+
+// Opens the dialog for a party that's free to split.
+pub view SplitButton(guest: Arrival, children: view(), ...button) {
+  var is_open = false
+
+  if guest.party.adults == 1 or guest.notes.stage is :held(_) { return }
+  <button on.click={@is_open = true} ...>children()</button>
+  if @is_open {
+    <SplitDialog
+      party={guest.party}
+      title="Who should be helped first?"
+      first={Party { adults: 1 }}
+      on.close={@is_open = false}
+    />
+  }
 }

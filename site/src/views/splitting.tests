@@ -15,7 +15,7 @@ test "looking at a split and backing out changes nothing" {
   expect tab.texts(css(".groups dd")) == ["1 adult and 1 pet", "1 adult"]
   expect tab.is_focused("Stay together")
   tab.press("escape")
-  expect heading(tab) == "St. Brendan's Hall" and tab.is_visible("2 adults and 1 pet")
+  expect heading(tab) == "St. Brendan's Hall" and tab.is_visible("Change: 2 adults and 1 pet")
   expect tab.count(css(".waiting")) == 0
 }
 
@@ -68,5 +68,5 @@ test "a party that has split can come back together" {
   tab.click("They choose to split")
   expect tab.texts(css(".waiting span")) == ["Still to help: 1 adult and 1 pet"]
   tab.click("Bring them back together")
-  expect tab.is_visible("2 adults and 1 pet") and heading(tab) == "How can you get there?"
+  expect tab.is_visible("Change: 2 adults and 1 pet") and heading(tab) == "How can you get there?"
 }

@@ -1,0 +1,75 @@
+import test_tabs { css, open_tab }
+import ../helpers { calling_brendan, couple_on_foot, couple_placed, heading }
+
+with test_tabs
+
+test "taking back an answer brings back the place that it ruled out" {
+  tab = couple_on_foot()
+  tab.click("No, it has to be step-free")
+  expect tab.texts(css(".chip")) == ["2 adults and 1 pet", "On foot, slow walk", "Step-free"]
+  expect not tab.texts(css(".in-play strong")).has("St. Brendan's Hall")
+  tab.click("Change: Step-free")
+  tab.click("They'd rather not say")
+  expect heading(tab) == "St. Brendan's Hall" and tab.is_visible("Change: Stairs: not said")
+}
+
+test "changing how they travel times the trip again" {
+  tab = calling_brendan()
+  tab.click("Change: On foot")
+  tab.click("Taxi voucher")
+  expect tab.texts(css(".facts dd")) == ["17 min by taxi", "9:23 pm", "9:45 pm"]
+}
+
+test "a recount changes the calls, and one that's abandoned doesn't" {
+  tab = calling_brendan()
+  tab.click("Change: 2 adults and 1 pet")
+  tab.click("More children")
+  tab.click("Leave it as it was")
+  expect heading(tab) == "St. Brendan's Hall"
+  tab.click("Change: 2 adults and 1 pet")
+  tab.click("More children")
+  tab.click("Find 3 beds")
+  expect tab.texts(css(".chip")) == ["2 adults, 1 child and 1 pet", "On foot"]
+  expect not tab.texts(css(".in-play strong")).has("St. Brendan's Hall")
+}
+
+test "the answers can't be changed under beds that are held" {
+  tab = couple_placed()
+  expect tab.is_disabled("Change: 2 adults and 1 pet") and tab.is_disabled("Change: On foot")
+}
+
+test "undo goes back a step at a time, and takes the count with it" {
+  tab = couple_placed()
+  tab.click("They're on their way")
+  tab.click("Undo")
+  expect tab.texts(css(".promise")) == ["2 beds held for 2 adults and 1 pet"]
+  tab.click("Undo")
+  expect heading(tab) == "St. Brendan's Hall"
+  expect tab.texts(css(".current small")) == ["Likely · 20 min on foot"]
+}
+
+test "a party that leaves takes its answers with it" {
+  tab = calling_brendan()
+  expect (tab.stored(:local, "tonight") else "").contains("can_climb")
+  tab.click("They've left")
+  expect heading(tab) == "Who's at the door?"
+  expect not (tab.stored(:local, "tonight") else "can_climb").contains("can_climb")
+}
+
+test "two tabs share one desk, and neither can hold the beds again or undo the other" {
+  first = calling_brendan()
+  second = open_tab("/")
+  first.click("3 beds free")
+  second.click("5 beds free")
+  second.click("They'll hold 2 beds")
+  expect not first.is_visible("They'll hold 2 beds") and first.is_disabled("Undo")
+  first.click("They're on their way")
+  expect second.is_visible("3 beds left as of 9:00 pm")
+}
+
+test "choosing a place in the middle of a correction goes to that call" {
+  tab = calling_brendan()
+  tab.click("Change: On foot")
+  tab.click("Call: The Boathouse")
+  expect heading(tab) == "The Boathouse"
+}
