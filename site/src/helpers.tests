@@ -24,3 +24,11 @@ pub fn couple_placed() -> BrowserTab {
   tab.click("They'll hold 2 beds")
   tab
 }
+
+// Declines every question, and hears "full" from every place, until there's nobody left to call.
+pub fn hear_all_full(tab: BrowserTab) {
+  for _ in 0..20 {
+    if tab.is_visible("They're full") { tab.click("They're full") }
+    if tab.is_visible("They'd rather not say") { tab.click("They'd rather not say") }
+  }
+}

@@ -1,5 +1,5 @@
 import test_tabs { css, wait }
-import ../helpers { calling_brendan, couple_on_foot, couple_placed, heading }
+import ../helpers { calling_brendan, couple_on_foot, couple_placed, heading, hear_all_full }
 
 with test_tabs
 
@@ -93,11 +93,7 @@ test "the next arrival starts with the place that had beds left" {
 
 test "when every place is full, they're directed to the warming room" {
   tab = couple_on_foot()
-  for _ in 0..20 {
-    if tab.is_visible("They're full") { tab.click("They're full") }
-    if tab.is_visible("They'd rather not say") { tab.click("They'd rather not say") }
-  }
-
+  hear_all_full(tab)
   expect tab.texts(css(".paper h2")) == ["Library Warming Room"]
   expect tab.texts(css(".times dd")) == ["5:39 am", "9:16 pm", "6:00 am"]
   tab.click("They're on their way")

@@ -103,7 +103,7 @@ view CurrentStep(guest: Arrival, next: Step) {
     />
     :send(_) => <SendCard guest={guest}/>
     :overdue(place) => <OverdueCard guest={guest} place={place}/>
-    :no_bed => <NoBedCard guest={guest}/>
+    :no_bed => <NoBedCard guest={guest} search={search}/>
     :ask_travel | :call(_) | :missed(_) => {}
   }
 }

@@ -2,8 +2,10 @@
 import ../rules/arrival { Arrival }
 import ../rules/directory { PlaceId }
 import ../rules/night { time_text }
+import ../rules/prospects { Search }
 import ../tonight { perform }
 import ./controls { Card }
+import ./last_tries { LastTries }
 import ./paper { Paper }
 
 fn release_beds(guest: Arrival) {
@@ -31,8 +33,9 @@ pub view OverdueCard(guest: Arrival, place: PlaceId) {
   </Card>
 }
 
-pub view NoBedCard(guest: Arrival) {
+pub view NoBedCard(guest: Arrival, search: Search) {
   <Card eyebrow="No bed found" title="They can still get in from the cold">
+    <LastTries guest={guest} search={search}/>
     if tonight.handout is some(written) {
       <Paper written={written}/>
       <FinishButton guest={guest} label="They're on their way"/>

@@ -1,0 +1,36 @@
+import test_tabs { css, wait }
+import ../helpers { calling_brendan, couple_on_foot, heading, hear_all_full }
+
+with test_tabs
+
+test "with no bed for the couple, a split is suggested but not made" {
+  tab = couple_on_foot()
+  hear_all_full(tab)
+
+  // Friends, Harbor Light, County and Open Door were ruled out only by the dog.
+  expect tab.texts(css(".tries span")) == ["4 more places might take one adult alone."]
+  expect tab.texts(css(".promise")) == ["A warm seat for 2 adults and 1 pet, but no bed"]
+  tab.click("Ask them…")
+  tab.click("They choose to split")
+  expect heading(tab) == "Friends Meeting House"
+}
+
+test "a taxi is offered for the places that are too far for a slow walk" {
+  tab = couple_on_foot()
+  tab.click("No, it has to be step-free")
+  hear_all_full(tab)
+  expect tab.texts(css(".tries span"))[0] == "A taxi would reach 3 more places."
+  tab.click("Use a voucher")
+  expect heading(tab) == "The Boathouse"
+}
+
+test "a place that didn't answer is offered again, without taking the slip away" {
+  tab = calling_brendan()
+  tab.click("No answer")
+  hear_all_full(tab)
+  expect not tab.is_visible("Call again")
+  wait(10m + 5s)
+  expect tab.texts(css(".paper h2")) == ["Library Warming Room"]
+  tab.click("Call again")
+  expect heading(tab) == "St. Brendan's Hall"
+}
