@@ -3,12 +3,18 @@
 import calls { CallError }
 import ./views/door { Door }
 import ./views/frame { Frame }
+import ./views/logbook { Logbook }
 
 view Layout(children: view()) { <Frame>children()</Frame> }
 
 view DoorScreen() at "/" in Layout {
   <title>"Who to Call for a Bed"</title>
   <Door/>
+}
+
+view LogScreen() at "/tonight" in Layout {
+  <title>"Tonight · Who to Call for a Bed"</title>
+  <Logbook/>
 }
 
 view Missing(error: CallError) at else in Layout {

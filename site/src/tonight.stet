@@ -25,6 +25,7 @@ live store = storage.slot("tonight", new_night(@opened_at), on.outside_change: @
 pub live now = @store.value.clock.time_at(@moment)
 pub live can_undo = @history.can_undo()
 pub live guests = @store.value.desk.guests
+pub live log = @store.value.desk.log
 pub live ledger = @store.value.desk.ledger
 pub live arrival = @store.value.desk.arrival
 pub live search = if @arrival is some(guest) { search_for(guest, @now) } else { none }

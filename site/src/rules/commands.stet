@@ -3,7 +3,7 @@ import json { Json }
 import ./directory { PlaceId }
 import ./ledger { Beds }
 import ./night { Minute }
-import ./party { Party }
+import ./party { Party, beds_text }
 import ./questions { Question, Reply }
 import ./travel { Travel }
 
@@ -44,3 +44,20 @@ pub type Event =
 
 pub data Entry { at: Minute, guest: Int, event: Event }
 pub Entry is Json
+
+pub fn Event.text(self) -> Text {
+  match self {
+    :heard(place, :no_answer) => "{place.place().name} didn't answer."
+    :heard(place, :refused) => "{place.place().name} wouldn't take this party."
+    :heard(place, :beds(0)) => "{place.place().name} was full."
+    :heard(place, :beds(free)) => "{place.place().name} had {beds_text(free)} free."
+    :held(place, party) => "{place.place().name} held {beds_text(party.beds())} for {party.text()}."
+    :released(place, party) => "We gave {beds_text(party.beds())} back to {place.place().name}."
+    :split(party) => "A party of {party.text()} chose to split."
+    :no_bed(party) => "No bed was held for {party.text()}."
+  }
+}
+
+pub fn Event.people_without_beds(self) -> Int {
+  if self is :no_bed(party) { party.beds() } else { 0 }
+}

@@ -1,13 +1,25 @@
 // The bar at the top of every screen.
 import icons { Icon }
+import router
+import widgets/dialog
 import widgets/toasts
 import ../rules/night { time_text }
 import ../tonight
 
 pub view Frame(children: view()) {
+  live screen = router.segments().first() else ""
+
   <div class="shell">
     <header>
       <a class="brand" href="/"><Icon name={icons.door_open}/>"Who to Call for a Bed"</a>
+      <nav>
+        <a href="/" aria-current={if @screen == "" { "page" }}>
+          <Icon name={icons.phone}/>"The door"
+        </a>
+        <a href="/tonight" aria-current={if @screen == "tonight" { "page" }}>
+          <Icon name={icons.notebook_pen}/>"Tonight"
+        </a>
+      </nav>
       <div class="row clock">
         <Icon name={icons.moon}/>
         <time>{time_text(tonight.now)}</time>
@@ -15,5 +27,6 @@ pub view Frame(children: view()) {
     </header>
     children()
     <toasts.ToastList/>
+    <dialog.ConfirmDialog/>
   </div>
 }

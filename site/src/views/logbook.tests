@@ -1,0 +1,57 @@
+import test_tabs { css, open_tab, wait }
+import ../helpers { calling_brendan, couple_placed, heading }
+
+with test_tabs
+
+test "a night with no calls says so" {
+  tab = open_tab("/tonight")
+  expect tab.texts(css(".stats dd")) == ["0", "0", "0"]
+  expect tab.is_visible("No beds are held just now.")
+    and tab.is_visible("Each call will be noted here.")
+}
+
+test "the log has each call, newest first, and the totals count people" {
+  tab = calling_brendan()
+  tab.click("1 bed free")
+  tab.click("Not this party")
+  wait(4m + 5s)
+  for label in ["6 beds free", "They'll hold 2 beds", "They're on their way"] { tab.click(label) }
+  for label in ["More children", "More children", "Find 3 beds", "They've left"] {
+    tab.click(label)
+  }
+
+  tab.click("Tonight")
+  expect tab.texts(css(".stats dd")) == ["2", "2", "3"]
+  expect tab.texts(css(".holds small")) == ["Arrival 1 · 2 adults and 1 pet · due from 9:36 pm"]
+  expect tab.texts(css(".log li")) == [
+    "No bed was held for 1 adult and 2 children. 9:04 pm · Arrival 2",
+    "The Boathouse held 2 beds for 2 adults and 1 pet. 9:04 pm · Arrival 1",
+    "The Boathouse had 6 beds free. 9:04 pm · Arrival 1",
+    "St. Brendan's Hall wouldn't take this party. 9:00 pm · Arrival 1",
+    "St. Brendan's Hall had 1 bed free. 9:00 pm · Arrival 1",
+  ]
+}
+
+test "releasing beds asks first, and gives back just those" {
+  tab = couple_placed()
+  for label in ["They're on their way", "Tonight", "Release 2 beds at St. Brendan's Hall"] {
+    tab.click(label)
+  }
+
+  tab.press("escape")
+  expect tab.count(css(".holds li")) == 1
+  tab.click("Release 2 beds at St. Brendan's Hall")
+  tab.click(css("dialog button", text: "Release"))
+  expect tab.count(css(".holds li")) == 0
+  tab.click("The door")
+  expect tab.is_visible("5 beds left as of 9:00 pm")
+}
+
+test "releasing the beds of a party that's still here takes their directions away" {
+  tab = couple_placed()
+  tab.click("Tonight")
+  tab.click("Release 2 beds at St. Brendan's Hall")
+  tab.click(css("dialog button", text: "Release"))
+  tab.click("The door")
+  expect heading(tab) == "The Boathouse"
+}
