@@ -1,5 +1,5 @@
 import test_tabs { css, open_tab, wait }
-import ./helpers { calling_brendan, couple_on_foot, heading }
+import ./helpers { calling_brendan, couple_on_foot, couple_placed, heading }
 
 with test_tabs
 
@@ -40,4 +40,53 @@ test "the clock runs from nine, and a reload loses nothing" {
   wait(7m + 5s)
   tab.reload()
   expect tab.texts(css("header time")) == ["9:07 pm"] and heading(tab) == "St. Brendan's Hall"
+}
+
+test "skipping ahead closes doors, and can be undone" {
+  tab = calling_brendan()
+  tab.click("Skip ahead 15 minutes")
+  tab.click("Skip ahead 15 minutes")
+  expect tab.texts(css("header time")) == ["9:30 pm"] and tab.is_visible("Too late")
+  tab.click("Undo")
+  expect tab.texts(css("header time")) == ["9:15 pm"] and tab.is_visible("Call now")
+}
+
+test "just before morning, a party that can reach nowhere isn't sent anywhere" {
+  tab = open_tab("/")
+  for _ in 0..35 { tab.click("Skip ahead 15 minutes") }
+  expect tab.texts(css("header time")) == ["5:45 am"] and tab.is_disabled("Skip ahead 15 minutes")
+  tab.click("Find 2 beds")
+  tab.click("On foot")
+  expect tab.count(css(".paper")) == 0 and tab.is_visible("They're waiting inside")
+}
+
+test "last night's answers are gone when the page is opened the next day" {
+  couple_placed().close()
+  wait(22h)
+  tab = open_tab("/tonight")
+  expect tab.texts(css("header time")) == ["9:00 pm"]
+  expect tab.texts(css(".stats dd")) == ["0", "0", "0"]
+}
+
+test "starting a new night asks first" {
+  tab = couple_placed()
+  for label in ["Skip ahead 15 minutes", "Tonight", "Start a new night"] { tab.click(label) }
+  tab.press("escape")
+  expect tab.texts(css(".stats dd")) == ["1", "2", "0"]
+  tab.click("Start a new night")
+  tab.click("Forget tonight")
+  expect heading(tab) == "Who's at the door?" and tab.texts(css("header time")) == ["9:00 pm"]
+  expect tab.count(css(".in-play li")) == 13 and tab.is_visible("Closes in 45 min")
+}
+
+test "a damaged save gives a fresh night" {
+  tab = couple_placed()
+  tab.store(:local, "tonight", "not a desk")
+  tab.reload()
+  expect heading(tab) == "Who's at the door?"
+}
+
+test "the page survives random use" {
+  set_time_limit(120s)
+  simulate(only: [], () => calling_brendan().run_random_steps(40))
 }

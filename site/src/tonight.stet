@@ -6,9 +6,11 @@ import widgets/toasts
 import ./rules/board { Board }
 import ./rules/commands { Command, Refusal }
 import ./rules/desk { Desk }
-import ./rules/night { NightClock }
+import ./rules/night { NightClock, morning }
 import ./rules/slip
 import ./rules/step { next_step, search_for }
+
+pub const skip_minutes = 15
 
 data Saved { clock: NightClock, desk: Desk }
 Saved is Json
@@ -25,6 +27,7 @@ live store = storage.slot("tonight", new_night(@opened_at), on.outside_change: @
 pub live now = @store.value.clock.time_at(@moment)
 pub live can_undo = @history.can_undo()
 pub live guests = @store.value.desk.guests
+pub live can_skip = @now + skip_minutes < morning
 pub live log = @store.value.desk.log
 pub live ledger = @store.value.desk.ledger
 pub live arrival = @store.value.desk.arrival
@@ -43,6 +46,25 @@ task keep_time {
     @moment = Clock.now()
     await sleep(2s)
   }
+}
+
+// Last night's counts would mislead, so they go in the morning, or when the page is next opened.
+task end_the_night {
+  run while @now >= morning
+
+  start_new_night()
+  toasts.show("That night is over, so a new one has begun at nine.", duration: 10s)
+}
+
+pub fn start_new_night() {
+  @moment = Clock.now()
+  @history.clear()
+  @store.set(new_night(@moment))
+}
+
+pub fn skip_ahead() {
+  @history.record(@store.value)
+  @store.change(saved => saved.clock.minutes_skipped += skip_minutes)
 }
 
 // Carries out all of the commands or none of them, and tells the coordinator if it's none.

@@ -23,6 +23,14 @@ pub view Frame(children: view()) {
       <div class="row clock">
         <Icon name={icons.moon}/>
         <time>{time_text(tonight.now)}</time>
+        <button
+          class="small"
+          aria-label="Skip ahead {tonight.skip_minutes} minutes"
+          disabled={not tonight.can_skip}
+          on.click={tonight.skip_ahead()}
+        >
+          "+{tonight.skip_minutes} min"
+        </button>
       </div>
     </header>
     children()

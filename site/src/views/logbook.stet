@@ -1,4 +1,5 @@
 // The night so far: the beds that are held, and everything that was said.
+import router
 import widgets/dialog
 import ../rules/ledger { Hold }
 import ../rules/night { time_text }
@@ -17,6 +18,21 @@ action ask_to_release(id: Int, hold: Hold) {
   if is_sure and tonight.ledger.holds.get(id) == hold { tonight.perform([:release(id)]) }
 }
 
+action ask_to_start_over() {
+  skip if running
+
+  is_sure = await dialog.confirm(
+    "Start a new night?",
+    detail: "This forgets every call and every held bed, and sets the clock back to nine.",
+    accept: "Forget tonight",
+    is_destructive: true,
+  )
+  if is_sure {
+    tonight.start_new_night()
+    router.push("/")
+  }
+}
+
 pub view Logbook() {
   live holds = tonight.ledger.holds.map((id, hold) => (id, hold)).sorted_by(((id, _)) => -id)
 
@@ -28,6 +44,7 @@ pub view Logbook() {
           "What the places said is kept until morning. Personal answers go when the party does."
         </p>
       </hgroup>
+      <button on.click={ask_to_start_over()}>"Start a new night"</button>
     </header>
     <dl class="stats">
       <div><dt>"Arrivals"</dt><dd>"{tonight.guests}"</dd></div>
