@@ -3,6 +3,7 @@
 import calls { CallError }
 import ./views/door { Door }
 import ./views/frame { Frame }
+import ./views/listing { Listings }
 import ./views/logbook { Logbook }
 
 view Layout(children: view()) { <Frame>children()</Frame> }
@@ -15,6 +16,11 @@ view DoorScreen() at "/" in Layout {
 view LogScreen() at "/tonight" in Layout {
   <title>"Tonight · Who to Call for a Bed"</title>
   <Logbook/>
+}
+
+view DirectoryScreen() at "/directory" in Layout {
+  <title>"Directory · Who to Call for a Bed"</title>
+  <Listings/>
 }
 
 view Missing(error: CallError) at else in Layout {

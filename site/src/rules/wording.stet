@@ -5,7 +5,7 @@ import ./ledger { Ledger }
 import ./night { span_text, time_text }
 import ./party { Party, beds_text }
 import ./prospects { Obstacle }
-import ./questions { Replies }
+import ./questions { Fact, Replies }
 import ./travel { Trip }
 
 pub fn trip_text(trip: Trip) -> Text { "{span_text(trip.minutes())} {trip.route.mode().phrase}" }
@@ -21,8 +21,11 @@ pub fn script(party: Party, already_held: Int) -> Text {
 
 // The place's rules that need a check, or none if there aren't any.
 pub fn checks_text(place: Place, replies: Replies) -> Text? {
-  rules = fit.checks(place, replies).filter_map(need => need.rule())
-  if rules.is_empty() { none } else { rules.join(", ") }
+  rules_text(fit.checks(place, replies))
+}
+
+pub fn rules_text(needs: [Fact]) -> Text? {
+  if needs.is_empty() { none } else { needs.filter_map(need => need.rule()).join("; ") }
 }
 
 // The latest that's known of a place's beds, or none if it hasn't been called.
