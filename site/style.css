@@ -2,9 +2,9 @@
 
 @palette { color: #f6b754; gray: cool }
 
-/* The page is used at night, so it's always dark. */
+/* The page is used at night, so on a screen it's always dark. */
 :root {
-  color-scheme: dark;
+  --font-size: 15px;
   --radius: 10px;
   --font-heading: "Iowan Old Style", "Palatino Linotype", Palatino, Georgia, serif;
   --night: #0d1422;
@@ -16,15 +16,19 @@
   --check: #c9b3ff;
   --late: #ff9c8a;
   --dim: #a5b3cc;
-  --background: var(--night);
-  --card: var(--panel);
-  --popover: var(--panel);
-  --muted: var(--raised);
-  --accent: var(--line);
-  --secondary: #263553;
-  --font-size: 15px;
-  --border: var(--line);
-  --muted-foreground: var(--dim);
+}
+
+@media screen {
+  :root {
+    --background: var(--night);
+    --card: var(--panel);
+    --popover: var(--panel);
+    --muted: var(--raised);
+    --accent: var(--line);
+    --secondary: #263553;
+    --border: var(--line);
+    --muted-foreground: var(--dim);
+  }
 }
 
 h1, h2, h3, p { margin: 0 }
@@ -51,6 +55,7 @@ h1:focus { outline: none }
 .choice {
   justify-content: flex-start;
   gap: .75rem;
+  width: 100%;
   height: auto;
   min-height: 3.25rem;
   padding: .5rem 1rem;
@@ -72,7 +77,7 @@ h1:focus { outline: none }
 }
 .needs-check strong { color: var(--check) }
 
-/* A printout is just the slip. */
+/* When there's a slip, that's all that is printed. */
 @media print {
   :root { color-scheme: light }
   body:has(.paper) :not(.paper, .paper *, :has(.paper)) { display: none }

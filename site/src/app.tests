@@ -1,4 +1,4 @@
-import test_tabs { css, open_tab, wait }
+import test_tabs { browser_only, css, open_tab, wait }
 import ./helpers { calling_brendan, couple_on_foot, couple_placed, heading }
 
 with test_tabs
@@ -89,4 +89,22 @@ test "a damaged save gives a fresh night" {
 test "the page survives random use" {
   set_time_limit(120s)
   simulate(only: [], () => calling_brendan().run_random_steps(40))
+}
+
+test "every screen fits a phone" {
+  tab = calling_brendan()
+  tab.resize(360, 740)
+  for label in ["1 bed free", "2 beds free", "They'll hold 2 beds", "Tonight", "Directory"] {
+    tab.click(label)
+    expect not tab.overflows_horizontally(css("html"))
+  }
+}
+
+test "a printout has the slip and nothing else" {
+  browser_only()
+  tab = couple_placed()
+  expect tab.is_visible("Order of calls") and tab.is_visible("Print")
+  tab.set_printing(true)
+  expect tab.is_visible("2 beds held for 2 adults and 1 pet")
+  expect not tab.is_visible("Order of calls") and not tab.is_visible("Print")
 }

@@ -56,5 +56,6 @@ small { color: var(--dim); font-size: .8rem }
   .in-play.ranked li { grid-template-columns: 1.5rem minmax(0, 1fr) 4.2rem }
   .ranked .about, .ranked .bar { grid-column: 2 }
   .ranked .bar, .ranked .closes { grid-row: 2 }
+  .ranked .closes { grid-column: 3 }
   .ranked button { grid-area: 1 / 3 }
 }

@@ -19,7 +19,9 @@ pub view Frame(children: view()) {
         <a href="/tonight" aria-current={if @screen == "tonight" { "page" }}>
           <Icon name={icons.notebook_pen}/>"Tonight"
         </a>
-        <a href="/directory" aria-current={if @screen == "directory" { "page" }}><Icon name={icons.book_open}/>"Directory"</a>
+        <a href="/directory" aria-current={if @screen == "directory" { "page" }}>
+          <Icon name={icons.book_open}/>"Directory"
+        </a>
       </nav>
       <div class="row clock">
         <Icon name={icons.moon}/>

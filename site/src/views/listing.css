@@ -1,1 +1,2 @@
 .place { display: grid }
+.wraps { white-space: normal }

@@ -40,13 +40,13 @@ fn listing_of(place: Place) -> Listing {
 
 pub view Listings() {
   live columns = [
-    data_table.column("name", "Place", also_shows: ["address"]),
-    data_table.column("closes", "Intake closes", searchable: false),
-    data_table.column("pets", "Pets", filter: true, searchable: false),
-    data_table.column("children", "Children", filter: true, searchable: false),
+    data_table.column("name", "Place", width: 270, also_shows: ["address"]),
+    data_table.column("closes", "Intake closes", width: 160, searchable: false),
+    data_table.column("pets", "Pets", filter: true, width: 90, searchable: false),
+    data_table.column("children", "Children", filter: true, width: 130, searchable: false),
     data_table.column("rules", "Other rules"),
     data_table.column("free", "Beds free", numeric: true, searchable: false),
-    data_table.column("held", "Held for us", numeric: true, searchable: false),
+    data_table.column("held", "Held for us", width: 120, numeric: true, searchable: false),
   ]
   live rows = directory.places.map(place => listing_of(place))
   live table =
@@ -68,7 +68,8 @@ pub view Listings() {
           } else {
             <span class="muted">"Closed at {time_text(row.closes)}"</span>
           }
-          "free" => <span class="free" class.muted={row.free is none}>
+          "rules" => <span class="wraps">{row.rules}</span>
+          "free" => <span class="wraps" class.muted={row.free is none}>
             {wording.news(tonight.ledger, row.id) else "Not known"}
           </span>
           else => "{@table.cell_text(row, field)}"

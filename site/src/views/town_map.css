@@ -35,3 +35,12 @@ text { text-anchor: middle }
 .ours .name { fill: var(--good); font-weight: 700 }
 .refuge { --tint: #8fb4e8 }
 .refuge .name { fill: #8fb4e8 }
+
+/* A phone's map is small, so only the names that matter are drawn, and larger. */
+@media (max-width: 40rem) {
+  .name { font-size: 19px }
+  .current .name { font-size: 23px }
+  .house, .mark { scale: 1.3 }
+  .unlit .name { display: none }
+  .map :global(div:has(> button) > button:disabled) { display: none }
+}
