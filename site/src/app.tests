@@ -1,4 +1,4 @@
-import test_tabs { browser_only, css, open_tab, wait }
+import test_tabs { css, open_tab, wait }
 import ./helpers { calling_brendan, couple_on_foot, couple_placed, heading }
 
 with test_tabs
@@ -9,6 +9,8 @@ test "the couple are asked one personal question before the first call" {
   tab.click("Yes, stairs are fine")
   expect heading(tab) == "St. Brendan's Hall"
   expect tab.texts(css(".phone")) == ["555-0114"]
+  expect tab.texts(css(".why"))
+    == ["Likely, going by most nights. They have only 20 min to set out."]
   expect tab.texts(css(".facts dd")) == ["20 min on foot", "9:20 pm", "9:45 pm"]
   expect tab.has_text(css("blockquote"), "I have 2 adults and 1 pet here")
   expect tab.count(css(".needs-check")) == 0
@@ -101,7 +103,6 @@ test "every screen fits a phone" {
 }
 
 test "a printout has the slip and nothing else" {
-  browser_only()
   tab = couple_placed()
   expect tab.is_visible("Order of calls") and tab.is_visible("Print")
   tab.set_printing(true)

@@ -151,7 +151,10 @@ fn Desk.hear(edit self, place: PlaceId, answer: Answer, now: Minute) {
   var arrival = @still_looking()
   match answer {
     :no_answer => @ledger.hear_nothing(place, now)
-    :refused => arrival.notes.refused_by.push(place)
+    :refused => {
+      @ledger.get_through(place)
+      arrival.notes.refused_by.push(place)
+    }
     :beds(free) => @ledger.hear(place, free, now)
   }
 

@@ -59,6 +59,9 @@ pub fn Ledger.hear_nothing(edit self, place: PlaceId, now: Minute) {
   @unanswered[place] = now
 }
 
+// They picked up, though they gave no count.
+pub fn Ledger.get_through(edit self, place: PlaceId) { _ = @unanswered.swap_remove(place) }
+
 // `free` doesn't count the beds that are already held for us, so those aren't subtracted again.
 pub fn Ledger.hear(edit self, place: PlaceId, free: Beds, now: Minute) {
   claim @free(place) == free and @holds == old @holds

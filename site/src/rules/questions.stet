@@ -33,7 +33,7 @@ pub table Fact.rule(self) -> Str? {
   :young     => "Under 25 only"
   :older     => "55 and over only"
   :sober     => "Sober house"
-  :has_id    => "Photo ID needed"
+  :has_id    => "Photo ID required"
   else       => none
 }
 

@@ -35,7 +35,7 @@ test "a slip has the bus to catch, the last that will do, and a fallback from th
     "1. Go 2 blocks east on Garnet St to 13th Ave.",
     "2. Go 1 block south on 13th Ave to Harbor St.",
     "3. Check in at the first cabin, which has a lamp outside.",
-    "Needs a check: Photo ID needed.",
+    "Needs a check: Photo ID required.",
     "",
     "If you're stuck, call the night outreach van on 555-0199.",
   ]

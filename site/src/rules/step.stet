@@ -7,7 +7,6 @@ import ./night { Minute }
 import ./prospects { Search }
 import ./questions { Fact }
 import ./ranking { Call, is_sound }
-import ./travel { Trip }
 
 pub type Step =
   | ask_travel
@@ -29,10 +28,10 @@ pub fn Step.place(self) -> PlaceId? {
   }
 }
 
-// The place that's on the phone, with the trip there if it can still be made.
-pub fn Step.phone_call(self) -> (PlaceId, Trip?)? {
+// The place that's on the phone, with the call unless it's now too late for that.
+pub fn Step.phone_call(self) -> (PlaceId, Call?)? {
   match self {
-    :call(call) => (call.place, some(call.trip))
+    :call(call) => (call.place, some(call))
     :missed(place) => (place, none)
     else => none
   }

@@ -6,11 +6,22 @@ import ./night { span_text, time_text }
 import ./party { Party, beds_text }
 import ./prospects { Obstacle }
 import ./questions { Fact, Replies }
+import ./ranking { Call }
 import ./travel { Trip }
 
 pub fn trip_text(trip: Trip) -> Text { "{span_text(trip.minutes())} {trip.route.mode().phrase}" }
 
 pub fn is_urgent(trip: Trip) -> Bool { trip.minutes_to_spare() <= 20 }
+
+// Why this call is worth making.
+pub fn case_for(call: Call, ledger: Ledger) -> Text {
+  odds = news(ledger, call.place) else "{chance_text(call.chance)}, going by most nights"
+  match call.trip.minutes_to_spare() {
+    0 => "{odds}. They'd have to leave this minute."
+    spare if is_urgent(call.trip) => "{odds}. They have only {span_text(spare)} to set out."
+    spare => "{odds}. They have {span_text(spare)} to set out."
+  }
+}
 
 // What to say on the phone. It has nothing personal in it.
 pub fn script(party: Party, already_held: Int) -> Text {
@@ -30,7 +41,13 @@ pub fn rules_text(needs: [Fact]) -> Text? {
 
 // The latest that's known of a place's beds, or none if it hasn't been called.
 pub fn news(ledger: Ledger, place: PlaceId) -> Text? {
-  if ledger.unanswered_at(place) is some(at) { return "No answer at {time_text(at)}" }
+  count = count_text(ledger, place)
+  at = ledger.unanswered_at(place) else return count
+  if count is some(earlier) { return "{earlier}, but no answer at {time_text(at)}" }
+  "No answer at {time_text(at)}"
+}
+
+fn count_text(ledger: Ledger, place: PlaceId) -> Text? {
   free = try ledger.free(place)
   count = if free == 0 { "Full" } else { "{beds_text(free)} left" }
   "{count} as of {time_text(try ledger.heard_at(place))}"

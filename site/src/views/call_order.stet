@@ -61,7 +61,11 @@ view PlaceRow(row: InPlay) {
       </small>
       if tonight.search is some(search)
           and wording.checks_text(@place, search.replies) is some(rules) {
-        <small class="check">"Needs a check: {rules}"</small>
+        if @place.needs.any(need => search.replies.to(need.question) == :declined) {
+          <small class="check">"Needs a check: {rules}"</small>
+        } else {
+          <small>"Not asked yet: {rules}"</small>
+        }
       }
     </div>
     <div class="bar" aria-hidden="true">

@@ -1,5 +1,5 @@
 import test_tabs { BrowserTab, css, open_tab, wait }
-import ../helpers { calling_brendan, couple_placed, heading }
+import ../helpers { calling_brendan, couple_on_foot, couple_placed, heading }
 
 with test_tabs
 
@@ -19,7 +19,7 @@ test "the couple's calls are listed in order, with the reason that each other pl
     "Likely · 20 min on foot",
     "Likely · 32 min on foot",
     "Possible · 20 min on foot",
-    "Needs a check: Sober house",
+    "Not asked yet: Sober house",
   ]
   expect tab.texts(css(".in-play time"))[..3] == ["9:45 pm", "10:30 pm", "11:00 pm"]
   expect tab.texts(css(".set-aside small")) == List.filled(5, "No pets")
@@ -67,4 +67,28 @@ test "doors close as the night goes on" {
   wait(45m + 5s)
   expect tab.count(css(".in-play li")) == 11
   expect reason_for(tab, "St. Brendan's Hall") == "Intake has closed"
+}
+
+test "a declined question marks each place that has a rule about it" {
+  tab = couple_on_foot()
+  tab.click("They'd rather not say")
+  expect tab.count(css(".in-play li")) == 8
+  expect tab.texts(css(".in-play .check")) == [
+    "Needs a check: Up a flight of stairs",
+    "Needs a check: Under 25 only; Up a flight of stairs",
+  ]
+}
+
+test "an unanswered call doesn't hide an earlier count, and is forgotten once they pick up" {
+  tab = couple_placed()
+  for label in ["They're on their way", "Find 1 bed", "On foot", "Yes, stairs are fine"] {
+    tab.click(label)
+  }
+
+  tab.click("No answer")
+  tab.click("Try again: St. Brendan's Hall")
+  expect tab.has_text(css(".why"), "3 beds left as of 9:00 pm, but no answer at 9:00 pm.")
+  tab.click("Not this party")
+  tab.click("They've left")
+  expect tab.is_visible("3 beds left as of 9:00 pm")
 }

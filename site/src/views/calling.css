@@ -27,3 +27,5 @@ blockquote {
   font-size: 1.1rem;
   line-height: 1.35;
 }
+
+.why { margin-block: -.6rem -.3rem; font-size: .9rem }

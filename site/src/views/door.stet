@@ -89,8 +89,8 @@ view CurrentStep(guest: Arrival, next: Step) {
   search = tonight.search else return
 
   // One card serves for both, so that it keeps what's been entered if the place goes out of reach.
-  if next.phone_call() is some((place, trip)) {
-    <CallCard key={place} search={search} id={place} trip={trip}/>
+  if next.phone_call() is some((place, call)) {
+    <CallCard key={place} search={search} id={place} call={call}/>
   }
 
   match next {
