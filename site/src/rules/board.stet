@@ -22,7 +22,7 @@ pub fn Board.new(search: Search?, current: PlaceId?, ledger: Ledger, now: Minute
   var set_aside = List<SetAside>()
   for place in PlaceId.all {
     if calls.any(call => call.place == place) { continue }
-    if party.obstacle(ledger, place.place()) is some(why) {
+    if party.obstacle(ledger, place.details()) is some(why) {
       set_aside.push(SetAside { place, why })
     }
   }
@@ -36,8 +36,8 @@ pub fn Board.new(search: Search?, current: PlaceId?, ledger: Ledger, now: Minute
 // With nobody to go by, the doors are in the order that they close.
 fn for_anyone(ledger: Ledger, now: Minute) -> Board {
   var board = Board { in_play: [], set_aside: [] }
-  for place in PlaceId.all.sorted_by(id => id.place().closes) {
-    if now >= place.place().closes {
+  for place in PlaceId.all.sorted_by(id => id.details().closes) {
+    if now >= place.details().closes {
       board.set_aside.push(SetAside { place, why: :closed })
     } else if ledger.free(place) == 0 {
       board.set_aside.push(SetAside { place, why: :too_few_beds(0) })

@@ -47,12 +47,13 @@ pub Entry is Json
 
 pub fn Event.text(self) -> Text {
   match self {
-    :heard(place, :no_answer) => "{place.place().name} didn't answer."
-    :heard(place, :refused) => "{place.place().name} wouldn't take this party."
-    :heard(place, :beds(0)) => "{place.place().name} was full."
-    :heard(place, :beds(free)) => "{place.place().name} had {beds_text(free)} free."
-    :held(place, party) => "{place.place().name} held {beds_text(party.beds())} for {party.text()}."
-    :released(place, party) => "We gave {beds_text(party.beds())} back to {place.place().name}."
+    :heard(place, :no_answer) => "{place.details().name} didn't answer."
+    :heard(place, :refused) => "{place.details().name} wouldn't take this party."
+    :heard(place, :beds(0)) => "{place.details().name} was full."
+    :heard(place, :beds(free)) => "{place.details().name} had {beds_text(free)} free."
+    :held(place, party) =>
+      "{place.details().name} held {beds_text(party.beds())} for {party.text()}."
+    :released(place, party) => "We gave {beds_text(party.beds())} back to {place.details().name}."
     :split(party) => "A party of {party.text()} chose to split."
     :no_bed(party) => "No bed was held for {party.text()}."
   }

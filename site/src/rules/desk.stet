@@ -20,7 +20,7 @@ pub type Desk {
   pub readonly log: List<Entry> = [],
 }
   // Everyone who has a bed held was due at its door before intake closed.
-  claim every _, hold in @ledger.holds { hold.due < hold.place.place().closes }
+  claim every _, hold in @ledger.holds { hold.due < hold.place.details().closes }
 
 pub Desk is Json
 
@@ -166,7 +166,7 @@ fn Desk.hold(edit self, place: PlaceId, free: Beds, now: Minute) {
   var arrival = @still_looking()
   party = arrival.party
   search = search_for(arrival, now) else fail Refusal.not_now
-  if fit.bar(place.place(), party, search.replies) is not none { fail Refusal.not_allowed_in }
+  if fit.bar(place.details(), party, search.replies) is not none { fail Refusal.not_allowed_in }
   call = ranking.call_to(search, @ledger, place) else fail Refusal.out_of_reach
   if free < party.beds() { fail Refusal.too_few_beds }
 

@@ -49,7 +49,7 @@ pub data Place {
   entrance: Text,
 }
 
-pub fn PlaceId.place(self) -> read Place { places[Int(self)] }
+pub fn PlaceId.details(self) -> read Place { places[Int(self)] }
 
 expect places.map(place => place.id) == PlaceId.all
 expect places.all(place => place.needs.all(fact => fact.rule() is not none))

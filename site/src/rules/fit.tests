@@ -4,7 +4,7 @@ import ./questions { Reply }
 fn bar_at(id: PlaceId, party: Party, gender: Reply = :unasked) -> Bar? {
   var replies = Replies {}
   replies.set(:gender, gender)
-  bar(id.place(), party, replies)
+  bar(id.details(), party, replies)
 }
 
 test "pets and children are barred only where the directory says so" {
@@ -25,8 +25,8 @@ test "a place for women is ruled out by an answer, and not by a refusal to give 
 test "a declined question needs a check, and isn't asked again" {
   var replies = Replies {}
   replies.set(:gender, :declined)
-  expect first_unasked(PlaceId.harbor.place(), replies) == :sober
+  expect first_unasked(PlaceId.harbor.details(), replies) == :sober
   replies.set(:sober, :told(:sober))
-  expect first_unasked(PlaceId.harbor.place(), replies) is none
-  expect checks(PlaceId.harbor.place(), replies) == [:men]
+  expect first_unasked(PlaceId.harbor.details(), replies) is none
+  expect checks(PlaceId.harbor.details(), replies) == [:men]
 }

@@ -48,7 +48,7 @@ pub proof fn favors_likely_near_and_closing(percent: Percent, minutes: Int, spar
 
 // They could get there in time, and nothing that they've said keeps them out.
 pub spec fn is_sound(search: Search, call: Call) -> Bool {
-  place = call.place.place()
+  place = call.place.details()
   gets_there(search, call.trip, place.corner, place.closes)
     and call.trip.arrives < place.closes
     and fit.bar(place, search.party, search.replies) is none
@@ -57,9 +57,9 @@ pub spec fn is_sound(search: Search, call: Call) -> Bool {
 // A call to this place, whatever it said earlier tonight.
 pub fn call_to(search: Search, ledger: Ledger, id: PlaceId) -> Call? {
   claim if result is some(call) { call.place == id and is_sound(search, call) }
-  claim if search.obstacle(ledger, id.place()) is none { result is not none }
+  claim if search.obstacle(ledger, id.details()) is none { result is not none }
 
-  place = id.place()
+  place = id.details()
   if fit.bar(place, search.party, search.replies) is not none { return none }
   trip = try search.trip_to(place.corner, place.closes)
   percent = chance(search, ledger, place)
@@ -71,27 +71,27 @@ pub fn call_to(search: Search, ledger: Ledger, id: PlaceId) -> Call? {
 pub fn calls(search: Search, ledger: Ledger) -> List<Call> {
   claim every call in result { is_sound(search, call) }
   claim every id in PlaceId.all {
-    result.any(call => call.place == id) == (search.obstacle(ledger, id.place()) is none)
+    result.any(call => call.place == id) == (search.obstacle(ledger, id.details()) is none)
   }
 
   claim every i in 1..result.size { result[i - 1].score >= result[i].score }
 
   PlaceId.all
-    .filter(id => search.obstacle(ledger, id.place()) is none)
+    .filter(id => search.obstacle(ledger, id.details()) is none)
     .filter_map(id => call_to(search, ledger, id))
     .sorted_by(call => -call.score)
 }
 
 // Where they'd be, and when, if the place that they're sent to turned them away at its door.
 pub fn turned_away(search: Search, sent: Call) -> Search {
-  claim result.from == sent.place.place().corner and result.now >= sent.trip.arrives
+  claim result.from == sent.place.details().corner and result.now >= sent.trip.arrives
   claim result.refused_by.has(sent.place)
   claim result.party == search.party and result.travel == search.travel
   claim result.replies == search.replies
 
   Search {
     ..search,
-    from: sent.place.place().corner,
+    from: sent.place.details().corner,
     now: sent.trip.arrives + minutes_to_be_turned_away,
     refused_by: search.refused_by + [sent.place],
   }

@@ -24,7 +24,7 @@ test "the first calls go to likely places that close soon" {
   ranked = calls(couple_with_dog(), Ledger())
   expect ranked[..2].map(call => (call.place, call.score))
     == [(:brendan, 51 * 180 * 80), (:boathouse, 50 * 147 * 68)]
-  expect order(couple_with_dog()).all(id => id.place().takes_pets)
+  expect order(couple_with_dog()).all(id => id.details().takes_pets)
 }
 
 test "a place drops off the list in the minute that it goes out of reach" {
@@ -45,8 +45,8 @@ test "what places said earlier changes the order" {
   ledger.hear(:motel, 2, pm(9))
   expect order(couple_with_dog(), ledger)[..2] == [:motel, :boathouse]
   expect not order(couple_with_dog(), ledger).has(:brendan)
-  expect chance(couple_with_dog(pm(9, 44)), ledger, PlaceId.motel.place()) == 95
-  expect chance(couple_with_dog(pm(9, 45)), ledger, PlaceId.motel.place()) == 75
+  expect chance(couple_with_dog(pm(9, 44)), ledger, PlaceId.motel.details()) == 95
+  expect chance(couple_with_dog(pm(9, 45)), ledger, PlaceId.motel.details()) == 75
 }
 
 test "a place that didn't pick up comes back after ten minutes, at half the chance" {
@@ -54,7 +54,7 @@ test "a place that didn't pick up comes back after ten minutes, at half the chan
   ledger.hear_nothing(:boathouse, pm(9))
   expect not order(couple_with_dog(pm(9, 9)), ledger).has(:boathouse)
   expect order(couple_with_dog(pm(9, 10)), ledger).has(:boathouse)
-  expect chance(couple_with_dog(pm(9, 10)), ledger, PlaceId.boathouse.place()) == 25
+  expect chance(couple_with_dog(pm(9, 10)), ledger, PlaceId.boathouse.details()) == 25
 }
 
 test "declining every question leaves the list just as it was" {

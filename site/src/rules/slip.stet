@@ -56,7 +56,7 @@ fn for_no_bed(search: Search) -> Slip? {
 }
 
 fn shelter(search: Search, call: Call) -> Destination {
-  place = call.place.place()
+  place = call.place.details()
   Destination {
     name: place.name,
     corner: place.corner,

@@ -72,7 +72,7 @@ pub fn next_step(arrival: Arrival, ledger: Ledger, now: Minute) -> Step {
   // if it has been answered or declined.
   claim if result is :ask(need, place) {
     arrival.notes.stage == :calling(place)
-      and place.place().needs.has(need)
+      and place.details().needs.has(need)
       and arrival.notes.replies.to(need.question) == :unasked
   }
 
@@ -81,7 +81,7 @@ pub fn next_step(arrival: Arrival, ledger: Ledger, now: Minute) -> Step {
     :looking => :no_bed
     :calling(place) => {
       call = ranking.call_to(search, ledger, place) else return :missed(place)
-      need = fit.first_unasked(place.place(), search.replies) else return :call(call)
+      need = fit.first_unasked(place.details(), search.replies) else return :call(call)
       :ask(need, place)
     }
     :held(id) => {

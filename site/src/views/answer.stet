@@ -75,7 +75,7 @@ view SplitOffer(place: PlaceId, party: Party, free: Beds) {
   if @is_open {
     <SplitDialog
       party={party}
-      title="Who takes the {beds_text(free)} at {place.place().name}?"
+      title="Who takes the {beds_text(free)} at {place.details().name}?"
       first={Party { adults: 1, children: min(party.children, free - 1), pets: party.pets }}
       then={[:hold(place, free)]}
       on.close={@is_open = false}

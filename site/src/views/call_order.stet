@@ -46,7 +46,7 @@ pub view CallOrder() {
 }
 
 view PlaceRow(row: InPlay) {
-  live place = row.place.place()
+  live place = row.place.details()
   live news = wording.news(tonight.ledger, row.place)
 
   <li class.current={@current == row.place}>
@@ -89,7 +89,7 @@ view PlaceRow(row: InPlay) {
 view SetAsideRow(row: SetAside) {
   <li>
     <div class="about">
-      <span>{row.place.place().name}</span>
+      <span>{row.place.details().name}</span>
       <small>{wording.obstacle_text(row.why)}</small>
     </div>
     if @can_choose and row.why.allows_call() { <ChooseButton place={row.place} label="Try again"/> }
@@ -99,7 +99,7 @@ view SetAsideRow(row: SetAside) {
 view ChooseButton(place: PlaceId, label: Str) {
   <button
     class="small"
-    aria-label="{label}: {place.place().name}"
+    aria-label="{label}: {place.details().name}"
     on.click={perform([:choose(place)])}
   >
     {label}

@@ -12,7 +12,7 @@ import ./controls { Card }
 // `call` turns to none if the place goes out of reach during the call. The card stays, so that what
 // they said can still be noted for the next arrival.
 pub view CallCard(search: Search, id: PlaceId, call: Call?) {
-  live place = id.place()
+  live place = id.details()
 
   <Card eyebrow={if call is none { "Too late" } else { "Call now" }} title={@place.name}>
     if call is some(planned) {

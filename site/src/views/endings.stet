@@ -21,10 +21,10 @@ pub view SendCard(guest: Arrival) {
 }
 
 pub view OverdueCard(guest: Arrival, place: PlaceId) {
-  <Card eyebrow="Too late to set out" title="Have they left for {place.place().name}?">
+  <Card eyebrow="Too late to set out" title="Have they left for {place.details().name}?">
     <p class="alert danger" role="alert">
       "If they're still here, don't send them. They can no longer count on getting there before "
-      "intake closes at {time_text(place.place().closes)}."
+      "intake closes at {time_text(place.details().closes)}."
     </p>
     <button class="choice" on.click={release_beds(guest)}>
       "They're still here. Release the beds"

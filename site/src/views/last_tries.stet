@@ -23,7 +23,7 @@ pub view LastTries(guest: Arrival, search: Search) {
   <ul class="tries" aria-label="Before you send them">
     if @retry is some(place) {
       <li>
-        <span>"{place.place().name} is worth another try."</span>
+        <span>"{place.details().name} is worth another try."</span>
         <button class="small" on.click={perform([:choose(place)])}>"Call again"</button>
       </li>
     }

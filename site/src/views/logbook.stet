@@ -9,7 +9,7 @@ import ../tonight
 action ask_to_release(id: Int, hold: Hold) {
   skip if running
 
-  place = hold.place.place()
+  place = hold.place.details()
   is_sure = await dialog.confirm(
     "Give back {beds_text(hold.party.beds())} at {place.name}?",
     detail: "Call {place.phone} to tell them. The beds will count as free for the next arrival.",
@@ -82,7 +82,7 @@ pub view Logbook() {
 }
 
 view HoldRow(hold: Hold, on.release) {
-  live title = "{beds_text(hold.party.beds())} at {hold.place.place().name}"
+  live title = "{beds_text(hold.party.beds())} at {hold.place.details().name}"
 
   <li>
     <div>
