@@ -41,6 +41,20 @@ pub fn Desk.apply(edit self, command: Command, now: Minute) {
     (old @arrival) is some(arrival) and @ledger.free(place) == free - arrival.party.beds()
   }
 
+  claim if succeeds and command is :hold(place, _) {
+    (old @arrival) is some(arrival)
+      and search_for(arrival, now) is some(search)
+      and search.trip_to(place.details().corner, place.details().closes) is not none
+      and any _, hold in @ledger.holds { hold.place == place and hold.party == arrival.party }
+  }
+
+  // A call to one place never changes another's count, or takes away anyone's beds.
+  claim if command is :hold(place, _) | :hear(place, _) {
+    (every other: PlaceId {
+      other == place or @ledger.free(other) == old @ledger.free(other)
+    }) and every id, hold in old @ledger.holds { @ledger.holds.get(id) == hold }
+  }
+
   // Nothing but a call or a release changes a count.
   claim if command is not (:hold(..) | :release(_) | :hear(_, :beds(_))) {
     every place: PlaceId { @ledger.free(place) == old @ledger.free(place) }
@@ -96,6 +110,11 @@ fn Desk.suggest_for(edit self, take arrival: Arrival, now: Minute) {
 }
 
 fn best_call(arrival: Arrival, ledger: Ledger, now: Minute) -> Stage {
+  // The search isn't given up while any place is worth a call.
+  claim if result == :looking and search_for(arrival, now) is some(search) {
+    every place in PlaceId.all { search.obstacle(ledger, place.details()) is not none }
+  }
+
   search = search_for(arrival, now) else return :looking
   best = ranking.calls(search, ledger).first() else return :looking
   :calling(best.place)

@@ -4,8 +4,8 @@ import ./directory { PlaceId }
 import ./ledger { Ledger }
 import ./night { Minute, time_text }
 import ./party { beds_text }
-import ./prospects { Search }
-import ./ranking { Call }
+import ./prospects { Search, gets_there }
+import ./ranking { Call, is_sound }
 import ./step { Step }
 import ./town { Corner, Path }
 import ./travel { Trip }
@@ -20,6 +20,10 @@ pub data Destination {
   trip: Trip,
   entrance: Text,
   checks: Text?,
+}
+
+spec fn Destination.is_in_reach(self, search: Search) -> Bool {
+  gets_there(search, @trip, @corner, @closes)
 }
 
 pub data Slip { promise: Text, first: Destination, fallback: Destination? }
@@ -38,6 +42,9 @@ pub fn for_step(step: Step, search: Search, ledger: Ledger) -> Slip? {
 
 // The fallback is another shelter if one is in reach of the first, and otherwise the warming room.
 fn for_bed(search: Search, ledger: Ledger, sent: Call) -> Slip {
+  claim if is_sound(search, sent) { result.first.is_in_reach(search) }
+  claim if result.fallback is some(second) { second.is_in_reach(ranking.turned_away(search, sent)) }
+
   other = ranking.fallback(search, ledger, sent).map(call => shelter(search, call))
   Slip {
     promise: "{beds_text(search.party.beds())} held for {search.party.text()}",
@@ -48,6 +55,8 @@ fn for_bed(search: Search, ledger: Ledger, sent: Call) -> Slip {
 
 // It's none if they can't reach even the warming room before it closes.
 fn for_no_bed(search: Search) -> Slip? {
+  claim if result is some(written) { written.first.is_in_reach(search) }
+
   Slip {
     promise: "A warm seat for {search.party.text()}, but no bed",
     first: try warming_room(search),
