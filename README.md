@@ -53,8 +53,8 @@ real speed, and **+15 min** skips it ahead.
 
 **Calls favor likely places whose intake closes soon.**
 - Proved: the ranking has every place that's worth a call and no other, best score first. The score
-  rises with the chance of a bed, with a shorter trip (under 70 minutes) and with less time to spare
-  (from 100 minutes down to 2).
+  rises with the chance of a bed. If there's any chance, it also rises with a shorter trip (under 70
+  minutes) and with less time to spare (from 100 minutes down to 2).
 - Only tested: the chances themselves, which are invented, and that the best is the one suggested.
 
 The proofs are about calls that return. That the page doesn't panic is only tested.

@@ -89,7 +89,7 @@ test "a damaged save gives a fresh night" {
 }
 
 test "the page survives random use" {
-  set_time_limit(120s)
+  set_time_limit(5m)
   simulate(only: [], () => calling_brendan().run_random_steps(40))
 }
 

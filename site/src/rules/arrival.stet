@@ -61,7 +61,7 @@ pub fn Arrival.split(edit self, first: Party) -> Bool {
 
 // Takes back the latest split. Returns false if nobody's waiting.
 pub fn Arrival.rejoin(edit self) -> Bool {
-  claim @waiting.size <= old @waiting.size and @gone == old @gone
+  claim @waiting.size <= old @waiting.size and @gone == old @gone and @everyone == old @everyone
 
   other = @waiting.pop() else return false
   @party = Party {
@@ -76,7 +76,7 @@ pub fn Arrival.rejoin(edit self) -> Bool {
 
 // Turns to the next part of the party. Returns false if nobody's waiting.
 pub fn Arrival.move_on(edit self) -> Bool {
-  claim result == not (old @waiting).is_empty()
+  claim result == not (old @waiting).is_empty() and @everyone == old @everyone
 
   next = @waiting.pop() else return false
   @gone.push(@party)

@@ -30,9 +30,14 @@ spec fn Desk.is_together(self) -> Bool {
   @arrival is not some(arrival) or (arrival.is_together() and arrival.party == arrival.everyone)
 }
 
+spec fn Desk.splits(self) -> Int {
+  if @arrival is some(arrival) { arrival.waiting.size + arrival.gone.size } else { 0 }
+}
+
 pub fn Desk.apply(edit self, command: Command, now: Minute) {
   // A party is split only by the command that says they chose to.
   claim if old @is_together() and command is not :split(_) { @is_together() }
+  claim if command is not :split(_) { @splits() <= old @splits() }
 
   // Beds are held only when asked for, and for the whole of the party that's being helped. That
   // leaves the place with exactly that many fewer than it said it had.
