@@ -9,8 +9,7 @@ test "the couple are asked one personal question before the first call" {
   tab.click("Yes, stairs are fine")
   expect heading(tab) == "St. Brendan's Hall"
   expect tab.texts(css(".phone")) == ["555-0114"]
-  expect tab.texts(css(".why"))
-    == ["Likely, going by most nights. They have only 20 min to set out."]
+  expect tab.texts(css(".why")) == ["Odds of a bed: likely. They have only 20 min to set out."]
   expect tab.texts(css(".facts dd")) == ["20 min on foot", "9:20 pm", "9:45 pm"]
   expect tab.has_text(css("blockquote"), "I have 2 adults and 1 pet here")
   expect tab.count(css(".needs-check")) == 0

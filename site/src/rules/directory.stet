@@ -150,7 +150,7 @@ pub const places: List<Place> = [
   Place {
     id: :tannery,
     name: "Tannery Row Cabins",
-    short_name: "Tannery Row",
+    short_name: "Tannery",
     phone: "555-0185",
     corner: corner(12, 7),
     closes: pm(11, 30),

@@ -58,7 +58,7 @@ pub view TravelCard(starts_slow: Bool, chosen: Mode? = none, on.done: Travel) {
 
 pub view QuestionCard(question: Question, reason: Str, chosen: Reply, on.done: Reply) {
   <Card eyebrow="Ask them, if they're willing" title={question.wording}>
-    <p class="muted reason">{reason}</p>
+    <p class="muted">{reason}</p>
     <div class="stack" style.gap=".5rem">
       for fact in question.choices() {
         <button class="choice" aria-pressed={chosen == :told(fact)} on.click={on.done(:told(fact))}>
@@ -70,7 +70,7 @@ pub view QuestionCard(question: Question, reason: Str, chosen: Reply, on.done: R
       </button>
     </div>
     <small class="muted">
-      "Not saying rules nothing out. The place is just marked as needing a check."
+      "Declining never rules a place out. It's just marked as needing a check."
     </small>
   </Card>
 }

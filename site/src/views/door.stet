@@ -97,7 +97,7 @@ view CurrentStep(guest: Arrival, next: Step) {
     :ask(need, place) => <QuestionCard
       key={need.question}
       question={need.question}
-      reason="The next place to call is {place.details().name}. {need.rule() else ""}."
+      reason="This comes up because {place.details().name} is next, and its listing says “{need.rule() else ""}.”"
       chosen={:unasked}
       on.done={perform([:reply(need.question, value)])}
     />

@@ -40,9 +40,9 @@ fn listing_of(place: Place) -> Listing {
 
 pub view Listings() {
   live columns = [
-    data_table.column("name", "Place", width: 270, also_shows: ["address"]),
+    data_table.column("name", "Place", width: 250, also_shows: ["address"]),
     data_table.column("closes", "Intake closes", width: 160, searchable: false),
-    data_table.column("pets", "Pets", filter: true, width: 90, searchable: false),
+    data_table.column("pets", "Pets", filter: true, width: 125, searchable: false),
     data_table.column("children", "Children", filter: true, width: 130, searchable: false),
     data_table.column("rules", "Other rules"),
     data_table.column("free", "Beds free", numeric: true, searchable: false),

@@ -42,5 +42,5 @@ text { text-anchor: middle }
   .current .name { font-size: 23px }
   .house, .mark { scale: 1.3 }
   .unlit .name { display: none }
-  .map :global(div:has(> button) > button:disabled) { display: none }
+  .map :global(div:has(> button) > button:is(:disabled, [aria-disabled="true"])) { display: none }
 }
