@@ -41,6 +41,16 @@ test "a slip has the bus to catch, the last that will do, and a fallback from th
   ]
 }
 
+test "a driver gets the turns, and a taxi's passenger gets the address" {
+  expect slip_to(:motel, :car, pm(9)).first.steps()[..3] == [
+    "Drive 2 blocks north on 5th Ave to Cedar St.",
+    "Drive 6 blocks east on Cedar St, over the bridge, to 11th Ave.",
+    "Drive 2 blocks north on 11th Ave to Alder St.",
+  ]
+  expect slip_to(:motel, :taxi, pm(9)).first.steps()[1]
+    == "Show the voucher, and ask for Alder St & 11th Ave."
+}
+
 test "the last bus that gets there is said to be the last" {
   steps = slip_to(:boathouse, :bus, pm(10)).first.steps()
   expect steps[1].contains("the 10:06 pm bus")

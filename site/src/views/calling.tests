@@ -19,7 +19,7 @@ test "one bed isn't held for two people" {
   expect tab.is_visible("That's 1 bed short.") and not tab.is_visible("They'll hold 2 beds")
   tab.click("Keep them together, and call on")
   expect heading(tab) == "The Boathouse"
-  expect not tab.is_visible("That's 1 bed short.")
+  expect not tab.is_visible("That's 1 bed short.") and tab.is_visible("Only 1 bed left")
 }
 
 test "every kind of no leads to the next call" {
@@ -81,6 +81,13 @@ test "the directions go once it's too late to set out" {
   expect heading(tab) == "Have they left for St. Brendan's Hall?" and tab.count(css(".paper")) == 0
   tab.click("They're still here. Release the beds")
   expect heading(tab) == "The Boathouse"
+}
+
+test "a party that had already left keeps its beds" {
+  tab = couple_placed()
+  wait(21m + 5s)
+  tab.click("They left in time")
+  expect heading(tab) == "Who's at the door?" and tab.is_visible("3 beds left as of 9:00 pm")
 }
 
 test "the next arrival starts with the place that had beds left" {

@@ -18,6 +18,10 @@ test "changing how they travel times the trip again" {
   tab.click("Change: On foot")
   tab.click("Taxi voucher")
   expect tab.texts(css(".facts dd")) == ["17 min by taxi", "9:23 pm", "9:45 pm"]
+  tab.click("Change: Taxi voucher")
+  tab.click(css("input[type=checkbox]"))
+  tab.click("On foot")
+  expect tab.texts(css(".facts dd")) == ["30 min on foot", "9:10 pm", "9:45 pm"]
 }
 
 test "a recount changes the calls, and one that's abandoned doesn't" {

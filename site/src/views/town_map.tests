@@ -18,3 +18,10 @@ test "the route runs from our door to theirs, and the fallback's runs on from th
   expect tab.attribute(css(".first polyline"), "points") == "320,214 320,214 206,214 206,82"
   expect tab.attribute(css(".route.fallback polyline"), "points") == "206,82 206,82 263,82 263,38"
 }
+
+test "a ride is drawn between its own two stops" {
+  tab = calling_brendan()
+  for label in ["Change: On foot", "Bus or on foot", "They're full"] { tab.click(label) }
+  expect tab.attribute(css(".first polyline:not(.walked)"), "points")
+    == "320,258 434,258 548,258 688,258"
+}
