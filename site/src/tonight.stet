@@ -35,8 +35,8 @@ pub live search = if @arrival is some(guest) { search_for(guest, @now) } else { 
 pub live step = @arrival.map(guest => next_step(guest, @ledger, @now))
 pub live board = Board(@search, @step?.place(), @ledger, @now)
 
-pub live handout = if @step is some(next) and @search is some(seeking) {
-  slip.for_step(next, seeking, @ledger)
+pub live handout = if @arrival is some(guest) {
+  slip.for_arrival(guest, @ledger, @now)
 } else {
   none
 }

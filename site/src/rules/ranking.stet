@@ -98,17 +98,24 @@ pub fn turned_away(search: Search, sent: Call) -> Search {
 }
 
 // They get only one more try, so it goes to the likeliest place and not to the most urgent.
-pub fn fallback(search: Search, ledger: Ledger, sent: Call) -> Call? {
-  claim if result is some(call) { is_sound(turned_away(search, sent), call) }
-  claim (result is none) == calls(turned_away(search, sent), ledger).is_empty()
+pub fn fallback(stranded: Search, ledger: Ledger) -> Call? {
+  claim (result is none) == calls(stranded, ledger).is_empty()
+  claim if result is some(call) {
+    is_sound(stranded, call)
+      and stranded.obstacle(ledger, call.place.details()) is none
+      and every other in calls(stranded, ledger) { other.chance <= call.chance }
+  }
 
-  calls(turned_away(search, sent), ledger).min_by(call => (-call.chance, call.trip.arrives))
+  calls(stranded, ledger).min_by(call => (-call.chance, call.trip.arrives))
 }
 
 pub fn trip_to_warming_room(search: Search) -> Trip? {
   claim if result is some(trip) {
     gets_there(search, trip, directory.warming_room, directory.warming_room_closes)
   }
+
+  claim (result is none)
+    == (search.trip_to(directory.warming_room, directory.warming_room_closes) is none)
 
   search.trip_to(directory.warming_room, directory.warming_room_closes)
 }

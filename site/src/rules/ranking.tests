@@ -69,7 +69,7 @@ test "the fallback is timed from the first door, and not from ours" {
   sent = call_to(search, Ledger(), :boathouse) else panic("it's in reach")
   expect order(search).has(:second_wind)
   expect not order(turned_away(search, sent)).has(:second_wind)
-  second = fallback(search, Ledger(), sent) else panic("there's a fallback")
+  second = fallback(turned_away(search, sent), Ledger()) else panic("there's a fallback")
   expect (second.place, second.trip.leaves, second.trip.arrives)
     == (:tannery, pm(10, 12), pm(10, 24))
 }

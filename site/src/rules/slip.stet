@@ -1,12 +1,14 @@
 // The slip of paper that a party takes with them.
+import ./arrival { Arrival }
 import ./buses { Ride }
 import ./directory { PlaceId }
+import ./fit
 import ./ledger { Ledger }
 import ./night { Minute, time_text }
 import ./party { beds_text }
 import ./prospects { Search, gets_there }
-import ./ranking { Call, is_sound }
-import ./step { Step }
+import ./ranking { Call }
+import ./step { next_step, search_for }
 import ./town { Corner, Path }
 import ./travel { Trip }
 import ./wording
@@ -22,8 +24,32 @@ pub data Destination {
   checks: Text?,
 }
 
-spec fn Destination.is_in_reach(self, search: Search) -> Bool {
-  gets_there(search, @trip, @corner, @closes)
+// What's printed about the shelter is the directory's, it would let them in, and the trip gets to
+// the directory's door before the directory's closing time.
+spec fn Destination.leads_to(self, id: PlaceId, search: Search) -> Bool {
+  place = id.details()
+  (@name == place.name and @phone == place.phone and @entrance == place.entrance)
+    and (@corner == place.corner and @closes == place.closes)
+    and @checks == wording.checks_text(place, search.replies)
+    and fit.bar(place, search.party, search.replies) is none
+    and gets_there(search, @trip, place.corner, place.closes)
+}
+
+spec fn Destination.leads_to_warming_room(self, search: Search) -> Bool {
+  (@name == directory.warming_room_name and @phone is none)
+    and (@corner == directory.warming_room and @closes == directory.warming_room_closes)
+    and gets_there(search, @trip, directory.warming_room, directory.warming_room_closes)
+}
+
+// The fallback for people who are as `stranded` says. It's a shelter if any is worth a call, and
+// otherwise the warming room, and there's none only if that's out of reach too.
+spec fn is_fallback(second: Destination?, stranded: Search, ledger: Ledger) -> Bool {
+  if ranking.fallback(stranded, ledger) is some(call) {
+    return second is some(other) and other.leads_to(call.place, stranded)
+  }
+
+  if second is some(room) { return room.leads_to_warming_room(stranded) }
+  ranking.trip_to_warming_room(stranded) is none
 }
 
 pub data Slip { promise: Text, first: Destination, fallback: Destination? }
@@ -31,32 +57,46 @@ pub data Slip { promise: Text, first: Destination, fallback: Destination? }
 pub const last_resort =
   "If you're stuck, call the night outreach van on {directory.outreach_phone}."
 
-// The slip that a step hands out, if it's one that does.
-pub fn for_step(step: Step, search: Search, ledger: Ledger) -> Slip? {
-  match step {
+// The slip for the party that's being helped, if their step is one that hands out a slip.
+pub fn for_arrival(arrival: Arrival, ledger: Ledger, now: Minute) -> Slip? {
+  spec step = next_step(arrival, ledger, now)
+  claim if step is not (:send(_) | :no_bed) { result is none }
+  claim if step is :send(sent) {
+    search_for(arrival, now) is some(search)
+      and result is some(written)
+      and written.first.trip == sent.trip
+      and written.first.leads_to(sent.place, search)
+      and is_fallback(written.fallback, ranking.turned_away(search, sent), ledger)
+  }
+
+  claim if step == :no_bed and search_for(arrival, now) is some(search) {
+    if result is some(written) {
+      written.first.leads_to_warming_room(search) and written.fallback is none
+    } else {
+      ranking.trip_to_warming_room(search) is none
+    }
+  }
+
+  search = try search_for(arrival, now)
+  match next_step(arrival, ledger, now) {
     :send(call) => for_bed(search, ledger, call)
     :no_bed => for_no_bed(search)
     else => none
   }
 }
 
-// The fallback is another shelter if one is in reach of the first, and otherwise the warming room.
 fn for_bed(search: Search, ledger: Ledger, sent: Call) -> Slip {
-  claim if is_sound(search, sent) { result.first.is_in_reach(search) }
-  claim if result.fallback is some(second) { second.is_in_reach(ranking.turned_away(search, sent)) }
-
-  other = ranking.fallback(search, ledger, sent).map(call => shelter(search, call))
+  stranded = ranking.turned_away(search, sent)
+  other = ranking.fallback(stranded, ledger).map(call => shelter(search, call))
   Slip {
     promise: "{beds_text(search.party.beds())} held for {search.party.text()}",
     first: shelter(search, sent),
-    fallback: if other is none { warming_room(ranking.turned_away(search, sent)) } else { other },
+    fallback: if other is none { warming_room(stranded) } else { other },
   }
 }
 
 // It's none if they can't reach even the warming room before it closes.
 fn for_no_bed(search: Search) -> Slip? {
-  claim if result is some(written) { written.first.is_in_reach(search) }
-
   Slip {
     promise: "A warm seat for {search.party.text()}, but no bed",
     first: try warming_room(search),

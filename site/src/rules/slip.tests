@@ -65,3 +65,14 @@ test "nobody is sent to the warming room either, if it will have closed" {
   expect for_no_bed(couple(:foot, am(5, 39)))?.first.trip.arrives == am(5, 55)
   expect for_no_bed(couple(:foot, am(5, 40))) is none
 }
+
+test "the closing time on a slip is the directory's, after midnight too" {
+  // County is 10 blocks away by the north bridge, so a car takes 14 minutes with the parking.
+  search = Search { ..couple(:car, pm(9)), party: Party { adults: 2 } }
+  sent = ranking.call_to(search, Ledger(), :county) else panic("it's in reach")
+  expect for_bed(search, Ledger(), sent).text().lines()[..3] == [
+    "County Night Shelter, Dock St & 12th Ave · 555-0100",
+    "2 beds held for 2 adults.",
+    "Leave by 1:41 am. Intake closes at 2:00 am.",
+  ]
+}
