@@ -67,8 +67,9 @@ The proofs are about calls that return. That the page doesn't panic is only test
   comes back after ten minutes. Any of them can be tried again by hand.
 - Nobody is asked to walk for more than 45 minutes. A slow walk is assumed for children, unless it's
   unticked, and for anyone who says they need a step-free place. Pets may ride the bus.
-- The fallback is the likeliest shelter in reach of the first, or else the warming room. No bed is
-  held there, and the slip says so. If neither is in reach, it has only the outreach van's number.
+- "Leave by" covers the fallback too. That's the likeliest shelter that they could still reach if they
+  left at that time and spent ten minutes at the first door, or else the warming room. No bed is held
+  there, and the slip says so. If neither is in reach, it has only the outreach van's number.
 - The night is saved in this browser until its clock reaches 6 am. Personal answers are erased from
   the save when the party leaves, though Undo can bring them back until the page is closed.
 - Tabs share one night, but a browser has no lock on its storage. If two save within a few

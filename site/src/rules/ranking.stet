@@ -82,17 +82,19 @@ pub fn calls(search: Search, ledger: Ledger) -> List<Call> {
     .sorted_by(call => -call.score)
 }
 
-// Where they'd be, and when, if the place that they're sent to turned them away at its door.
+// Where they'd be, and when, if the place that they're sent to turned them away at its door. The
+// slip lets them put off leaving, so this is for the latest that they could get there.
 pub fn turned_away(search: Search, sent: Call) -> Search {
-  claim result.from == sent.place.details().corner and result.now >= sent.trip.arrives
-  claim result.refused_by.has(sent.place)
+  claim result.from == sent.place.details().corner
+  claim result.now == sent.trip.latest_arrival + 10
+  claim result.refused_by == search.refused_by + [sent.place]
   claim result.party == search.party and result.travel == search.travel
   claim result.replies == search.replies
 
   Search {
     ..search,
     from: sent.place.details().corner,
-    now: sent.trip.arrives + minutes_to_be_turned_away,
+    now: sent.trip.latest_arrival + minutes_to_be_turned_away,
     refused_by: search.refused_by + [sent.place],
   }
 }

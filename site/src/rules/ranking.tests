@@ -64,12 +64,12 @@ test "declining every question leaves the list just as it was" {
 }
 
 test "the fallback is timed from the first door, and not from ours" {
-  // They reach the Boathouse at 10:02 and leave it at 10:12, too late for Second Wind.
+  // They may reach the Boathouse as late as 10:25 and leave it at 10:35, too late for Second Wind.
   search = couple_with_dog(pm(9, 30))
   sent = call_to(search, Ledger(), :boathouse) else panic("it's in reach")
   expect order(search).has(:second_wind)
   expect not order(turned_away(search, sent)).has(:second_wind)
   second = fallback(turned_away(search, sent), Ledger()) else panic("there's a fallback")
   expect (second.place, second.trip.leaves, second.trip.arrives)
-    == (:tannery, pm(10, 12), pm(10, 24))
+    == (:tannery, pm(10, 35), pm(10, 47))
 }

@@ -9,6 +9,7 @@ import ./party { beds_text }
 import ./prospects { Search, gets_there }
 import ./ranking { Call }
 import ./step { next_step, search_for }
+import ./timing { can_arrive }
 import ./town { Corner, Path }
 import ./travel { Trip }
 import ./wording
@@ -22,6 +23,7 @@ pub data Destination {
   trip: Trip,
   entrance: Text,
   checks: Text?,
+  is_fallback: Bool = false,
 }
 
 // What's printed about the shelter is the directory's, it would let them in, and the trip gets to
@@ -69,6 +71,18 @@ pub fn for_arrival(arrival: Arrival, ledger: Ledger, now: Minute) -> Slip? {
       and is_fallback(written.fallback, ranking.turned_away(search, sent), ledger)
   }
 
+  // Whenever they set out, up to "Leave by", they're in time for the first door, and can spend ten
+  // minutes there and still set out for the fallback by the time that the slip gives.
+  claim if result is some(written) {
+    trip = written.first.trip
+    every start in now..=trip.leave_by {
+      can_arrive(trip.route.timing(trip.travel), start, written.first.closes - 5)
+        and if written.fallback is some(second) {
+          can_arrive(trip.route.timing(trip.travel), start, second.trip.leave_by - 10)
+        }
+    }
+  }
+
   claim if step == :no_bed and search_for(arrival, now) is some(search) {
     if result is some(written) {
       written.first.leads_to_warming_room(search) and written.fallback is none
@@ -88,10 +102,11 @@ pub fn for_arrival(arrival: Arrival, ledger: Ledger, now: Minute) -> Slip? {
 fn for_bed(search: Search, ledger: Ledger, sent: Call) -> Slip {
   stranded = ranking.turned_away(search, sent)
   other = ranking.fallback(stranded, ledger).map(call => shelter(search, call))
+  second = if other is none { warming_room(stranded) } else { other }
   Slip {
     promise: "{beds_text(search.party.beds())} held for {search.party.text()}",
     first: shelter(search, sent),
-    fallback: if other is none { warming_room(stranded) } else { other },
+    fallback: second.map(to => Destination { ..to, is_fallback: true }),
   }
 }
 
@@ -142,7 +157,7 @@ pub fn Destination.steps(self) -> List<Text> {
       "Show the voucher, and ask for {@corner.text()}.",
     ]
     :bus(to_stop, ride, from_stop) =>
-      turns("Go", to_stop) + bus_steps(@trip, ride) + turns("Go", from_stop)
+      turns("Go", to_stop) + @bus_steps(ride) + turns("Go", from_stop)
   }
 
   way + [@entrance]
@@ -152,18 +167,21 @@ fn turns(verb: Str, path: Path) -> List<Text> {
   path.stretches().map(stretch => "{verb} {stretch.text()}.")
 }
 
-fn bus_steps(trip: Trip, ride: Ride) -> List<Text> {
-  timing = trip.route.timing(trip.travel)
-  first = timing.boarding(trip.leaves) else panic("a trip by bus has a bus to catch")
-  last = timing.boarding(trip.leave_by) else panic("a trip still works at its leave_by")
-  warning = if last == first {
+fn Destination.bus_steps(self, ride: Ride) -> List<Text> {
+  timing = @trip.route.timing(@trip.travel)
+  first = timing.boarding(@trip.leaves) else panic("a trip by bus has a bus to catch")
+  last = timing.boarding(@trip.leave_by) else panic("a trip still works at its leave_by")
+
+  // Nobody knows when they'll set out for a fallback, so it names no bus but the last.
+  which = if @is_fallback { "next" } else { time_text(first) }
+  warning = if last == first and not @is_fallback {
     "No later one gets you there in time."
   } else {
     "The last one that gets you there in time is at {time_text(last)}."
   }
 
   [
-    "At {ride.start().text()}, take the {time_text(first)} bus {ride.line.number} toward "
+    "At {ride.start().text()}, take the {which} bus {ride.line.number} toward "
       + "{ride.terminus().text()}. {warning}",
     "Ride {ride.stop_count().with_noun("stop", "stops")}, and get off at {ride.end().text()}.",
   ]

@@ -76,3 +76,15 @@ test "the closing time on a slip is the directory's, after midnight too" {
     "Leave by 1:41 am. Intake closes at 2:00 am.",
   ]
 }
+
+test "the fallback still works for a party that waits until the time to leave by" {
+  // Leaving at 9:20, they're turned away at 9:50. The Boathouse had to be set out for by 9:36.
+  written = slip_to(:brendan, :bus, pm(9))
+  expect (written.first.trip.leave_by, written.first.trip.latest_arrival) == (pm(9, 20), pm(9, 40))
+  second = written.fallback else panic("there's a fallback")
+  expect second.name == "Tannery Row Cabins"
+  expect (second.trip.leaves, second.trip.leave_by) == (pm(9, 50), pm(10, 25))
+  expect second.steps()[1]
+    == "At Foundry St & 3rd Ave, take the next bus 12 toward Foundry St & 13th Ave. "
+      + "The last one that gets you there in time is at 10:43 pm."
+}

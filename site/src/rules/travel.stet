@@ -81,8 +81,16 @@ pub fn Route.mode(self) -> Mode {
   }
 }
 
-// A route that's taken at a certain time. `leave_by` is the last minute at which it still works.
-pub data Trip { route: Route, travel: Travel, leaves: Minute, arrives: Minute, leave_by: Minute }
+// A route that's taken at a certain time. `leave_by` is the last minute at which it still works,
+// and `latest_arrival` is when it ends if they wait until then.
+pub data Trip {
+  route: Route,
+  travel: Travel,
+  leaves: Minute,
+  arrives: Minute,
+  leave_by: Minute,
+  latest_arrival: Minute,
+}
 
 pub fn Trip.minutes(self) -> Int { @arrives - @leaves }
 pub fn Trip.minutes_to_spare(self) -> Int { @leave_by - @leaves }
@@ -91,9 +99,9 @@ pub fn Trip.minutes_to_spare(self) -> Int { @leave_by - @leaves }
 pub spec fn is_in_time(trip: Trip, deadline: Int) -> Bool {
   timed = trip.route.timing(trip.travel)
   trip.leaves <= trip.leave_by
-    and trip.arrives <= deadline
+    and trip.arrives <= trip.latest_arrival <= deadline
     and can_arrive(timed, trip.leaves, trip.arrives)
-    and can_arrive(timed, trip.leave_by, deadline)
+    and can_arrive(timed, trip.leave_by, trip.latest_arrival)
 }
 
 fn Route.trip(self, travel: Travel, leaves: Minute, deadline: Minute) -> Trip? {
@@ -108,7 +116,9 @@ fn Route.trip(self, travel: Travel, leaves: Minute, deadline: Minute) -> Trip? {
   timed = @timing(travel)
   arrives = try timed.arrival(leaves)
   if arrives > deadline { return none }
-  Trip { route: self, travel, leaves, arrives, leave_by: try timed.last_start(deadline) }
+  leave_by = try timed.last_start(deadline)
+  latest_arrival = try timed.arrival(leave_by)
+  Trip { route: self, travel, leaves, arrives, leave_by, latest_arrival }
 }
 
 // The trip that arrives soonest, if any arrives by the deadline.
