@@ -21,6 +21,10 @@ pub type Desk {
 }
   // Everyone who has a bed held was due at its door before intake closed.
   claim every _, hold in @ledger.holds { hold.due < hold.place.details().closes }
+  // A party that's told it has beds does have a hold, and it's for all of them.
+  claim if @arrival is some(arrival) and arrival.notes.stage is :held(id) {
+    @ledger.holds.get(id)?.party == arrival.party
+  }
 
 pub Desk is Json
 
@@ -34,10 +38,37 @@ spec fn Desk.splits(self) -> Int {
   if @arrival is some(arrival) { arrival.waiting.size + arrival.gone.size } else { 0 }
 }
 
+// Someone is being helped, and has no beds yet.
+spec fn Desk.is_looking(self) -> Bool {
+  @arrival is some(arrival) and arrival.notes.stage is not :held(_)
+}
+
+// The place has a bed for each of them and would let them in, and they can get there in time.
+spec fn Desk.may_hold(self, id: PlaceId, free: Beds, now: Minute) -> Bool {
+  place = id.details()
+  @is_looking()
+    and @arrival is some(arrival)
+    and search_for(arrival, now) is some(search)
+    and free >= arrival.party.adults + arrival.party.children
+    and fit.bar(place, arrival.party, arrival.notes.replies) is none
+    and search.trip_to(place.corner, place.closes) is not none
+}
+
 pub fn Desk.apply(edit self, command: Command, now: Minute) {
   // A party is split only by the command that says they chose to.
   claim if old @is_together() and command is not :split(_) { @is_together() }
   claim if command is not :split(_) { @splits() <= old @splits() }
+
+  // A command that's refused changes nothing.
+  claim if fails { identical(self, old self) }
+
+  // A hold is accepted exactly when it's allowed, and so is a count or a release.
+  claim if command is :hold(place, free) { succeeds == old @may_hold(place, free, now) }
+  claim if command is :hear(..) { succeeds == old @is_looking() }
+  claim if command is :release(id) { succeeds == (old @ledger.holds).has(id) }
+
+  // The count that was heard is the count that's kept.
+  claim if succeeds and command is :hear(place, :beds(free)) { @ledger.free(place) == free }
 
   // Beds are held only when asked for, and for the whole of the party that's being helped. That
   // leaves the place with exactly that many fewer than it said it had.
@@ -46,11 +77,25 @@ pub fn Desk.apply(edit self, command: Command, now: Minute) {
     (old @arrival) is some(arrival) and @ledger.free(place) == free - arrival.party.beds()
   }
 
+  // It makes one new hold, which is the one that their slip is written from.
   claim if succeeds and command is :hold(place, _) {
-    (old @arrival) is some(arrival)
-      and search_for(arrival, now) is some(search)
-      and search.trip_to(place.details().corner, place.details().closes) is not none
-      and any _, hold in @ledger.holds { hold.place == place and hold.party == arrival.party }
+    @arrival?.notes.stage is some(:held(id))
+      and not (old @ledger.holds).has(id)
+      and @ledger.holds.size == old @ledger.holds.size + 1
+      and @ledger.holds.get(id) is some(hold)
+      and (hold.place == place and hold.guest == @guests)
+      and (hold.party == old @arrival?.party and hold.party == @arrival?.party)
+  }
+
+  // A release ends the hold that was named and no other, and gives back just that hold's beds.
+  claim if command is :release(id) and (old @ledger.holds).get(id) is some(hold) {
+    @ledger.free(hold.place) == (old @ledger.free(hold.place) else 0) + hold.party.beds()
+      and (every other: PlaceId {
+        other == hold.place or @ledger.free(other) == old @ledger.free(other)
+      })
+      and every other: Int {
+        @ledger.holds.get(other) == if other == id { none } else { (old @ledger.holds).get(other) }
+      }
   }
 
   // A call to one place never changes another's count, or takes away anyone's beds.
@@ -213,7 +258,8 @@ fn Desk.release(edit self, id: Int, now: Minute) {
   var arrival = @arrival else return
   if arrival.notes.stage != :held(id) { return }
   arrival.notes.refused_by.push(hold.place)
-  @suggest_for(arrival, now)
+  arrival.notes.stage = best_call(arrival, @ledger, now)
+  @arrival = arrival
 }
 
 fn Desk.split(edit self, first: Party, now: Minute) {

@@ -82,3 +82,20 @@ test "any night keeps a true count, and can be saved" (given: List<(Command, u8)
 
   expect json.try_decode<Desk>(json.encode(desk)) == desk
 }
+
+test "a release gives back the hold that was named, among several" {
+  released = each(1, 2, 3)
+  var desk = Desk()
+  for adults in 1..=3 {
+    desk = desk.after(
+      [:welcome(Party { adults }), :travel(Travel { mode: :car }), :hold(:annex, 10), :finish],
+      pm(9),
+    )
+  }
+
+  // Each hold's number is also its count of beds, and the last one left 7.
+  desk.apply(:release(released), pm(9))
+  expect desk.ledger.free(:annex) == 7 + released
+  expect desk.ledger.holds.keys().sorted() == [1, 2, 3].filter(id => id != released)
+  expect desk.apply(:release(released), pm(9)) fails :not_now
+}

@@ -57,7 +57,9 @@ pub spec fn is_sound(search: Search, call: Call) -> Bool {
 // A call to this place, whatever it said earlier tonight.
 pub fn call_to(search: Search, ledger: Ledger, id: PlaceId) -> Call? {
   claim if result is some(call) { call.place == id and is_sound(search, call) }
-  claim if search.obstacle(ledger, id.details()) is none { result is not none }
+  claim (result is not none)
+    == (fit.bar(id.details(), search.party, search.replies) is none
+      and search.trip_to(id.details().corner, id.details().closes) is not none)
 
   place = id.details()
   if fit.bar(place, search.party, search.replies) is not none { return none }

@@ -55,3 +55,26 @@ test "releasing the beds of a party that's still here takes their directions awa
   tab.click("The door")
   expect heading(tab) == "The Boathouse"
 }
+
+test "each row releases its own beds" {
+  tab = couple_placed()
+  for label in ["They're on their way", "Find 1 bed", "On foot", "Call: The Boathouse"] {
+    tab.click(label)
+  }
+
+  for label in ["4 beds free", "They'll hold 1 bed", "They're on their way"] { tab.click(label) }
+  for label in ["More adults", "More adults", "Find 3 beds", "On foot", "Call: Open Door Annex"] {
+    tab.click(label)
+  }
+
+  for label in ["6 beds free", "They'll hold 3 beds", "Tonight"] { tab.click(label) }
+  tab.click("Release 1 bed at The Boathouse")
+  tab.click(css("dialog button", text: "Release"))
+  expect tab.texts(css(".holds strong"))
+    == ["3 beds at Open Door Annex", "2 beds at St. Brendan's Hall"]
+  expect tab.texts(css(".stats dd")) == ["3", "5", "0"]
+
+  // The third party is still at the door, and it's their own hold that the slip gives back.
+  for label in ["The door", "They won't go. Release the beds", "Tonight"] { tab.click(label) }
+  expect tab.texts(css(".holds strong")) == ["2 beds at St. Brendan's Hall"]
+}
