@@ -58,6 +58,13 @@ pub fn Replies.set(edit self, question: Question, reply: Reply) {
 // "someone doesn't" may not, so that's asked again if it matters. Nobody who has declined is asked
 // a second time.
 pub fn Replies.for_some(take self) -> Replies {
+  claim every question: Question {
+    result.to(question) == match @to(question) {
+      :told(:step_free | :any_gender | :other_ages | :not_sober | :no_id) => :unasked
+      else => @to(question)
+    }
+  }
+
   var kept = self
   kept.given.retain((_, reply) => not (reply is :told(fact) and fact.rule() is none))
   kept
@@ -65,6 +72,10 @@ pub fn Replies.for_some(take self) -> Replies {
 
 // What's still known once someone has joined the party.
 pub fn Replies.for_more(take self) -> Replies {
+  claim every question: Question {
+    result.to(question) == if @to(question) == :declined { :declined } else { :unasked }
+  }
+
   var kept = self
   kept.given.retain((_, reply) => reply == :declined)
   kept

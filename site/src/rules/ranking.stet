@@ -3,6 +3,7 @@ import ./directory { Percent, Place, PlaceId }
 import ./fit
 import ./ledger { Ledger }
 import ./prospects { Search, gets_there }
+import ./questions { Question, Replies }
 import ./travel { Trip }
 
 // A count of free beds is trusted less once it's this old.
@@ -82,6 +83,26 @@ pub fn calls(search: Search, ledger: Ledger) -> List<Call> {
     .filter(id => search.obstacle(ledger, id.details()) is none)
     .filter_map(id => call_to(search, ledger, id))
     .sorted_by(call => -call.score)
+}
+
+// Declining a question that hadn't been asked changes neither a place's score nor whether it's
+// worth a call.
+pub proof fn declining_moves_no_call(
+  search: Search,
+  replies: Replies,
+  ledger: Ledger,
+  id: PlaceId,
+) {
+  require every question: Question {
+    replies.to(question) == search.replies.to(question)
+      or (search.replies.to(question) == :unasked and replies.to(question) == :declined)
+  }
+
+  spec declined = Search { ..search, replies }
+  claim call_to(declined, ledger, id) == call_to(search, ledger, id)
+  claim declined.obstacle(ledger, id.details()) == search.obstacle(ledger, id.details())
+
+  prove fit.checks(id.details(), replies) == fit.checks(id.details(), search.replies)
 }
 
 // Where they'd be, and when, if the place that they're sent to turned them away at its door. The

@@ -46,6 +46,7 @@ pub fn search_for(arrival: Arrival, now: Minute) -> Search? {
       and search.now == now
       and arrival.notes.travel == search.travel
       and search.replies == arrival.notes.replies
+      and search.refused_by == arrival.notes.refused_by
   }
 
   Search {

@@ -32,6 +32,8 @@ pub fn script(party: Party, already_held: Int) -> Text {
 
 // The place's rules that need a check, or none if there aren't any.
 pub fn checks_text(place: Place, replies: Replies) -> Text? {
+  claim (result is none) == place.needs.all(need => replies.to(need.question) is :told(_))
+
   rules_text(fit.checks(place, replies))
 }
 

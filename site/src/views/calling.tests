@@ -69,10 +69,25 @@ test "the slip has the way there, and a fallback that's timed from that door" {
   expect (tab.copied() else "").starts_with("St. Brendan's Hall, Birch St & 3rd Ave · 555-0114\n")
 }
 
-test "a declined question still needs a check on the slip" {
+test "any question that's declined needs a check on the call, the list, the slip and its copy" {
+  (place, rule) = each(
+    ("St. Brendan's Hall", "Up a flight of stairs"),
+    ("Marigold House", "Women only"),
+    ("Hawthorn Court", "55 and over only"),
+    ("Second Wind", "Sober house"),
+    ("Tannery Row Cabins", "Photo ID required"),
+  )
+
   tab = couple_on_foot()
-  for label in ["They'd rather not say", "2 beds free", "They'll hold 2 beds"] { tab.click(label) }
-  expect tab.texts(css(".paper > .check")) == ["Needs a check: Up a flight of stairs."]
+  if place != "St. Brendan's Hall" { tab.click("Call: {place}") }
+  tab.click("They'd rather not say")
+  expect heading(tab) == place and tab.count(css(".in-play li")) == 8
+  expect tab.texts(css(".needs-check strong")) == ["Needs a check: {rule}."]
+  expect tab.texts(css(".current .check")) == ["Needs a check: {rule}"]
+  for label in ["2 beds free", "They'll hold 2 beds", "Copy as a message"] { tab.click(label) }
+  expect tab.texts(css(".paper > .check")) == ["Needs a check: {rule}."]
+  (first_half, _) = (tab.copied() else "").cut_text("If that falls through")
+  expect first_half.contains("Needs a check: {rule}.")
 }
 
 test "the directions go once it's too late to set out" {
