@@ -67,8 +67,18 @@ pub fn skip_ahead() {
   @store.change(saved => saved.clock.minutes_skipped += skip_minutes)
 }
 
-// Carries out all of the commands or none of them, and tells the coordinator if it's none.
+// Carries out any commands but a split.
 pub fn perform(all: [Command]) -> ignorable Bool {
+  proved require all.all(command => command is not :split(_))
+
+  carry_out(all)
+}
+
+// Carries out commands that split a party. app.stet says who may call it.
+pub fn split_by_choice(all: [Command]) { _ = carry_out(all) }
+
+// Does all of the commands or none of them, and tells the coordinator if it's none.
+fn carry_out(all: [Command]) -> Bool {
   // The clock is read again here, since a device that has slept may not have ticked yet.
   at = Clock.now()
   @moment = at

@@ -76,6 +76,37 @@ pub fn Desk.apply(edit self, command: Command, now: Minute) {
   claim if old @is_together() and command is not :split(_) { @is_together() }
   claim if command is not :split(_) { @splits() <= old @splits() }
 
+  // Only these commands change who's in which group.
+  claim if command is not (:welcome(_) | :recount(_) | :split(_) | :rejoin | :finish) {
+    @arrival?.party == old @arrival?.party and @arrival?.waiting == old @arrival?.waiting
+  }
+
+  // A new arrival can't push out the last, and a recount can't lose a group that's waiting.
+  claim if command is :welcome(_) { succeeds == (old @arrival is none) }
+  claim if command is :recount(_) { succeeds == (old @is_looking() and old @is_together()) }
+  claim if succeeds and command is :welcome(party) | :recount(party) { @arrival?.party == party }
+
+  // A split is the one that they chose, and those who wait aren't asked what they've declined.
+  claim if command is :split(first) and (old @arrival) is some(before) {
+    succeeds == (old @is_looking() and before.party.without(first) is not none)
+      and if succeeds {
+        @arrival is some(after)
+          and after.party == first
+          and after.waiting.last() is some(rest)
+          and after.waiting == before.waiting + [rest]
+          and rest.party == before.party.without(first)
+          and every question: Question {
+            (rest.replies.to(question) == :declined) == (old @reply_to(question) == :declined)
+          }
+      }
+  }
+
+  // When a group leaves, the next is helped. The arrival, with its replies, goes with the last one.
+  claim if command is :finish and (old @arrival) is some(before) {
+    @arrival?.party == before.waiting.last()?.party
+      and @arrival?.notes.replies == before.waiting.last()?.replies
+  }
+
   // A command that's refused changes nothing.
   claim if fails { identical(self, old self) }
 
@@ -194,8 +225,17 @@ pub fn Desk.apply(edit self, command: Command, now: Minute) {
 
 // The desk as it would be after several commands.
 pub fn Desk.after(self, all: [Command], now: Minute) -> Desk {
+  claim if succeeds and all.all(command => command is not :split(_)) {
+    result.splits() <= @splits()
+  }
+
   var next = self
-  for command in all { next.apply(command, now) }
+  for at, command in all {
+    invariant if all[..at].all(done => done is not :split(_)) { next.splits() <= @splits() }
+
+    next.apply(command, now)
+  }
+
   next
 }
 

@@ -13,6 +13,8 @@ pub view AnswerForm(place: PlaceId, party: Party, is_in_reach: Bool) {
 
   // A count is worth remembering even if this party isn't going there.
   fn move_on(command: Command) {
+    proved require command is not :split(_)
+
     perform(if @free is some(beds) { [:hear(place, :beds(beds)), command] } else { [command] })
   }
 

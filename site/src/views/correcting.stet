@@ -7,6 +7,8 @@ import ./party_bar { Correction }
 
 pub view Correcting(guest: Arrival, answer: Correction, on.close) {
   fn change(command: Command) {
+    proved require command is not :split(_)
+
     on.close()
     tonight.perform([command])
   }

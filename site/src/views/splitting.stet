@@ -21,7 +21,7 @@ pub view SplitDialog(party: Party, title: Str, first: Party, then: [Command] = [
   fn confirm() {
     all = @commands
     on.close()
-    tonight.perform(all)
+    tonight.split_by_choice(all)
   }
 
   <dialog.Dialog aria-label={title} on.close={on.close()}>

@@ -14,7 +14,7 @@ test "looking at a split and backing out changes nothing" {
   tab = offered_one_bed()
   expect tab.texts(css(".groups dd")) == ["1 adult and 1 pet", "1 adult"]
   expect tab.is_focused("Stay together")
-  tab.press("escape")
+  if each(true, false) { tab.press("escape") } else { tab.click("Stay together") }
   expect heading(tab) == "St. Brendan's Hall" and tab.is_visible("Change: 2 adults and 1 pet")
   expect tab.count(css(".waiting")) == 0
 }
