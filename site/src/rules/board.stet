@@ -12,6 +12,26 @@ pub data Board { in_play: List<InPlay>, set_aside: List<SetAside> }
 
 // `current` is the place that the present step is about. It stays first while it can be reached.
 pub fn Board.new(search: Search?, current: PlaceId?, ledger: Ledger, now: Minute) -> Board {
+  // Each trip that's listed is in time, and each place that's worth a call is listed.
+  claim if search is some(seeking) {
+    every row in result.in_play {
+      row.call is some(call) and call.place == row.place and ranking.is_sound(seeking, call)
+    }
+  }
+
+  claim if search is some(seeking) {
+    every place in PlaceId.all {
+      if seeking.obstacle(ledger, place.details()) is none {
+        result.in_play.any(row => row.place == place)
+      }
+    }
+  }
+
+  // A place is set aside only for the reason that's given.
+  claim if search is some(seeking) {
+    every row in result.set_aside { seeking.obstacle(ledger, row.place.details()) == row.why }
+  }
+
   party = search else return for_anyone(ledger, now)
   var calls = ranking.calls(party, ledger)
   if current is some(place) and ranking.call_to(party, ledger, place) is some(call) {
@@ -19,8 +39,15 @@ pub fn Board.new(search: Search?, current: PlaceId?, ledger: Ledger, now: Minute
     calls.insert(0, call)
   }
 
+  prove every call in calls { ranking.is_sound(party, call) }
+  prove every place in PlaceId.all {
+    if party.obstacle(ledger, place.details()) is none { calls.any(call => call.place == place) }
+  }
+
   var set_aside = List<SetAside>()
   for place in PlaceId.all {
+    invariant every row in set_aside { party.obstacle(ledger, row.place.details()) == row.why }
+
     if calls.any(call => call.place == place) { continue }
     if party.obstacle(ledger, place.details()) is some(why) {
       set_aside.push(SetAside { place, why })

@@ -8,6 +8,7 @@ import ./fit
 import ./ledger { Beds, Hold, Ledger }
 import ./night { Minute }
 import ./party { Party }
+import ./prospects { Search }
 import ./questions { Fact, Question, Reply }
 import ./ranking
 import ./step { search_for }
@@ -195,6 +196,24 @@ pub fn Desk.apply(edit self, command: Command, now: Minute) {
     @arrival?.notes.stage == :calling(place)
   }
 
+  // After each of these, the call that's suggested is the best that there is.
+  claim if succeeds
+      and command is :travel(_) | :hear(..) | :pass_over(_) | :recount(_) | :split(_)
+      and @arrival is some(arrival)
+      and search_for(arrival, now) is some(search) {
+    is_best(arrival.notes.stage, search, @ledger)
+  }
+
+  // It's remembered that a place said no, was skipped or didn't answer.
+  claim if succeeds and command is :pass_over(place) | :hear(place, :refused) {
+    @arrival is some(arrival) and arrival.notes.refused_by.has(place)
+  }
+
+  claim if succeeds and command is :hear(place, :no_answer) { @ledger.unanswered_at(place) == now }
+
+  // Trips are timed by the way of traveling that they gave.
+  claim if succeeds and command is :travel(way) { @arrival?.notes.travel == way }
+
   match command {
     :welcome(party) => @welcome(party)
     :recount(party) => @recount(party, now)
@@ -253,11 +272,20 @@ fn Desk.suggest_for(edit self, take arrival: Arrival, now: Minute) {
   @arrival = next
 }
 
-fn best_call(arrival: Arrival, ledger: Ledger, now: Minute) -> Stage {
-  // The search isn't given up while any place is worth a call.
-  claim if result == :looking and search_for(arrival, now) is some(search) {
-    every place in PlaceId.all { search.obstacle(ledger, place.details()) is not none }
+// The stage is the call with the best score, and the search isn't given up while there's any.
+spec fn is_best(stage: Stage, search: Search, ledger: Ledger) -> Bool {
+  ranked = ranking.calls(search, ledger)
+  match stage {
+    :calling(place) => any best in ranked {
+      best.place == place and every other in ranked { other.score <= best.score }
+    }
+    :looking => every place in PlaceId.all { search.obstacle(ledger, place.details()) is not none }
+    :held(_) => false
   }
+}
+
+fn best_call(arrival: Arrival, ledger: Ledger, now: Minute) -> Stage {
+  claim if search_for(arrival, now) is some(search) { is_best(result, search, ledger) }
 
   search = search_for(arrival, now) else return :looking
   best = ranking.calls(search, ledger).first() else return :looking

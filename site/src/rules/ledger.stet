@@ -53,7 +53,7 @@ pub fn Ledger.heard_at(self, place: PlaceId) -> Minute? { @reports.get(place)?.a
 pub fn Ledger.unanswered_at(self, place: PlaceId) -> Minute? { @unanswered.get(place) }
 
 pub fn Ledger.hear_nothing(edit self, place: PlaceId, now: Minute) {
-  claim @holds == old @holds
+  claim @holds == old @holds and @unanswered_at(place) == now
   claim every other: PlaceId { @free(other) == old @free(other) }
 
   @unanswered[place] = now
@@ -78,6 +78,7 @@ pub fn Ledger.hold(edit self, hold: Hold) -> Int {
   claim if fails { identical(self, old self) }
   claim if succeeds { @free(hold.place) == was_free - hold.party.beds() }
   claim if succeeds { @holds.get(result) == hold and not (old @holds).has(result) }
+  claim if succeeds { @holds.size == old @holds.size + 1 }
   claim every id, other in old @holds { @holds.get(id) == other }
   claim every other: PlaceId { other == hold.place or @free(other) == old @free(other) }
 

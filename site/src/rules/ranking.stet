@@ -58,6 +58,12 @@ pub spec fn is_sound(search: Search, call: Call) -> Bool {
 // A call to this place, whatever it said earlier tonight.
 pub fn call_to(search: Search, ledger: Ledger, id: PlaceId) -> Call? {
   claim if result is some(call) { call.place == id and is_sound(search, call) }
+  claim if result is some(call) {
+    trip = call.trip
+    call.chance == chance(search, ledger, id.details())
+      and call.score == score(call.chance, trip.arrives - search.now, trip.leave_by - search.now)
+  }
+
   claim (result is not none)
     == (fit.bar(id.details(), search.party, search.replies) is none
       and search.trip_to(id.details().corner, id.details().closes) is not none)
@@ -73,6 +79,7 @@ pub fn call_to(search: Search, ledger: Ledger, id: PlaceId) -> Call? {
 // Every place that's worth a call, with the best first.
 pub fn calls(search: Search, ledger: Ledger) -> List<Call> {
   claim every call in result { is_sound(search, call) }
+  claim every call in result { call == call_to(search, ledger, call.place) }
   claim every id in PlaceId.all {
     result.any(call => call.place == id) == (search.obstacle(ledger, id.details()) is none)
   }

@@ -69,6 +69,23 @@ pub fn next_step(arrival: Arrival, ledger: Ledger, now: Minute) -> Step {
     arrival.notes.stage is :held(id) and ledger.holds.get(id)?.place == call.place
   }
 
+  // The step stays with the place that's being called or is holding beds, and is "too late" only if
+  // they can't be sent there. "No bed" is only for a search that has run out.
+  claim if search_for(arrival, now) is some(search) {
+    match arrival.notes.stage {
+      :looking => result == :no_bed
+      :calling(place) => if ranking.call_to(search, ledger, place) is some(call) {
+        result == :call(call) or (result is :ask(_, asked_for) and asked_for == place)
+      } else {
+        result == :missed(place)
+      }
+      :held(id) => if ledger.holds.get(id) is some(hold) {
+        call = ranking.call_to(search, ledger, hold.place)
+        result == if call is some(sent) { :send(sent) } else { :overdue(hold.place) }
+      }
+    }
+  }
+
   // A personal question is asked only for a rule of the place that's about to be called, and never
   // if it has been answered or declined.
   claim if result is :ask(need, place) {
