@@ -30,8 +30,25 @@ pub type Route =
   | taxi(Path)
   | drive(Path)
 
+// The route runs from the one corner to the other with no gap, by a means that they have, and has
+// at most 45 minutes of walking.
+spec fn Route.suits(self, from: Corner, to: Corner, travel: Travel) -> Bool {
+  pace = if travel.is_slow { 6 } else { 4 }
+  match self {
+    :walk(path) => path.from == from and path.to == to and path.blocks() * pace <= 45
+    :taxi(path) => travel.mode == :taxi and path.from == from and path.to == to
+    :drive(path) => travel.mode == :car and path.from == from and path.to == to
+    :bus(to_stop, ride, from_stop) => travel.mode == :bus
+      and (to_stop.from == from and to_stop.to == ride.start())
+      and (from_stop.from == ride.end() and from_stop.to == to)
+      and (to_stop.blocks() + from_stop.blocks()) * pace <= 45
+  }
+}
+
 // Every route that's open to them, at any time of night.
 pub fn routes(from: Corner, to: Corner, travel: Travel) -> List<Route> {
+  claim every route in result { route.suits(from, to, travel) }
+
   path = town.shortest_path(from, to)
   var found: List<Route> = [:walk(path)]
   match travel.mode {
