@@ -65,8 +65,9 @@ The proofs are about calls that return. That the page doesn't panic is only test
 - A count of free beds leaves out those already held for us, and the script asks for it that way.
 - A place that was full or said no isn't suggested again to that party, and one that didn't answer
   comes back after ten minutes. Any of them can be tried again by hand.
-- Nobody is asked to walk for more than 45 minutes. A slow walk is assumed for children, unless it's
-  unticked, and for anyone who says they need a step-free place. Pets may ride the bus.
+- Nobody is asked to walk for more than 45 minutes. Unless it's unticked, a slow walk is assumed for
+  children, for anyone who says they need a step-free place, and for every part of a slow party that
+  splits. Pets may ride the bus.
 - "Leave by" covers the fallback too. That's the likeliest shelter that they could still reach if they
   left at that time and spent ten minutes at the first door, or else the warming room. No bed is held
   there, and the slip says so. If neither is in reach, it has only the outreach van's number.

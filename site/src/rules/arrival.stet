@@ -26,6 +26,8 @@ pub type Arrival {
   pub notes: Notes = Notes {},
   pub readonly waiting: List<Group> = [],
   pub readonly gone: List<Party> = [],
+  // They were timed at a slow walk before a split, and it isn't known which group needs that.
+  was_slow: Bool = false,
 }
   // Nobody is lost or counted twice, however they split and rejoin.
   claim @everyone.adults
@@ -44,6 +46,11 @@ pub fn Arrival.new(everyone: Party) -> Arrival {
 
 pub fn Arrival.is_together(self) -> Bool { @waiting.is_empty() and @gone.is_empty() }
 
+// Whether to allow for a slow walk, unless the coordinator unticks it.
+pub fn Arrival.starts_slow(self) -> Bool {
+  @party.children > 0 or @notes.replies.to(:stairs) == :told(:step_free) or @was_slow
+}
+
 // `first` is helped now, and the rest wait. They'll be asked how they travel, since there may be
 // only one car. Returns false, and does nothing, unless both parts have an adult.
 pub fn Arrival.split(edit self, first: Party) -> Bool {
@@ -52,6 +59,10 @@ pub fn Arrival.split(edit self, first: Party) -> Bool {
   claim if not result { identical(self, old self) }
 
   rest = @party.without(first) else return false
+  if @notes.replies.to(:stairs) == :told(:step_free) or @notes.travel?.is_slow == true {
+    @was_slow = true
+  }
+
   replies = @notes.replies.for_some()
   @waiting.push(Group { party: rest, replies })
   @party = first
@@ -90,7 +101,14 @@ pub fn Arrival.move_on(edit self) -> Bool {
 pub fn Arrival.recounted(self, everyone: Party) -> Arrival {
   claim result.party == everyone and result.is_together()
 
+  // Children who were left out of the count aren't timed at the adults' pace.
+  claim if @party.children == 0 and everyone.children > 0 and result.notes.travel is some(way) {
+    way.is_slow
+  }
+
   has_same_people = everyone.adults == @party.adults and everyone.children == @party.children
   replies = if has_same_people { @notes.replies } else { @notes.replies.for_more() }
-  Arrival { everyone, party: everyone, notes: Notes { replies, travel: @notes.travel } }
+  has_gained_children = @party.children == 0 and everyone.children > 0
+  travel = @notes.travel.map(way => Travel { ..way, is_slow: way.is_slow or has_gained_children })
+  Arrival { everyone, party: everyone, notes: Notes { replies, travel }, was_slow: @was_slow }
 }

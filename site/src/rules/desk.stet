@@ -211,8 +211,11 @@ pub fn Desk.apply(edit self, command: Command, now: Minute) {
 
   claim if succeeds and command is :hear(place, :no_answer) { @ledger.unanswered_at(place) == now }
 
-  // Trips are timed by the way of traveling that they gave.
+  // Trips are timed by the way of traveling that they gave, and slowly if they can't take stairs.
   claim if succeeds and command is :travel(way) { @arrival?.notes.travel == way }
+  claim if succeeds and command is :reply(_, :told(:step_free)) {
+    @arrival?.notes.travel?.is_slow != false
+  }
 
   match command {
     :welcome(party) => @welcome(party)

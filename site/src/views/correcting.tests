@@ -33,7 +33,7 @@ test "a recount changes the calls, and one that's abandoned doesn't" {
   tab.click("Change: 2 adults and 1 pet")
   tab.click("More children")
   tab.click("Find 3 beds")
-  expect tab.texts(css(".chip")) == ["2 adults, 1 child and 1 pet", "On foot"]
+  expect tab.texts(css(".chip")) == ["2 adults, 1 child and 1 pet", "On foot, slow walk"]
   expect not tab.texts(css(".in-play strong")).has("St. Brendan's Hall")
 }
 

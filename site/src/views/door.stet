@@ -83,7 +83,7 @@ view UndoButton() {
 
 view CurrentStep(guest: Arrival, next: Step) {
   if next == :ask_travel {
-    <TravelCard starts_slow={guest.party.children > 0} on.done={perform([:travel(value)])}/>
+    <TravelCard starts_slow={guest.starts_slow()} on.done={perform([:travel(value)])}/>
   }
 
   search = tonight.search else return

@@ -1,5 +1,5 @@
 import test_tabs { BrowserTab, css, open_tab }
-import ../helpers { calling_brendan, heading }
+import ../helpers { calling_brendan, couple_on_foot, heading }
 
 with test_tabs
 
@@ -69,4 +69,25 @@ test "a party that has split can come back together" {
   expect tab.texts(css(".waiting span")) == ["Still to help: 1 adult and 1 pet"]
   tab.click("Bring them back together")
   expect tab.is_visible("Change: 2 adults and 1 pet") and heading(tab) == "How can you get there?"
+}
+
+test "a party that needs a step-free place is still timed at a slow walk after a split" {
+  tab = couple_on_foot()
+  for label in ["No, it has to be step-free", "Split up…", "They choose to split"] {
+    tab.click(label)
+  }
+
+  tab.click(each("Bring them back together", "They've left"))
+  tab.click("On foot")
+  expect tab.is_visible("Change: On foot, slow walk")
+}
+
+test "so is a group that says it needs one before saying how it travels" {
+  tab = calling_brendan()
+  for label in ["Split up…", "They choose to split", "They've left", "Change: Stairs are fine"] {
+    tab.click(label)
+  }
+
+  for label in ["No, it has to be step-free", "On foot"] { tab.click(label) }
+  expect tab.is_visible("Change: On foot, slow walk")
 }
