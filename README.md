@@ -64,7 +64,8 @@ The proofs are about calls that return. That the page doesn't panic is only test
 - The suggested call stays put until it's answered, so it can't change while someone's on the phone.
 - A count of free beds leaves out those already held for us, and the script asks for it that way.
 - A place that was full or said no isn't suggested again to that party, and one that didn't answer
-  comes back after ten minutes. Any of them can be tried again by hand.
+  comes back after ten minutes. Any of them can be tried again by hand. A split, a rejoin or a change
+  of numbers makes a new party, which a place that said no may be asked about.
 - Nobody is asked to walk for more than 45 minutes. Unless it's unticked, a slow walk is assumed for
   children, for anyone who says they need a step-free place, and for every part of a slow party that
   splits. Pets may ride the bus.

@@ -101,6 +101,8 @@ pub fn Arrival.move_on(edit self) -> Bool {
 pub fn Arrival.recounted(self, everyone: Party) -> Arrival {
   claim result.party == everyone and result.is_together()
 
+  claim if everyone == @party { result.notes.refused_by == @notes.refused_by }
+
   // Children who were left out of the count aren't timed at the adults' pace.
   claim if @party.children == 0 and everyone.children > 0 and result.notes.travel is some(way) {
     way.is_slow
@@ -110,5 +112,7 @@ pub fn Arrival.recounted(self, everyone: Party) -> Arrival {
   replies = if has_same_people { @notes.replies } else { @notes.replies.for_more() }
   has_gained_children = @party.children == 0 and everyone.children > 0
   travel = @notes.travel.map(way => Travel { ..way, is_slow: way.is_slow or has_gained_children })
-  Arrival { everyone, party: everyone, notes: Notes { replies, travel }, was_slow: @was_slow }
+  refused_by: List<PlaceId> = if everyone == @party { @notes.refused_by } else { [] }
+  notes = Notes { replies, travel, refused_by }
+  Arrival { everyone, party: everyone, notes, was_slow: @was_slow }
 }

@@ -204,6 +204,11 @@ pub fn Desk.apply(edit self, command: Command, now: Minute) {
     is_best(arrival.notes.stage, search, @ledger)
   }
 
+  // The call stays put when someone else's beds are given back.
+  claim if command is :release(id) and old @arrival?.notes.stage != :held(id) {
+    @arrival == old @arrival
+  }
+
   // It's remembered that a place said no, was skipped or didn't answer.
   claim if succeeds and command is :pass_over(place) | :hear(place, :refused) {
     @arrival is some(arrival) and arrival.notes.refused_by.has(place)

@@ -37,6 +37,14 @@ test "a recount changes the calls, and one that's abandoned doesn't" {
   expect not tab.texts(css(".in-play strong")).has("St. Brendan's Hall")
 }
 
+test "a place that said no comes back after a recount only if the party has changed" {
+  tab = calling_brendan()
+  for label in ["Not this party", "Change: 2 adults and 1 pet", "Find 2 beds"] { tab.click(label) }
+  expect heading(tab) == "The Boathouse" and tab.is_visible("Try again: St. Brendan's Hall")
+  for label in ["Change: 2 adults and 1 pet", "Fewer pets", "Find 2 beds"] { tab.click(label) }
+  expect tab.texts(css(".in-play strong")).has("St. Brendan's Hall")
+}
+
 test "the answers can't be changed under beds that are held" {
   tab = couple_placed()
   expect tab.is_disabled("Change: 2 adults and 1 pet") and tab.is_disabled("Change: On foot")
