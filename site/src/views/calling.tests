@@ -1,4 +1,4 @@
-import test_tabs { css, wait }
+import test_tabs { css, open_tab, wait }
 import ../helpers { calling_brendan, couple_on_foot, couple_placed, heading, hear_all_full }
 
 with test_tabs
@@ -120,4 +120,66 @@ test "when every place is full, they're directed to the warming room" {
   expect tab.texts(css(".times dd")) == ["5:39 am", "9:16 pm", "6:00 am"]
   tab.click("They're on their way")
   expect heading(tab) == "Who's at the door?"
+}
+
+test "each half of the slip has its own address, times and directions" {
+  tab = open_tab("/")
+  for label in [
+    "Fewer pets", "Find 2 beds", "Their own car", "Call: County Night Shelter", "Yes, they have ID",
+    "2 beds free", "They'll hold 2 beds",
+  ] {
+    tab.click(label)
+  }
+
+  // County is 10 blocks away and Open Door is 6 from there, with 4 minutes to park at each.
+  expect tab.texts(css(".paper h2, .paper h3"))
+    == ["County Night Shelter", "If that falls through: Open Door Annex"]
+  expect tab.texts(css(".times dd")) == ["1:41 am", "9:14 pm", "2:00 am"]
+  expect tab.texts(css(".paper .address"))
+    == ["Dock St & 12th Ave · 555-0100", "Elm St & 9th Ave · 555-0177"]
+  expect tab.has_text(css(".paper .fallback"), "Set out by 4:45 am, as it closes at 5:00 am.")
+  expect tab.texts(css(".fallback li")) == [
+    "Drive 2 blocks south on 12th Ave to Foundry St.",
+    "Drive 3 blocks west on Foundry St, over the bridge, to 9th Ave.",
+    "Drive 1 block north on 9th Ave to Elm St.",
+    "Ring at the loading dock, on the river side.",
+  ]
+}
+
+test "a hold is judged by the time of the press, even if the page's clock hasn't ticked yet" {
+  // The reload puts the ticks on odd seconds, so there's none between 9:20:59 and 9:21:01.
+  tab = calling_brendan()
+  wait(1s)
+  tab.reload()
+  tab.click("2 beds free")
+  wait(20m + 59s + 200ms)
+  expect tab.texts(css("header time")) == ["9:20 pm"]
+  tab.click("They'll hold 2 beds")
+  expect tab.is_visible("They can't get there before intake closes.") and tab.is_visible("Too late")
+}
+
+test "the count that was entered is the one that's kept, whichever way the call ends" {
+  (count, ending, left) = each(
+    ("12", "They'll hold 4 beds", 8),
+    ("12", "Not this party", 12),
+    ("12", "Skip this place", 12),
+    ("3", "Keep them together, and call on", 3),
+    ("3", "Ask if some of them want the 3 beds…", 2),
+  )
+
+  tab = open_tab("/")
+  for label in ["More adults", "More adults", "Find 4 beds", "On foot", "Yes, stairs are fine"] {
+    tab.click(label)
+  }
+
+  tab.type("Another number", count)
+  tab.click(ending)
+  if ending.starts_with("Ask") {
+    for label in ["They choose to split", "They're on their way. Help the others"] {
+      tab.click(label)
+    }
+  }
+
+  tab.click(if ending == "They'll hold 4 beds" { "They're on their way" } else { "They've left" })
+  expect tab.is_visible("{left} beds left as of 9:00 pm")
 }

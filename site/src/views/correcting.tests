@@ -13,6 +13,21 @@ test "taking back an answer brings back the place that it ruled out" {
   expect heading(tab) == "St. Brendan's Hall" and tab.is_visible("Change: Stairs: not said")
 }
 
+test "any answer can be taken back, which leaves every place in play" {
+  (place, answer, chip, topic) = each(
+    ("Marigold House", "A place for men", "Men", "Gender"),
+    ("Hawthorn Court", "In between, or a mix", "Other ages", "Age"),
+    ("Second Wind", "No, not tonight", "No sober house", "Sobriety"),
+    ("Tannery Row Cabins", "No, someone doesn't", "No ID", "Photo ID"),
+  )
+
+  tab = calling_brendan()
+  for label in ["Call: {place}", answer] { tab.click(label) }
+  expect not tab.texts(css(".in-play strong")).has(place)
+  for label in ["Change: {chip}", "They'd rather not say"] { tab.click(label) }
+  expect tab.count(css(".in-play li")) == 8 and tab.is_visible("Change: {topic}: not said")
+}
+
 test "changing how they travel times the trip again" {
   tab = calling_brendan()
   tab.click("Change: On foot")

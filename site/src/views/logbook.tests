@@ -78,3 +78,15 @@ test "each row releases its own beds" {
   for label in ["The door", "They won't go. Release the beds", "Tonight"] { tab.click(label) }
   expect tab.texts(css(".holds strong")) == ["2 beds at St. Brendan's Hall"]
 }
+
+test "a release that's confirmed late doesn't take a hold that another tab has made since" {
+  desk = couple_placed()
+  office = open_tab("/tonight")
+  office.click("Release 2 beds at St. Brendan's Hall")
+
+  // Undo frees the hold's number, so the Boathouse's hold gets the same one.
+  for label in ["Undo", "They're full", "4 beds free", "They'll hold 2 beds"] { desk.click(label) }
+  office.click(css("dialog button", text: "Release"))
+  expect office.texts(css(".holds strong")) == ["2 beds at The Boathouse"]
+  expect desk.texts(css(".paper h2")) == ["The Boathouse"]
+}
