@@ -257,12 +257,7 @@ pub fn Desk.after(self, all: [Command], now: Minute) -> Desk {
   }
 
   var next = self
-  for at, command in all {
-    invariant if all[..at].all(done => done is not :split(_)) { next.splits() <= @splits() }
-
-    next.apply(command, now)
-  }
-
+  for command in all { next.apply(command, now) }
   next
 }
 

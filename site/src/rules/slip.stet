@@ -45,7 +45,7 @@ spec fn Destination.leads_to_warming_room(self, search: Search) -> Bool {
 
 // The fallback for people who are as `stranded` says. It's a shelter if any is worth a call, and
 // otherwise the warming room, and there's none only if that's out of reach too.
-spec fn is_fallback(second: Destination?, stranded: Search, ledger: Ledger) -> Bool {
+spec fn is_best_fallback(second: Destination?, stranded: Search, ledger: Ledger) -> Bool {
   if ranking.fallback(stranded, ledger) is some(call) {
     return second is some(other) and other.leads_to(call.place, stranded)
   }
@@ -68,7 +68,7 @@ pub fn for_arrival(arrival: Arrival, ledger: Ledger, now: Minute) -> Slip? {
       and result is some(written)
       and written.first.trip == sent.trip
       and written.first.leads_to(sent.place, search)
-      and is_fallback(written.fallback, ranking.turned_away(search, sent), ledger)
+      and is_best_fallback(written.fallback, ranking.turned_away(search, sent), ledger)
   }
 
   // Whenever they set out, up to "Leave by", they're in time for the first door, and can spend ten
