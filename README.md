@@ -11,6 +11,13 @@ written in Stet, whose pages are experimental, and has been tried only in Chromi
     stet prove          # proves the claims
     stet release        # writes the site to site/dist
 
+## An open question for the owner
+
+Should the fallback have to work for a party that waits until "Leave by"? It does now, since that's
+the safer reading of the brief. The price is that one who leaves at once may be given the warming room
+when another shelter was still in reach. In a sample of the night's slips, about one in six lost its
+second shelter that way, and one in a hundred was left with only the outreach van's number.
+
 ## Using it
 
 1. Say who's at the door and how they can travel. A personal question comes up only when the next
@@ -26,38 +33,63 @@ real speed, and **+15 min** skips it ahead.
 ## The rules that it keeps
 
 **Nobody is sent somewhere they can't reach before intake closes.**
-- Proved: a call is suggested, beds are held and a slip is written only for a trip that ends at least
-  five minutes before intake closes. That's so if they leave now, and if they wait until the trip's
-  "leave by" time. The fallback's trip starts from the first door, once they could have arrived there.
-- Proved: a place isn't called out of reach if one of the routes found for it would be in time.
-- Only tested: finding those routes, their speeds and bus timetables, the wording of the directions,
-  and that the page redraws as the clock moves.
+- Proved: a call is suggested, beds are held and a slip is written only for a trip that ends at the
+  directory's door at least five minutes before the directory's closing time. That's so if they leave
+  now, and at any minute up to the trip's "leave by" time.
+- Proved: the slip is for the place that holds their beds, or for the warming room if there are none.
+  Its name, corner, phone number and closing time are the directory's, and so are its fallback's.
+- Proved: "leave by" covers the fallback. Whenever they leave up to then, they can spend ten minutes
+  at the first door and still reach it in time. It's the likeliest other shelter for which that's so,
+  or else the warming room, and it's missing only if that's out of reach too.
+- Proved: each route joins its two corners, by a means that they have, with at most 45 minutes on
+  foot. A place isn't called out of reach if one of the routes found for it would be in time.
+- The proofs take each route's speed and bus timetable as given, and stop before a slip is put into
+  words. A test follows the words, with its own speeds and timetable, for each place, way of
+  traveling and minute of the night.
+- Also only tested: that no good route is overlooked, when the slow walk starts out ticked, the clock,
+  and what the page draws.
 
 **A declined question leaves a place marked as needing a check, and never rules it out.**
-- Proved: declining loses no place that any answer would have kept, and each rule about that question
-  is listed as needing a check. The next step is never a question that stands answered or declined.
-- Only tested: that the mark is shown on the call, the list and the slip, and that declining leaves
-  the order as it was.
+- Proved: the desk keeps a reply just as it was given, and never records an answer that wasn't given.
+  For the group being helped, a declined question stays declined until they reply again or leave, and
+  a group that splits off inherits it. The next step never asks one that stands answered or declined.
+- Proved: declining loses no place that was worth a call, or that any answer would have kept at the
+  same pace. If the question hadn't been answered before, it changes no place's score, and the call
+  that it was asked for goes ahead.
+- Proved: each rule about that question is listed as needing a check, and the slip has such a note.
+- Only tested: that "They'd rather not say" gives that reply, and the mark's words on the call, the
+  list and the slip. Each of the five questions is tried.
 
 **Beds confirmed for one party are subtracted exactly.**
-- Proved: a hold leaves what the place said it had, less a bed for each adult and child, and changes
-  no other place's count. The ledger never holds more than was offered, and a release gives back
-  just that hold's beds, once.
-- Only tested: the figures on the page, Undo, reloading, and sharing the night between two tabs.
+- Proved: a count that's heard is the count that's kept. A hold leaves what the place said it had,
+  less a bed for each adult and child, and changes no other place's count or anyone else's hold.
+- Proved: for a party that's still looking, a hold succeeds exactly when there are beds enough, the
+  place's rules allow it and they can get there. The ledger never holds more than was offered.
+- Proved: a release ends the hold that was named and no other, and gives back just its beds, once.
+  Nothing else changes a count, and a command that's refused changes nothing.
+- Only tested: that the page passes on the count that was entered and the hold that was picked, the
+  figures that it shows, Undo, reloading, and sharing the night between two tabs.
 
 **A party is split only by choice.**
-- Proved: no command but "split" divides a party, a hold is for the whole of the group being helped,
-  every group has an adult, and nobody is lost or counted twice in splitting and rejoining.
-- Only tested: that the page gives that command when "They choose to split" is pressed, and not
-  when a place is short of beds.
+- Proved: no command but "split" divides a party, and nothing on the page but the split dialog can
+  give it. Claims about a page rest on an experimental part of Stet.
+- Proved: the groups are the ones that the command names, each has an adult, and a hold is for the
+  whole of the group being helped. Nobody is lost or counted twice in splitting and rejoining, and
+  when one group leaves, the next is helped.
+- Only tested: that the dialog gives that command only when "They choose to split" is pressed, and
+  with the numbers that it shows. Undo can also bring back a split that they chose earlier.
 
 **Calls favor likely places whose intake closes soon.**
-- Proved: the ranking has every place that's worth a call and no other, best score first. The score
-  rises with the chance of a bed. If there's any chance, it also rises with a shorter trip (under 70
-  minutes) and with less time to spare (from 100 minutes down to 2).
-- Only tested: the chances themselves, which are invented, and that the best is the one suggested.
+- Proved: the ranking has every place that's worth a call and no other, best score first. A call's
+  score comes from its own chance and trip, and rises with the chance. If there's any chance, it also
+  rises with a shorter trip (under 70 minutes) and with less time to spare (from 100 minutes down to 2).
+- Proved: the best call is the one suggested once they've said how they travel, and after a call with
+  no hold, a skip, a recount or a split. The list leaves out no place that's worth a call.
+- Only tested: the chances themselves, which are invented, the order of the list as it's drawn, and
+  what's suggested after a changed reply or a release.
 
-The proofs are about calls that return. That the page doesn't panic is only tested.
+The proofs are about calls that return. That the page doesn't panic is only tested. A saved night is
+checked as it's loaded, and one that breaks the desk's rules is replaced by a fresh night.
 
 ## What was decided where the brief is silent
 
