@@ -91,3 +91,30 @@ test "so is a group that says it needs one before saying how it travels" {
   for label in ["No, it has to be step-free", "On foot"] { tab.click(label) }
   expect tab.is_visible("Change: On foot, slow walk")
 }
+
+test "a group that says it needs a step-free place is still timed slowly once it rejoins" {
+  tab = couple_on_foot()
+  for label in [
+    "Split up…",
+    "They choose to split",
+    "No, it has to be step-free",
+    "Bring them back together",
+    "On foot",
+  ] {
+    tab.click(label)
+  }
+
+  expect tab.texts(css(".chip")) == ["2 adults and 1 pet", "On foot, slow walk"]
+}
+
+test "undoing back to a need for a step-free place ticks the slow walk again" {
+  tab = calling_brendan()
+  for label in [
+    "Split up…", "They choose to split", "They've left", "Change: Stairs are fine",
+    "No, it has to be step-free", "Change: Step-free", "Yes, stairs are fine", "Undo", "On foot",
+  ] {
+    tab.click(label)
+  }
+
+  expect tab.texts(css(".chip")) == ["1 adult and 1 pet", "On foot, slow walk", "Step-free"]
+}
