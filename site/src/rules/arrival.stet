@@ -48,7 +48,14 @@ pub fn Arrival.is_together(self) -> Bool { @waiting.is_empty() and @gone.is_empt
 
 // Whether to allow for a slow walk, unless the coordinator unticks it.
 pub fn Arrival.starts_slow(self) -> Bool {
+  claim if @notes.travel is none { result == (@has_slow_walker() or @party.children > 0) }
+
   @party.children > 0 or @notes.replies.to(:stairs) == :told(:step_free) or @was_slow
+}
+
+// They're timed slowly, or will be unless that's unticked, whichever group the children are in.
+pub spec fn Arrival.has_slow_walker(self) -> Bool {
+  @notes.travel?.is_slow else (@notes.replies.to(:stairs) == :told(:step_free) or @was_slow)
 }
 
 // `first` is helped now, and the rest wait. They'll be asked how they travel, since there may be

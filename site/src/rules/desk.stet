@@ -222,6 +222,12 @@ pub fn Desk.apply(edit self, command: Command, now: Minute) {
     @arrival?.notes.travel?.is_slow != false
   }
 
+  // A slow walker isn't forgotten until they leave, or say something else about how they get about.
+  claim if command is not (:travel(_) | :reply(:stairs, _) | :finish)
+      and old @arrival?.has_slow_walker() == true {
+    @arrival?.has_slow_walker() == true
+  }
+
   match command {
     :welcome(party) => @welcome(party)
     :recount(party) => @recount(party, now)
