@@ -26,7 +26,7 @@ pub type Arrival {
   pub notes: Notes = Notes {},
   pub readonly waiting: List<Group> = [],
   pub readonly gone: List<Party> = [],
-  // They were timed at a slow walk before a split, and it isn't known which group needs that.
+  // One of them needed a slow walk before the groups last changed, and it isn't known which.
   was_slow: Bool = false,
 }
   // Nobody is lost or counted twice, however they split and rejoin.
@@ -58,6 +58,11 @@ pub spec fn Arrival.has_slow_walker(self) -> Bool {
   @notes.travel?.is_slow else (@notes.replies.to(:stairs) == :told(:step_free) or @was_slow)
 }
 
+// What `was_slow` becomes when the groups change, since the notes don't outlast that.
+fn Arrival.has_been_slow(self) -> Bool {
+  @was_slow or @notes.replies.to(:stairs) == :told(:step_free) or @notes.travel?.is_slow == true
+}
+
 // `first` is helped now, and the rest wait. They'll be asked how they travel, since there may be
 // only one car. Returns false, and does nothing, unless both parts have an adult.
 pub fn Arrival.split(edit self, first: Party) -> Bool {
@@ -66,10 +71,7 @@ pub fn Arrival.split(edit self, first: Party) -> Bool {
   claim if not result { identical(self, old self) }
 
   rest = @party.without(first) else return false
-  if @notes.replies.to(:stairs) == :told(:step_free) or @notes.travel?.is_slow == true {
-    @was_slow = true
-  }
-
+  @was_slow = @has_been_slow()
   replies = @notes.replies.for_some()
   @waiting.push(Group { party: rest, replies })
   @party = first
@@ -81,7 +83,9 @@ pub fn Arrival.split(edit self, first: Party) -> Bool {
 pub fn Arrival.rejoin(edit self) -> Bool {
   claim @waiting.size <= old @waiting.size and @gone == old @gone and @everyone == old @everyone
 
+  has_been_slow = @has_been_slow()
   other = @waiting.pop() else return false
+  @was_slow = has_been_slow
   @party = Party {
     adults: @party.adults + other.party.adults,
     children: @party.children + other.party.children,
@@ -121,5 +125,5 @@ pub fn Arrival.recounted(self, everyone: Party) -> Arrival {
   travel = @notes.travel.map(way => Travel { ..way, is_slow: way.is_slow or has_gained_children })
   refused_by: List<PlaceId> = if everyone == @party { @notes.refused_by } else { [] }
   notes = Notes { replies, travel, refused_by }
-  Arrival { everyone, party: everyone, notes, was_slow: @was_slow }
+  Arrival { everyone, party: everyone, notes, was_slow: @has_been_slow() }
 }

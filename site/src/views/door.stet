@@ -83,7 +83,11 @@ view UndoButton() {
 
 view CurrentStep(guest: Arrival, next: Step) {
   if next == :ask_travel {
-    <TravelCard starts_slow={guest.starts_slow()} on.done={perform([:travel(value)])}/>
+    <TravelCard
+      key={guest.starts_slow()}
+      starts_slow={guest.starts_slow()}
+      on.done={perform([:travel(value)])}
+    />
   }
 
   search = tonight.search else return
