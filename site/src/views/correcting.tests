@@ -100,3 +100,29 @@ test "choosing a place in the middle of a correction goes to that call" {
   tab.click("Call: The Boathouse")
   expect heading(tab) == "The Boathouse"
 }
+
+test "settling a check in the middle of a call stays with the place that's on the phone" {
+  tab = calling_brendan()
+  for label in [
+    "Call: Second Wind",
+    "They'd rather not say",
+    "Change: Sobriety: not said",
+    "Yes, that's fine",
+  ] {
+    tab.click(label)
+  }
+
+  expect heading(tab) == "Second Wind" and tab.count(css(".needs-check")) == 0
+}
+
+test "a change of travel, a recount or a split stays with the place that's on the phone" {
+  (opening, ending) = each(
+    ("Change: On foot", "Taxi voucher"),
+    ("Change: 2 adults and 1 pet", "Find 2 beds"),
+    ("Split up…", "They choose to split"),
+  )
+
+  tab = calling_brendan()
+  for label in ["Call: The Boathouse", opening, ending] { tab.click(label) }
+  expect heading(tab) == "The Boathouse"
+}
