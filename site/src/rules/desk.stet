@@ -45,20 +45,35 @@ spec fn Desk.is_looking(self) -> Bool {
 }
 
 // The place has a bed for each of them and would let them in, and they can get there in time.
-spec fn Desk.may_hold(self, id: PlaceId, free: Beds, now: Minute) -> Bool {
-  place = id.details()
+spec fn Desk.may_hold(self, place: PlaceId, free: Beds, now: Minute) -> Bool {
   @is_looking()
+    and @could_go_to(place, now)
     and @arrival is some(arrival)
-    and search_for(arrival, now) is some(search)
     and free >= arrival.party.adults + arrival.party.children
-    and fit.bar(place, arrival.party, arrival.notes.replies) is none
-    and search.trip_to(place.corner, place.closes) is not none
 }
 
 spec fn Desk.is_worth_a_call(self, place: PlaceId, now: Minute) -> Bool {
   @arrival is some(arrival)
     and search_for(arrival, now) is some(search)
     and search.obstacle(@ledger, place.details()) is none
+}
+
+// The place whose call is on the card, so that someone may be speaking to it.
+spec fn Desk.on_the_phone(self, now: Minute) -> PlaceId? {
+  match step.next_step(try @arrival, @ledger, now) {
+    :call(call) => call.place
+    :missed(place) => place
+    else => none
+  }
+}
+
+// The place's rules allow them, and they can get there in time.
+spec fn Desk.could_go_to(self, id: PlaceId, now: Minute) -> Bool {
+  place = id.details()
+  @arrival is some(arrival)
+    and search_for(arrival, now) is some(search)
+    and fit.bar(place, arrival.party, arrival.notes.replies) is none
+    and search.trip_to(place.corner, place.closes) is not none
 }
 
 spec fn Desk.reply_to(self, question: Question) -> Reply {
@@ -193,6 +208,14 @@ pub fn Desk.apply(edit self, command: Command, now: Minute) {
       and (old @arrival) is some(arrival)
       and step.next_step(arrival, old @ledger, now) is :ask(need, place)
       and need.question == question {
+    @arrival?.notes.stage == :calling(place)
+  }
+
+  // While they could still go to the place that's on the phone, only ending that call moves it on.
+  // Otherwise what that place says would be put down to another.
+  claim if command is not (:hear(..) | :hold(..) | :pass_over(_) | :choose(_) | :finish)
+      and old @on_the_phone(now) is some(place)
+      and @could_go_to(place, now) {
     @arrival?.notes.stage == :calling(place)
   }
 
