@@ -60,6 +60,8 @@ spec fn Desk.is_worth_a_call(self, place: PlaceId, now: Minute) -> Bool {
 
 // The place whose call is on the card, so that someone may be speaking to it.
 spec fn Desk.on_the_phone(self, now: Minute) -> PlaceId? {
+  claim if result is some(place) { @arrival?.notes.stage == :calling(place) }
+
   match step.next_step(try @arrival, @ledger, now) {
     :call(call) => call.place
     :missed(place) => place
@@ -219,12 +221,19 @@ pub fn Desk.apply(edit self, command: Command, now: Minute) {
     @arrival?.notes.stage == :calling(place)
   }
 
-  // After each of these, the call that's suggested is the best that there is.
-  claim if succeeds
-      and command is :travel(_) | :hear(..) | :pass_over(_) | :recount(_) | :split(_)
-      and @arrival is some(arrival)
-      and search_for(arrival, now) is some(search) {
-    is_best(arrival.notes.stage, search, @ledger)
+  // When a call ends with no beds, or an answer changes and there's no call to stay with, the call
+  // that's suggested is the best that there is.
+  claim if succeeds and @arrival is some(arrival) and search_for(arrival, now) is some(search) {
+    may_stay = old @on_the_phone(now) is some(place) and @could_go_to(place, now)
+    needs_a_call = match command {
+      :hear(..) | :pass_over(_) => true
+      :release(id) => old @arrival?.notes.stage == :held(id)
+      :travel(_) | :recount(_) | :split(_) => not may_stay
+      :reply(question, _) => old @reply_to(question) != :unasked and not may_stay
+      else => false
+    }
+
+    if needs_a_call { is_best(arrival.notes.stage, search, @ledger) }
   }
 
   // The call stays put when someone else's beds are given back.
@@ -257,7 +266,7 @@ pub fn Desk.apply(edit self, command: Command, now: Minute) {
     :travel(way) => {
       var arrival = @still_looking()
       arrival.notes.travel = way
-      @suggest_for(arrival, now)
+      @amend(arrival, now)
     }
     :reply(question, reply) => @reply(question, reply, now)
     :choose(place) => @choose(place, now)
@@ -304,6 +313,27 @@ fn Desk.suggest_for(edit self, take arrival: Arrival, now: Minute) {
   @arrival = next
 }
 
+// Stores a change to what's known about them. Someone may be on the phone, so a call that's on the
+// card stays there if they could still go to that place.
+fn Desk.amend(edit self, take arrival: Arrival, now: Minute) {
+  claim if old @on_the_phone(now) is some(place) and @could_go_to(place, now) {
+    @arrival?.notes.stage == :calling(place)
+  } else {
+    @arrival is some(after)
+      and if search_for(after, now) is some(search) { is_best(after.notes.stage, search, @ledger) }
+  }
+
+  if @arrival is some(before)
+      and step.next_step(before, @ledger, now).phone_call() is some((place, _))
+      and @can_call(arrival, place, now) {
+    var next = arrival
+    next.notes.stage = :calling(place)
+    @arrival = next
+  } else {
+    @suggest_for(arrival, now)
+  }
+}
+
 // The stage is the call with the best score, and the search isn't given up while there's any.
 spec fn is_best(stage: Stage, search: Search, ledger: Ledger) -> Bool {
   ranked = ranking.calls(search, ledger)
@@ -337,7 +367,7 @@ fn Desk.welcome(edit self, party: Party) {
 fn Desk.recount(edit self, party: Party, now: Minute) {
   arrival = @still_looking()
   if not arrival.is_together() { fail Refusal.not_now }
-  @suggest_for(arrival.recounted(party), now)
+  @amend(arrival.recounted(party), now)
 }
 
 fn Desk.reply(edit self, question: Question, reply: Reply, now: Minute) {
@@ -354,7 +384,7 @@ fn Desk.reply(edit self, question: Question, reply: Reply, now: Minute) {
       and @can_call(arrival, place, now) {
     @arrival = arrival
   } else {
-    @suggest_for(arrival, now)
+    @amend(arrival, now)
   }
 }
 
@@ -421,7 +451,7 @@ fn Desk.split(edit self, first: Party, now: Minute) {
   whole = arrival.party
   if not arrival.split(first) { fail Refusal.needs_an_adult }
   @note(:split(whole), now)
-  @suggest_for(arrival, now)
+  @amend(arrival, now)
 }
 
 // The replies go with the party, and only what the places said is kept.
