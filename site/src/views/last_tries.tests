@@ -34,3 +34,17 @@ test "a place that didn't answer is offered again, without taking the slip away"
   tab.click("Call again")
   expect heading(tab) == "St. Brendan's Hall"
 }
+
+test "a taxi is offered for a place that had beds, but went out of reach on foot" {
+  // The Boathouse has to be left for by 9:53 on foot, or by 10:05 in a taxi.
+  was_held = each(false, true)
+  tab = calling_brendan()
+  for label in ["Call: The Boathouse", "4 beds free"] { tab.click(label) }
+  if was_held { tab.click("They'll hold 2 beds") }
+  wait(54m + 5s)
+  tab.click(if was_held { "They're still here. Release the beds" } else { "Go to the next call" })
+  hear_all_full(tab)
+  expect tab.texts(css(".tries span"))[0] == "A taxi would reach 1 more place."
+  tab.click("Use a voucher")
+  expect heading(tab) == "The Boathouse"
+}
