@@ -78,6 +78,10 @@ spec fn Desk.could_go_to(self, id: PlaceId, now: Minute) -> Bool {
     and search.trip_to(place.corner, place.closes) is not none
 }
 
+spec fn Desk.is_turned_down(self, place: PlaceId) -> Bool {
+  @arrival is some(arrival) and arrival.notes.refused_by.has(place)
+}
+
 spec fn Desk.reply_to(self, question: Question) -> Reply {
   @arrival?.notes.replies.to(question) else :unasked
 }
@@ -244,6 +248,17 @@ pub fn Desk.apply(edit self, command: Command, now: Minute) {
   // It's remembered that a place said no, was skipped or didn't answer.
   claim if succeeds and command is :pass_over(place) | :hear(place, :refused) {
     @arrival is some(arrival) and arrival.notes.refused_by.has(place)
+  }
+
+  // A place is written off only if it said no, or was turned down while they could have gone there.
+  // Running out of time doesn't count, since a faster way of traveling may yet get them there.
+  claim every place: PlaceId {
+    if @is_turned_down(place) and not old @is_turned_down(place) {
+      command == :hear(place, :refused)
+        or (old @could_go_to(place, now)
+          and (command == :pass_over(place)
+            or (command is :release(id) and (old @ledger.holds).get(id)?.place == place)))
+    }
   }
 
   claim if succeeds and command is :hear(place, :no_answer) { @ledger.unanswered_at(place) == now }
