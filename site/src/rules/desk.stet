@@ -245,10 +245,13 @@ pub fn Desk.apply(edit self, command: Command, now: Minute) {
     @arrival == old @arrival
   }
 
-  // It's remembered that a place said no, was skipped or didn't answer.
-  claim if succeeds and command is :pass_over(place) | :hear(place, :refused) {
-    @arrival is some(arrival) and arrival.notes.refused_by.has(place)
+  // It's remembered that a place said no, was skipped while in reach, or didn't answer.
+  claim if succeeds and command is :hear(place, :refused) { @is_turned_down(place) }
+  claim if succeeds and command is :pass_over(place) and old @could_go_to(place, now) {
+    @is_turned_down(place)
   }
+
+  claim if succeeds and command is :hear(place, :no_answer) { @ledger.unanswered_at(place) == now }
 
   // A place is written off only if it said no, or was turned down while they could have gone there.
   // Running out of time doesn't count, since a faster way of traveling may yet get them there.
@@ -260,8 +263,6 @@ pub fn Desk.apply(edit self, command: Command, now: Minute) {
             or (command is :release(id) and (old @ledger.holds).get(id)?.place == place)))
     }
   }
-
-  claim if succeeds and command is :hear(place, :no_answer) { @ledger.unanswered_at(place) == now }
 
   // Trips are timed by the way of traveling that they gave, and slowly if they can't take stairs.
   claim if succeeds and command is :travel(way) { @arrival?.notes.travel == way }
@@ -285,11 +286,7 @@ pub fn Desk.apply(edit self, command: Command, now: Minute) {
     }
     :reply(question, reply) => @reply(question, reply, now)
     :choose(place) => @choose(place, now)
-    :pass_over(place) => {
-      var arrival = @still_looking()
-      arrival.notes.refused_by.push(place)
-      @suggest_for(arrival, now)
-    }
+    :pass_over(place) => @pass_over(place, now)
     :hear(place, answer) => @hear(place, answer, now)
     :hold(place, free) => @hold(place, free, now)
     :release(id) => @release(id, now)
@@ -415,6 +412,13 @@ fn Desk.choose(edit self, place: PlaceId, now: Minute) {
   @arrival = arrival
 }
 
+// A place that's merely out of reach isn't turned down, so a taxi can bring it back.
+fn Desk.pass_over(edit self, place: PlaceId, now: Minute) {
+  var arrival = @still_looking()
+  if @can_call(arrival, place, now) { arrival.notes.refused_by.push(place) }
+  @suggest_for(arrival, now)
+}
+
 fn Desk.hear(edit self, place: PlaceId, answer: Answer, now: Minute) {
   var arrival = @still_looking()
   match answer {
@@ -454,11 +458,10 @@ fn Desk.release(edit self, id: Int, now: Minute) {
   @log.push(Entry { at: now, guest: hold.guest, event: :released(hold.place, hold.party) })
 
   // If they're still at the door, they need somewhere else.
-  var arrival = @arrival else return
-  if arrival.notes.stage != :held(id) { return }
-  arrival.notes.refused_by.push(hold.place)
-  arrival.notes.stage = best_call(arrival, @ledger, now)
-  @arrival = arrival
+  if edit @arrival is some(arrival) and arrival.notes.stage == :held(id) {
+    arrival.notes.stage = :looking
+    @pass_over(hold.place, now)
+  }
 }
 
 fn Desk.split(edit self, first: Party, now: Minute) {
