@@ -118,3 +118,16 @@ test "undoing back to a need for a step-free place ticks the slow walk again" {
 
   expect tab.texts(css(".chip")) == ["1 adult and 1 pet", "On foot, slow walk", "Step-free"]
 }
+
+test "a place that has just said no isn't the fallback once they split" {
+  tab = calling_brendan()
+  for label in [
+    "Call: Northgate Motel Rooms", "6 beds free", "Not this party", "1 bed free",
+    "Ask if some of them want the 1 bed…", "They choose to split",
+  ] {
+    tab.click(label)
+  }
+
+  expect tab.texts(css(".paper h2, .paper h3"))
+    == ["St. Brendan's Hall", "If that falls through: Second Wind"]
+}
