@@ -1,4 +1,5 @@
 import ./night { pm }
+import ./slip
 import ./step { Step, next_step }
 import ./travel { Travel }
 
@@ -98,4 +99,36 @@ test "a release gives back the hold that was named, among several" {
   expect desk.ledger.free(:annex) == 7 + released
   expect desk.ledger.holds.keys().sorted() == [1, 2, 3].filter(id => id != released)
   expect desk.apply(:release(released), pm(9)) fails :not_now
+}
+
+// What can happen between a refusal and a hold.
+type Turn = split | rejoin | recount(pets: Bool) | next_group | try_again | no_answer
+
+fn Turn.commands(self, refusing: PlaceId) -> List<Command> {
+  by_car = Command.travel(Travel { mode: :car })
+  match self {
+    :split => [:split(Party { adults: 1 })]
+    :rejoin => [:rejoin, by_car]
+    :recount(pets) => [:recount(Party { adults: 3, pets: if pets { 1 } else { 0 } })]
+    :next_group => [:finish, by_car]
+    :try_again => [:choose(refusing)]
+    :no_answer => [:hear(refusing, :no_answer)]
+  }
+}
+
+test "a place that said no is nobody's fallback, whatever happens next" (turns: List<Turn>) {
+  // It has beds and stays open late, so it would be the likeliest.
+  refusing = each(PlaceId.motel, :tannery)
+  var desk = desk_after([
+    :travel(Travel { mode: :car }),
+    :hear(refusing, :beds(9)),
+    :hear(refusing, :refused),
+  ])
+
+  for turn in turns {
+    desk = desk.after(turn.commands(refusing), pm(9)) catch _ { continue }
+    held = desk.after([:hold(:brendan, 9)], pm(9))
+    written = slip.for_arrival(held.arrival else panic("they're here"), held.ledger, pm(9))
+    expect written?.fallback is some(second) and second.name != refusing.details().name
+  }
 }
