@@ -28,6 +28,9 @@ pub type Arrival {
   pub readonly gone: List<Party> = [],
   // One of them needed a slow walk before the groups last changed, and it isn't known which.
   was_slow: Bool = false,
+  // Each place that has been in `refused_by` for any of them. It may be called again when things
+  // change, but it's never their fallback, since nobody asks a fallback first.
+  pub readonly ever_refused_by: List<PlaceId> = [],
 }
   // Nobody is lost or counted twice, however they split and rejoin.
   claim @everyone.adults
@@ -45,6 +48,12 @@ pub fn Arrival.new(everyone: Party) -> Arrival {
 }
 
 pub fn Arrival.is_together(self) -> Bool { @waiting.is_empty() and @gone.is_empty() }
+
+// The place said no to the party that's being helped, or they said no to it.
+pub fn Arrival.turn_down(edit self, place: PlaceId) {
+  @notes.refused_by.push(place)
+  @ever_refused_by.push(place)
+}
 
 // Whether to allow for a slow walk, unless the coordinator unticks it.
 pub fn Arrival.starts_slow(self) -> Bool {
@@ -125,5 +134,11 @@ pub fn Arrival.recounted(self, everyone: Party) -> Arrival {
   travel = @notes.travel.map(way => Travel { ..way, is_slow: way.is_slow or has_gained_children })
   refused_by: List<PlaceId> = if everyone == @party { @notes.refused_by } else { [] }
   notes = Notes { replies, travel, refused_by }
-  Arrival { everyone, party: everyone, notes, was_slow: @has_been_slow() }
+  Arrival {
+    everyone,
+    party: everyone,
+    notes,
+    was_slow: @has_been_slow(),
+    ever_refused_by: @ever_refused_by,
+  }
 }

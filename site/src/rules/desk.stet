@@ -82,6 +82,10 @@ spec fn Desk.is_turned_down(self, place: PlaceId) -> Bool {
   @arrival is some(arrival) and arrival.notes.refused_by.has(place)
 }
 
+spec fn Desk.was_ever_turned_down(self, place: PlaceId) -> Bool {
+  @arrival is some(arrival) and arrival.ever_refused_by.has(place)
+}
+
 spec fn Desk.reply_to(self, question: Question) -> Reply {
   @arrival?.notes.replies.to(question) else :unasked
 }
@@ -264,6 +268,12 @@ pub fn Desk.apply(edit self, command: Command, now: Minute) {
     }
   }
 
+  // A no is on record until the last of them has left, so that the place can't be their fallback.
+  claim if succeeds and command is :hear(place, :refused) { @was_ever_turned_down(place) }
+  claim every place: PlaceId {
+    if old @was_ever_turned_down(place) and @arrival is not none { @was_ever_turned_down(place) }
+  }
+
   // Trips are timed by the way of traveling that they gave, and slowly if they can't take stairs.
   claim if succeeds and command is :travel(way) { @arrival?.notes.travel == way }
   claim if succeeds and command is :reply(_, :told(:step_free)) {
@@ -415,7 +425,7 @@ fn Desk.choose(edit self, place: PlaceId, now: Minute) {
 // A place that's merely out of reach isn't turned down, so a taxi can bring it back.
 fn Desk.pass_over(edit self, place: PlaceId, now: Minute) {
   var arrival = @still_looking()
-  if @can_call(arrival, place, now) { arrival.notes.refused_by.push(place) }
+  if @can_call(arrival, place, now) { arrival.turn_down(place) }
   @suggest_for(arrival, now)
 }
 
@@ -425,7 +435,7 @@ fn Desk.hear(edit self, place: PlaceId, answer: Answer, now: Minute) {
     :no_answer => @ledger.hear_nothing(place, now)
     :refused => {
       @ledger.get_through(place)
-      arrival.notes.refused_by.push(place)
+      arrival.turn_down(place)
     }
     :beds(free) => @ledger.hear(place, free, now)
   }

@@ -13,12 +13,14 @@ import ./travel { Travel, Trip, is_in_time }
 pub const door_margin = 5
 pub const minutes_before_retry = 10
 
-// A party that's at `from` at the time `now`. `refused_by` has the places that said no to them.
+// A party that's at `from` at the time `now`. `refused_by` has the places that said no to them, and
+// `ever_refused_by` also has those that did so before they split, rejoined or were recounted.
 pub data Search {
   party: Party,
   replies: Replies,
   travel: Travel,
   refused_by: List<PlaceId>,
+  ever_refused_by: List<PlaceId> = [],
   from: Corner,
   now: Minute,
 }

@@ -71,6 +71,11 @@ pub fn for_arrival(arrival: Arrival, ledger: Ledger, now: Minute) -> Slip? {
       and is_best_fallback(written.fallback, ranking.turned_away(search, sent), ledger)
   }
 
+  // The fallback never leads to a door that has said no to any of them.
+  claim if result is some(written) and written.fallback is some(second) {
+    every place in arrival.ever_refused_by { second.corner != place.details().corner }
+  }
+
   // Whenever they set out, up to "Leave by", they're in time for the first door, and can spend ten
   // minutes there and still set out for the fallback by the time that the slip gives.
   claim if result is some(written) {

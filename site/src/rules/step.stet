@@ -47,6 +47,7 @@ pub fn search_for(arrival: Arrival, now: Minute) -> Search? {
       and arrival.notes.travel == search.travel
       and search.replies == arrival.notes.replies
       and search.refused_by == arrival.notes.refused_by
+      and search.ever_refused_by == arrival.ever_refused_by
   }
 
   Search {
@@ -54,6 +55,7 @@ pub fn search_for(arrival: Arrival, now: Minute) -> Search? {
     replies: arrival.notes.replies,
     travel: try arrival.notes.travel,
     refused_by: arrival.notes.refused_by,
+    ever_refused_by: arrival.ever_refused_by,
     from: directory.home,
     now,
   }
