@@ -183,3 +183,9 @@ test "the count that was entered is the one that's kept, whichever way the call 
   tab.click(if ending == "They'll hold 4 beds" { "They're on their way" } else { "They've left" })
   expect tab.is_visible("{left} beds left as of 9:00 pm")
 }
+
+test "a count that was entered is remembered if the party leaves during the call" {
+  tab = calling_brendan()
+  for label in ["4 beds free", "They've left"] { tab.click(label) }
+  expect tab.is_visible("4 beds left as of 9:00 pm")
+}
