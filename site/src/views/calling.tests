@@ -189,3 +189,38 @@ test "a count that was entered is remembered if the party leaves during the call
   for label in ["4 beds free", "They've left"] { tab.click(label) }
   expect tab.is_visible("4 beds left as of 9:00 pm")
 }
+
+test "whatever is done next, a count that was entered is still on the card or has been logged" {
+  presses: List<Text> = each(
+    ["Call: The Boathouse"],
+    ["Split up…", "They choose to split"],
+    ["Split up…", "Stay together"],
+    ["Change: 2 adults and 1 pet", "More children", "Find 3 beds"],
+    ["Change: On foot", "Taxi voucher"],
+    ["Change: On foot", "Leave it as it was"],
+    ["Change: On foot", "Call: The Boathouse"],
+    ["Change: Stairs are fine", "No, it has to be step-free"],
+    ["Change: Stairs are fine", "They'd rather not say"],
+    ["Directory", "The door"],
+    ["Skip ahead 15 minutes", "Skip ahead 15 minutes", "They've left"],
+  )
+
+  tab = calling_brendan()
+  tab.type("Another number", "12")
+  for label in presses { tab.click(label) }
+  is_on_card = tab.is_visible("Another number") and tab.value("Another number") == "12"
+  expect not is_on_card or heading(tab) == "St. Brendan's Hall"
+  tab.click("Tonight")
+  logged = tab.texts(css(".log li")).filter(line => line.contains("12 beds"))
+  expect logged.size == if is_on_card { 0 } else { 1 }
+  expect logged.all(line => line.starts_with("St. Brendan's Hall had 12 beds free."))
+}
+
+test "a count isn't carried over to another call by Undo or by another tab" {
+  tab = calling_brendan()
+  for label in ["Call: The Boathouse", "4 beds free"] { tab.click(label) }
+  if each(true, false) { tab.click("Undo") } else { open_tab("/").click("No answer") }
+  expect heading(tab) == "St. Brendan's Hall" and tab.value("Another number") == ""
+  tab.click("They've left")
+  expect not tab.screen().contains("4 beds")
+}
