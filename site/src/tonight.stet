@@ -9,6 +9,7 @@ import ./rules/desk { Desk }
 import ./rules/night { NightClock, morning }
 import ./rules/slip
 import ./rules/step { next_step, search_for }
+import ./views/count_picker
 
 pub const skip_minutes = 15
 
@@ -33,6 +34,7 @@ pub live ledger = @store.value.desk.ledger
 pub live arrival = @store.value.desk.arrival
 pub live search = if @arrival is some(guest) { search_for(guest, @now) } else { none }
 pub live step = @arrival.map(guest => next_step(guest, @ledger, @now))
+live on_the_phone = @step?.phone_call()?.0
 pub live board = Board(@search, @step?.place(), @ledger, @now)
 
 pub live handout = if @arrival is some(guest) {
@@ -46,6 +48,13 @@ task keep_time {
     @moment = Clock.now()
     await sleep(2s)
   }
+}
+
+// Undo or another tab can end the call too, and a count mustn't carry over to the next.
+task drop_entered_count {
+  restart on @guests, @on_the_phone
+
+  count_picker.clear()
 }
 
 // Last night's counts would mislead, so they go in the morning, or when the page is next opened.
@@ -67,6 +76,17 @@ pub fn skip_ahead() {
   @store.change(saved => saved.clock.minutes_skipped += skip_minutes)
 }
 
+// A count is worth remembering even if this party isn't going there.
+fn with_entered_count(all: [Command]) -> List<Command> {
+  if @on_the_phone is some(place)
+      and count_picker.free is some(free)
+      and not all.any(command => command.settles_count()) {
+    return [Command.note_count(place, free)] + all
+  }
+
+  all
+}
+
 // Carries out any commands but a split.
 pub fn perform(all: [Command]) -> ignorable Bool {
   proved require all.all(command => command is not :split(_))
@@ -82,14 +102,16 @@ fn carry_out(all: [Command]) -> Bool {
   // The clock is read again here, since a device that has slept may not have ticked yet.
   at = Clock.now()
   @moment = at
+  given = with_entered_count(all)
   before = @store.change(saved => {
-    desk = saved.desk.after(all, saved.clock.time_at(at))
+    desk = saved.desk.after(given, saved.clock.time_at(at))
     replace(edit saved, Saved { ..saved, desk })
   }) catch refusal {
     toasts.show(refusal.text(), kind: :warning)
     return false
   }
 
+  count_picker.clear()
   @history.record(before)
   true
 }

@@ -15,11 +15,16 @@ pub type Command =
   | choose(PlaceId)
   | pass_over(PlaceId)
   | hear(PlaceId, Answer)
+  // Takes down a count without ending the call.
+  | note_count(PlaceId, Beds)
   | hold(PlaceId, free: Beds)
   | release(hold: Int)
   | split(first: Party)
   | rejoin
   | finish
+
+// The command gives its own word on the place's beds, in place of any count that was entered.
+pub fn Command.settles_count(self) -> Bool { self is :hold(..) | :hear(_, :beds(_) | :no_answer) }
 
 // How a call ended, if it didn't end with beds being held.
 pub type Answer = no_answer | refused | beds(Beds)

@@ -139,10 +139,13 @@ pub fn Desk.apply(edit self, command: Command, now: Minute) {
   // A hold is accepted exactly when it's allowed, and so is a count or a release.
   claim if command is :hold(place, free) { succeeds == old @may_hold(place, free, now) }
   claim if command is :hear(..) { succeeds == old @is_looking() }
+  claim if command is :note_count(..) { succeeds }
   claim if command is :release(id) { succeeds == (old @ledger.holds).has(id) }
 
   // The count that was heard is the count that's kept.
-  claim if succeeds and command is :hear(place, :beds(free)) { @ledger.free(place) == free }
+  claim if succeeds and command is :hear(place, :beds(free)) | :note_count(place, free) {
+    @ledger.free(place) == free
+  }
 
   // Beds are held only when asked for, and for the whole of the party that's being helped. That
   // leaves the place with exactly that many fewer than it said it had.
@@ -173,14 +176,14 @@ pub fn Desk.apply(edit self, command: Command, now: Minute) {
   }
 
   // A call to one place never changes another's count, or takes away anyone's beds.
-  claim if command is :hold(place, _) | :hear(place, _) {
+  claim if command is :hold(place, _) | :hear(place, _) | :note_count(place, _) {
     (every other: PlaceId {
       other == place or @ledger.free(other) == old @ledger.free(other)
     }) and every id, hold in old @ledger.holds { @ledger.holds.get(id) == hold }
   }
 
   // Nothing but a call or a release changes a count.
-  claim if command is not (:hold(..) | :release(_) | :hear(_, :beds(_))) {
+  claim if command is not (:hold(..) | :release(_) | :hear(_, :beds(_)) | :note_count(..)) {
     every place: PlaceId { @ledger.free(place) == old @ledger.free(place) }
   }
 
@@ -298,6 +301,7 @@ pub fn Desk.apply(edit self, command: Command, now: Minute) {
     :choose(place) => @choose(place, now)
     :pass_over(place) => @pass_over(place, now)
     :hear(place, answer) => @hear(place, answer, now)
+    :note_count(place, free) => @note_count(place, free, now)
     :hold(place, free) => @hold(place, free, now)
     :release(id) => @release(id, now)
     :split(first) => @split(first, now)
@@ -442,6 +446,11 @@ fn Desk.hear(edit self, place: PlaceId, answer: Answer, now: Minute) {
 
   @note(:heard(place, answer), now)
   @suggest_for(arrival, now)
+}
+
+fn Desk.note_count(edit self, place: PlaceId, free: Beds, now: Minute) {
+  @ledger.hear(place, free, now)
+  @note(:heard(place, :beds(free)), now)
 }
 
 fn Desk.hold(edit self, place: PlaceId, free: Beds, now: Minute) {

@@ -70,7 +70,7 @@ test "any night keeps a true count, and can be saved" (given: List<(Command, u8)
 
     people = (before.arrival?.party.adults else 0) + (before.arrival?.party.children else 0)
     match command {
-      :hear(place, :beds(free)) => pencil[place] = free
+      :hear(place, :beds(free)) | :note_count(place, free) => pencil[place] = free
       :hold(place, free) => pencil[place] = free - people
       :release(id) => if before.ledger.holds.get(id) is some(hold) {
         pencil.get_or_insert(hold.place, 0) += hold.party.adults + hold.party.children

@@ -1,16 +1,9 @@
 .answer { display: grid; gap: .6rem; padding-top: 1rem; border-top: 1px solid var(--line) }
 h2 { font-size: 1.25rem }
 
-.counts { display: grid; grid-template-columns: repeat(6, minmax(0, 1fr)) minmax(0, 1.2fr); gap: .3rem }
-.counts span { grid-column: 1 / -1; font-size: .8rem }
-.counts input { width: 100%; min-width: 0; height: auto; padding: 0; font-size: 1rem; text-align: center }
-.counts input:invalid { border-color: var(--late) }
-.counts [aria-pressed="true"] { background: var(--lamp); color: var(--night); font-weight: 700 }
-.choice { justify-content: center; min-height: 2.75rem; padding: .25rem; text-align: center }
-
 .outcome { display: grid; gap: .4rem; text-align: center }
 .outcome:empty { margin-top: -.6rem }
 
 .others { display: grid; grid-template-columns: repeat(3, minmax(0, 1fr)); gap: .3rem }
-.others .choice { font-size: .9rem }
+.choice { justify-content: center; min-height: 2.75rem; padding: .25rem; font-size: .9rem; text-align: center }
 .link { justify-self: center }

@@ -1,53 +1,28 @@
 // Takes down what a place said on the phone.
-import ../rules/commands { Command }
 import ../rules/directory { PlaceId }
 import ../rules/ledger { Beds }
 import ../rules/party { Party, beds_text }
 import ../tonight { perform }
+import ./count_picker { CountPicker }
 import ./splitting { SplitDialog }
 
-const quick_counts: List<Beds> = [1, 2, 3, 4, 5, 6]
-
 pub view AnswerForm(place: PlaceId, party: Party, is_in_reach: Bool) {
-  var free: Beds? = none
-
-  // A count is worth remembering even if this party isn't going there.
-  fn move_on(command: Command) {
-    proved require command is not :split(_)
-
-    perform(if @free is some(beds) { [:hear(place, :beds(beds)), command] } else { [command] })
-  }
-
   <div class="answer">
     <h2>"What did they say?"</h2>
-    <div class="counts" role="group" aria-label="Beds free">
-      <span class="muted">"Beds free"</span>
-      for count in quick_counts {
-        <button
-          type="button"
-          class="choice"
-          aria-label="{beds_text(count)} free"
-          aria-pressed={@free == count}
-          on.click={@free = count}
-        >
-          "{count}"
-        </button>
-      }
-      <input inputmode="numeric" aria-label="Another number" placeholder="7+" value={edit @free}/>
-    </div>
+    <CountPicker/>
     <div class="outcome" aria-live="polite">
-      if @free is some(beds) {
+      if count_picker.free is some(beds) {
         <Outcome place={place} party={party} free={beds} is_in_reach={is_in_reach}/>
       }
     </div>
     <div class="others">
       <button class="choice" on.click={perform([:hear(place, :beds(0))])}>"They're full"</button>
       <button class="choice" on.click={perform([:hear(place, :no_answer)])}>"No answer"</button>
-      <button class="choice" on.click={move_on(:hear(place, :refused))}>"Not this party"</button>
+      <button class="choice" on.click={perform([:hear(place, :refused)])}>"Not this party"</button>
     </div>
     <button
       class={if is_in_reach { "link" } else { "primary large" }}
-      on.click={move_on(:pass_over(place))}
+      on.click={perform([:pass_over(place)])}
     >
       if is_in_reach { "Skip this place" } else { "Go to the next call" }
     </button>
