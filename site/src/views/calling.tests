@@ -224,3 +224,19 @@ test "a count isn't carried over to another call by Undo or by another tab" {
   tab.click("They've left")
   expect not tab.screen().contains("4 beds")
 }
+
+test "a door isn't said to be closing just because the quickest bus there is about to stop" {
+  // At a slow walk, the last bus 12 has to be left for by 11:18, but the last bus 7 only by 1:05.
+  tab = open_tab("/")
+  for _ in 0..9 { tab.click("Skip ahead 15 minutes") }
+  for label in [
+    "Fewer pets", "More children", "Find 3 beds", "Bus or on foot", "Yes, they have ID",
+  ] {
+    tab.click(label)
+  }
+
+  expect heading(tab) == "County Night Shelter"
+  expect tab.texts(css(".why")) == ["Odds of a bed: likely. They have 1 h 50 min to set out."]
+  expect tab.texts(css(".facts dd")) == ["38 min by bus", "1:05 am", "2:00 am"]
+  expect tab.count(css(".soon")) == 0
+}
