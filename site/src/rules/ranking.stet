@@ -4,6 +4,7 @@ import ./fit
 import ./ledger { Ledger }
 import ./prospects { Search, gets_there }
 import ./questions { Question, Replies }
+import ./timing { can_arrive }
 import ./travel { Trip }
 
 // A count of free beds is trusted less once it's this old.
@@ -62,6 +63,15 @@ pub fn call_to(search: Search, ledger: Ledger, id: PlaceId) -> Call? {
     trip = call.trip
     call.chance == chance(search, ledger, id.details())
       and call.score == score(call.chance, trip.arrives - search.now, trip.leave_by - search.now)
+  }
+
+  // The time to spare runs out exactly when no route would get them there any more.
+  claim if result is some(call) {
+    ways = travel.routes(search.from, id.details().corner, search.travel)
+    every start: Int {
+      (start <= call.trip.leave_by)
+        == ways.any(way => can_arrive(way.timing(search.travel), start, id.details().closes - 5))
+    }
   }
 
   claim (result is not none)
