@@ -2,7 +2,8 @@
 import ./directory { Percent, Place, PlaceId }
 import ./fit
 import ./ledger { Ledger }
-import ./prospects { Search, gets_there }
+import ./night { Minute }
+import ./prospects { Search, door_margin, gets_there }
 import ./questions { Question, Replies }
 import ./timing { can_arrive }
 import ./travel { Trip }
@@ -12,7 +13,10 @@ const minutes_fresh = 45
 const minutes_for_a_call = 2
 const minutes_to_be_turned_away = 10
 
-pub data Call { place: PlaceId, trip: Trip, chance: Percent, score: Int }
+// `trip` is the quickest way just now, and another may still work after its `leave_by`.
+pub data Call { place: PlaceId, trip: Trip, in_reach_until: Minute, chance: Percent, score: Int }
+
+pub fn Call.minutes_to_spare(self) -> Int { @in_reach_until - @trip.leaves }
 
 // A guess at how likely the place is to take them. A rule that needs a check counts the same
 // whether its question was declined or was never asked, so declining moves nothing down.
@@ -60,16 +64,16 @@ pub spec fn is_sound(search: Search, call: Call) -> Bool {
 pub fn call_to(search: Search, ledger: Ledger, id: PlaceId) -> Call? {
   claim if result is some(call) { call.place == id and is_sound(search, call) }
   claim if result is some(call) {
-    trip = call.trip
+    spare = call.in_reach_until - search.now
     call.chance == chance(search, ledger, id.details())
-      and call.score == score(call.chance, trip.arrives - search.now, trip.leave_by - search.now)
+      and call.score == score(call.chance, call.trip.arrives - search.now, spare)
   }
 
   // The time to spare runs out exactly when no route would get them there any more.
   claim if result is some(call) {
     ways = travel.routes(search.from, id.details().corner, search.travel)
     every start: Int {
-      (start <= call.trip.leave_by)
+      (start <= call.in_reach_until)
         == ways.any(way => can_arrive(way.timing(search.travel), start, id.details().closes - 5))
     }
   }
@@ -81,9 +85,11 @@ pub fn call_to(search: Search, ledger: Ledger, id: PlaceId) -> Call? {
   place = id.details()
   if fit.bar(place, search.party, search.replies) is not none { return none }
   trip = try search.trip_to(place.corner, place.closes)
+  deadline = place.closes - door_margin
+  in_reach_until = try travel.last_start(search.from, place.corner, search.travel, deadline)
   percent = chance(search, ledger, place)
-  points = score(percent, trip.minutes(), trip.minutes_to_spare())
-  Call { place: id, trip, chance: percent, score: points }
+  points = score(percent, trip.minutes(), in_reach_until - search.now)
+  Call { place: id, trip, in_reach_until, chance: percent, score: points }
 }
 
 // Every place that's worth a call, with the best first.

@@ -110,7 +110,6 @@ pub data Trip {
 }
 
 pub fn Trip.minutes(self) -> Int { @arrives - @leaves }
-pub fn Trip.minutes_to_spare(self) -> Int { @leave_by - @leaves }
 
 // The trip gets there when it says, and makes the deadline even if it's put off until `leave_by`.
 pub spec fn is_in_time(trip: Trip, deadline: Int) -> Bool {
@@ -136,6 +135,16 @@ fn Route.trip(self, travel: Travel, leaves: Minute, deadline: Minute) -> Trip? {
   leave_by = try timed.last_start(deadline)
   latest_arrival = try timed.arrival(leave_by)
   Trip { route: self, travel, leaves, arrives, leave_by, latest_arrival }
+}
+
+// The latest that they can set out by any route, which may not be the one that's quickest now.
+pub fn last_start(from: Corner, to: Corner, travel: Travel, deadline: Minute) -> Minute? {
+  claim every start: Int {
+    (result is some(time) and start <= time)
+      == routes(from, to, travel).any(way => can_arrive(way.timing(travel), start, deadline))
+  }
+
+  routes(from, to, travel).filter_map(route => route.timing(travel).last_start(deadline)).max()
 }
 
 // The trip that arrives soonest, if any arrives by the deadline.

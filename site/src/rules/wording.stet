@@ -11,14 +11,14 @@ import ./travel { Trip }
 
 pub fn trip_text(trip: Trip) -> Text { "{span_text(trip.minutes())} {trip.route.mode().phrase}" }
 
-pub fn is_urgent(trip: Trip) -> Bool { trip.minutes_to_spare() <= 20 }
+pub fn is_urgent(call: Call) -> Bool { call.minutes_to_spare() <= 20 }
 
 // Why this call is worth making.
 pub fn case_for(call: Call, ledger: Ledger) -> Text {
   odds = news(ledger, call.place) else "Odds of a bed: {chance_text(call.chance).lower_ascii()}"
-  match call.trip.minutes_to_spare() {
+  match call.minutes_to_spare() {
     0 => "{odds}. They'd have to leave this minute."
-    spare if is_urgent(call.trip) => "{odds}. They have only {span_text(spare)} to set out."
+    spare if is_urgent(call) => "{odds}. They have only {span_text(spare)} to set out."
     spare => "{odds}. They have {span_text(spare)} to set out."
   }
 }

@@ -78,7 +78,7 @@ view PlaceRow(row: InPlay) {
         <i class="trip" style.width="{percent_along(call.trip.arrives)}%"></i>
       }
     </div>
-    <span class="closes" class.soon={row.call is some(call) and wording.is_urgent(call.trip)}>
+    <span class="closes" class.soon={row.call is some(call) and wording.is_urgent(call)}>
       <span class="sr-only">"Closes at "</span>
       <time>{time_text(@place.closes)}</time>
     </span>

@@ -28,14 +28,12 @@ pub view CallCard(search: Search, id: PlaceId, call: Call?) {
 }
 
 view Briefing(search: Search, place: Place, call: Call) {
-  trip = call.trip
-
   <p class="phone"><Icon name={icons.phone}/>{place.phone}</p>
   <p class="muted why">{wording.case_for(call, tonight.ledger)}</p>
   <dl class="facts">
-    <div><dt>"Trip"</dt><dd>{wording.trip_text(trip)}</dd></div>
-    <div class.soon={wording.is_urgent(trip)}>
-      <dt>"Leave by"</dt><dd>{time_text(trip.leave_by)}</dd>
+    <div><dt>"Trip"</dt><dd>{wording.trip_text(call.trip)}</dd></div>
+    <div class.soon={wording.is_urgent(call)}>
+      <dt>"In reach until"</dt><dd>{time_text(call.in_reach_until)}</dd>
     </div>
     <div><dt>"Intake closes"</dt><dd>{time_text(place.closes)}</dd></div>
   </dl>
