@@ -1,4 +1,4 @@
-import test_tabs { css, wait }
+import test_tabs { css, open_tab, wait }
 import ../helpers { calling_brendan, couple_on_foot, heading, hear_all_full }
 
 with test_tabs
@@ -47,4 +47,21 @@ test "a taxi is offered for a place that had beds, but went out of reach on foot
   expect tab.texts(css(".tries span"))[0] == "A taxi would reach 1 more place."
   tab.click("Use a voucher")
   expect heading(tab) == "The Boathouse"
+}
+
+test "a split is suggested when a place with beds wouldn't take them together" {
+  tab = open_tab("/")
+  for label in [
+    "Fewer pets",
+    "Find 2 beds",
+    "On foot",
+    "Call: The Boathouse",
+    "6 beds free",
+    "Not this party",
+  ] {
+    tab.click(label)
+  }
+
+  hear_all_full(tab)
+  expect tab.texts(css(".tries span")) == ["1 more place might take one adult alone."]
 }
