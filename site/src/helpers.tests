@@ -25,10 +25,12 @@ pub fn couple_placed() -> BrowserTab {
   tab
 }
 
-// Declines every question, and hears "full" from every place, until there's nobody left to call.
-pub fn hear_all_full(tab: BrowserTab) {
+pub fn hear_all_full(tab: BrowserTab) { end_every_call(tab, "They're full") }
+
+// Declines every question, and ends every call in the same way, until there's nobody left to call.
+pub fn end_every_call(tab: BrowserTab, ending: Str) {
   for _ in 0..20 {
-    if tab.is_visible("They're full") { tab.click("They're full") }
+    if tab.is_visible(ending) { tab.click(ending) }
     if tab.is_visible("They'd rather not say") { tab.click("They'd rather not say") }
   }
 }

@@ -1,5 +1,5 @@
 import test_tabs { css, open_tab, wait }
-import ../helpers { calling_brendan, couple_on_foot, heading, hear_all_full }
+import ../helpers { calling_brendan, couple_on_foot, end_every_call, heading, hear_all_full }
 
 with test_tabs
 
@@ -64,4 +64,20 @@ test "a split is suggested when a place with beds wouldn't take them together" {
 
   hear_all_full(tab)
   expect tab.texts(css(".tries span")) == ["1 more place might take one adult alone."]
+}
+
+test "a hint counts just the places that there are to call once it's taken" {
+  ending = each("They're full", "Not this party", "Skip this place", "No answer")
+  (hint, opening, choice) = each(
+    ("A taxi", "Change: On foot, slow walk", "Taxi voucher"),
+    ("alone", "Split up…", "They choose to split"),
+  )
+
+  tab = couple_on_foot()
+  tab.click("No, it has to be step-free")
+  end_every_call(tab, ending)
+  words = (tab.texts(css(".tries span")).first_where(line => line.contains(hint)) else "").words()
+  promised = words.list().filter_map(word => word.to_int())
+  for label in [opening, choice] { tab.click(label) }
+  expect promised == [tab.count(css(".in-play li"))]
 }
