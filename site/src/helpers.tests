@@ -1,4 +1,4 @@
-import test_tabs { BrowserTab, css, open_tab }
+import test_tabs { BrowserTab, css, open_tab, role }
 
 pub fn heading(tab: BrowserTab) -> Text { tab.texts(css("h1")).join(" / ") }
 
@@ -30,7 +30,7 @@ pub fn hear_all_full(tab: BrowserTab) { end_every_call(tab, "They're full") }
 // Declines every question, and ends every call in the same way, until there's nobody left to call.
 pub fn end_every_call(tab: BrowserTab, ending: Str) {
   for _ in 0..20 {
-    if tab.is_visible(ending) { tab.click(ending) }
+    if tab.is_visible(role(:button, ending)) { tab.click(ending) }
     if tab.is_visible("They'd rather not say") { tab.click("They'd rather not say") }
   }
 }

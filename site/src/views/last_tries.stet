@@ -3,6 +3,7 @@ import ../rules/arrival { Arrival }
 import ../rules/party { Party }
 import ../rules/prospects { Search }
 import ../rules/ranking
+import ../rules/step { search_for }
 import ../rules/travel { Travel }
 import ../tonight { perform }
 import ./splitting { SplitButton }
@@ -11,13 +12,7 @@ pub view LastTries(guest: Arrival, search: Search) {
   live retry = tonight.board.in_play.first()?.place
   live taxi = Travel { ..search.travel, mode: :taxi }
   live by_taxi = gained(Search { ..search, travel: @taxi })
-
-  // An adult who goes alone leaves the pets and the children with the others.
-  live alone = if search.party.adults == 1 {
-    0
-  } else {
-    gained(Search { ..search, party: Party { adults: 1 }, replies: search.replies.for_some() })
-  }
+  live alone = gained_alone(guest)
 
   if @retry is none and @by_taxi == 0 and @alone == 0 { return }
   <ul class="tries" aria-label="Before you send them">
@@ -46,6 +41,13 @@ pub view LastTries(guest: Arrival, search: Search) {
 fn gained(other: Search) -> Int {
   ranking.calls(other, tonight.ledger)
     .count(call => tonight.board.set_aside.any(row => row.place == call.place))
+}
+
+// Tries a split on a copy. An adult who goes alone leaves the pets and children with the others.
+fn gained_alone(guest: Arrival) -> Int {
+  var apart = copy guest
+  if not apart.split(Party { adults: 1 }) { return 0 }
+  gained(search_for(apart, tonight.now) else panic("a split keeps their way of traveling"))
 }
 
 fn more_places(count: Int) -> Text { count.with_noun("more place", "more places") }
