@@ -108,3 +108,21 @@ test "a printout has the slip and nothing else" {
   expect tab.is_visible("2 beds held for 2 adults and 1 pet")
   expect not tab.is_visible("Order of calls") and not tab.is_visible("Print")
 }
+
+test "a night that can't be read isn't dropped without a word" {
+  tab = couple_placed()
+  tab.store(:local, "tonight", (tab.stored(:local, "tonight") else "").replace("brendan", "gone"))
+  tab.reload()
+  expect tab.texts(css(".alert")).any(text => text.contains("couldn't be read"))
+  tab.click("Find 2 beds")
+  expect tab.count(css(".alert")) == 0
+}
+
+test "the personal answers in a night that can't be read go when the next night begins" {
+  tab = calling_brendan()
+  tab.store(:local, "tonight", (tab.stored(:local, "tonight") else "").replace("brendan", "gone"))
+  tab.reload()
+  if each(false, true) { tab.click("Find 2 beds") }
+  for label in ["Tonight", "Start a new night", "Forget tonight"] { tab.click(label) }
+  expect not (tab.stored(:local, "tonight.unread") else "").contains("can_climb")
+}
