@@ -26,6 +26,7 @@ var history = undo.History<Saved>.new(max_steps: 100)
 live store = storage.slot("tonight", new_night(@opened_at), on.outside_change: @history.clear())
 
 pub live now = @store.value.clock.time_at(@moment)
+pub live is_night_lost = @store.is_unreadable
 pub live can_undo = @history.can_undo()
 pub live guests = @store.value.desk.guests
 pub live can_skip = @now + skip_minutes < morning
@@ -69,6 +70,9 @@ pub fn start_new_night() {
   @moment = Clock.now()
   @history.clear()
   @store.set(new_night(@moment))
+
+  // The slot keeps a copy of a night that it couldn't read, which may have personal answers in it.
+  _ = Storage.set(:local, "tonight.unread", none)
 }
 
 pub fn skip_ahead() {

@@ -17,6 +17,12 @@ import ./town_map { TownMap }
 pub view Door() {
   <main class="door">
     <div class="steps">
+      if tonight.is_night_lost {
+        <p class="alert warning" role="alert">
+          "The saved night couldn't be read, so a new one has begun at nine. "
+          "Any beds that were being held are no longer listed here."
+        </p>
+      }
       if tonight.arrival is some(guest) and tonight.step is some(next) {
         // A form that's half filled in for one party mustn't carry over to another.
         <Helping key={(tonight.guests, guest.party, guest.gone.size)} guest={guest} next={next}/>
