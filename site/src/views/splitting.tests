@@ -131,3 +131,12 @@ test "a place that has just said no isn't the fallback once they split" {
   expect tab.texts(css(".paper h2, .paper h3"))
     == ["St. Brendan's Hall", "If that falls through: Second Wind"]
 }
+
+test "a box that was unticked for the whole party isn't carried over to a part of it" {
+  tab = open_tab("/")
+  for label in ["More children", "Find 3 beds"] { tab.click(label) }
+  tab.click(css("input[type=checkbox]"))
+  expect not tab.is_checked(css("input[type=checkbox]"))
+  for label in ["Split up…", "More children", "They choose to split"] { tab.click(label) }
+  expect tab.is_checked(css("input[type=checkbox]"))
+}
