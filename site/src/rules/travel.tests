@@ -46,3 +46,9 @@ test "a route joins its two corners, by a means they have" (from: Corner, to: Co
     }
   }
 }
+
+test "of two stops that are equally near a door, they get off at the first" {
+  // Garnet & 2nd is two blocks from the stops at 3rd and at 1st. The 10:12 is at 3rd by 10:15.
+  trip = plan(corner(4, 4), corner(1, 6), Travel { mode: :bus }, pm(10, 6), pm(10, 25))
+  expect trip?.arrives == pm(10, 23)
+}
