@@ -1,3 +1,4 @@
+import ./directory
 import ./night { am, pm }
 import ./town { corner }
 
@@ -51,4 +52,32 @@ test "of two stops that are equally near a door, they get off at the first" {
   // Garnet & 2nd is two blocks from the stops at 3rd and at 1st. The 10:12 is at 3rd by 10:15.
   trip = plan(corner(4, 4), corner(1, 6), Travel { mode: :bus }, pm(10, 6), pm(10, 25))
   expect trip?.arrives == pm(10, 23)
+}
+
+// The latest start by any two stops of one line, where `routes` tries only the nearest two.
+fn last_start_by_any_stops(to: Corner, way: Travel, deadline: Minute) -> Minute? {
+  var starts = List<Minute>()
+  for line in Line.all {
+    for board, first in line.stops() {
+      for alight, last in line.stops() {
+        (there, onward) = (town.shortest_path(directory.home, first), town.shortest_path(last, to))
+        if board == alight or way.minutes_to_walk(there) + way.minutes_to_walk(onward) > 45 {
+          continue
+        }
+
+        route = Route.bus(there, Ride { line, board, alight }, onward)
+        if route.timing(way).last_start(deadline) is some(start) { starts.push(start) }
+      }
+    }
+  }
+
+  starts.max()
+}
+
+test "no other pair of stops would keep a shelter in reach from our door for longer" {
+  way = Travel { mode: :bus, is_slow: each(false, true) }
+  for place in directory.places {
+    found = last_start(directory.home, place.corner, way, place.closes - 5) else 0
+    expect found >= (last_start_by_any_stops(place.corner, way, place.closes - 5) else 0)
+  }
 }
