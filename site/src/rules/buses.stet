@@ -28,15 +28,32 @@ pub fn Line.stops(self) -> List<Corner> {
 // `board` and `alight` are positions in the line's stops.
 pub data Ride { line: Line, board: Size, alight: Size }
 
-// The ride between the line's nearest stops to two corners, unless that's the same stop.
-pub fn Line.ride(self, from: Corner, to: Corner) -> Ride? {
-  ride = Ride { line: self, board: @nearest_stop(from), alight: @nearest_stop(to) }
-  if ride.board != ride.alight { ride } else { none }
+// The rides between the line's nearest stops to two corners. Where two stops are equally near,
+// either may be the better, so both are tried.
+pub fn Line.rides(self, from: Corner, to: Corner) -> List<Ride> {
+  claim every ride in result {
+    ride.line == self and ride.board < @stops().size and ride.alight < @stops().size
+  }
+
+  ends = @nearest_stops(to)
+  @nearest_stops(from)
+    .flat_map(board => ends.map(alight => Ride { line: self, board, alight }))
+    .filter(ride => ride.board != ride.alight)
 }
 
-fn Line.nearest_stop(self, place: Corner) -> Size {
+fn Line.nearest_stops(self, place: Corner) -> List<Size> {
+  claim every at in result { at < @stops().size }
+
   distances = @stops().map(stop => town.shortest_path(place, stop).blocks())
-  distances.find(distances.min() else 0) else panic("a line has no stops")
+  least = distances.min()
+  var nearest = List<Size>()
+  for at, distance in distances {
+    invariant every found in nearest { found < distances.size }
+
+    if distance == least { nearest.push(at) }
+  }
+
+  nearest
 }
 
 pub fn Ride.start(self) -> Corner { @line.stops()[@board] }

@@ -53,7 +53,7 @@ pub fn routes(from: Corner, to: Corner, travel: Travel) -> List<Route> {
   var found: List<Route> = [:walk(path)]
   match travel.mode {
     :foot => {}
-    :bus => found.append(Line.all.filter_map(line => bus_route(line, from, to)))
+    :bus => found.append(Line.all.flat_map(line => bus_routes(line, from, to)))
     :taxi => found.push(:taxi(path))
     :car => return [:drive(path)]
   }
@@ -61,9 +61,10 @@ pub fn routes(from: Corner, to: Corner, travel: Travel) -> List<Route> {
   found.filter(route => route.minutes_on_foot(travel) <= longest_walk)
 }
 
-fn bus_route(line: Line, from: Corner, to: Corner) -> Route? {
-  ride = try line.ride(from, to)
-  :bus(town.shortest_path(from, ride.start()), ride, town.shortest_path(ride.end(), to))
+fn bus_routes(line: Line, from: Corner, to: Corner) -> List<Route> {
+  line.rides(from, to).map(ride => {
+    Route.bus(town.shortest_path(from, ride.start()), ride, town.shortest_path(ride.end(), to))
+  })
 }
 
 fn Route.minutes_on_foot(self, travel: Travel) -> Int {
