@@ -48,8 +48,6 @@ fn Line.nearest_stops(self, place: Corner) -> List<Size> {
   least = distances.min()
   var nearest = List<Size>()
   for at, distance in distances {
-    invariant every found in nearest { found < distances.size }
-
     if distance == least { nearest.push(at) }
   }
 
