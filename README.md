@@ -11,12 +11,24 @@ written in Stet, whose pages are experimental, and has been tried only in Chromi
     stet prove          # proves the claims
     stet release        # writes the site to site/dist
 
-## An open question for the owner
+## Open questions for the owner
 
-Should the fallback have to work for a party that waits until "Leave by"? It does now, since that's
-the safer reading of the brief. The price is that one who leaves at once may be given the warming room
-when another shelter was still in reach. In a sample of the night's slips, about one in six lost its
-second shelter that way, and one in a hundred was left with only the outreach van's number.
+1. **Should the fallback have to work for a party that waits until "Leave by"?** It does now, since
+   that's the safer reading of the brief. The price is that one who leaves at once may be given the
+   warming room when another shelter was still in reach. In a sample of the night's slips, about one in
+   six lost its second shelter that way, and one in a hundred was left with only the outreach van.
+2. **When a party with a car or a voucher splits, who has it?** The first group is timed as if it does,
+   and only the second is asked. If that's wrong, the first group's slip is too hopeful. The page could
+   ask both, at the cost of one more question while a bed is on offer.
+3. **Is a taxi voucher good for two rides?** A fallback by taxi takes it that it is. If not, the
+   fallback should be timed on foot, and would be the warming room, or missing, more often.
+4. **Should changing an answer pick the best call afresh?** A call that's on the card stays, since the
+   page can't tell whether it has been dialed. So after a slip of the finger, a better call may be
+   second in the list, and has to be chosen by hand.
+5. **Should a party that rejoins get back what was known about it?** Its personal questions are asked
+   again unless they stand declined, and a place that said no may be called again. Undo avoids both.
+6. **Should taking back "step-free" also take back the slow walk?** It stays ticked, so that nobody is
+   hurried. That can leave a place too far to walk to after the question is declined.
 
 ## Using it
 
@@ -40,14 +52,16 @@ real speed, and **+15 min** skips it ahead.
   Its name, corner, phone number and closing time are the directory's, and so are its fallback's.
 - Proved: "leave by" covers the fallback. Whenever they leave up to then, they can spend ten minutes
   at the first door and still reach it in time. It's the likeliest other shelter for which that's so,
-  or else the warming room, and it's missing only if that's out of reach too.
+  or else the warming room, and it's missing only if that's out of reach too. It's never a place that
+  has said no to any of them.
 - Proved: each route joins its two corners, by a means that they have, with at most 45 minutes on
   foot. A place isn't called out of reach if one of the routes found for it would be in time.
+- Proved: a slow walk isn't forgotten when the group being helped splits, rejoins or is recounted.
 - The proofs take each route's speed and bus timetable as given, and stop before a slip is put into
   words. A test follows the words, with its own speeds and timetable, for each place, way of
   traveling and minute of the night.
-- Also only tested: that no good route is overlooked, when the slow walk starts out ticked, the clock,
-  and what the page draws.
+- Also only tested: that no other pair of bus stops would keep a shelter in reach from our door, that
+  a group that waited starts with the slow walk ticked, the clock, and what the page draws.
 
 **A declined question leaves a place marked as needing a check, and never rules it out.**
 - Proved: the desk keeps a reply just as it was given, and never records an answer that wasn't given.
@@ -67,8 +81,8 @@ real speed, and **+15 min** skips it ahead.
   place's rules allow it and they can get there. The ledger never holds more than was offered.
 - Proved: a release ends the hold that was named and no other, and gives back just its beds, once.
   Nothing else changes a count, and a command that's refused changes nothing.
-- Only tested: that the page passes on the count that was entered and the hold that was picked, the
-  figures that it shows, Undo, reloading, and sharing the night between two tabs.
+- Only tested: that the page passes on the hold that was picked and the count that was entered,
+  however the call ends, the figures that it shows, Undo, reloading, and sharing the night between tabs.
 
 **A party is split only by choice.**
 - Proved: no command but "split" divides a party, and nothing on the page but the split dialog can
@@ -83,21 +97,30 @@ real speed, and **+15 min** skips it ahead.
 - Proved: the ranking has every place that's worth a call and no other, best score first. A call's
   score comes from its own chance and trip, and rises with the chance. If there's any chance, it also
   rises with a shorter trip (under 70 minutes) and with less time to spare (from 100 minutes down to 2).
-- Proved: the best call is the one suggested once they've said how they travel, and after a call with
-  no hold, a skip, a recount or a split. The list leaves out no place that's worth a call.
-- Only tested: the chances themselves, which are invented, the order of the list as it's drawn, and
-  what's suggested after a changed reply or a release.
+- Proved: the time to spare lasts until none of their routes would get them there.
+- Proved: a call that's on the card stays until it's ended, or until a changed answer means that they
+  can't go there. The call that's suggested next is the best, and the list leaves out no place that's
+  worth a call.
+- Proved: a place is marked "Not for this party" only if it said no, or was skipped or given back while
+  they could have gone there.
+- Only tested: the chances themselves, which are invented, the order of the list as it's drawn, the
+  hints about a taxi or a split, and what's suggested when a first reply rules a place out.
 
 The proofs are about calls that return. That the page doesn't panic is only tested. A saved night is
-checked as it's loaded, and one that breaks the desk's rules is replaced by a fresh night.
+checked as it's loaded. One that breaks the desk's rules is replaced by a fresh night, with a warning.
 
 ## What was decided where the brief is silent
 
 - The suggested call stays put until it's answered, so it can't change while someone's on the phone.
-- A count of free beds leaves out those already held for us, and the script asks for it that way.
-- A place that was full or said no isn't suggested again to that party, and one that didn't answer
-  comes back after ten minutes. Any of them can be tried again by hand. A split, a rejoin or a change
-  of numbers makes a new party, which a place that said no may be asked about.
+  Changing an answer or splitting moves it on only if they then can't go there.
+- A count of free beds leaves out those already held for us, and the script asks for it that way. It's
+  saved with whatever is done next, so a reload before that loses it.
+- A place that's full isn't suggested again that night, unless beds are given back. One that said no
+  isn't suggested again to that party, and one that didn't answer comes back after ten minutes. Any of
+  them can be tried again by hand. A split, a rejoin or a change of numbers makes a new party, which a
+  place that said no may be asked about.
+- A trip by bus uses one line, between the stops that are nearest to its two ends. A call's "In reach
+  until" is for any route, and a slip's "Leave by" is for the one that it describes, so may be earlier.
 - Nobody is asked to walk for more than 45 minutes. Unless it's unticked, a slow walk is assumed for
   children, for anyone who says they need a step-free place, and for every part of a slow party that
   splits. Pets may ride the bus.
@@ -105,9 +128,10 @@ checked as it's loaded, and one that breaks the desk's rules is replaced by a fr
   left at that time and spent ten minutes at the first door, or else the warming room. No bed is held
   there, and the slip says so. If neither is in reach, it has only the outreach van's number.
 - The night is saved in this browser until its clock reaches 6 am. Personal answers are erased from
-  the save when the party leaves, though Undo can bring them back until the page is closed.
+  the save when the party leaves, though Undo can bring them back until the page is closed. A save
+  that can't be read is kept aside, answers and all, until the next night begins.
 - Tabs share one night, but a browser has no lock on its storage. If two save within a few
-  milliseconds, one change can be lost.
+  milliseconds, one change can be lost. A browser that's killed can lose its last minute of changes.
 
 ## The code
 
