@@ -98,9 +98,9 @@ real speed, and **+15 min** skips it ahead.
   score comes from its own chance and trip, and rises with the chance. If there's any chance, it also
   rises with a shorter trip (under 70 minutes) and with less time to spare (from 100 minutes down to 2).
 - Proved: the time to spare lasts until none of their routes would get them there.
-- Proved: a call that's on the card stays until it's ended, or until a changed answer means that they
-  can't go there. The call that's suggested next is the best, and the list leaves out no place that's
-  worth a call.
+- Proved: a call that's on the card stays until it's ended, the party rejoins, or a change means that
+  they can't go there. The call that's suggested next is the best, and the list leaves out no place
+  that's worth a call.
 - Proved: a place is marked "Not for this party" only if it said no, or was skipped or given back while
   they could have gone there.
 - Only tested: the chances themselves, which are invented, the order of the list as it's drawn, the
