@@ -140,3 +140,34 @@ test "a box that was unticked for the whole party isn't carried over to a part o
   for label in ["Split up…", "More children", "They choose to split"] { tab.click(label) }
   expect tab.is_checked(css("input[type=checkbox]"))
 }
+
+fn couple_by_car() -> BrowserTab {
+  tab = open_tab("/")
+  for label in ["Find 2 beds", "Their own car"] { tab.click(label) }
+  tab
+}
+
+test "a couple with a car say how the first of them travels, and the slip goes by that" {
+  (way, verb, leave_by, arrives) = each(
+    ("On foot", "Go ", "12:15 am", "9:40 pm"),
+    ("Their own car", "Drive ", "12:41 am", "9:14 pm"),
+  )
+
+  tab = couple_by_car()
+  for label in [
+    "Call: Northgate Motel Rooms",
+    "1 bed free",
+    "Ask if some of them want the 1 bed…",
+  ] {
+    tab.click(label)
+  }
+
+  expect tab.is_disabled("They choose to split")
+  for label in [way, "They choose to split"] { tab.click(label) }
+  expect tab.texts(css(".promise")) == ["1 bed held for 1 adult and 1 pet"]
+  expect tab.texts(css(".times dd")) == [leave_by, arrives, "1:00 am"]
+  expect tab.texts(css(".paper li"))[0].starts_with(verb)
+  tab.click("They're on their way. Help the others")
+  expect heading(tab) == "How can you get there?" and tab.is_visible("Change: 1 adult")
+  expect tab.texts(css(".set-aside .about")) == ["Northgate Motel RoomsFull"]
+}
