@@ -78,6 +78,11 @@ spec fn Desk.could_go_to(self, id: PlaceId, now: Minute) -> Bool {
     and search.trip_to(place.corner, place.closes) is not none
 }
 
+spec fn Desk.is_timed_by_car(self) -> Bool { @arrival?.notes.travel?.mode == :car }
+
+// The command says that whoever is being helped once it's done has a car.
+spec fn gives_a_car(command: Command) -> Bool { command is :travel(way) and way.mode == :car }
+
 spec fn Desk.is_turned_down(self, place: PlaceId) -> Bool {
   @arrival is some(arrival) and arrival.notes.refused_by.has(place)
 }
@@ -281,6 +286,11 @@ pub fn Desk.apply(edit self, command: Command, now: Minute) {
   claim if succeeds and command is :travel(way) { @arrival?.notes.travel == way }
   claim if succeeds and command is :reply(_, :told(:step_free)) {
     @arrival?.notes.travel?.is_slow != false
+  }
+
+  // No group is timed by car unless that very group was said to have one.
+  claim if succeeds and @is_timed_by_car() and not gives_a_car(command) {
+    old @is_timed_by_car() and command is not (:split(_) | :rejoin | :finish)
   }
 
   // A slow walker isn't forgotten until they leave, or say something else about how they get about.
