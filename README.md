@@ -17,17 +17,14 @@ written in Stet, whose pages are experimental, and has been tried only in Chromi
    that's the safer reading of the brief. The price is that one who leaves at once may be given the
    warming room when another shelter was still in reach. In a sample of the night's slips, about one in
    six lost its second shelter that way, and one in a hundred was left with only the outreach van.
-2. **When a party with a car or a voucher splits, who has it?** The first group is timed as if it does,
-   and only the second is asked. If that's wrong, the first group's slip is too hopeful. The page could
-   ask both, at the cost of one more question while a bed is on offer.
-3. **Is a taxi voucher good for two rides?** A fallback by taxi takes it that it is. If not, the
+2. **Is a taxi voucher good for two rides?** A fallback by taxi takes it that it is. If not, the
    fallback should be timed on foot, and would be the warming room, or missing, more often.
-4. **Should changing an answer pick the best call afresh?** A call that's on the card stays, since the
+3. **Should changing an answer pick the best call afresh?** A call that's on the card stays, since the
    page can't tell whether it has been dialed. So after a slip of the finger, a better call may be
    second in the list, and has to be chosen by hand.
-5. **Should a party that rejoins get back what was known about it?** Its personal questions are asked
+4. **Should a party that rejoins get back what was known about it?** Its personal questions are asked
    again unless they stand declined, and a place that said no may be called again. Undo avoids both.
-6. **Should taking back "step-free" also take back the slow walk?** It stays ticked, so that nobody is
+5. **Should taking back "step-free" also take back the slow walk?** It stays ticked, so that nobody is
    hurried. That can leave a place too far to walk to after the question is declined.
 
 ## Using it
@@ -56,6 +53,8 @@ real speed, and **+15 min** skips it ahead.
   has said no to any of them.
 - Proved: each route joins its two corners, by a means that they have, with at most 45 minutes on
   foot. A place isn't called out of reach if one of the routes found for it would be in time.
+- Proved: no group is timed by car unless it was said to have one. A party with a car can't split
+  without saying how the first group travels, and that group is timed that way, at the party's pace.
 - Proved: a slow walk isn't forgotten when the group being helped splits, rejoins or is recounted.
 - The proofs take each route's speed and bus timetable as given, and stop before a slip is put into
   words. A test follows the words, with its own speeds and timetable, for each place, way of
@@ -91,7 +90,8 @@ real speed, and **+15 min** skips it ahead.
   whole of the group being helped. Nobody is lost or counted twice in splitting and rejoining, and
   when one group leaves, the next is helped.
 - Only tested: that the dialog gives that command only when "They choose to split" is pressed, and
-  with the numbers that it shows. Undo can also bring back a split that they chose earlier.
+  with the numbers and the way of traveling that it shows. Undo can also bring back a split that they
+  chose earlier.
 
 **Calls favor likely places whose intake closes soon.**
 - Proved: the ranking has every place that's worth a call and no other, best score first. A call's
@@ -119,6 +119,10 @@ checked as it's loaded. One that breaks the desk's rules is replaced by a fresh 
   isn't suggested again to that party, and one that didn't answer comes back after ten minutes. Any of
   them can be tried again by hand. A split, a rejoin or a change of numbers makes a new party, which a
   place that said no may be asked about.
+- When a party with a car splits, the dialog asks how the first group will travel, and won't hold beds
+  that it can't reach that way. Any other party's first group travels as the party did, since each
+  group can have its own voucher. The second group is asked in its turn. The hint that a split might
+  help counts the places in reach of an adult who keeps the car.
 - A trip by bus uses one line, between the stops that are nearest to its two ends. A call's "In reach
   until" is for any route, and a slip's "Leave by" is for the one that it describes, so may be earlier.
 - Nobody is asked to walk for more than 45 minutes. Unless it's unticked, a slow walk is assumed for

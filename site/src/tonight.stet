@@ -93,7 +93,7 @@ fn with_entered_count(all: [Command]) -> List<Command> {
 
 // Carries out any commands but a split.
 pub fn perform(all: [Command]) -> ignorable Bool {
-  proved require all.all(command => command is not :split(_))
+  proved require all.all(command => command is not :split(..))
 
   carry_out(all)
 }

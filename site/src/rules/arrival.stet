@@ -4,7 +4,7 @@ import json { Json }
 import ./directory { PlaceId }
 import ./party { Party }
 import ./questions { Replies }
-import ./travel { Travel }
+import ./travel { Mode, Travel }
 
 // The place being called is kept, and not worked out afresh as the clock moves. Otherwise it could
 // change in the middle of a call, and the answer would be put down to the wrong place.
@@ -49,6 +49,8 @@ pub fn Arrival.new(everyone: Party) -> Arrival {
 
 pub fn Arrival.is_together(self) -> Bool { @waiting.is_empty() and @gone.is_empty() }
 
+pub fn Arrival.has_car(self) -> Bool { @notes.travel?.mode == :car }
+
 // The place said no to the party that's being helped, or they said no to it.
 pub fn Arrival.turn_down(edit self, place: PlaceId) {
   @notes.refused_by.push(place)
@@ -72,9 +74,11 @@ fn Arrival.has_been_slow(self) -> Bool {
   @was_slow or @notes.replies.to(:stairs) == :told(:step_free) or @notes.travel?.is_slow == true
 }
 
-// `first` is helped now, and the rest wait. They'll be asked how they travel, since there may be
-// only one car. Returns false, and does nothing, unless both parts have an adult.
-pub fn Arrival.split(edit self, first: Party) -> Bool {
+// `first` is helped now, and the rest wait. There may be only one car, so if they have one, `first`
+// travels by `mode`. The rest are asked in their turn. Returns false, and does nothing, unless both
+// parts have an adult.
+pub fn Arrival.split(edit self, first: Party, mode: Mode?) -> Bool {
+  require mode is not none or not @has_car()
   claim result == ((old @party).without(first) is not none)
   claim if result { @party == first and @everyone == old @everyone }
   claim if not result { identical(self, old self) }
@@ -85,6 +89,7 @@ pub fn Arrival.split(edit self, first: Party) -> Bool {
   @waiting.push(Group { party: rest, replies })
   @party = first
   @notes = Notes { replies, travel: @notes.travel }
+  if @has_car() and mode is some(own) and edit @notes.travel is some(way) { way.mode = own }
   true
 }
 

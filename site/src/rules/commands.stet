@@ -5,7 +5,7 @@ import ./ledger { Beds }
 import ./night { Minute }
 import ./party { Party, beds_text }
 import ./questions { Question, Reply }
-import ./travel { Travel }
+import ./travel { Mode, Travel }
 
 pub type Command =
   | welcome(Party)
@@ -19,7 +19,8 @@ pub type Command =
   | note_count(PlaceId, Beds)
   | hold(PlaceId, free: Beds)
   | release(hold: Int)
-  | split(first: Party)
+  // `mode` is how the first group will travel, which only a party with a car is asked.
+  | split(first: Party, mode: Mode?)
   | rejoin
   | finish
 
@@ -29,7 +30,13 @@ pub fn Command.settles_count(self) -> Bool { self is :hold(..) | :hear(_, :beds(
 // How a call ended, if it didn't end with beds being held.
 pub type Answer = no_answer | refused | beds(Beds)
 
-pub type Refusal = not_now | out_of_reach | not_allowed_in | too_few_beds | needs_an_adult
+pub type Refusal =
+  | not_now
+  | out_of_reach
+  | not_allowed_in
+  | too_few_beds
+  | needs_an_adult
+  | needs_a_mode
 
 pub table Refusal.text(self) -> Str {
   :not_now        => "Things have moved on, so that wasn't done."
@@ -37,6 +44,7 @@ pub table Refusal.text(self) -> Str {
   :not_allowed_in => "That place's rules don't take this party."
   :too_few_beds   => "There aren't enough beds for that many people."
   :needs_an_adult => "Each group needs an adult."
+  :needs_a_mode   => "Ask how the first group will travel."
 }
 
 // No event holds a reply to a personal question.

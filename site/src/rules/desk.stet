@@ -12,6 +12,7 @@ import ./prospects { Search }
 import ./questions { Fact, Question, Reply }
 import ./ranking
 import ./step { search_for }
+import ./travel { Mode }
 
 pub type Desk {
   pub readonly ledger: Ledger = Ledger(),
@@ -81,7 +82,9 @@ spec fn Desk.could_go_to(self, id: PlaceId, now: Minute) -> Bool {
 spec fn Desk.is_timed_by_car(self) -> Bool { @arrival?.notes.travel?.mode == :car }
 
 // The command says that whoever is being helped once it's done has a car.
-spec fn gives_a_car(command: Command) -> Bool { command is :travel(way) and way.mode == :car }
+spec fn gives_a_car(command: Command) -> Bool {
+  (command is :travel(way) and way.mode == :car) or command is :split(_, some(:car))
+}
 
 spec fn Desk.is_turned_down(self, place: PlaceId) -> Bool {
   @arrival is some(arrival) and arrival.notes.refused_by.has(place)
@@ -104,11 +107,11 @@ spec fn Desk.was_told(self, question: Question, fact: Fact) -> Bool {
 
 pub fn Desk.apply(edit self, command: Command, now: Minute) {
   // A party is split only by the command that says they chose to.
-  claim if old @is_together() and command is not :split(_) { @is_together() }
-  claim if command is not :split(_) { @splits() <= old @splits() }
+  claim if old @is_together() and command is not :split(..) { @is_together() }
+  claim if command is not :split(..) { @splits() <= old @splits() }
 
   // Only these commands change who's in which group.
-  claim if command is not (:welcome(_) | :recount(_) | :split(_) | :rejoin | :finish) {
+  claim if command is not (:welcome(_) | :recount(_) | :split(..) | :rejoin | :finish) {
     @arrival?.party == old @arrival?.party and @arrival?.waiting == old @arrival?.waiting
   }
 
@@ -118,8 +121,9 @@ pub fn Desk.apply(edit self, command: Command, now: Minute) {
   claim if succeeds and command is :welcome(party) | :recount(party) { @arrival?.party == party }
 
   // A split is the one that they chose, and those who wait aren't asked what they've declined.
-  claim if command is :split(first) and (old @arrival) is some(before) {
-    succeeds == (old @is_looking() and before.party.without(first) is not none)
+  claim if command is :split(first, mode) and (old @arrival) is some(before) {
+    has_a_way = mode is not none or not old @is_timed_by_car()
+    succeeds == (old @is_looking() and before.party.without(first) is not none and has_a_way)
       and if succeeds {
         @arrival is some(after)
           and after.party == first
@@ -244,7 +248,7 @@ pub fn Desk.apply(edit self, command: Command, now: Minute) {
     needs_a_call = match command {
       :hear(..) | :pass_over(_) => true
       :release(id) => old @arrival?.notes.stage == :held(id)
-      :travel(_) | :recount(_) | :split(_) => not may_stay
+      :travel(_) | :recount(_) | :split(..) => not may_stay
       :reply(question, _) => old @reply_to(question) != :unasked and not may_stay
       else => false
     }
@@ -288,9 +292,17 @@ pub fn Desk.apply(edit self, command: Command, now: Minute) {
     @arrival?.notes.travel?.is_slow != false
   }
 
+  // The first group of a party with a car goes the way that it said, and any other as the party
+  // did. Its pace is the party's.
+  claim if succeeds and command is :split(_, mode) {
+    @arrival?.notes.travel?.is_slow == old @arrival?.notes.travel?.is_slow
+      and @arrival?.notes.travel?.mode
+        == if old @is_timed_by_car() { mode } else { old @arrival?.notes.travel?.mode }
+  }
+
   // No group is timed by car unless that very group was said to have one.
   claim if succeeds and @is_timed_by_car() and not gives_a_car(command) {
-    old @is_timed_by_car() and command is not (:split(_) | :rejoin | :finish)
+    old @is_timed_by_car() and command is not (:split(..) | :rejoin | :finish)
   }
 
   // A slow walker isn't forgotten until they leave, or say something else about how they get about.
@@ -314,7 +326,7 @@ pub fn Desk.apply(edit self, command: Command, now: Minute) {
     :note_count(place, free) => @note_count(place, free, now)
     :hold(place, free) => @hold(place, free, now)
     :release(id) => @release(id, now)
-    :split(first) => @split(first, now)
+    :split(first, mode) => @split(first, mode, now)
     :rejoin => {
       var arrival = @still_looking()
       if not arrival.rejoin() { fail Refusal.not_now }
@@ -326,7 +338,7 @@ pub fn Desk.apply(edit self, command: Command, now: Minute) {
 
 // The desk as it would be after several commands.
 pub fn Desk.after(self, all: [Command], now: Minute) -> Desk {
-  claim if succeeds and all.all(command => command is not :split(_)) {
+  claim if succeeds and all.all(command => command is not :split(..)) {
     result.splits() <= @splits()
   }
 
@@ -493,10 +505,11 @@ fn Desk.release(edit self, id: Int, now: Minute) {
   }
 }
 
-fn Desk.split(edit self, first: Party, now: Minute) {
+fn Desk.split(edit self, first: Party, mode: Mode?, now: Minute) {
   var arrival = @still_looking()
+  if arrival.has_car() and mode is none { fail Refusal.needs_a_mode }
   whole = arrival.party
-  if not arrival.split(first) { fail Refusal.needs_an_adult }
+  if not arrival.split(first, mode) { fail Refusal.needs_an_adult }
   @note(:split(whole), now)
   @amend(arrival, now)
 }

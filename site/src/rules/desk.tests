@@ -39,7 +39,7 @@ test "the call stays put as time passes, and no bed is held once it's out of rea
 test "one free bed doesn't split a couple, unless they choose it" {
   var desk = desk_after([])
   expect desk.apply(:hold(:boathouse, 1), pm(9)) fails :too_few_beds
-  desk.apply(:split(Party { adults: 1 }), pm(9))
+  desk.apply(:split(Party { adults: 1 }, none), pm(9))
   desk.apply(:hold(:boathouse, 1), pm(9))
   desk.apply(:finish, pm(9))
   expect desk.ledger.free(:boathouse) == 0 and desk.arrival?.party == Party { adults: 1, pets: 1 }
@@ -107,7 +107,7 @@ type Turn = split | rejoin | recount(pets: Bool) | next_group | try_again | no_a
 fn Turn.commands(self, refusing: PlaceId) -> List<Command> {
   by_car = Command.travel(Travel { mode: :car })
   match self {
-    :split => [:split(Party { adults: 1 })]
+    :split => [:split(Party { adults: 1 }, :car)]
     :rejoin => [:rejoin, by_car]
     :recount(pets) => [:recount(Party { adults: 3, pets: if pets { 1 } else { 0 } })]
     :next_group => [:finish, by_car]

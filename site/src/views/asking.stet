@@ -42,18 +42,18 @@ pub view TravelCard(starts_slow: Bool, chosen: Mode? = none, on.done: Travel) {
       <small>"For a wheelchair, a cane, small children or heavy bags."</small>
     </label>
     <div class="stack" style.gap=".5rem">
-      for mode in Mode.all {
-        <button
-          class="choice"
-          aria-pressed={chosen == mode}
-          on.click={on.done(Travel { mode, is_slow: @is_slow })}
-        >
-          <Icon name={mode_icon(mode)}/>
-          {mode.label}
-        </button>
-      }
+      <ModeButtons chosen={chosen} on.choose={on.done(Travel { mode: value, is_slow: @is_slow })}/>
     </div>
   </Card>
+}
+
+pub view ModeButtons(chosen: Mode?, on.choose: Mode) {
+  for mode in Mode.all {
+    <button class="choice" aria-pressed={chosen == mode} on.click={on.choose(mode)}>
+      <Icon name={mode_icon(mode)}/>
+      {mode.label}
+    </button>
+  }
 }
 
 pub view QuestionCard(question: Question, reason: Str, chosen: Reply, on.done: Reply) {

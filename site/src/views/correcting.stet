@@ -7,7 +7,7 @@ import ./party_bar { Correction }
 
 pub view Correcting(guest: Arrival, answer: Correction, on.close) {
   fn change(command: Command) {
-    proved require command is not :split(_)
+    proved require command is not :split(..)
 
     on.close()
     tonight.perform([command])

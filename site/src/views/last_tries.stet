@@ -43,10 +43,11 @@ fn gained(other: Search) -> Int {
     .count(call => tonight.board.set_aside.any(row => row.place == call.place))
 }
 
-// Tries a split on a copy. An adult who goes alone leaves the pets and children with the others.
+// Tries a split on a copy. An adult who goes alone leaves the pets and children with the others,
+// and might be the one who keeps the car.
 fn gained_alone(guest: Arrival) -> Int {
   var apart = copy guest
-  if not apart.split(Party { adults: 1 }) { return 0 }
+  if not apart.split(Party { adults: 1 }, guest.notes.travel?.mode) { return 0 }
   gained(search_for(apart, tonight.now) else panic("a split keeps their way of traveling"))
 }
 

@@ -5,7 +5,9 @@ import widgets/dialog
 import ../rules/arrival { Arrival }
 import ../rules/commands { Command }
 import ../rules/party { Party }
+import ../rules/travel { Mode }
 import ../tonight
+import ./asking { ModeButtons }
 import ./controls { Stepper }
 
 // `first` is who's offered as the first group, and `then` is done for them along with the split.
@@ -13,9 +15,10 @@ pub view SplitDialog(party: Party, title: Str, first: Party, then: [Command] = [
   var adults = first.adults
   var children = first.children
   var pets = first.pets
+  var mode: Mode? = none
 
   live going = Party { adults: @adults, children: @children, pets: @pets }
-  live commands = [Command.split(@going)] + then
+  live commands = [Command.split(@going, @mode)] + then
   live problem = tonight.refusal_of(@commands)
 
   fn confirm() {
@@ -48,7 +51,15 @@ pub view SplitDialog(party: Party, title: Str, first: Party, then: [Command] = [
         <div><dt>"First"</dt><dd>{@going.text()}</dd></div>
         <div><dt>"Second"</dt><dd>{party.without(@going)?.text() else ""}</dd></div>
       </dl>
-      if @problem is some(refusal) { <p class="alert warning" role="alert">{refusal.text()}</p> }
+      if tonight.arrival?.has_car() == true {
+        <fieldset>
+          <legend>"How will the first group travel?"</legend>
+          <div class="modes"><ModeButtons chosen={@mode} on.choose={@mode = value}/></div>
+        </fieldset>
+      }
+      if @problem is some(refusal) and refusal != :needs_a_mode {
+        <p class="alert warning" role="alert">{refusal.text()}</p>
+      }
       <footer class="row">
         <button autofocus on.click={on.close()}>"Stay together"</button>
         <button class="primary" disabled={@problem is not none} on.click={confirm()}>

@@ -1,5 +1,5 @@
 import test_tabs { BrowserTab, css, open_tab }
-import ../helpers { calling_brendan, couple_on_foot, heading }
+import ../helpers { calling_brendan, couple_on_foot, heading, hear_all_full }
 
 with test_tabs
 
@@ -169,5 +169,71 @@ test "a couple with a car say how the first of them travels, and the slip goes b
   expect tab.texts(css(".paper li"))[0].starts_with(verb)
   tab.click("They're on their way. Help the others")
   expect heading(tab) == "How can you get there?" and tab.is_visible("Change: 1 adult")
-  expect tab.texts(css(".set-aside .about")) == ["Northgate Motel RoomsFull"]
+  expect tab.texts(css(".set-aside .about")) == ["Northgate Motel Rooms Full"]
+}
+
+test "a split can't be confirmed if the first group's way wouldn't get it to the beds in time" {
+  tab = open_tab("/")
+  for label in [
+    "Skip ahead 15 minutes", "Skip ahead 15 minutes", "Find 2 beds", "Their own car",
+    "Call: St. Brendan's Hall", "Yes, stairs are fine", "1 bed free",
+    "Ask if some of them want the 1 bed…",
+  ] {
+    tab.click(label)
+  }
+
+  for way in ["Taxi voucher", "Their own car", "On foot"] {
+    tab.click(way)
+    is_in_time = way == "Their own car"
+    expect tab.is_enabled("They choose to split") == is_in_time
+    expect tab.is_visible("They can't get there before intake closes.") == not is_in_time
+  }
+
+  tab.click("Stay together")
+  expect tab.texts(css(".chip")) == ["2 adults and 1 pet", "Their own car", "Stairs are fine"]
+  expect heading(tab) == "St. Brendan's Hall"
+  tab.click("Tonight")
+  expect tab.is_visible("No beds are held just now.")
+}
+
+test "wherever the dialog is opened, it offers the four ways with none chosen" {
+  opening = each("Split up…", "Ask if some of them want the 1 bed…", "Ask them…")
+  tab = couple_by_car()
+  tab.click("Yes, stairs are fine")
+  if opening == "Ask them…" { hear_all_full(tab) } else { tab.click("1 bed free") }
+  for label in [opening, "Their own car", "Stay together", opening] { tab.click(label) }
+  expect tab.texts(css("dialog [aria-pressed=false]"))
+    == ["On foot", "Bus or on foot", "Taxi voucher", "Their own car"]
+  expect tab.is_disabled("They choose to split") and tab.count(css("dialog .alert")) == 0
+  for label in ["Taxi voucher", "They choose to split"] { tab.click(label) }
+  expect tab.texts(css(".chip"))[1] == "Taxi voucher"
+}
+
+test "a party with no car isn't asked, and the first group keeps its way" {
+  way = each("On foot", "Bus or on foot", "Taxi voucher")
+  tab = open_tab("/")
+  for label in ["Find 2 beds", way, "Yes, stairs are fine", "Split up…"] { tab.click(label) }
+  expect not tab.is_visible("How will the first group travel?")
+  tab.click("They choose to split")
+  expect tab.texts(css(".chip")) == ["1 adult", way, "Stairs are fine"]
+}
+
+test "a group that gives up the car keeps the slow walk, and the call if it's still in reach" {
+  // At a slow walk, Second Wind is 30 minutes away, and Northgate is too far.
+  (place, stays) = each(("Second Wind", true), ("Northgate Motel Rooms", false))
+  tab = couple_by_car()
+  for label in ["No, it has to be step-free", "Call: {place}"] { tab.click(label) }
+  if stays { tab.click("Yes, that's fine") }
+  for label in ["Split up…", "On foot", "They choose to split"] { tab.click(label) }
+  expect tab.texts(css(".chip"))[1] == "On foot, slow walk" and (heading(tab) == place) == stays
+}
+
+test "the dialog follows a change of travel that's made in another tab" {
+  tab = couple_by_car()
+  for label in ["Split up…", "Their own car"] { tab.click(label) }
+  other = open_tab("/")
+  for label in ["Change: Their own car", "On foot"] { other.click(label) }
+  expect not tab.is_visible("How will the first group travel?")
+  tab.click("They choose to split")
+  expect tab.texts(css(".chip")) == ["1 adult", "On foot"]
 }
