@@ -33,6 +33,7 @@ pub type Answer = no_answer | refused | beds(Beds)
 pub type Refusal =
   | not_now
   | out_of_reach
+  | too_far
   | not_allowed_in
   | too_few_beds
   | needs_an_adult
@@ -41,6 +42,7 @@ pub type Refusal =
 pub table Refusal.text(self) -> Str {
   :not_now        => "Things have moved on, so that wasn't done."
   :out_of_reach   => "They can't get there before intake closes."
+  :too_far        => "They can't get there, since it's too far to walk."
   :not_allowed_in => "That place's rules don't take this party."
   :too_few_beds   => "There aren't enough beds for that many people."
   :needs_an_adult => "Each group needs an adult."

@@ -480,6 +480,7 @@ fn Desk.hold(edit self, place: PlaceId, free: Beds, now: Minute) {
   party = arrival.party
   search = search_for(arrival, now) else fail Refusal.not_now
   if fit.bar(place.details(), party, search.replies) is not none { fail Refusal.not_allowed_in }
+  if search.obstacle(@ledger, place.details()) == :too_far { fail Refusal.too_far }
   call = ranking.call_to(search, @ledger, place) else fail Refusal.out_of_reach
   if free < party.beds() { fail Refusal.too_few_beds }
 

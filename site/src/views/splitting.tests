@@ -196,6 +196,19 @@ test "a split can't be confirmed if the first group's way wouldn't get it to the
   expect tab.is_visible("No beds are held just now.")
 }
 
+test "nor if the beds are too far for its walk, however long the door is open" {
+  tab = couple_by_car()
+  for label in [
+    "No, it has to be step-free", "Call: Northgate Motel Rooms", "1 bed free",
+    "Ask if some of them want the 1 bed…", "On foot",
+  ] {
+    tab.click(label)
+  }
+
+  expect tab.texts(css("dialog .alert")) == ["They can't get there, since it's too far to walk."]
+  expect tab.is_disabled("They choose to split")
+}
+
 test "wherever the dialog is opened, it offers the four ways with none chosen" {
   opening = each("Split up…", "Ask if some of them want the 1 bed…", "Ask them…")
   tab = couple_by_car()
