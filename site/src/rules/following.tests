@@ -11,7 +11,7 @@ import ./travel { Mode, Travel }
 // An avenue counted from the west, and a street counted from the north.
 type Spot = (Int, Int)
 
-data Walker { spot: Spot, time: Int, is_slow: Bool, minutes_on_foot: Int = 0 }
+data Walker { spot: Spot, time: Int, is_slow: Bool, minutes_on_foot: Int = 0, taxi_rides: Int = 0 }
 data Timetable { stops: List<Spot>, starts: List<Int> }
 
 const streets: List<Text> = [
@@ -92,7 +92,12 @@ fn Walker.ride(edit self, boarding: Str, riding: Str) {
   expect @spot == read_spot(between(riding, "get off at ", "."))
 }
 
-fn Walker.take_taxi(edit self, to: Spot) {
+// Each driver keeps a voucher, so the slip has to name the next one.
+fn Walker.take_taxi(edit self, step: Str) {
+  expect between(step, "Show ", ",") == ["the voucher", "the second voucher"][@taxi_rides]
+  @taxi_rides += 1
+
+  to = read_spot(between(step, "ask for ", "."))
   ways = if crosses_river(@spot, to) { bridges } else { [to.1] }
   down = ways.map(via => (@spot.1 - via).abs() + (via - to.1).abs()).min() else 0
   @time += 12 + down + (@spot.0 - to.0).abs()
@@ -110,7 +115,7 @@ fn followed(half: Str, name: Str, start: Walker) -> Walker {
       "Go" => walker.turn(step, if start.is_slow { 6 } else { 4 })
       "Drive" => walker.turn(step, 1)
       "At" => walker.ride(step, steps[i + 1])
-      "Show" => walker.take_taxi(read_spot(between(step, "ask for ", ".")))
+      "Show" => walker.take_taxi(step)
       else => expect step.starts_with("Ride ") or step.starts_with("Call Alder Cabs ")
     }
   }
@@ -140,7 +145,7 @@ fn follow_slip(desk: Desk, name: Str, now: Int, is_slow: Bool) -> Bool {
     set_out_by = read_time(between(fallback, "Set out by ", ","))
     expect there.time + 10 <= set_out_by and not fallback.starts_with(name)
     for time in [there.time + 10, set_out_by] {
-      _ = followed(fallback, fallback.cut(',').0, Walker { spot: there.spot, time, is_slow })
+      _ = followed(fallback, fallback.cut(',').0, Walker { ..there, time, minutes_on_foot: 0 })
     }
   }
 
