@@ -17,14 +17,12 @@ written in Stet, whose pages are experimental, and has been tried only in Chromi
    that's the safer reading of the brief. The price is that one who leaves at once may be given the
    warming room when another shelter was still in reach. In a sample of the night's slips, about one in
    six lost its second shelter that way, and one in a hundred was left with only the outreach van.
-2. **Is a taxi voucher good for two rides?** A fallback by taxi takes it that it is. If not, the
-   fallback should be timed on foot, and would be the warming room, or missing, more often.
-3. **Should changing an answer pick the best call afresh?** A call that's on the card stays, since the
+2. **Should changing an answer pick the best call afresh?** A call that's on the card stays, since the
    page can't tell whether it has been dialed. So after a slip of the finger, a better call may be
    second in the list, and has to be chosen by hand.
-4. **Should a party that rejoins get back what was known about it?** Its personal questions are asked
+3. **Should a party that rejoins get back what was known about it?** Its personal questions are asked
    again unless they stand declined, and a place that said no may be called again. Undo avoids both.
-5. **Should taking back "step-free" also take back the slow walk?** It stays ticked, so that nobody is
+4. **Should taking back "step-free" also take back the slow walk?** It stays ticked, so that nobody is
    hurried. That can leave a place too far to walk to after the question is declined.
 
 ## Using it
@@ -58,7 +56,8 @@ real speed, and **+15 min** skips it ahead.
 - Proved: a slow walk isn't forgotten when the group being helped splits, rejoins or is recounted.
 - The proofs take each route's speed and bus timetable as given, and stop before a slip is put into
   words. A test follows the words, with its own speeds and timetable, for each place, way of
-  traveling and minute of the night.
+  traveling and minute of the night. It also checks that the vouchers to hand out are exactly the
+  taxi rides on the slip, and that none is shown twice.
 - Also only tested: that no other pair of bus stops would keep a shelter in reach from our door, that
   a group that waited starts with the slow walk ticked, the clock, and what the page draws.
 
@@ -131,6 +130,9 @@ checked as it's loaded. One that breaks the desk's rules is replaced by a fresh 
 - "Leave by" covers the fallback too. That's the likeliest shelter that they could still reach if they
   left at that time and spent ten minutes at the first door, or else the warming room. No bed is held
   there, and the slip says so. If neither is in reach, it has only the outreach van's number.
+- A taxi voucher is good for one ride, and a party can have two. Above a slip that has a taxi ride,
+  the card says how many to give them, counting the fallback's. That line isn't printed or copied. If
+  both trips are by taxi, the fallback says "Show the second voucher".
 - The night is saved in this browser until its clock reaches 6 am. Personal answers are erased from
   the save when the party leaves, though Undo can bring them back until the page is closed. A save
   that can't be read is kept aside, answers and all, until the next night begins.

@@ -132,6 +132,7 @@ fn followed(half: Str, name: Str, start: Walker) -> Walker {
 }
 
 // Tries the slip at once and at its "Leave by", and its fallback from then and at its own limit.
+// The vouchers that come with it have to be just used up.
 fn follow_slip(desk: Desk, name: Str, now: Int, is_slow: Bool) -> Bool {
   arrival = desk.arrival else panic("someone is at the door")
   written = slip.for_arrival(arrival, desk.ledger, now) else return false
@@ -141,11 +142,13 @@ fn follow_slip(desk: Desk, name: Str, now: Int, is_slow: Bool) -> Bool {
   for start in [now, leave_by] {
     there = followed(first.cut_text("\n\n").0, name, Walker { spot: (4, 4), time: start, is_slow })
     if start == now { expect there.time == written.first.trip.arrives }
+    if second is none { expect there.taxi_rides == written.vouchers() }
     fallback = (second else continue).cut_text("\n\n").0
     set_out_by = read_time(between(fallback, "Set out by ", ","))
     expect there.time + 10 <= set_out_by and not fallback.starts_with(name)
     for time in [there.time + 10, set_out_by] {
-      _ = followed(fallback, fallback.cut(',').0, Walker { ..there, time, minutes_on_foot: 0 })
+      ended = followed(fallback, fallback.cut(',').0, Walker { ..there, time, minutes_on_foot: 0 })
+      expect ended.taxi_rides == written.vouchers()
     }
   }
 

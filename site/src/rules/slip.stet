@@ -24,7 +24,11 @@ pub data Destination {
   entrance: Text,
   checks: Text?,
   is_fallback: Bool = false,
+  // They got to the first door by taxi, and that driver has kept a voucher.
+  follows_a_taxi: Bool = false,
 }
+
+fn Destination.is_by_taxi(self) -> Bool { @trip.route is :taxi(_) }
 
 // What's printed about the shelter is the directory's, it would let them in, and the trip gets to
 // the directory's door before the directory's closing time.
@@ -55,6 +59,11 @@ spec fn is_best_fallback(second: Destination?, stranded: Search, ledger: Ledger)
 }
 
 pub data Slip { promise: Text, first: Destination, fallback: Destination? }
+
+// A voucher is good for one ride.
+pub fn Slip.vouchers(self) -> Int {
+  [@first.is_by_taxi(), @fallback?.is_by_taxi() == true].count(is_a_ride => is_a_ride)
+}
 
 pub const last_resort =
   "If you're stuck, call the night outreach van on {directory.outreach_phone}."
@@ -106,12 +115,14 @@ pub fn for_arrival(arrival: Arrival, ledger: Ledger, now: Minute) -> Slip? {
 
 fn for_bed(search: Search, ledger: Ledger, sent: Call) -> Slip {
   stranded = ranking.turned_away(search, sent)
+  first = shelter(search, sent)
+  follows_a_taxi = first.is_by_taxi()
   other = ranking.fallback(stranded, ledger).map(call => shelter(search, call))
   second = if other is none { warming_room(stranded) } else { other }
   Slip {
     promise: "{beds_text(search.party.beds())} held for {search.party.text()}",
-    first: shelter(search, sent),
-    fallback: second.map(to => Destination { ..to, is_fallback: true }),
+    first,
+    fallback: second.map(to => Destination { ..to, is_fallback: true, follows_a_taxi }),
   }
 }
 
@@ -154,12 +165,13 @@ pub fn Destination.address(self) -> Text {
 }
 
 pub fn Destination.steps(self) -> List<Text> {
+  voucher = if @follows_a_taxi { "the second voucher" } else { "the voucher" }
   way = match @trip.route {
     :walk(path) => turns("Go", path)
     :drive(path) => turns("Drive", path)
     :taxi(_) => [
       "Call Alder Cabs on {directory.taxi_phone}. They take about {travel.taxi_wait} minutes to come.",
-      "Show the voucher, and ask for {@corner.text()}.",
+      "Show {voucher}, and ask for {@corner.text()}.",
     ]
     :bus(to_stop, ride, from_stop) =>
       turns("Go", to_stop) + @bus_steps(ride) + turns("Go", from_stop)

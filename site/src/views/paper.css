@@ -1,3 +1,5 @@
+.vouchers { display: flex; align-items: center; gap: .6rem; color: var(--lamp); font-size: 1.15rem; font-weight: 600 }
+
 .paper {
   display: grid;
   gap: .8rem;

@@ -17,6 +17,12 @@ action copy_slip(text: Text) {
 pub view Paper(written: Slip) {
   live first = written.first
 
+  if written.vouchers() > 0 {
+    <p class="vouchers">
+      <Icon name={icons.car_taxi_front}/>
+      "Give them {written.vouchers().with_noun("taxi voucher", "taxi vouchers")}"
+    </p>
+  }
   <article class="paper light" aria-label="Directions">
     <header>
       <h2>{@first.name}</h2>

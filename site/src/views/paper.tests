@@ -1,4 +1,5 @@
 import test_tabs { BrowserTab, css, open_tab }
+import ../helpers { couple_placed, hear_all_full }
 
 with test_tabs
 
@@ -26,4 +27,34 @@ test "a slip with two taxi rides comes with two vouchers" {
   expect tab.is_visible("Give them 2 taxi vouchers")
   expect tab.is_visible("If that falls through: The Boathouse")
   expect tab.has_text(css(".fallback"), "It's 25 min by taxi")
+  tab.click("Copy as a message")
+  expect (tab.copied() else "").contains(second)
+  tab.set_printing(true)
+  expect tab.is_visible(second) and not tab.is_visible("Give them 2 taxi vouchers")
+}
+
+test "a slip with one taxi ride comes with one voucher, whichever half it's in" {
+  (place, is_in_fallback) = each(("The Boathouse", false), ("Marigold House", true))
+  tab = after_pressing(["Find 2 beds", "Taxi voucher", "Call: {place}"])
+  if place == "Marigold House" { tab.click("A place for women") }
+  for label in ["2 beds free", "They'll hold 2 beds"] { tab.click(label) }
+  expect tab.texts(css(".vouchers")) == ["Give them 1 taxi voucher"]
+  expect voucher_steps(tab) is [step] and step.starts_with("Show the voucher, ")
+  expect tab.has_text(css(".fallback"), "Show the voucher") == is_in_fallback
+  expect is_in_fallback or tab.is_visible("If that falls through: Tannery Row Cabins")
+}
+
+test "a party on foot gets no line about vouchers" {
+  expect not couple_placed().screen().contains("voucher")
+}
+
+test "the warming room's slip has a voucher only if they ride there" {
+  // It's 16 minutes by taxi, and so it is on foot unless the walk is slow.
+  is_slow = each(true, false)
+  tab = after_pressing(["Find 2 beds", "Taxi voucher"])
+  if is_slow { tab.click("No, it has to be step-free") }
+  hear_all_full(tab)
+  expect tab.texts(css(".paper h2")) == ["Library Warming Room"]
+  expect tab.texts(css(".vouchers")) == if is_slow { ["Give them 1 taxi voucher"] } else { [] }
+  expect voucher_steps(tab).size == tab.count(css(".vouchers"))
 }
