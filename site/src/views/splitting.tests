@@ -250,3 +250,24 @@ test "the dialog follows a change of travel that's made in another tab" {
   tab.click("They choose to split")
   expect tab.texts(css(".chip")) == ["1 adult", "On foot"]
 }
+
+// Stairs are fine, St. Brendan's has said no to the couple, and they've split.
+fn split_after_a_refusal() -> BrowserTab {
+  tab = calling_brendan()
+  for label in ["Not this party", "Split up…", "They choose to split"] { tab.click(label) }
+  tab
+}
+
+fn is_brendan_ruled_out(tab: BrowserTab) -> Bool {
+  tab.texts(css(".set-aside .about")).has("St. Brendan's Hall Not for this party")
+}
+
+test "a couple who rejoin get back their answers and refusals, even after a reload" {
+  tab = split_after_a_refusal()
+  tab.reload()
+  for label in ["Bring them back together", "On foot"] { tab.click(label) }
+  expect tab.texts(css(".chip")) == ["2 adults and 1 pet", "On foot", "Stairs are fine"]
+  expect is_brendan_ruled_out(tab) and heading(tab) == "The Boathouse"
+  tab.click("Try again: St. Brendan's Hall")
+  expect heading(tab) == "St. Brendan's Hall"
+}
