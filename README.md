@@ -20,9 +20,7 @@ written in Stet, whose pages are experimental, and has been tried only in Chromi
 2. **Should changing an answer pick the best call afresh?** A call that's on the card stays, since the
    page can't tell whether it has been dialed. So after a slip of the finger, a better call may be
    second in the list, and has to be chosen by hand.
-3. **Should a party that rejoins get back what was known about it?** Its personal questions are asked
-   again unless they stand declined, and a place that said no may be called again. Undo avoids both.
-4. **Should taking back "step-free" also take back the slow walk?** It stays ticked, so that nobody is
+3. **Should taking back "step-free" also take back the slow walk?** It stays ticked, so that nobody is
    hurried. That can leave a place too far to walk to after the question is declined.
 
 ## Using it
@@ -92,6 +90,14 @@ real speed, and **+15 min** skips it ahead.
   with the numbers and the way of traveling that it shows. Undo can also bring back a split that they
   chose earlier.
 
+**A party that rejoins gets back what it had, but no answer that has changed since.**
+- Proved: a split remembers the party's answers and the places marked "Not for this party". A later
+  reply takes that question out of what's remembered, and it's all erased when any group leaves.
+- Proved: a rejoin gives back just what's remembered from the latest split, keeps any question that
+  stands declined, and asks how they travel. When the last group leaves, the desk keeps no answer.
+- Only tested: that what comes back belongs to those very people however splits are nested, that it
+  survives a reload, that the browser's save loses what the desk does, and that an older save opens.
+
 **Calls favor likely places whose intake closes soon.**
 - Proved: the ranking has every place that's worth a call and no other, best score first. A call's
   score comes from its own chance and trip, and rises with the chance. If there's any chance, it also
@@ -101,7 +107,7 @@ real speed, and **+15 min** skips it ahead.
   they can't go there. The call that's suggested next is the best, and the list leaves out no place
   that's worth a call.
 - Proved: a place is marked "Not for this party" only if it said no, or was skipped or given back while
-  they could have gone there.
+  they could have gone there. That may have been before a split that they've since taken back.
 - Only tested: the chances themselves, which are invented, the order of the list as it's drawn, the
   hints about a taxi or a split, and what's suggested when a first reply rules a place out.
 
@@ -116,8 +122,12 @@ checked as it's loaded. One that breaks the desk's rules is replaced by a fresh 
   saved with whatever is done next, so a reload before that loses it.
 - A place that's full isn't suggested again that night, unless beds are given back. One that said no
   isn't suggested again to that party, and one that didn't answer comes back after ten minutes. Any of
-  them can be tried again by hand. A split, a rejoin or a change of numbers makes a new party, which a
-  place that said no may be asked about.
+  them can be tried again by hand. A split or a change of numbers makes a new party, which a place
+  that said no may be asked about.
+- When the very people who split rejoin, they get back the answers and the "Not for this party" marks
+  that they had just before. A question that has had a reply since is asked again, unless it stands
+  declined. If a group has left, or the split was saved by a page that didn't remember it, the rejoin
+  makes a new party, which keeps only what stands declined. Travel is always asked again.
 - When a party with a car splits, the dialog asks how the first group will travel, and won't hold beds
   that it can't reach that way. Any other party's first group travels as the party did, since each
   group can have its own voucher. The second group is asked in its turn. The hint that a split might

@@ -3,7 +3,7 @@
 import json { Json }
 import ./directory { PlaceId }
 import ./party { Party }
-import ./questions { Replies }
+import ./questions { Question, Replies, Reply }
 import ./travel { Mode, Travel }
 
 // The place being called is kept, and not worked out afresh as the clock moves. Otherwise it could
@@ -19,6 +19,9 @@ pub data Notes {
 
 pub data Group { party: Party, replies: Replies }
 
+// What a party had on record just before it split, less any question that's had a reply since.
+pub data Memory { replies: Replies = Replies {}, refused_by: List<PlaceId> = [] }
+
 // `party` is being helped now, and `notes` are about them.
 pub type Arrival {
   pub readonly everyone: Party,
@@ -31,7 +34,10 @@ pub type Arrival {
   // Each place that has been in `refused_by` for any of them. It may be called again when things
   // change, but it's never their fallback, since nobody asks a fallback first.
   pub readonly ever_refused_by: List<PlaceId> = [],
+  // One for each split that nobody has left since. As in `waiting`, the latest split's is last.
+  pub readonly memories: List<Memory> = [],
 }
+  claim @memories.size <= @waiting.size
   // Nobody is lost or counted twice, however they split and rejoin.
   claim @everyone.adults
     == @party.adults + @waiting.sum(it => it.party.adults) + @gone.sum(it => it.adults)
@@ -55,6 +61,12 @@ pub fn Arrival.has_car(self) -> Bool { @notes.travel?.mode == :car }
 pub fn Arrival.turn_down(edit self, place: PlaceId) {
   @notes.refused_by.push(place)
   @ever_refused_by.push(place)
+}
+
+// Takes down a reply. Whatever was said to that question before a split can no longer be relied on.
+pub fn Arrival.reply(edit self, question: Question, reply: Reply) {
+  @notes.replies.set(question, reply)
+  for edit memory in @memories { memory.replies.set(question, :unasked) }
 }
 
 // Whether to allow for a slow walk, unless the coordinator unticks it.
@@ -87,6 +99,7 @@ pub fn Arrival.split(edit self, first: Party, mode: Mode?) -> Bool {
   @was_slow = @has_been_slow()
   replies = @notes.replies.for_some()
   @waiting.push(Group { party: rest, replies })
+  @memories.push(Memory { replies: @notes.replies, refused_by: @notes.refused_by })
   @party = first
   @notes = Notes { replies, travel: @notes.travel }
   if @has_car() and mode is some(own) and edit @notes.travel is some(way) { way.mode = own }
@@ -106,7 +119,9 @@ pub fn Arrival.rejoin(edit self) -> Bool {
     pets: @party.pets + other.party.pets,
   }
 
-  @notes = Notes { replies: @notes.replies.for_more() }
+  memory = @memories.pop() else Memory {}
+  replies = @notes.replies.for_more().filled_from(memory.replies)
+  @notes = Notes { replies, refused_by: memory.refused_by }
   true
 }
 
@@ -118,6 +133,9 @@ pub fn Arrival.move_on(edit self) -> Bool {
   @gone.push(@party)
   @party = next.party
   @notes = Notes { replies: next.replies }
+
+  // Those who've left were part of every party that's remembered, so none can form again.
+  @memories.clear()
   true
 }
 
@@ -145,5 +163,6 @@ pub fn Arrival.recounted(self, everyone: Party) -> Arrival {
     notes,
     was_slow: @has_been_slow(),
     ever_refused_by: @ever_refused_by,
+    memories: [],
   }
 }

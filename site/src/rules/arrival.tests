@@ -20,7 +20,7 @@ test "a split can't leave children or a pet without an adult" {
 test "a party that rejoins is whole, and isn't held to what one part said" {
   var arrival = Arrival(family)
   expect arrival.split(Party { adults: 1 }, none)
-  arrival.notes.replies.set(:gender, :told(:women))
+  arrival.reply(:gender, :told(:women))
   expect arrival.rejoin()
   expect arrival.party == family and arrival.is_together()
   expect arrival.notes.replies.to(:gender) == :unasked

@@ -1,7 +1,7 @@
 // All that the front desk knows tonight. It changes only by `apply`, so the claims there cover
 // whatever the page does.
 import json { Json }
-import ./arrival { Arrival, Stage }
+import ./arrival { Arrival, Memory, Stage }
 import ./commands { Answer, Command, Entry, Event, Refusal }
 import ./directory { PlaceId }
 import ./fit
@@ -105,6 +105,13 @@ spec fn Desk.was_told(self, question: Question, fact: Fact) -> Bool {
       or arrival.waiting.any(group => group.replies.to(question) == :told(fact)))
 }
 
+spec fn Desk.memories(self) -> [Memory] {
+  if @arrival is some(arrival) { arrival.memories } else { [] }
+}
+
+// What's remembered from before the latest split, which is nothing if anyone has left since.
+spec fn Desk.memory(self) -> Memory { @memories().last() else Memory {} }
+
 pub fn Desk.apply(edit self, command: Command, now: Minute) {
   // A party is split only by the command that says they chose to.
   claim if old @is_together() and command is not :split(..) { @is_together() }
@@ -140,6 +147,52 @@ pub fn Desk.apply(edit self, command: Command, now: Minute) {
   claim if command is :finish and (old @arrival) is some(before) {
     @arrival?.party == before.waiting.last()?.party
       and @arrival?.notes.replies == before.waiting.last()?.replies
+  }
+
+  // A split remembers what the party had on record, until it's taken back or any of them leaves.
+  claim if succeeds {
+    before = old @memories()
+    match command {
+      :split(..) => (old @arrival?.notes) is some(notes)
+        and @memories()
+          == before + [Memory { replies: notes.replies, refused_by: notes.refused_by }]
+      :rejoin => @memories() == before[..max(0, before.size - 1)]
+      :finish => @memories().is_empty()
+      :reply(..) => @memories().size == before.size
+      else => @memories() == before
+    }
+  }
+
+  // A reply takes its question, and nothing else, out of all that's remembered. So no rejoin can
+  // bring back an answer that was changed or taken back.
+  claim if succeeds and command is :reply(question, _) {
+    every i, before in old @memories() {
+      @memories().get(i) is some(after)
+        and after.refused_by == before.refused_by
+        and every other: Question {
+          after.replies.to(other)
+            == if other == question { :unasked } else { before.replies.to(other) }
+        }
+    }
+  }
+
+  // A rejoin gives back what's remembered, keeps what stands declined, and asks how they travel.
+  claim if command == :rejoin {
+    succeeds == (old @is_looking() and old @arrival?.waiting.is_empty() == false)
+  }
+
+  claim if succeeds and command == :rejoin {
+    memory = old @memory()
+    @arrival?.notes.refused_by == memory.refused_by
+      and @arrival?.notes.travel is none
+      and every question: Question {
+        @reply_to(question)
+          == if old @reply_to(question) == :declined {
+            :declined
+          } else {
+            memory.replies.to(question)
+          }
+      }
   }
 
   // A command that's refused changes nothing.
@@ -207,7 +260,9 @@ pub fn Desk.apply(edit self, command: Command, now: Minute) {
   claim every question: Question {
     every fact: Fact {
       if @was_told(question, fact) {
-        old @was_told(question, fact) or command == :reply(question, :told(fact))
+        old @was_told(question, fact)
+          or command == :reply(question, :told(fact))
+          or (command == :rejoin and (old @memory()).replies.to(question) == :told(fact))
       }
     }
   }
@@ -274,6 +329,7 @@ pub fn Desk.apply(edit self, command: Command, now: Minute) {
   claim every place: PlaceId {
     if @is_turned_down(place) and not old @is_turned_down(place) {
       command == :hear(place, :refused)
+        or (command == :rejoin and (old @memory()).refused_by.has(place))
         or (old @could_go_to(place, now)
           and (command == :pass_over(place)
             or (command is :release(id) and (old @ledger.holds).get(id)?.place == place)))
@@ -421,7 +477,7 @@ fn Desk.recount(edit self, party: Party, now: Minute) {
 fn Desk.reply(edit self, question: Question, reply: Reply, now: Minute) {
   var arrival = @still_looking()
   is_correction = arrival.notes.replies.to(question) != :unasked
-  arrival.notes.replies.set(question, reply)
+  arrival.reply(question, reply)
 
   // Someone who can't take the stairs shouldn't be timed at a brisk walk.
   if reply == :told(:step_free) and edit arrival.notes.travel is some(way) { way.is_slow = true }

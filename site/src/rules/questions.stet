@@ -81,6 +81,21 @@ pub fn Replies.for_more(take self) -> Replies {
   kept
 }
 
+// These replies, with those of `earlier` for the questions that stand unasked.
+pub fn Replies.filled_from(take self, earlier: Replies) -> Replies {
+  claim every question: Question {
+    result.to(question)
+      == if @to(question) == :unasked { earlier.to(question) } else { @to(question) }
+  }
+
+  var filled = self
+  for question in Question.all {
+    if filled.to(question) == :unasked { filled.set(question, earlier.to(question)) }
+  }
+
+  filled
+}
+
 expect Question.all.all(question => question.choices().sum(fact => fact.percent) == 100)
 
 test "part of a party keeps the replies that were about everyone, and those that were declined" {

@@ -271,3 +271,79 @@ test "a couple who rejoin get back their answers and refusals, even after a relo
   tab.click("Try again: St. Brendan's Hall")
   expect heading(tab) == "St. Brendan's Hall"
 }
+
+test "an answer that's taken back while they're split stays declined when they rejoin" {
+  tab = split_after_a_refusal()
+  for label in [
+    "Change: Stairs are fine",
+    "They'd rather not say",
+    "Bring them back together",
+    "On foot",
+  ] {
+    tab.click(label)
+  }
+
+  expect tab.texts(css(".chip")) == ["2 adults and 1 pet", "On foot", "Stairs: not said"]
+  expect is_brendan_ruled_out(tab) and heading(tab) == "The Boathouse"
+}
+
+test "one that's changed is forgotten, apart from the slow walk" {
+  tab = split_after_a_refusal()
+  for label in [
+    "Change: Stairs are fine",
+    "No, it has to be step-free",
+    "Bring them back together",
+  ] {
+    tab.click(label)
+  }
+
+  expect tab.is_checked(css("input[type=checkbox]"))
+  tab.click("On foot")
+  expect tab.texts(css(".chip")) == ["2 adults and 1 pet", "On foot, slow walk"]
+  expect is_brendan_ruled_out(tab)
+}
+
+test "a rejoin after a group has left makes a new party" {
+  tab = open_tab("/")
+  for label in [
+    "More adults", "Find 3 beds", "On foot", "Yes, stairs are fine", "Not this party",
+    "Split up…", "More adults", "They choose to split", "Split up…", "They choose to split",
+    "They've left", "Bring them back together", "On foot",
+  ] {
+    tab.click(label)
+  }
+
+  expect tab.texts(css(".chip")) == ["2 adults and 1 pet", "On foot"]
+  expect tab.texts(css(".in-play strong"))[0] == "St. Brendan's Hall"
+  expect heading(tab) == "Can everyone manage a flight of stairs?"
+}
+
+test "what's kept for a rejoin is erased from the save as soon as one of them leaves" {
+  tab = couple_on_foot()
+  for label in ["No, it has to be step-free", "Split up…", "They choose to split"] {
+    tab.click(label)
+  }
+
+  expect (tab.stored(:local, "tonight") else "").contains("step_free")
+  tab.click("They've left")
+  expect tab.stored(:local, "tonight") is some(saved) and not saved.contains("step_free")
+}
+
+test "a night that was saved before splits were remembered opens, and rejoins as a new party" {
+  stairs = `"replies":{"given":[["stairs",{"told":"can_climb"}]]}`
+  desk = `{"ledger":{"reports":[],"unanswered":[],"holds":[],"next_hold":1},`
+    + `"arrival":{"everyone":{"adults":2,"children":0,"pets":1},`
+    + `"party":{"adults":1,"children":0,"pets":0},"notes":{`
+    + stairs
+    + `,"travel":{"mode":"foot","is_slow":false},"refused_by":[],"stage":{"calling":"boathouse"}},`
+    + `"waiting":[{"party":{"adults":1,"children":0,"pets":1},`
+    + stairs
+    + `}],"gone":[],"was_slow":false,"ever_refused_by":["brendan"]},"guests":1,"log":[]}`
+
+  tab = open_tab("/")
+  tab.store(:local, "tonight", `{"clock":{"began":"` + "{Clock.now()}" + `"},"desk":` + desk + "}")
+  tab.reload()
+  expect heading(tab) == "The Boathouse"
+  for label in ["Bring them back together", "On foot"] { tab.click(label) }
+  expect tab.texts(css(".chip")) == ["2 adults and 1 pet", "On foot"]
+}
