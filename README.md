@@ -11,18 +11,6 @@ written in Stet, whose pages are experimental, and has been tried only in Chromi
     stet prove          # proves the claims
     stet release        # writes the site to site/dist
 
-## Open questions for the owner
-
-1. **Should the fallback have to work for a party that waits until "Leave by"?** It does now, since
-   that's the safer reading of the brief. The price is that one who leaves at once may be given the
-   warming room when another shelter was still in reach. In a sample of the night's slips, about one in
-   six lost its second shelter that way, and one in a hundred was left with only the outreach van.
-2. **Should changing an answer pick the best call afresh?** A call that's on the card stays, since the
-   page can't tell whether it has been dialed. So after a slip of the finger, a better call may be
-   second in the list, and has to be chosen by hand.
-3. **Should taking back "step-free" also take back the slow walk?** It stays ticked, so that nobody is
-   hurried. That can leave a place too far to walk to after the question is declined.
-
 ## Using it
 
 1. Say who's at the door and how they can travel. A personal question comes up only when the next
@@ -51,6 +39,7 @@ real speed, and **+15 min** skips it ahead.
   foot. A place isn't called out of reach if one of the routes found for it would be in time.
 - Proved: no group is timed by car unless it was said to have one. A party with a car can't split
   without saying how the first group travels, and that group is timed that way, at the party's pace.
+  The one gap is a group that was saved in mid-split by a page that didn't ask, which keeps the car.
 - Proved: a slow walk isn't forgotten when the group being helped splits, rejoins or is recounted.
 - The proofs take each route's speed and bus timetable as given, and stop before a slip is put into
   words. A test follows the words, with its own speeds and timetable, for each place, way of
@@ -117,7 +106,8 @@ checked as it's loaded. One that breaks the desk's rules is replaced by a fresh 
 ## What was decided where the brief is silent
 
 - The suggested call stays put until it's answered, so it can't change while someone's on the phone.
-  Changing an answer or splitting moves it on only if they then can't go there.
+  Changing an answer or splitting moves it on only if they then can't go there, so a better call may
+  be second in the list.
 - A count of free beds leaves out those already held for us, and the script asks for it that way. It's
   saved with whatever is done next, so a reload before that loses it.
 - A place that's full isn't suggested again that night, unless beds are given back. One that said no
@@ -136,10 +126,11 @@ checked as it's loaded. One that breaks the desk's rules is replaced by a fresh 
   until" is for any route, and a slip's "Leave by" is for the one that it describes, so may be earlier.
 - Nobody is asked to walk for more than 45 minutes. Unless it's unticked, a slow walk is assumed for
   children, for anyone who says they need a step-free place, and for every part of a slow party that
-  splits. Pets may ride the bus.
-- "Leave by" covers the fallback too. That's the likeliest shelter that they could still reach if they
-  left at that time and spent ten minutes at the first door, or else the warming room. No bed is held
-  there, and the slip says so. If neither is in reach, it has only the outreach van's number.
+  splits. Taking back "step-free" leaves it ticked, so that nobody is hurried. Pets may ride the bus.
+- The fallback must work for a party that waits until "Leave by". It's the likeliest shelter that they
+  could still reach if they left then and spent ten minutes at the first door, or else the warming
+  room, even if leaving at once would keep another shelter in reach. No bed is held there, and the slip
+  says so. If neither is in reach, it has only the outreach van's number.
 - A taxi voucher is good for one ride, and a party can have two. Above a slip that has a taxi ride,
   the card says how many to give them, counting the fallback's. That line isn't printed or copied. If
   both trips are by taxi, the fallback says "Show the second voucher".
@@ -148,6 +139,7 @@ checked as it's loaded. One that breaks the desk's rules is replaced by a fresh 
   that can't be read is kept aside, answers and all, until the next night begins.
 - Tabs share one night, but a browser has no lock on its storage. If two save within a few
   milliseconds, one change can be lost. A browser that's killed can lose its last minute of changes.
+- The owner has accepted those limits on Undo, on two tabs and on a killed browser.
 
 ## The code
 
