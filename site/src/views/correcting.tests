@@ -11,6 +11,7 @@ test "taking back an answer brings back the place that it ruled out" {
   tab.click("Change: Step-free")
   tab.click("They'd rather not say")
   expect heading(tab) == "St. Brendan's Hall" and tab.is_visible("Change: Stairs: not said")
+  expect tab.is_visible("Change: On foot, slow walk")
 }
 
 test "any answer can be taken back, which leaves every place in play" {
