@@ -18,10 +18,40 @@ written in Stet, whose pages are experimental, and has been tried only in Chromi
 2. Make the call that's shown, and enter what was said. Since nobody will pick up, you decide.
 3. When beds are held, print or copy the slip. If none turn up, the slip is for the warming room, and
    the page says whether a taxi, another try or a split might help.
+4. A party that leaves for held beds is listed under **On their way** until you say that they got in,
+   never came or were turned away. If they were turned away, **Help them now** starts again by phone.
 
 Click an answer above the card to change it, or use Undo. **Tonight** has the log and the held beds,
 which can be given back, and **Directory** has every place. The clock starts at nine and runs at the
 real speed, and **+15 min** skips it ahead.
+
+## Following a party
+
+Three rules always hold:
+- Everyone who leaves for held beds stays listed until exactly one outcome is recorded, and everyone
+  who's turned away stays listed until they're helped.
+- Nobody is sent somewhere they can't reach in time from where they really are.
+- A hold's beds come back at most once, and never after check-in.
+
+The list is by due time, and then in order of leaving. A party is due when its slip says as it leaves,
+or five minutes before intake closes if "They left in time". It's late from 15 minutes after that, or
+from closing if that's sooner, but the clock never frees a bed. Its slip has our number.
+
+| Outcome | The beds | The party |
+|-|-|-|
+| They got in | count as "Checked in", and can't be released | leaves the list |
+| They never came, or Release on Tonight | are given back | counts as "Never arrived" |
+| Turned away, "Not this party" | are given back | waits at the top of the list |
+| Turned away, "No beds after all" | go, and the place is full, though other holds stay | the same |
+
+No outcome disturbs the call on the card or another party's hold. A party that's waiting can be helped
+once nobody else is being helped. That works as at our door, except that:
+- Every trip starts at the door that turned them away, and they keep their arrival number.
+- A place that turned them away is never again their call or fallback, even if they split, rejoin or
+  are recounted. "Not for this party" marks stay, and a place that ever said no isn't their fallback.
+- Travel is asked again, with the slow walk as they left. Personal questions are asked again as needed.
+- The script says "on the other line". There are no vouchers, so a taxi is told that we're paying.
+- If even the warming room is out of reach, the outreach van is sent to their corner.
 
 ## The rules that it keeps
 
@@ -136,7 +166,8 @@ checked as it's loaded. One that breaks the desk's rules is replaced by a fresh 
   both trips are by taxi, the fallback says "Show the second voucher".
 - The night is saved in this browser until its clock reaches 6 am. Personal answers are erased from
   the save when the party leaves, though Undo can bring them back until the page is closed. A save
-  that can't be read is kept aside, answers and all, until the next night begins.
+  that can't be read, or that another version of the page saved over, is kept aside, answers and all,
+  until the next night begins.
 - Tabs share one night, but a browser has no lock on its storage. If two save within a few
   milliseconds, one change can be lost. A browser that's killed can lose its last minute of changes.
 - The owner has accepted those limits on Undo, on two tabs and on a killed browser.
