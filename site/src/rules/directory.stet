@@ -6,6 +6,7 @@ import ./town { Corner, corner }
 
 pub const home_name = "Lantern House"
 pub const home = corner(4, 4)
+pub const home_phone = "555-0104"
 pub const outreach_phone = "555-0199"
 pub const taxi_phone = "555-0155"
 

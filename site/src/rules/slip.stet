@@ -65,6 +65,12 @@ pub fn Slip.vouchers(self) -> Int {
   [@first.is_by_taxi(), @fallback?.is_by_taxi() == true].count(is_a_ride => is_a_ride)
 }
 
+// Only a shelter can turn them away, so the warming room's slip doesn't have this.
+pub fn Slip.if_turned_away(self) -> Text? {
+  if @first.phone is none { return none }
+  "If you're turned away, call {directory.home_name} on {directory.home_phone}."
+}
+
 pub const last_resort =
   "If you're stuck, call the night outreach van on {directory.outreach_phone}."
 
@@ -224,6 +230,7 @@ pub fn Slip.text(self) -> Text {
     "Leave by {time_text(@first.trip.leave_by)}. Intake closes at {time_text(@first.closes)}.",
   ]
   lines.append(@first.lines())
+  if @if_turned_away() is some(advice) { lines.push(advice) }
   if @fallback is some(second) {
     lines.extend(["", "If that falls through: {second.name}, {second.address()}"])
     lines.push(second.fallback_advice())

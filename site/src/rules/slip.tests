@@ -29,6 +29,7 @@ test "a slip has the bus to catch, the last that will do, and a fallback from th
     "3. Ride 3 stops, and get off at Foundry St & 11th Ave.",
     "4. Go 1 block south on 11th Ave to Garnet St.",
     "5. Follow the lit path to the big sliding door.",
+    "If you're turned away, call Lantern House on 555-0104.",
     "",
     "If that falls through: Tannery Row Cabins, Harbor St & 13th Ave · 555-0185",
     "No bed is held, so call first. It's 12 min on foot from the first door. Set out by 11:13 pm, as it closes at 11:30 pm.",

@@ -12,7 +12,7 @@ header { display: grid; gap: .15rem }
 h2 { font-size: 1.45rem; line-height: 1.15 }
 h3 { font-size: 1.05rem }
 .address, dt { color: #5d5038 }
-.promise { font-weight: 600 }
+.promise, .call-us { font-weight: 600 }
 
 .times { display: flex; justify-content: space-between; gap: .5rem; margin: 0; padding-block: .5rem; border-block: 1px solid #d9ccab }
 dt { margin: 0; font-size: .8rem; font-weight: 400 }

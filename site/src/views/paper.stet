@@ -35,6 +35,7 @@ pub view Paper(written: Slip) {
       <div><dt>"Intake closes"</dt><dd>{time_text(@first.closes)}</dd></div>
     </dl>
     <Steps to={@first}/>
+    if written.if_turned_away() is some(advice) { <p class="call-us">{advice}</p> }
     <div class="fallback">
       if written.fallback is some(second) {
         <h3>"If that falls through: {second.name}"</h3>

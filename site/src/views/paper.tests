@@ -1,5 +1,5 @@
 import test_tabs { BrowserTab, css, open_tab }
-import ../helpers { couple_placed, hear_all_full }
+import ../helpers { couple_on_foot, couple_placed, hear_all_full }
 
 with test_tabs
 
@@ -57,4 +57,23 @@ test "the warming room's slip has a voucher only if they ride there" {
   expect tab.texts(css(".paper h2")) == ["Library Warming Room"]
   expect tab.texts(css(".vouchers")) == if is_slow { ["Give them 1 taxi voucher"] } else { [] }
   expect voucher_steps(tab).size == tab.count(css(".vouchers"))
+}
+
+test "a slip with held beds has our number, on the screen, in print and copied" {
+  advice = "If you're turned away, call Lantern House on 555-0104."
+  tab = couple_placed()
+  expect tab.is_visible(advice)
+  tab.click("Copy as a message")
+  expect (tab.copied() else "").lines().has(advice)
+  tab.set_printing(true)
+  expect tab.is_visible(advice)
+}
+
+test "the warming room's slip doesn't, since it turns nobody away" {
+  tab = couple_on_foot()
+  hear_all_full(tab)
+  tab.click("Copy as a message")
+  for text in [tab.screen(), tab.copied() else ""] {
+    expect text.contains("555-0199") and not text.contains("555-0104")
+  }
 }
