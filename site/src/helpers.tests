@@ -34,3 +34,64 @@ pub fn end_every_call(tab: BrowserTab, ending: Str) {
     if tab.is_visible("They'd rather not say") { tab.click("They'd rather not say") }
   }
 }
+
+pub fn press(tab: BrowserTab, labels: [Text]) {
+  for label in labels { tab.click(label) }
+}
+
+pub fn skip(tab: BrowserTab, minutes: Int) {
+  for _ in 0..minutes / 15 { tab.click("Skip ahead 15 minutes") }
+}
+
+// The couple hold two of St. Brendan's three beds, and haven't left yet.
+pub fn couple_holding() -> BrowserTab {
+  tab = calling_brendan()
+  press(tab, ["3 beds free", "They'll hold 2 beds"])
+  tab
+}
+
+// The same, once they've left at nine.
+pub fn couple_on_their_way() -> BrowserTab {
+  tab = couple_holding()
+  tab.click("They're on their way")
+  tab
+}
+
+// The rows under "On their way", without their buttons.
+pub fn rows(tab: BrowserTab) -> List<Text> {
+  states = tab.texts(css(".away .state"))
+  var lines = List<Text>()
+  for i, about in tab.texts(css(".away .about")) { lines.push("{about} | {states[i]}") }
+  lines
+}
+
+pub const couple_at_brendan = "Arrival 1 · 2 adults and 1 pet St. Brendan's Hall · 555-0114"
+
+// A night that was saved before parties were followed, at 9:15 pm. Second Wind has said no to the
+// couple, who have just left for beds that St. Brendan's held at nine. A lone adult has a bed at the
+// Boathouse, and is still at the door.
+pub fn older_night() -> BrowserTab {
+  couple = `{"adults":2,"children":0,"pets":1}`
+  adult = `{"adults":1,"children":0,"pets":0}`
+  desk = concat([
+    `{"ledger":{"reports":[["second_wind",{"offered":5,"at":1260}],`,
+    `["brendan",{"offered":3,"at":1260}],["boathouse",{"offered":4,"at":1275}]],"unanswered":[],`,
+    `"holds":[[1,{"place":"brendan","party":COUPLE,"guest":1,"due":1280}],`,
+    `[2,{"place":"boathouse","party":ADULT,"guest":2,"due":1307}]],"next_hold":3},`,
+    `"arrival":{"everyone":ADULT,"party":ADULT,"notes":{"replies":{"given":[]},`,
+    `"travel":{"mode":"foot","is_slow":false},"refused_by":[],"stage":{"held":2}},"waiting":[],`,
+    `"gone":[],"was_slow":false,"ever_refused_by":[],"memories":[]},"guests":2,"log":[`,
+    `{"at":1260,"guest":1,"event":{"heard":["second_wind",{"beds":5}]}},`,
+    `{"at":1260,"guest":1,"event":{"heard":["second_wind","refused"]}},`,
+    `{"at":1260,"guest":1,"event":{"heard":["brendan",{"beds":3}]}},`,
+    `{"at":1260,"guest":1,"event":{"held":["brendan",COUPLE]}},`,
+    `{"at":1275,"guest":2,"event":{"heard":["boathouse",{"beds":4}]}},`,
+    `{"at":1275,"guest":2,"event":{"held":["boathouse",ADULT]}}]}`,
+  ]).utf8_lossy().replace("COUPLE", couple).replace("ADULT", adult)
+
+  tab = open_tab("/")
+  clock = `{"began":"` + "{Clock.now()}" + `","minutes_skipped":15}`
+  tab.store(:local, "tonight", `{"clock":` + clock + `,"desk":` + desk + "}")
+  tab.reload()
+  tab
+}

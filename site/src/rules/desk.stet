@@ -2,13 +2,14 @@
 // whatever the page does.
 import json { Json }
 import ./arrival { Arrival, Memory, Stage }
+import ./away { Departure, Expected }
 import ./commands { Answer, Command, Entry, Event, Refusal }
 import ./directory { PlaceId }
 import ./fit
 import ./ledger { Beds, Hold, Ledger }
 import ./night { Minute }
 import ./party { Party }
-import ./prospects { Search }
+import ./prospects { Search, door_margin }
 import ./questions { Fact, Question, Reply }
 import ./ranking
 import ./step { search_for }
@@ -20,6 +21,8 @@ pub type Desk {
   // How many arrivals there have been, which is also the number of the latest.
   pub readonly guests: Int = 0,
   pub readonly log: List<Entry> = [],
+  // By hold. A party that was seen off by an older page has none.
+  departures: Map<Int, Departure> = Map(),
 }
   // Everyone who has a bed held was due at its door before intake closed.
   claim every _, hold in @ledger.holds { hold.due < hold.place.details().closes }
@@ -31,6 +34,30 @@ pub type Desk {
 pub Desk is Json
 
 pub fn Desk.new() -> Desk { Desk {} }
+
+// The party that has left for this hold's beds, if it has.
+pub fn Desk.expected(self, id: Int) -> Expected? {
+  claim (result is not none) == (@ledger.holds.has(id) and @arrival?.notes.stage != :held(id))
+  claim if result is some(row) { row.id == id and @ledger.holds.get(id) == row.hold }
+
+  if @arrival?.notes.stage == :held(id) { return none }
+  hold = try @ledger.holds.get(id)
+  Expected { id, hold, due: @departures.get(id)?.due else hold.due }
+}
+
+// Everyone who has left for held beds, earliest due first, and then in order of leaving.
+pub fn Desk.on_their_way(self) -> List<Expected> {
+  claim every id: Int {
+    if @expected(id) is some(row) { result.has(row) }
+  }
+
+  claim every row in result { @expected(row.id) == row }
+  claim every i in 1..result.size {
+    (result[i - 1].due, result[i - 1].id) <= (result[i].due, result[i].id)
+  }
+
+  @ledger.holds.keys().filter_map(id => @expected(id)).sorted_by(row => (row.due, row.id))
+}
 
 spec fn Desk.is_together(self) -> Bool {
   @arrival is not some(arrival) or (arrival.is_together() and arrival.party == arrival.everyone)
@@ -147,6 +174,19 @@ pub fn Desk.apply(edit self, command: Command, now: Minute) {
   claim if command is :finish and (old @arrival) is some(before) {
     @arrival?.party == before.waiting.last()?.party
       and @arrival?.notes.replies == before.waiting.last()?.replies
+  }
+
+  // A group that leaves for held beds is listed. It's due when its slip says, or if it's too late
+  // for a slip, five minutes before intake closes.
+  claim if command is :finish
+      and (old @arrival) is some(before)
+      and before.notes.stage is :held(id) {
+    @expected(id) is some(row)
+      and row.hold.party == before.party
+      and row.due == match step.next_step(before, old @ledger, now) {
+        :send(call) => call.trip.arrives
+        else => row.hold.place.details().closes - 5
+      }
   }
 
   // A split remembers what the party had on record, until it's taken back or any of them leaves.
@@ -574,6 +614,18 @@ fn Desk.split(edit self, first: Party, mode: Mode?, now: Minute) {
 // The replies go with the party, and only what the places said is kept.
 fn Desk.finish(edit self, now: Minute) {
   var arrival = @arrival else fail Refusal.not_now
-  if arrival.notes.stage is not :held(_) { @note(:no_bed(arrival.party), now) }
+  if arrival.notes.stage is :held(id) {
+    @departures[id] = Departure { due: @due_time(arrival, id, now) }
+  } else {
+    @note(:no_bed(arrival.party), now)
+  }
+
   @arrival = if arrival.move_on() { arrival } else { none }
+}
+
+// Nobody saw when a party "left in time", so it gets as long as any slip would have given it.
+fn Desk.due_time(self, arrival: Arrival, id: Int, now: Minute) -> Minute {
+  if step.next_step(arrival, @ledger, now) is :send(call) { return call.trip.arrives }
+  hold = @ledger.holds.get(id) else panic("a party that's told it has beds has a hold")
+  hold.place.details().closes - door_margin
 }

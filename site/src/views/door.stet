@@ -10,6 +10,7 @@ import ./calling { CallCard }
 import ./call_order { CallOrder }
 import ./correcting { Correcting }
 import ./endings { NoBedCard, OverdueCard, SendCard }
+import ./on_their_way { OnTheirWay }
 import ./party_bar { Correction, PartyBar }
 import ./splitting { SplitButton }
 import ./town_map { TownMap }
@@ -32,6 +33,7 @@ pub view Door() {
       }
     </div>
     <div class="overview">
+      <OnTheirWay/>
       <TownMap/>
       <CallOrder/>
     </div>

@@ -1,0 +1,17 @@
+// The parties that have left for held beds, and aren't yet known to be in them.
+import ./ledger { Hold }
+import ./night { Minute }
+
+const minutes_until_late = 15
+
+// What's noted as a party leaves.
+pub data Departure { due: Minute }
+
+// A party that's on its way. `id` is its hold's, and a party that left later has a larger one.
+pub data Expected { key id: Int, hold: Hold, due: Minute }
+
+pub fn Expected.is_late(self, now: Minute) -> Bool {
+  claim result == (now >= @due + 15 or now >= @hold.place.details().closes)
+
+  now >= min(@due + minutes_until_late, @hold.place.details().closes)
+}

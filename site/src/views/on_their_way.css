@@ -1,0 +1,12 @@
+.away { display: grid; gap: .25rem; padding: 1rem 1.25rem .5rem }
+h2 { font-size: 1.25rem }
+ul { margin: 0; padding: 0; list-style: none }
+li { margin: 0; padding-block: .5rem }
+li + li { border-top: 1px solid var(--line) }
+
+.party { display: flex; flex-wrap: wrap; align-items: center; gap: .4rem 1rem }
+.about, .state { display: grid; line-height: 1.3 }
+.about { flex: 1 1 12rem }
+small { color: var(--dim); font-size: .8rem }
+.state { font-size: .85rem; text-align: end }
+.late { color: var(--late) }

@@ -1,0 +1,83 @@
+import test_tabs { css, open_tab, wait }
+import ../helpers {
+  couple_at_brendan, couple_holding, couple_on_foot, couple_on_their_way, hear_all_full,
+  older_night, press, rows, skip,
+}
+
+with test_tabs
+
+test "a party is listed once it leaves, and is late 15 minutes after it's due" {
+  tab = couple_holding()
+  expect not tab.is_visible("On their way")
+  tab.click("They're on their way")
+  expect tab.is_visible("On their way") and rows(tab) == ["{couple_at_brendan} | Due at 9:20 pm"]
+  wait(34m + 5s)
+  expect rows(tab) == ["{couple_at_brendan} | Due at 9:20 pm"]
+  wait(1m)
+  expect rows(tab) == ["{couple_at_brendan} | Due at 9:20 pm Late: call to check"]
+}
+
+test "the clock never takes a party off the list, or frees its beds" {
+  tab = couple_on_their_way()
+  skip(tab, 120)
+  tab.reload()
+  expect tab.texts(css("header time")) == ["11:00 pm"]
+  expect rows(tab) == ["{couple_at_brendan} | Due at 9:20 pm Late: call to check"]
+  tab.click("Tonight")
+  expect tab.texts(css(".holds strong")) == ["2 beds at St. Brendan's Hall"]
+}
+
+test "a party that leaves later is due later, and is late once intake closes" {
+  tab = couple_holding()
+  skip(tab, 15)
+  tab.click("They're on their way")
+  wait(29m + 5s)
+  expect rows(tab) == ["{couple_at_brendan} | Due at 9:35 pm"]
+  wait(1m)
+  expect rows(tab) == ["{couple_at_brendan} | Due at 9:35 pm Late: call to check"]
+}
+
+test "a party that left in time is due five minutes before intake closes" {
+  tab = couple_holding()
+  skip(tab, 30)
+  tab.click("They left in time")
+  expect rows(tab) == ["{couple_at_brendan} | Due at 9:40 pm"]
+}
+
+test "a party that's sent to the warming room isn't listed" {
+  tab = couple_on_foot()
+  hear_all_full(tab)
+  tab.click("They're on their way")
+  expect rows(tab).is_empty()
+}
+
+test "the earliest due is first, and then the first to leave" {
+  tab = couple_on_their_way()
+  for place in ["The Boathouse", "Friends Meeting House", "Open Door Annex"] {
+    press(tab, ["Find 1 bed", "On foot", "Call: {place}", "1 bed free", "They'll hold 1 bed"])
+    tab.click("They're on their way")
+  }
+
+  expect rows(tab) == [
+    "Arrival 4 · 1 adult Open Door Annex · 555-0177 | Due at 9:16 pm",
+    "{couple_at_brendan} | Due at 9:20 pm",
+    "Arrival 3 · 1 adult Friends Meeting House · 555-0127 | Due at 9:20 pm",
+    "Arrival 2 · 1 adult The Boathouse · 555-0163 | Due at 9:32 pm",
+  ]
+}
+
+test "another tab sees the row, and Undo brings the party back to the door" {
+  tab = couple_on_their_way()
+  other = open_tab("/")
+  expect rows(other) == ["{couple_at_brendan} | Due at 9:20 pm"]
+  tab.click("Undo")
+  expect rows(other).is_empty() and other.is_visible("They're on their way")
+}
+
+test "an older save lists those who had left, due at the time that Tonight shows" {
+  tab = older_night()
+  expect rows(tab) == ["{couple_at_brendan} | Due at 9:20 pm"]
+  expect tab.texts(css(".paper h2")) == ["The Boathouse"]
+  tab.click("Tonight")
+  expect tab.texts(css(".holds small"))[1] == "Arrival 1 · 2 adults and 1 pet · due from 9:20 pm"
+}
