@@ -66,14 +66,14 @@ test "last night's answers are gone when the page is opened the next day" {
   wait(22h)
   tab = open_tab("/tonight")
   expect tab.texts(css("header time")) == ["9:00 pm"]
-  expect tab.texts(css(".stats dd")) == ["0", "0", "0"]
+  expect tab.texts(css(".stats dd")) == ["0", "0", "0", "0", "0"]
 }
 
 test "starting a new night asks first" {
   tab = couple_placed()
   for label in ["Skip ahead 15 minutes", "Tonight", "Start a new night"] { tab.click(label) }
   tab.press("escape")
-  expect tab.texts(css(".stats dd")) == ["1", "2", "0"]
+  expect tab.texts(css(".stats dd")) == ["1", "2", "0", "0", "0"]
   tab.click("Start a new night")
   tab.click("Forget tonight")
   expect heading(tab) == "Who's at the door?" and tab.texts(css("header time")) == ["9:00 pm"]

@@ -65,6 +65,19 @@ pub fn rows(tab: BrowserTab) -> List<Text> {
   lines
 }
 
+// Tonight's figures that aren't zero. It ends at the door screen.
+pub fn figures(tab: BrowserTab) -> List<Text> {
+  tab.click("Tonight")
+  (names, counts) = (tab.texts(css(".stats dt")), tab.texts(css(".stats dd")))
+  tab.click("The door")
+  var lines = List<Text>()
+  for i, count in counts {
+    if count != "0" { lines.push("{count} {names[i]}") }
+  }
+
+  lines
+}
+
 pub const couple_at_brendan = "Arrival 1 · 2 adults and 1 pet St. Brendan's Hall · 555-0114"
 
 // A night that was saved before parties were followed, at 9:15 pm. Second Wind has said no to the

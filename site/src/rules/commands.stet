@@ -23,9 +23,17 @@ pub type Command =
   | split(first: Party, mode: Mode?)
   | rejoin
   | finish
+  // Says what became of a party that's on its way.
+  | follow_up(hold: Int, outcome: Outcome)
+
+pub type Outcome = got_in | never_came
 
 // The command gives its own word on the place's beds, in place of any count that was entered.
 pub fn Command.settles_count(self) -> Bool { self is :hold(..) | :hear(_, :beds(_) | :no_answer) }
+
+pub fn Command.ended_hold(self) -> Int? {
+  if self is :release(id) | :follow_up(id, _) { id } else { none }
+}
 
 // How a call ended, if it didn't end with beds being held.
 pub type Answer = no_answer | refused | beds(Beds)
@@ -56,6 +64,7 @@ pub type Event =
   | released(PlaceId, Party)
   | split(Party)
   | no_bed(Party)
+  | followed_up(PlaceId, Party, Outcome)
 
 pub data Entry { at: Minute, guest: Int, event: Event }
 pub Entry is Json
@@ -71,9 +80,16 @@ pub fn Event.text(self) -> Text {
     :released(place, party) => "We gave {beds_text(party.beds())} back to {place.details().name}."
     :split(party) => "A party of {party.text()} chose to split."
     :no_bed(party) => "No bed was held for {party.text()}."
+    :followed_up(place, party, :got_in) => "{party.text()} got in at {place.details().name}."
+    :followed_up(place, party, :never_came) => "{party.text()} never came to "
+      + "{place.details().name}. We gave {beds_text(party.beds())} back."
   }
 }
 
 pub fn Event.people_without_beds(self) -> Int {
   if self is :no_bed(party) { party.beds() } else { 0 }
+}
+
+pub fn Event.people_who(self, outcome: Outcome) -> Int {
+  if self is :followed_up(_, party, actual) and actual == outcome { party.beds() } else { 0 }
 }

@@ -3,7 +3,7 @@
 import json { Json }
 import ./arrival { Arrival, Memory, Stage }
 import ./away { Departure, Expected }
-import ./commands { Answer, Command, Entry, Event, Refusal }
+import ./commands { Answer, Command, Entry, Event, Outcome, Refusal }
 import ./directory { PlaceId }
 import ./fit
 import ./ledger { Beds, Hold, Ledger }
@@ -139,6 +139,15 @@ spec fn Desk.memories(self) -> [Memory] {
 // What's remembered from before the latest split, which is nothing if anyone has left since.
 spec fn Desk.memory(self) -> Memory { @memories().last() else Memory {} }
 
+// The outcome that the command would record, and the hold of the party that it's about.
+spec fn Desk.outcome_of(self, command: Command) -> (Int, Outcome)? {
+  match command {
+    :follow_up(id, outcome) => (id, outcome)
+    :release(id) if @expected(id) is not none => (id, Outcome.never_came)
+    else => none
+  }
+}
+
 pub fn Desk.apply(edit self, command: Command, now: Minute) {
   // A party is split only by the command that says they chose to.
   claim if old @is_together() and command is not :split(..) { @is_together() }
@@ -187,6 +196,49 @@ pub fn Desk.apply(edit self, command: Command, now: Minute) {
         :send(call) => call.trip.arrives
         else => row.hold.place.details().closes - 5
       }
+  }
+
+  // It stays listed, just as it was, until an outcome is recorded for it.
+  claim every id: Int {
+    if (old @expected(id)) is some(row) and (old @outcome_of(command))?.0 != id {
+      @expected(id) == row
+    }
+  }
+
+  // A listed party takes any outcome at any time. That's logged, and ends its hold and no other.
+  // Nothing changes for whoever is being helped.
+  claim if (old @outcome_of(command)) is some((id, outcome)) {
+    succeeds == (old @expected(id) is not none)
+      and if (old @expected(id)) is some(row) {
+        event = Event.followed_up(row.hold.place, row.hold.party, outcome)
+        @log == old @log + [Entry { at: now, guest: row.hold.guest, event }]
+          and @arrival == old @arrival
+          and @ledger.has_ended(id)
+          and every other: Int {
+            other == id or @ledger.holds.get(other) == (old @ledger.holds).get(other)
+          }
+      }
+  }
+
+  // An outcome changes no count but its own place's, which gets the beds back if nobody took them.
+  claim if command is :follow_up(id, outcome) and (old @expected(id)) is some(row) {
+    place = row.hold.place
+    (every other: PlaceId {
+      other == place or @ledger.free(other) == old @ledger.free(other)
+    })
+      and match outcome {
+        :got_in => @ledger.free(place) == old @ledger.free(place)
+        :never_came =>
+          @ledger.free(place) == (old @ledger.free(place) else 0) + row.hold.party.beds()
+      }
+  }
+
+  // A hold that has ended stays ended. So it takes no second outcome, and its beds can't come back
+  // twice, or after check-in.
+  claim every id: Int {
+    if old @ledger.has_ended(id) {
+      @ledger.has_ended(id) and (fails or command.ended_hold() != id)
+    }
   }
 
   // A split remembers what the party had on record, until it's taken back or any of them leaves.
@@ -251,7 +303,10 @@ pub fn Desk.apply(edit self, command: Command, now: Minute) {
 
   // Beds are held only when asked for, and for the whole of the party that's being helped. That
   // leaves the place with exactly that many fewer than it said it had.
-  claim if command is not (:hold(..) | :release(_)) { @ledger.holds == old @ledger.holds }
+  claim if command is not (:hold(..) | :release(_) | :follow_up(..)) {
+    @ledger.holds == old @ledger.holds
+  }
+
   claim if succeeds and command is :hold(place, free) {
     (old @arrival) is some(arrival) and @ledger.free(place) == free - arrival.party.beds()
   }
@@ -284,8 +339,9 @@ pub fn Desk.apply(edit self, command: Command, now: Minute) {
     }) and every id, hold in old @ledger.holds { @ledger.holds.get(id) == hold }
   }
 
-  // Nothing but a call or a release changes a count.
-  claim if command is not (:hold(..) | :release(_) | :hear(_, :beds(_)) | :note_count(..)) {
+  // Nothing but a call, a release or an outcome changes a count.
+  claim if command is not (:hold(..) | :hear(_, :beds(_)) | :note_count(..))
+      and command is not (:release(_) | :follow_up(..)) {
     every place: PlaceId { @ledger.free(place) == old @ledger.free(place) }
   }
 
@@ -429,6 +485,7 @@ pub fn Desk.apply(edit self, command: Command, now: Minute) {
       @suggest_for(arrival, now)
     }
     :finish => @finish(now)
+    :follow_up(id, outcome) => @follow_up(id, outcome, now)
   }
 }
 
@@ -592,10 +649,11 @@ fn Desk.hold(edit self, place: PlaceId, free: Beds, now: Minute) {
 }
 
 fn Desk.release(edit self, id: Int, now: Minute) {
+  if @expected(id) is not none { return @follow_up(id, :never_came, now) }
   hold = @ledger.release(id) catch _ { fail Refusal.not_now }
   @log.push(Entry { at: now, guest: hold.guest, event: :released(hold.place, hold.party) })
 
-  // If they're still at the door, they need somewhere else.
+  // They haven't set out, so they need somewhere else.
   if edit @arrival is some(arrival) and arrival.notes.stage == :held(id) {
     arrival.notes.stage = :looking
     @pass_over(hold.place, now)
@@ -628,4 +686,16 @@ fn Desk.due_time(self, arrival: Arrival, id: Int, now: Minute) -> Minute {
   if step.next_step(arrival, @ledger, now) is :send(call) { return call.trip.arrives }
   hold = @ledger.holds.get(id) else panic("a party that's told it has beds has a hold")
   hold.place.details().closes - door_margin
+}
+
+fn Desk.follow_up(edit self, id: Int, outcome: Outcome, now: Minute) {
+  row = copy @expected(id) else fail Refusal.not_now
+  Hold { place, party, guest, .. } = row.hold
+  match outcome {
+    :got_in => @ledger.check_in(id) catch _ { panic("a listed party has a hold") }
+    :never_came => _ = @ledger.release(id) catch _ { panic("a listed party has a hold") }
+  }
+
+  _ = @departures.swap_remove(id)
+  @log.push(Entry { at: now, guest, event: :followed_up(place, party, outcome) })
 }

@@ -72,7 +72,7 @@ test "any night keeps a true count, and can be saved" (given: List<(Command, u8)
     match command {
       :hear(place, :beds(free)) | :note_count(place, free) => pencil[place] = free
       :hold(place, free) => pencil[place] = free - people
-      :release(id) => if before.ledger.holds.get(id) is some(hold) {
+      :release(id) | :follow_up(id, :never_came) => if before.ledger.holds.get(id) is some(hold) {
         pencil.get_or_insert(hold.place, 0) += hold.party.adults + hold.party.children
       }
       else => {}

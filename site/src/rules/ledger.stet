@@ -9,7 +9,8 @@ pub type Beds = Int where 0 <= it <= 999
 // `guest` is the number of the arrival that the party belongs to.
 pub data Hold { place: PlaceId, party: Party, guest: Int, due: Minute }
 
-// `offered` is the free beds that a place last reported, plus those that it then held for us.
+// `offered` is the free beds that a place last reported, plus those that it then held for us,
+// less those that our parties have since checked in to.
 data Report { offered: Int, at: Minute }
 
 pub type Refusal = too_few_beds | no_such_hold
@@ -37,6 +38,9 @@ fn beds_held(holds: Map<Int, Hold>, place: PlaceId) -> Int {
 fn beds_offered(reports: Map<PlaceId, Report>, place: PlaceId) -> Int {
   reports.get(place)?.offered else 0
 }
+
+// The hold was made and is over. Its id is never given to another.
+pub spec fn Ledger.has_ended(self, id: Int) -> Bool { id < @next_hold and not @holds.has(id) }
 
 pub fn Ledger.held(self, place: PlaceId) -> Int { beds_held(@holds, place) }
 
@@ -99,4 +103,16 @@ pub fn Ledger.release(edit self, id: Int) -> Hold {
   }
 
   @holds.swap_remove(id) else fail Refusal.no_such_hold
+}
+
+// Ends a hold whose beds have been taken, so they don't come back.
+pub fn Ledger.check_in(edit self, id: Int) {
+  claim succeeds == (old @holds).has(id) and not @holds.has(id)
+  claim if fails { identical(self, old self) }
+  claim every other, hold in old @holds { other == id or @holds.get(other) == hold }
+  claim every place: PlaceId { @free(place) == old @free(place) }
+
+  hold = @release(id)
+  edit report = @reports.get(hold.place) else panic("beds are held only where some were offered")
+  report.offered -= hold.party.beds()
 }

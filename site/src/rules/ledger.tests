@@ -38,3 +38,14 @@ test "a saved ledger that promises more beds than were offered isn't loaded" {
   expect json.try_decode<Ledger>(saved) == ledger
   expect json.try_decode<Ledger>(saved.replace(`"offered":2`, `"offered":1`)) is none
 }
+
+test "beds that are checked in to are neither held nor free, and can't be released" {
+  var ledger = Ledger()
+  ledger.hear(:motel, 5, 0)
+  couple = ledger.hold(hold_for(Party { adults: 2 }))
+  _ = ledger.hold(hold_for(Party { adults: 1 }))
+  ledger.check_in(couple)
+  expect ledger.free(:motel) == 2 and ledger.held(:motel) == 1
+  expect ledger.release(couple) fails :no_such_hold
+  expect ledger.check_in(couple) fails :no_such_hold
+}

@@ -10,9 +10,12 @@ action ask_to_release(id: Int, hold: Hold) {
   skip if running
 
   place = hold.place.details()
+  is_listed = tonight.on_their_way.any(row => row.id == id)
+  caution = if is_listed { " The party will count as never arrived." } else { "" }
   is_sure = await dialog.confirm(
     "Give back {beds_text(hold.party.beds())} at {place.name}?",
-    detail: "Call {place.phone} to tell them. The beds will count as free for the next arrival.",
+    detail: "Call {place.phone} to tell them. The beds will count as free for the next arrival."
+      + caution,
     accept: "Release",
   )
   if is_sure and tonight.ledger.holds.get(id) == hold { tonight.perform([:release(id)]) }
@@ -49,6 +52,14 @@ pub view Logbook() {
     <dl class="stats">
       <div><dt>"Arrivals"</dt><dd>"{tonight.guests}"</dd></div>
       <div><dt>"Beds held"</dt><dd>"{@holds.sum(((_, hold)) => hold.party.beds())}"</dd></div>
+      <div>
+        <dt>"Checked in"</dt>
+        <dd>"{tonight.log.sum(entry => entry.event.people_who(:got_in))}"</dd>
+      </div>
+      <div>
+        <dt>"Never arrived"</dt>
+        <dd>"{tonight.log.sum(entry => entry.event.people_who(:never_came))}"</dd>
+      </div>
       <div>
         <dt>"Left without a bed"</dt>
         <dd>"{tonight.log.sum(entry => entry.event.people_without_beds())}"</dd>

@@ -1,11 +1,11 @@
 import test_tabs { css, open_tab, wait }
-import ../helpers { calling_brendan, couple_placed, heading }
+import ../helpers { calling_brendan, couple_placed, figures, heading }
 
 with test_tabs
 
 test "a night with no calls says so" {
   tab = open_tab("/tonight")
-  expect tab.texts(css(".stats dd")) == ["0", "0", "0"]
+  expect tab.texts(css(".stats dd")) == ["0", "0", "0", "0", "0"]
   expect tab.is_visible("No beds are held just now.")
     and tab.is_visible("Each call will be noted here.")
 }
@@ -21,7 +21,7 @@ test "the log has each call, newest first, and the totals count people" {
   }
 
   tab.click("Tonight")
-  expect tab.texts(css(".stats dd")) == ["2", "2", "3"]
+  expect tab.texts(css(".stats dd")) == ["2", "2", "0", "0", "3"]
   expect tab.texts(css(".holds small")) == ["Arrival 1 · 2 adults and 1 pet · due from 9:36 pm"]
   expect tab.texts(css(".log li")) == [
     "No bed was held for 1 adult and 2 children. 9:04 pm · Arrival 2",
@@ -52,7 +52,7 @@ test "releasing the beds of a party that's still here takes their directions awa
   tab.click("Tonight")
   tab.click("Release 2 beds at St. Brendan's Hall")
   tab.click(css("dialog button", text: "Release"))
-  tab.click("The door")
+  expect figures(tab) == ["1 Arrivals"]
   expect heading(tab) == "The Boathouse"
 }
 
@@ -72,7 +72,7 @@ test "each row releases its own beds" {
   tab.click(css("dialog button", text: "Release"))
   expect tab.texts(css(".holds strong"))
     == ["3 beds at Open Door Annex", "2 beds at St. Brendan's Hall"]
-  expect tab.texts(css(".stats dd")) == ["3", "5", "0"]
+  expect tab.texts(css(".stats dd")) == ["3", "5", "0", "1", "0"]
 
   // The third party is still at the door, and it's their own hold that the slip gives back.
   for label in ["The door", "They won't go. Release the beds", "Tonight"] { tab.click(label) }

@@ -10,3 +10,4 @@ li + li { border-top: 1px solid var(--line) }
 small { color: var(--dim); font-size: .8rem }
 .state { font-size: .85rem; text-align: end }
 .late { color: var(--late) }
+.actions { --gap: .3rem }

@@ -3,7 +3,7 @@ import ../rules/away { Expected }
 import ../rules/directory { PlaceId }
 import ../rules/night { time_text }
 import ../rules/party { Party }
-import ../tonight
+import ../tonight { perform }
 
 pub view OnTheirWay() {
   if tonight.on_their_way.is_empty() { return }
@@ -23,6 +23,12 @@ view ExpectedRow(row: Expected) {
       <span>"Due at {time_text(row.due)}"</span>
       if row.is_late(tonight.now) { <strong class="late">"Late: call to check"</strong> }
     </p>
+    <div class="row actions">
+      <button class="small" on.click={perform([:follow_up(row.id, :got_in)])}>"They got in"</button>
+      <button class="small" on.click={perform([:follow_up(row.id, :never_came)])}>
+        "They never came"
+      </button>
+    </div>
   </Row>
 }
 

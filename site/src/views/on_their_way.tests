@@ -1,6 +1,6 @@
-import test_tabs { css, open_tab, wait }
+import test_tabs { css, in_row, open_tab, wait }
 import ../helpers {
-  couple_at_brendan, couple_holding, couple_on_foot, couple_on_their_way, hear_all_full,
+  couple_at_brendan, couple_holding, couple_on_foot, couple_on_their_way, figures, hear_all_full,
   older_night, press, rows, skip,
 }
 
@@ -80,4 +80,56 @@ test "an older save lists those who had left, due at the time that Tonight shows
   expect tab.texts(css(".paper h2")) == ["The Boathouse"]
   tab.click("Tonight")
   expect tab.texts(css(".holds small"))[1] == "Arrival 1 · 2 adults and 1 pet · due from 9:20 pm"
+}
+
+test "beds that a party got in to are checked in, and no longer held for us" {
+  tab = couple_on_their_way()
+  tab.click("They got in")
+  expect rows(tab).is_empty() and tab.is_visible("1 bed left as of 9:00 pm")
+  expect figures(tab) == ["1 Arrivals", "2 Checked in"]
+  tab.click("Tonight")
+  expect tab.is_visible("No beds are held just now.")
+  expect tab.texts(css(".log li"))[0]
+    == "2 adults and 1 pet got in at St. Brendan's Hall. 9:00 pm · Arrival 1"
+  press(tab, ["The door", "Find 1 bed", "On foot", "Yes, stairs are fine"])
+  expect tab.texts(css("h1")) == ["St. Brendan's Hall"]
+  expect tab.has_text(css("blockquote"), "How many beds do you have free?")
+}
+
+test "a party that never came gives its beds back, and so does a release, until it's undone" {
+  tab = couple_on_their_way()
+  if each(true, false) {
+    press(tab, ["They never came", "Tonight"])
+  } else {
+    press(tab, ["Tonight", "Release 2 beds at St. Brendan's Hall"])
+    expect tab.has_text(css("dialog"), "The party will count as never arrived.")
+    tab.click(css("dialog button", text: "Release"))
+  }
+
+  expect tab.texts(css(".log li"))[0]
+    == "2 adults and 1 pet never came to St. Brendan's Hall. We gave 2 beds back. 9:00 pm · Arrival 1"
+  expect figures(tab) == ["1 Arrivals", "2 Never arrived"]
+  expect rows(tab).is_empty() and tab.is_visible("3 beds left as of 9:00 pm")
+  tab.click("Undo")
+  expect rows(tab) == ["{couple_at_brendan} | Due at 9:20 pm"]
+  expect figures(tab) == ["1 Arrivals", "2 Beds held"]
+    and tab.is_visible("1 bed left as of 9:00 pm")
+}
+
+test "each row answers for its own party, and a double click for one only" {
+  tab = older_night()
+  tab.click("They're on their way")
+  tab.double_click(in_row("Arrival 1 · 2 adults and 1 pet", "They got in"))
+  expect rows(tab) == ["Arrival 2 · 1 adult The Boathouse · 555-0163 | Due at 9:47 pm"]
+  expect figures(tab) == ["2 Arrivals", "1 Beds held", "2 Checked in"]
+}
+
+test "a release that's confirmed after another tab has checked them in gives nothing back" {
+  desk = couple_on_their_way()
+  office = open_tab("/tonight")
+  office.click("Release 2 beds at St. Brendan's Hall")
+  desk.click("They got in")
+  office.click(css("dialog button", text: "Release"))
+  expect figures(office) == ["1 Arrivals", "2 Checked in"]
+  expect desk.is_visible("1 bed left as of 9:00 pm")
 }
