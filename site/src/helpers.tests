@@ -57,6 +57,12 @@ pub fn couple_on_their_way() -> BrowserTab {
   tab
 }
 
+// Records it for the last row.
+pub fn turn_away(tab: BrowserTab, reason: Str) {
+  tab.click(css(".away li:last-of-type button", text: "They were turned away"))
+  tab.click(css("dialog button", text: reason))
+}
+
 // The rows under "On their way", without their buttons.
 pub fn rows(tab: BrowserTab) -> List<Text> {
   states = tab.texts(css(".away .state"))

@@ -33,6 +33,7 @@ pub live can_skip = @now + skip_minutes < morning
 pub live log = @store.value.desk.log
 pub live ledger = @store.value.desk.ledger
 pub live on_their_way = @store.value.desk.on_their_way()
+pub live stranded = @store.value.desk.stranded
 pub live arrival = @store.value.desk.arrival
 pub live search = if @arrival is some(guest) { search_for(guest, @now) } else { none }
 pub live step = @arrival.map(guest => next_step(guest, @ledger, @now))

@@ -1,6 +1,8 @@
 // The parties that have left for held beds, and aren't yet known to be in them.
+import ./directory { PlaceId }
 import ./ledger { Hold }
 import ./night { Minute }
+import ./party { Party }
 
 const minutes_until_late = 15
 
@@ -15,3 +17,6 @@ pub fn Expected.is_late(self, now: Minute) -> Bool {
 
   now >= min(@due + minutes_until_late, @hold.place.details().closes)
 }
+
+// A party that's waiting at the door that turned it away. `id` is that of the hold that it had.
+pub data Stranded { key id: Int, guest: Int, party: Party, at: PlaceId }

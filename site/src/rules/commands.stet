@@ -26,7 +26,8 @@ pub type Command =
   // Says what became of a party that's on its way.
   | follow_up(hold: Int, outcome: Outcome)
 
-pub type Outcome = got_in | never_came
+pub type Outcome = got_in | never_came | turned_away(Reason)
+pub type Reason = not_this_party | no_beds
 
 // The command gives its own word on the place's beds, in place of any count that was entered.
 pub fn Command.settles_count(self) -> Bool { self is :hold(..) | :hear(_, :beds(_) | :no_answer) }
@@ -83,6 +84,10 @@ pub fn Event.text(self) -> Text {
     :followed_up(place, party, :got_in) => "{party.text()} got in at {place.details().name}."
     :followed_up(place, party, :never_came) => "{party.text()} never came to "
       + "{place.details().name}. We gave {beds_text(party.beds())} back."
+    :followed_up(place, party, :turned_away(:not_this_party)) => "{place.details().name} turned "
+      + "away {party.text()}, and wouldn't take this party. We gave {beds_text(party.beds())} back."
+    :followed_up(place, party, :turned_away(:no_beds)) =>
+      "{place.details().name} turned away {party.text()}, and had no beds after all."
   }
 }
 

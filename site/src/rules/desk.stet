@@ -2,7 +2,7 @@
 // whatever the page does.
 import json { Json }
 import ./arrival { Arrival, Memory, Stage }
-import ./away { Departure, Expected }
+import ./away { Departure, Expected, Stranded }
 import ./commands { Answer, Command, Entry, Event, Outcome, Refusal }
 import ./directory { PlaceId }
 import ./fit
@@ -23,6 +23,8 @@ pub type Desk {
   pub readonly log: List<Entry> = [],
   // By hold. A party that was seen off by an older page has none.
   departures: Map<Int, Departure> = Map(),
+  // The last to be turned away is first.
+  pub readonly stranded: List<Stranded> = [],
 }
   // Everyone who has a bed held was due at its door before intake closed.
   claim every _, hold in @ledger.holds { hold.due < hold.place.details().closes }
@@ -220,7 +222,8 @@ pub fn Desk.apply(edit self, command: Command, now: Minute) {
       }
   }
 
-  // An outcome changes no count but its own place's, which gets the beds back if nobody took them.
+  // An outcome changes no count but its own place's, which gets the beds back if nobody took them,
+  // or is full as of now if it had none after all.
   claim if command is :follow_up(id, outcome) and (old @expected(id)) is some(row) {
     place = row.hold.place
     (every other: PlaceId {
@@ -228,9 +231,21 @@ pub fn Desk.apply(edit self, command: Command, now: Minute) {
     })
       and match outcome {
         :got_in => @ledger.free(place) == old @ledger.free(place)
-        :never_came =>
+        :turned_away(:no_beds) => @ledger.free(place) == 0 and @ledger.heard_at(place) == now
+        :never_came | :turned_away(:not_this_party) =>
           @ledger.free(place) == (old @ledger.free(place) else 0) + row.hold.party.beds()
       }
+  }
+
+  // A party that's turned away goes to the top of those who are waiting, at the door that it was
+  // sent to. Nobody else joins them or leaves them.
+  claim if command is :follow_up(id, :turned_away(_)) and (old @expected(id)) is some(row) {
+    @stranded.first() is some(top)
+      and @stranded == [top] + old @stranded
+      and (top.id == id and top.at == row.hold.place)
+      and (top.party == row.hold.party and top.guest == row.hold.guest)
+  } else {
+    @stranded == old @stranded
   }
 
   // A hold that has ended stays ended. So it takes no second outcome, and its beds can't come back
@@ -691,9 +706,15 @@ fn Desk.due_time(self, arrival: Arrival, id: Int, now: Minute) -> Minute {
 fn Desk.follow_up(edit self, id: Int, outcome: Outcome, now: Minute) {
   row = copy @expected(id) else fail Refusal.not_now
   Hold { place, party, guest, .. } = row.hold
-  match outcome {
-    :got_in => @ledger.check_in(id) catch _ { panic("a listed party has a hold") }
-    :never_came => _ = @ledger.release(id) catch _ { panic("a listed party has a hold") }
+  if outcome == :got_in {
+    @ledger.check_in(id) catch _ { panic("a listed party has a hold") }
+  } else {
+    _ = @ledger.release(id) catch _ { panic("a listed party has a hold") }
+  }
+
+  if outcome is :turned_away(reason) {
+    if reason == :no_beds { @ledger.hear(place, 0, now) }
+    @stranded.insert(0, Stranded { id, guest, party, at: place })
   }
 
   _ = @departures.swap_remove(id)

@@ -72,7 +72,11 @@ test "any night keeps a true count, and can be saved" (given: List<(Command, u8)
     match command {
       :hear(place, :beds(free)) | :note_count(place, free) => pencil[place] = free
       :hold(place, free) => pencil[place] = free - people
-      :release(id) | :follow_up(id, :never_came) => if before.ledger.holds.get(id) is some(hold) {
+      :follow_up(id, :turned_away(:no_beds)) => if before.ledger.holds.get(id) is some(hold) {
+        pencil[hold.place] = 0
+      }
+      :release(id) | :follow_up(id, :never_came | :turned_away(_)) => if before.ledger.holds.get(id)
+          is some(hold) {
         pencil.get_or_insert(hold.place, 0) += hold.party.adults + hold.party.children
       }
       else => {}

@@ -10,4 +10,5 @@ li + li { border-top: 1px solid var(--line) }
 small { color: var(--dim); font-size: .8rem }
 .state { font-size: .85rem; text-align: end }
 .late { color: var(--late) }
+.waiting { color: var(--lamp) }
 .actions { --gap: .3rem }

@@ -1,21 +1,33 @@
 // The parties that have left for held beds, each listed until it's known what became of it.
-import ../rules/away { Expected }
+import widgets/dialog
+import ../rules/away { Expected, Stranded }
+import ../rules/commands { Reason }
 import ../rules/directory { PlaceId }
 import ../rules/night { time_text }
-import ../rules/party { Party }
+import ../rules/party { Party, beds_text }
 import ../tonight { perform }
 
 pub view OnTheirWay() {
-  if tonight.on_their_way.is_empty() { return }
+  if tonight.stranded.is_empty() and tonight.on_their_way.is_empty() { return }
   <section class="panel away">
     <h2>"On their way"</h2>
     <ul>
-      for row in tonight.on_their_way { <ExpectedRow row={row}/> }
+      for row in tonight.stranded { <StrandedRow row={row}/> }
+
+      // Undo can give a hold's id to another party, which mustn't inherit an open dialog.
+      for row in tonight.on_their_way { <ExpectedRow key={row.hold} row={row}/> }
     </ul>
   </section>
 }
 
+view StrandedRow(row: Stranded) {
+  <Row guest={row.guest} party={row.party} place={row.at}>
+    <p class="state"><strong class="waiting">"Waiting at {row.at.details().name}"</strong></p>
+  </Row>
+}
+
 view ExpectedRow(row: Expected) {
+  var is_asking_why = false
   live hold = row.hold
 
   <Row guest={@hold.guest} party={@hold.party} place={@hold.place}>
@@ -28,8 +40,32 @@ view ExpectedRow(row: Expected) {
       <button class="small" on.click={perform([:follow_up(row.id, :never_came)])}>
         "They never came"
       </button>
+      <button class="small" on.click={@is_asking_why = true}>"They were turned away"</button>
     </div>
   </Row>
+  if @is_asking_why { <WhyDialog row={row} on.close={@is_asking_why = false}/> }
+}
+
+// Nothing is recorded until there's a reason, since that decides what becomes of the beds.
+view WhyDialog(row: Expected, on.close) {
+  live title = "Why did {row.hold.place.details().name} turn them away?"
+
+  fn answer(reason: Reason) {
+    on.close()
+    perform([:follow_up(row.id, :turned_away(reason))])
+  }
+
+  <dialog.Dialog aria-label={@title} on.close={on.close()}>
+    <div class="stack">
+      <h2>{@title}</h2>
+      <p class="muted">
+        "This ends the hold on {beds_text(row.hold.party.beds())} for {row.hold.party.text()}."
+      </p>
+      <button class="choice" on.click={answer(:not_this_party)}>"Not this party"</button>
+      <button class="choice" on.click={answer(:no_beds)}>"No beds after all"</button>
+      <footer class="row"><button autofocus on.click={on.close()}>"Cancel"</button></footer>
+    </div>
+  </dialog.Dialog>
 }
 
 // Every row's buttons have the same words, so the group's name says whose they are.

@@ -1,7 +1,7 @@
 import test_tabs { css, in_row, open_tab, wait }
 import ../helpers {
-  couple_at_brendan, couple_holding, couple_on_foot, couple_on_their_way, figures, hear_all_full,
-  older_night, press, rows, skip,
+  calling_brendan, couple_at_brendan, couple_holding, couple_on_foot, couple_on_their_way, figures,
+  hear_all_full, older_night, press, rows, skip, turn_away,
 }
 
 with test_tabs
@@ -132,4 +132,57 @@ test "a release that's confirmed after another tab has checked them in gives not
   office.click(css("dialog button", text: "Release"))
   expect figures(office) == ["1 Arrivals", "2 Checked in"]
   expect desk.is_visible("1 bed left as of 9:00 pm")
+}
+
+test "a party that the place wouldn't take gives its beds back, and waits there" {
+  tab = couple_on_their_way()
+  skip(tab, 30)
+  turn_away(tab, "Not this party")
+  tab.reload()
+  expect rows(tab) == ["{couple_at_brendan} | Waiting at St. Brendan's Hall"]
+  expect tab.is_visible("3 beds left as of 9:00 pm") and figures(tab) == ["1 Arrivals"]
+  expect not tab.is_visible("They got in")
+  tab.click("Tonight")
+  expect tab.texts(css(".log li"))[0]
+    == "St. Brendan's Hall turned away 2 adults and 1 pet, and wouldn't take this party. "
+      + "We gave 2 beds back. 9:30 pm · Arrival 1"
+}
+
+test "no beds after all makes the place full, but leaves another party's hold and slip" {
+  tab = calling_brendan()
+  press(tab, ["4 beds free", "They'll hold 2 beds", "They're on their way"])
+  skip(tab, 15)
+  press(tab, ["Find 1 bed", "On foot", "Yes, stairs are fine", "2 beds free", "They'll hold 1 bed"])
+  turn_away(tab, "No beds after all")
+  expect tab.texts(css(".current small"))[0].starts_with("Full as of 9:15 pm")
+  expect tab.texts(css(".times dd"))[0] == "9:20 pm"
+  expect figures(tab) == ["2 Arrivals", "1 Beds held"]
+  press(tab, ["They're on their way", "They never came"])
+  expect tab.is_visible("1 bed left as of 9:15 pm")
+  tab.click("Tonight")
+  expect tab.texts(css(".log li"))[1]
+    == "St. Brendan's Hall turned away 2 adults and 1 pet, and had no beds after all. "
+      + "9:15 pm · Arrival 1"
+}
+
+test "each party that's turned away moves to the top" {
+  tab = older_night()
+  tab.click("They're on their way")
+  waiting = "Arrival 2 · 1 adult The Boathouse · 555-0163 | Waiting at The Boathouse"
+  turn_away(tab, "No beds after all")
+  expect rows(tab) == [waiting, "{couple_at_brendan} | Due at 9:20 pm"]
+  turn_away(tab, "No beds after all")
+  expect rows(tab) == ["{couple_at_brendan} | Waiting at St. Brendan's Hall", waiting]
+  tab.click("Undo")
+  expect rows(tab) == [waiting, "{couple_at_brendan} | Due at 9:20 pm"]
+}
+
+test "nothing is recorded until there's a reason, or if another tab has answered first" {
+  tab = couple_on_their_way()
+  press(tab, ["They were turned away", "Cancel"])
+  expect rows(tab) == ["{couple_at_brendan} | Due at 9:20 pm"]
+  tab.click("They were turned away")
+  expect tab.is_visible("No beds after all")
+  open_tab("/").click("They got in")
+  expect not tab.is_visible("No beds after all") and figures(tab) == ["1 Arrivals", "2 Checked in"]
 }
