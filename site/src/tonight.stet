@@ -6,6 +6,7 @@ import widgets/toasts
 import ./rules/board { Board }
 import ./rules/commands { Command, Refusal }
 import ./rules/desk { Desk }
+import ./rules/directory { PlaceId }
 import ./rules/night { NightClock, morning }
 import ./rules/slip
 import ./rules/step { next_step, search_for }
@@ -85,12 +86,19 @@ pub fn skip_ahead() {
 // A count is worth remembering even if this party isn't going there.
 fn with_entered_count(all: [Command]) -> List<Command> {
   if @on_the_phone is some(place)
-      and count_picker.free is some(free)
-      and not all.any(command => command.settles_count()) {
+      and count_picker.fresh is some(free)
+      and all.all(command => needs_count_first(command, place)) {
     return [Command.note_count(place, free)] + all
   }
 
   all
+}
+
+// An outcome leaves the count on the card. If it changes that very place's beds, the count is saved
+// ahead of it, so that the older news can't be saved over the newer.
+fn needs_count_first(command: Command, place: PlaceId) -> Bool {
+  id = command.ended_hold() else return not command.settles_count()
+  @ledger.holds.get(id)?.place == place and command is not :follow_up(_, :got_in)
 }
 
 // Carries out any commands but a split.
@@ -117,7 +125,12 @@ fn carry_out(all: [Command]) -> Bool {
     return false
   }
 
-  count_picker.clear()
+  if all.any(command => command.ended_hold() is none) {
+    count_picker.clear()
+  } else if given != all {
+    count_picker.mark_passed_on(@log.size)
+  }
+
   @history.record(before)
   true
 }
@@ -131,4 +144,5 @@ pub fn refusal_of(all: [Command]) -> Refusal? {
 pub fn take_back() {
   var saved = copy @store.value
   if @history.undo(edit saved) { @store.set(saved) }
+  count_picker.rewind(@log.size)
 }

@@ -1,4 +1,4 @@
-import test_tabs { css, in_row, open_tab, wait }
+import test_tabs { BrowserTab, css, in_row, open_tab, wait }
 import ../helpers {
   calling_brendan, couple_at_brendan, couple_holding, couple_on_foot, couple_on_their_way, figures,
   hear_all_full, older_night, press, rows, skip, turn_away,
@@ -185,4 +185,62 @@ test "nothing is recorded until there's a reason, or if another tab has answered
   expect tab.is_visible("No beds after all")
   open_tab("/").click("They got in")
   expect not tab.is_visible("No beds after all") and figures(tab) == ["1 Arrivals", "2 Checked in"]
+}
+
+fn record(tab: BrowserTab, outcome: Str) {
+  match outcome {
+    "Not this party" | "No beds after all" => turn_away(tab, outcome)
+    "Release" => {
+      press(tab, ["Tonight", "Release 2 beds at St. Brendan's Hall"])
+      tab.click(css("dialog button", text: "Release"))
+      tab.click("The door")
+    }
+    else => tab.click(outcome)
+  }
+}
+
+// The couple are on their way, and the place has just told us of 4 beds for a lone adult.
+fn in_mid_call(place: Str) -> BrowserTab {
+  tab = couple_on_their_way()
+  press(tab, ["Find 1 bed", "On foot", "Yes, stairs are fine"])
+  if place != "St. Brendan's Hall" { tab.click("Call: {place}") }
+  tab.click("4 beds free")
+  tab
+}
+
+test "no outcome disturbs the call on the card, or the count that's been entered for it" {
+  place = each("St. Brendan's Hall", "The Boathouse")
+  tab = in_mid_call(place)
+  record(
+    tab,
+    each("They got in", "They never came", "Release", "Not this party", "No beds after all"),
+  )
+  expect tab.texts(css("h1")) == [place] and tab.value("Another number") == "4"
+  tab.click("They'll hold 1 bed")
+  expect tab.texts(css(".paper h2")) == [place] and tab.has_text(css(".current"), "3 beds left")
+}
+
+test "a count that was entered before an outcome is saved once, and not over it" {
+  (outcome, news) = each(
+    ("They got in", "4 beds left as of 9:00 pm"),
+    ("They never came", "6 beds left as of 9:00 pm"),
+    ("Release", "6 beds left as of 9:00 pm"),
+    ("No beds after all", "Full"),
+  )
+
+  tab = in_mid_call("St. Brendan's Hall")
+  record(tab, outcome)
+  tab.click("They've left")
+  expect tab.texts(css(".order .about")).has("St. Brendan's Hall {news}")
+  tab.click("Tonight")
+  expect tab.texts(css(".log li")).count(line => line.contains("had 4 beds free")) == 1
+}
+
+test "that count isn't lost if the outcome is undone, or saved again if something later is" {
+  is_outcome_undone = each(true, false)
+  tab = in_mid_call("St. Brendan's Hall")
+  tab.click("They never came")
+  if not is_outcome_undone { skip(tab, 15) }
+  press(tab, ["Undo", "They've left"])
+  expect tab.is_visible("{if is_outcome_undone { 4 } else { 6 }} beds left as of 9:00 pm")
 }
