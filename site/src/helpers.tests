@@ -87,8 +87,8 @@ pub fn figures(tab: BrowserTab) -> List<Text> {
 pub const couple_at_brendan = "Arrival 1 · 2 adults and 1 pet St. Brendan's Hall · 555-0114"
 
 // A night that was saved before parties were followed, at 9:15 pm. Second Wind has said no to the
-// couple, who have just left for beds that St. Brendan's held at nine. A lone adult has a bed at the
-// Boathouse, and is still at the door.
+// couple, who have just left for beds that St. Brendan's held at nine. A lone adult has a bed at
+// the Boathouse, and is still at the door.
 pub fn older_night() -> BrowserTab {
   couple = `{"adults":2,"children":0,"pets":1}`
   adult = `{"adults":1,"children":0,"pets":0}`
@@ -106,7 +106,10 @@ pub fn older_night() -> BrowserTab {
     `{"at":1260,"guest":1,"event":{"held":["brendan",COUPLE]}},`,
     `{"at":1275,"guest":2,"event":{"heard":["boathouse",{"beds":4}]}},`,
     `{"at":1275,"guest":2,"event":{"held":["boathouse",ADULT]}}]}`,
-  ]).utf8_lossy().replace("COUPLE", couple).replace("ADULT", adult)
+  ])
+    .utf8_lossy()
+    .replace("COUPLE", couple)
+    .replace("ADULT", adult)
 
   tab = open_tab("/")
   clock = `{"began":"` + "{Clock.now()}" + `","minutes_skipped":15}`

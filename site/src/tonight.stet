@@ -30,6 +30,7 @@ pub live now = @store.value.clock.time_at(@moment)
 pub live is_night_lost = @store.is_unreadable
 pub live can_undo = @history.can_undo()
 pub live guests = @store.value.desk.guests
+pub live guest_number = @store.value.desk.guest()
 pub live can_skip = @now + skip_minutes < morning
 pub live log = @store.value.desk.log
 pub live ledger = @store.value.desk.ledger
@@ -39,7 +40,8 @@ pub live arrival = @store.value.desk.arrival
 pub live search = if @arrival is some(guest) { search_for(guest, @now) } else { none }
 pub live step = @arrival.map(guest => next_step(guest, @ledger, @now))
 live on_the_phone = @step?.phone_call()?.0
-pub live board = Board(@search, @step?.place(), @ledger, @now)
+live turned_away_by = @arrival?.caller?.turned_away_by else []
+pub live board = Board(@search, @step?.place(), @ledger, @now, turned_away_by: @turned_away_by)
 
 pub live handout = if @arrival is some(guest) {
   slip.for_arrival(guest, @ledger, @now)
@@ -56,7 +58,7 @@ task keep_time {
 
 // Undo or another tab can end the call too, and a count mustn't carry over to the next.
 task drop_entered_count {
-  restart on @guests, @on_the_phone
+  restart on @guest_number, @on_the_phone
 
   count_picker.clear()
 }

@@ -1,9 +1,11 @@
 // The people who came to the door together. They're one party unless they choose to split, and then
 // each part is helped in turn.
 import json { Json }
+import ./away { Past, Stranded }
 import ./directory { PlaceId }
 import ./party { Party }
 import ./questions { Question, Replies, Reply }
+import ./town { Corner }
 import ./travel { Mode, Travel }
 
 // The place being called is kept, and not worked out afresh as the clock moves. Otherwise it could
@@ -15,12 +17,18 @@ pub data Notes {
   travel: Travel? = none,
   refused_by: List<PlaceId> = [],
   stage: Stage = :looking,
+  // These very people were turned away after leaving without the slow walk.
+  left_briskly: Bool = false,
 }
 
 pub data Group { party: Party, replies: Replies }
 
 // What a party had on record just before it split, less any question that's had a reply since.
 pub data Memory { replies: Replies = Replies {}, refused_by: List<PlaceId> = [] }
+
+// People who are being helped by phone, at the door that last turned them away. `guest` is the
+// number that they had at ours.
+pub data Caller { guest: Int, at: PlaceId, turned_away_by: List<PlaceId> }
 
 // `party` is being helped now, and `notes` are about them.
 pub type Arrival {
@@ -36,6 +44,8 @@ pub type Arrival {
   pub readonly ever_refused_by: List<PlaceId> = [],
   // One for each split that nobody has left since. As in `waiting`, the latest split's is last.
   pub readonly memories: List<Memory> = [],
+  // It's none if they're at our door.
+  pub readonly caller: Caller? = none,
 }
   claim @memories.size <= @waiting.size
   // Nobody is lost or counted twice, however they split and rejoin.
@@ -51,6 +61,41 @@ pub fn Arrival.new(everyone: Party) -> Arrival {
   claim result.everyone == everyone and result.party == everyone and result.is_together()
 
   Arrival { everyone, party: everyone }
+}
+
+pub fn Arrival.by_phone(stranded: Stranded) -> Arrival {
+  past = stranded.past
+  Arrival {
+    everyone: stranded.party,
+    party: stranded.party,
+    notes: Notes { refused_by: past.refused_by, left_briskly: not past.is_slow },
+    was_slow: past.is_slow,
+    ever_refused_by: past.ever_refused_by,
+    caller: Caller {
+      guest: stranded.guest,
+      at: stranded.at,
+      turned_away_by: past.turned_away_by + [stranded.at],
+    },
+  }
+}
+
+// What's kept about the party that's being helped, if it leaves for beds now.
+pub fn Arrival.past(self) -> Past {
+  Past {
+    is_slow: @notes.travel?.is_slow == true,
+    refused_by: @notes.refused_by,
+    ever_refused_by: @ever_refused_by,
+    turned_away_by: @turned_away_by(),
+  }
+}
+
+pub fn Arrival.turned_away_by(self) -> [PlaceId] {
+  if @caller is some(caller) { caller.turned_away_by } else { [] }
+}
+
+// Where they are, and so where each of their trips starts.
+pub fn Arrival.corner(self) -> Corner {
+  if @caller is some(caller) { caller.at.details().corner } else { directory.home }
 }
 
 pub fn Arrival.is_together(self) -> Bool { @waiting.is_empty() and @gone.is_empty() }
@@ -71,9 +116,12 @@ pub fn Arrival.reply(edit self, question: Question, reply: Reply) {
 
 // Whether to allow for a slow walk, unless the coordinator unticks it.
 pub fn Arrival.starts_slow(self) -> Bool {
-  claim if @notes.travel is none { result == (@has_slow_walker() or @party.children > 0) }
+  claim if @notes.travel is none {
+    result == (@has_slow_walker() or (@party.children > 0 and not @notes.left_briskly))
+  }
 
-  @party.children > 0 or @notes.replies.to(:stairs) == :told(:step_free) or @was_slow
+  is_slow_for_children = @party.children > 0 and not @notes.left_briskly
+  is_slow_for_children or @notes.replies.to(:stairs) == :told(:step_free) or @was_slow
 }
 
 // They're timed slowly, or will be unless that's unticked, whichever group the children are in.
@@ -156,7 +204,8 @@ pub fn Arrival.recounted(self, everyone: Party) -> Arrival {
   has_gained_children = @party.children == 0 and everyone.children > 0
   travel = @notes.travel.map(way => Travel { ..way, is_slow: way.is_slow or has_gained_children })
   refused_by: List<PlaceId> = if everyone == @party { @notes.refused_by } else { [] }
-  notes = Notes { replies, travel, refused_by }
+  left_briskly = has_same_people and @notes.left_briskly
+  notes = Notes { replies, travel, refused_by, left_briskly }
   Arrival {
     everyone,
     party: everyone,
@@ -164,5 +213,6 @@ pub fn Arrival.recounted(self, everyone: Party) -> Arrival {
     was_slow: @has_been_slow(),
     ever_refused_by: @ever_refused_by,
     memories: [],
+    caller: @caller,
   }
 }

@@ -6,8 +6,16 @@ import ./party { Party }
 
 const minutes_until_late = 15
 
+// All that's kept to help a party again if it's turned away. It has no personal answer in it.
+pub data Past {
+  is_slow: Bool,
+  refused_by: List<PlaceId>,
+  ever_refused_by: List<PlaceId>,
+  turned_away_by: List<PlaceId>,
+}
+
 // What's noted as a party leaves.
-pub data Departure { due: Minute }
+pub data Departure { due: Minute, past: Past }
 
 // A party that's on its way. `id` is its hold's, and a party that left later has a larger one.
 pub data Expected { key id: Int, hold: Hold, due: Minute }
@@ -19,4 +27,4 @@ pub fn Expected.is_late(self, now: Minute) -> Bool {
 }
 
 // A party that's waiting at the door that turned it away. `id` is that of the hold that it had.
-pub data Stranded { key id: Int, guest: Int, party: Party, at: PlaceId }
+pub data Stranded { key id: Int, guest: Int, party: Party, at: PlaceId, past: Past }

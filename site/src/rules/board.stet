@@ -11,7 +11,15 @@ pub data SetAside { key place: PlaceId, why: Obstacle }
 pub data Board { in_play: List<InPlay>, set_aside: List<SetAside> }
 
 // `current` is the place that the present step is about. It stays first while it can be reached.
-pub fn Board.new(search: Search?, current: PlaceId?, ledger: Ledger, now: Minute) -> Board {
+// `turned_away_by` is for while there's no search, since that's known before they say how they
+// travel.
+pub fn Board.new(
+  search: Search?,
+  current: PlaceId?,
+  ledger: Ledger,
+  now: Minute,
+  turned_away_by: [PlaceId] = [],
+) -> Board {
   // Each trip that's listed is in time, and each place that's worth a call is listed.
   claim if search is some(seeking) {
     every row in result.in_play {
@@ -32,7 +40,7 @@ pub fn Board.new(search: Search?, current: PlaceId?, ledger: Ledger, now: Minute
     every row in result.set_aside { seeking.obstacle(ledger, row.place.details()) == row.why }
   }
 
-  party = search else return for_anyone(ledger, now)
+  party = search else return for_anyone(ledger, now, turned_away_by)
   var calls = ranking.calls(party, ledger)
   if current is some(place) and ranking.call_to(party, ledger, place) is some(call) {
     calls.retain(other => other.place != place)
@@ -61,10 +69,12 @@ pub fn Board.new(search: Search?, current: PlaceId?, ledger: Ledger, now: Minute
 }
 
 // With nobody to go by, the doors are in the order that they close.
-fn for_anyone(ledger: Ledger, now: Minute) -> Board {
+fn for_anyone(ledger: Ledger, now: Minute, turned_away_by: [PlaceId]) -> Board {
   var board = Board { in_play: [], set_aside: [] }
   for place in PlaceId.all.sorted_by(id => id.details().closes) {
-    if now >= place.details().closes {
+    if turned_away_by.has(place) {
+      board.set_aside.push(SetAside { place, why: :turned_away })
+    } else if now >= place.details().closes {
       board.set_aside.push(SetAside { place, why: :closed })
     } else if ledger.free(place) == 0 {
       board.set_aside.push(SetAside { place, why: :too_few_beds(0) })

@@ -25,6 +25,8 @@ pub type Command =
   | finish
   // Says what became of a party that's on its way.
   | follow_up(hold: Int, outcome: Outcome)
+  // Starts to help, by phone, the party that was turned away from that hold's beds.
+  | help(hold: Int)
 
 pub type Outcome = got_in | never_came | turned_away(Reason)
 pub type Reason = not_this_party | no_beds

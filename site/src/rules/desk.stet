@@ -1,8 +1,8 @@
 // All that the front desk knows tonight. It changes only by `apply`, so the claims there cover
 // whatever the page does.
 import json { Json }
-import ./arrival { Arrival, Memory, Stage }
-import ./away { Departure, Expected, Stranded }
+import ./arrival { Arrival, Caller, Memory, Stage }
+import ./away { Departure, Expected, Past, Stranded }
 import ./commands { Answer, Command, Entry, Event, Outcome, Refusal }
 import ./directory { PlaceId }
 import ./fit
@@ -36,6 +36,9 @@ pub type Desk {
 pub Desk is Json
 
 pub fn Desk.new() -> Desk { Desk {} }
+
+// The number of the arrival that's being helped, or else of the latest.
+pub fn Desk.guest(self) -> Int { @arrival?.caller?.guest else @guests }
 
 // The party that has left for this hold's beds, if it has.
 pub fn Desk.expected(self, id: Int) -> Expected? {
@@ -99,12 +102,13 @@ spec fn Desk.on_the_phone(self, now: Minute) -> PlaceId? {
   }
 }
 
-// The place's rules allow them, and they can get there in time.
+// The place's rules allow them, it hasn't turned them away, and they can get there in time.
 spec fn Desk.could_go_to(self, id: PlaceId, now: Minute) -> Bool {
   place = id.details()
   @arrival is some(arrival)
     and search_for(arrival, now) is some(search)
     and fit.bar(place, arrival.party, arrival.notes.replies) is none
+    and not arrival.turned_away_by().has(id)
     and search.trip_to(place.corner, place.closes) is not none
 }
 
@@ -141,6 +145,11 @@ spec fn Desk.memories(self) -> [Memory] {
 // What's remembered from before the latest split, which is nothing if anyone has left since.
 spec fn Desk.memory(self) -> Memory { @memories().last() else Memory {} }
 
+// The party that the command would start to help by phone.
+spec fn Desk.called_back(self, command: Command) -> Stranded? {
+  if command is :help(id) { @stranded.first_where(row => row.id == id) } else { none }
+}
+
 // The outcome that the command would record, and the hold of the party that it's about.
 spec fn Desk.outcome_of(self, command: Command) -> (Int, Outcome)? {
   match command {
@@ -156,7 +165,7 @@ pub fn Desk.apply(edit self, command: Command, now: Minute) {
   claim if command is not :split(..) { @splits() <= old @splits() }
 
   // Only these commands change who's in which group.
-  claim if command is not (:welcome(_) | :recount(_) | :split(..) | :rejoin | :finish) {
+  claim if command is not (:welcome(_) | :help(_) | :recount(_) | :split(..) | :rejoin | :finish) {
     @arrival?.party == old @arrival?.party and @arrival?.waiting == old @arrival?.waiting
   }
 
@@ -238,14 +247,61 @@ pub fn Desk.apply(edit self, command: Command, now: Minute) {
   }
 
   // A party that's turned away goes to the top of those who are waiting, at the door that it was
-  // sent to. Nobody else joins them or leaves them.
+  // sent to. Nobody else joins them, and nobody leaves them but to be helped.
   claim if command is :follow_up(id, :turned_away(_)) and (old @expected(id)) is some(row) {
     @stranded.first() is some(top)
       and @stranded == [top] + old @stranded
       and (top.id == id and top.at == row.hold.place)
       and (top.party == row.hold.party and top.guest == row.hold.guest)
+  } else if succeeds and command is :help(id) {
+    @stranded == (old @stranded).filter(row => row.id != id)
   } else {
     @stranded == old @stranded
+  }
+
+  // They can be helped whenever nobody else is. They're taken to be where they were waiting, keep
+  // their number and what was noted as they left, and are asked everything else afresh.
+  claim if command is :help(_) {
+    succeeds == (old @arrival is none and old @called_back(command) is not none)
+  }
+
+  claim if succeeds and (old @called_back(command)) is some(row) {
+    @arrival is some(arrival)
+      and arrival.party == row.party
+      and arrival.caller?.at == row.at
+      and (@guest() == row.guest and @guests == old @guests)
+      and arrival.turned_away_by() == row.past.turned_away_by + [row.at]
+      and arrival.notes.refused_by == row.past.refused_by
+      and arrival.ever_refused_by == row.past.ever_refused_by
+      and (arrival.notes.travel is none and arrival.starts_slow() == row.past.is_slow)
+      and every question: Question { @reply_to(question) == :unasked }
+  }
+
+  // Where they are, and who has turned them away, stay the same until the last of them has left.
+  // Anyone new is at our own door.
+  claim if command is not :help(_) and @arrival is some(arrival) {
+    arrival.caller == old @arrival?.caller
+  }
+
+  // What's noted as they leave is what's there if they're turned away.
+  claim if command is :finish
+      and (old @arrival) is some(before)
+      and before.notes.stage is :held(id) {
+    @departures.get(id)?.past is some(past)
+      and past.is_slow == (before.notes.travel?.is_slow == true)
+      and past.refused_by == before.notes.refused_by
+      and past.ever_refused_by == before.ever_refused_by
+      and past.turned_away_by == before.turned_away_by()
+  }
+
+  claim every id: Int {
+    if old @expected(id) is not none and (old @departures).get(id) is some(noted) {
+      if @expected(id) is not none {
+        @departures.get(id) == noted
+      } else if command is :follow_up(_, :turned_away(_)) {
+        @stranded.first()?.past == noted.past
+      }
+    }
   }
 
   // A hold that has ended stays ended. So it takes no second outcome, and its beds can't come back
@@ -332,7 +388,7 @@ pub fn Desk.apply(edit self, command: Command, now: Minute) {
       and not (old @ledger.holds).has(id)
       and @ledger.holds.size == old @ledger.holds.size + 1
       and @ledger.holds.get(id) is some(hold)
-      and (hold.place == place and hold.guest == @guests)
+      and (hold.place == place and hold.guest == @guest())
       and (hold.party == old @arrival?.party and hold.party == @arrival?.party)
   }
 
@@ -441,6 +497,7 @@ pub fn Desk.apply(edit self, command: Command, now: Minute) {
     if @is_turned_down(place) and not old @is_turned_down(place) {
       command == :hear(place, :refused)
         or (command == :rejoin and (old @memory()).refused_by.has(place))
+        or ((old @called_back(command)) is some(row) and row.past.refused_by.has(place))
         or (old @could_go_to(place, now)
           and (command == :pass_over(place)
             or (command is :release(id) and (old @ledger.holds).get(id)?.place == place)))
@@ -501,6 +558,7 @@ pub fn Desk.apply(edit self, command: Command, now: Minute) {
     }
     :finish => @finish(now)
     :follow_up(id, outcome) => @follow_up(id, outcome, now)
+    :help(id) => @help(id)
   }
 }
 
@@ -571,7 +629,7 @@ fn best_call(arrival: Arrival, ledger: Ledger, now: Minute) -> Stage {
 }
 
 fn Desk.note(edit self, event: Event, now: Minute) {
-  @log.push(Entry { at: now, guest: @guests, event })
+  @log.push(Entry { at: now, guest: @guest(), event })
 }
 
 fn Desk.welcome(edit self, party: Party) {
@@ -653,7 +711,7 @@ fn Desk.hold(edit self, place: PlaceId, free: Beds, now: Minute) {
   if free < party.beds() { fail Refusal.too_few_beds }
 
   @ledger.hear(place, free, now)
-  id = @ledger.hold(Hold { place, party, guest: @guests, due: call.trip.arrives }) catch _ {
+  id = @ledger.hold(Hold { place, party, guest: @guest(), due: call.trip.arrives }) catch _ {
     panic("the beds were just counted")
   }
 
@@ -688,7 +746,7 @@ fn Desk.split(edit self, first: Party, mode: Mode?, now: Minute) {
 fn Desk.finish(edit self, now: Minute) {
   var arrival = @arrival else fail Refusal.not_now
   if arrival.notes.stage is :held(id) {
-    @departures[id] = Departure { due: @due_time(arrival, id, now) }
+    @departures[id] = Departure { due: @due_time(arrival, id, now), past: arrival.past() }
   } else {
     @note(:no_bed(arrival.party), now)
   }
@@ -714,9 +772,30 @@ fn Desk.follow_up(edit self, id: Int, outcome: Outcome, now: Minute) {
 
   if outcome is :turned_away(reason) {
     if reason == :no_beds { @ledger.hear(place, 0, now) }
-    @stranded.insert(0, Stranded { id, guest, party, at: place })
+    past = @departures.get(id)?.past else @past_from_log(row.hold)
+    @stranded.insert(0, Stranded { id, guest, party, at: place, past })
   }
 
   _ = @departures.swap_remove(id)
   @log.push(Entry { at: now, guest, event: :followed_up(place, party, outcome) })
+}
+
+// An older page noted nothing as a party left, but its log has the places that said no. If they
+// split, it doesn't say to which group.
+fn Desk.past_from_log(self, hold: Hold) -> Past {
+  events = @log.filter(entry => entry.guest == hold.guest).map(entry => entry.event)
+  said_no = PlaceId.all.filter(place => events.has(:heard(place, :refused)))
+  has_split = events.any(event => event is :split(_))
+  Past {
+    is_slow: hold.party.children > 0,
+    refused_by: if has_split { [] } else { said_no },
+    ever_refused_by: said_no,
+    turned_away_by: [],
+  }
+}
+
+fn Desk.help(edit self, id: Int) {
+  if @arrival is not none { fail Refusal.not_now }
+  @arrival = Arrival.by_phone(@stranded.first_where(row => row.id == id) else fail Refusal.not_now)
+  @stranded.retain(row => row.id != id)
 }

@@ -15,12 +15,14 @@ pub const minutes_before_retry = 10
 
 // A party that's at `from` at the time `now`. `refused_by` has the places that said no to them, and
 // `ever_refused_by` also has those that did so before they split, rejoined or were recounted.
+// `turned_away_by` has those that they went to and weren't let in to, which can't be tried again.
 pub data Search {
   party: Party,
   replies: Replies,
   travel: Travel,
   refused_by: List<PlaceId>,
   ever_refused_by: List<PlaceId> = [],
+  turned_away_by: List<PlaceId> = [],
   from: Corner,
   now: Minute,
 }
@@ -45,6 +47,7 @@ pub fn Search.trip_to(self, door: Corner, closes: Minute) -> Trip? {
 }
 
 pub type Obstacle =
+  | turned_away
   | barred(Bar)
   | closed
   | too_far
@@ -59,9 +62,12 @@ pub fn Search.obstacle(self, ledger: Ledger, place: Place) -> Obstacle? {
     == (fit.bar(place, @party, @replies) is none
       and @trip_to(place.corner, place.closes) is not none
       and not @refused_by.has(place.id)
+      and not @turned_away_by.has(place.id)
       and not (ledger.free(place.id) is some(free) and free < @party.beds())
       and not (ledger.unanswered_at(place.id) is some(at) and @now < at + minutes_before_retry))
+  claim (result == :turned_away) == @turned_away_by.has(place.id)
 
+  if @turned_away_by.has(place.id) { return :turned_away }
   if fit.bar(place, @party, @replies) is some(bar) { return :barred(bar) }
   if @trip_to(place.corner, place.closes) is none { return @why_out_of_reach(place) }
   if @refused_by.has(place.id) { return :refused }

@@ -52,15 +52,17 @@ pub proof fn favors_likely_near_and_closing(percent: Percent, minutes: Int, spar
   claim if percent > 0 and 2 < spare <= 100 { score(percent, minutes, spare - 1) > usual }
 }
 
-// They could get there in time, and nothing that they've said keeps them out.
+// They could get there in time, nothing that they've said keeps them out, and it has never turned
+// them away.
 pub spec fn is_sound(search: Search, call: Call) -> Bool {
   place = call.place.details()
   gets_there(search, call.trip, place.corner, place.closes)
     and call.trip.arrives < place.closes
     and fit.bar(place, search.party, search.replies) is none
+    and not search.turned_away_by.has(call.place)
 }
 
-// A call to this place, whatever it said earlier tonight.
+// A call to this place, whatever it said on the phone earlier tonight.
 pub fn call_to(search: Search, ledger: Ledger, id: PlaceId) -> Call? {
   claim if result is some(call) { call.place == id and is_sound(search, call) }
   claim if result is some(call) {
@@ -80,9 +82,11 @@ pub fn call_to(search: Search, ledger: Ledger, id: PlaceId) -> Call? {
 
   claim (result is not none)
     == (fit.bar(id.details(), search.party, search.replies) is none
-      and search.trip_to(id.details().corner, id.details().closes) is not none)
+      and search.trip_to(id.details().corner, id.details().closes) is not none
+      and not search.turned_away_by.has(id))
 
   place = id.details()
+  if search.turned_away_by.has(id) { return none }
   if fit.bar(place, search.party, search.replies) is not none { return none }
   trip = try search.trip_to(place.corner, place.closes)
   deadline = place.closes - door_margin
@@ -136,7 +140,7 @@ pub fn turned_away(search: Search, sent: Call) -> Search {
   claim result.refused_by == search.refused_by + search.ever_refused_by + [sent.place]
   claim every place in search.ever_refused_by { result.refused_by.has(place) }
   claim result.party == search.party and result.travel == search.travel
-  claim result.replies == search.replies
+  claim result.replies == search.replies and result.turned_away_by == search.turned_away_by
 
   Search {
     ..search,

@@ -91,6 +91,14 @@ pub fn for_arrival(arrival: Arrival, ledger: Ledger, now: Minute) -> Slip? {
     every place in arrival.ever_refused_by { second.corner != place.details().corner }
   }
 
+  // Neither half leads to a door that has turned them away.
+  claim if result is some(written) {
+    every place in arrival.turned_away_by() {
+      door = place.details().corner
+      written.first.corner != door and written.fallback?.corner != door
+    }
+  }
+
   // Whenever they set out, up to "Leave by", they're in time for the first door, and can spend ten
   // minutes there and still set out for the fallback by the time that the slip gives.
   claim if result is some(written) {

@@ -42,12 +42,13 @@ pub fn search_for(arrival: Arrival, now: Minute) -> Search? {
   claim (result is none) == (arrival.notes.travel is none)
   claim if result is some(search) {
     search.party == arrival.party
-      and search.from == directory.home
+      and search.from == (arrival.caller?.at.details().corner else directory.home)
       and search.now == now
       and arrival.notes.travel == search.travel
       and search.replies == arrival.notes.replies
       and search.refused_by == arrival.notes.refused_by
       and search.ever_refused_by == arrival.ever_refused_by
+      and search.turned_away_by == arrival.turned_away_by()
   }
 
   Search {
@@ -56,7 +57,8 @@ pub fn search_for(arrival: Arrival, now: Minute) -> Search? {
     travel: try arrival.notes.travel,
     refused_by: arrival.notes.refused_by,
     ever_refused_by: arrival.ever_refused_by,
-    from: directory.home,
+    turned_away_by: arrival.turned_away_by(),
+    from: arrival.corner(),
     now,
   }
 }

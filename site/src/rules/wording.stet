@@ -57,6 +57,7 @@ fn count_text(ledger: Ledger, place: PlaceId) -> Text? {
 
 pub fn obstacle_text(obstacle: Obstacle) -> Text {
   match obstacle {
+    :turned_away => "Turned them away"
     :barred(bar) => bar.text()
     :closed => "Intake has closed"
     :too_far => "Too far to walk"

@@ -26,7 +26,11 @@ pub view Door() {
       }
       if tonight.arrival is some(guest) and tonight.step is some(next) {
         // A form that's half filled in for one party mustn't carry over to another.
-        <Helping key={(tonight.guests, guest.party, guest.gone.size)} guest={guest} next={next}/>
+        <Helping
+          key={(tonight.guest_number, guest.caller, guest.party, guest.gone.size)}
+          guest={guest}
+          next={next}
+        />
       } else {
         <Welcome key={tonight.guests}/>
         if tonight.can_undo { <div class="row tools"><UndoButton/></div> }

@@ -23,6 +23,16 @@ pub view OnTheirWay() {
 view StrandedRow(row: Stranded) {
   <Row guest={row.guest} party={row.party} place={row.at}>
     <p class="state"><strong class="waiting">"Waiting at {row.at.details().name}"</strong></p>
+    <div class="row actions">
+      if tonight.arrival is not none { <small>"After the party on the card"</small> }
+      <button
+        class="small primary"
+        disabled={tonight.arrival is not none}
+        on.click={perform([:help(row.id)])}
+      >
+        "Help them now"
+      </button>
+    </div>
   </Row>
 }
 

@@ -157,7 +157,10 @@ test "no beds after all makes the place full, but leaves another party's hold an
   expect tab.texts(css(".current small"))[0].starts_with("Full as of 9:15 pm")
   expect tab.texts(css(".times dd"))[0] == "9:20 pm"
   expect figures(tab) == ["2 Arrivals", "1 Beds held"]
-  press(tab, ["They're on their way", "They never came"])
+  expect tab.is_disabled("Help them now")
+  tab.click("They're on their way")
+  expect tab.is_enabled("Help them now")
+  tab.click("They never came")
   expect tab.is_visible("1 bed left as of 9:15 pm")
   tab.click("Tonight")
   expect tab.texts(css(".log li"))[1]
