@@ -27,6 +27,9 @@ pub data Search {
   now: Minute,
 }
 
+// Anyone who has been turned away is at that door, and not at ours.
+pub fn Search.is_by_phone(self) -> Bool { not @turned_away_by.is_empty() }
+
 // The trip is by one of their routes to this very door, starts now, and beats its closing.
 pub spec fn gets_there(search: Search, trip: Trip, door: Corner, closes: Int) -> Bool {
   travel.routes(search.from, door, search.travel).has(trip.route)

@@ -26,6 +26,8 @@ pub data Destination {
   is_fallback: Bool = false,
   // They got to the first door by taxi, and that driver has kept a voucher.
   follows_a_taxi: Bool = false,
+  // No voucher can be handed over, so we pay any taxi ourselves.
+  is_by_phone: Bool,
 }
 
 fn Destination.is_by_taxi(self) -> Bool { @trip.route is :taxi(_) }
@@ -62,7 +64,13 @@ pub data Slip { promise: Text, first: Destination, fallback: Destination? }
 
 // A voucher is good for one ride.
 pub fn Slip.vouchers(self) -> Int {
+  if @first.is_by_phone { return 0 }
   [@first.is_by_taxi(), @fallback?.is_by_taxi() == true].count(is_a_ride => is_a_ride)
+}
+
+// Directions that are given by phone say where they start, since that isn't our door.
+pub fn Slip.start(self) -> Text? {
+  if @first.is_by_phone { "Start from {@first.trip.route.start().text()}." } else { none }
 }
 
 // Only a shelter can turn them away, so the warming room's slip doesn't have this.
@@ -159,6 +167,7 @@ fn shelter(search: Search, call: Call) -> Destination {
     trip: call.trip,
     entrance: place.entrance,
     checks: wording.checks_text(place, search.replies),
+    is_by_phone: search.is_by_phone(),
   }
 }
 
@@ -171,6 +180,7 @@ fn warming_room(search: Search) -> Destination? {
     trip: try ranking.trip_to_warming_room(search),
     entrance: "Use the step-free side door. Everyone is let in, and so are pets.",
     checks: none,
+    is_by_phone: search.is_by_phone(),
   }
 }
 
@@ -180,12 +190,13 @@ pub fn Destination.address(self) -> Text {
 
 pub fn Destination.steps(self) -> List<Text> {
   voucher = if @follows_a_taxi { "the second voucher" } else { "the voucher" }
+  payment = if @is_by_phone { "Say that {directory.home_name} is paying" } else { "Show {voucher}" }
   way = match @trip.route {
     :walk(path) => turns("Go", path)
     :drive(path) => turns("Drive", path)
     :taxi(_) => [
       "Call Alder Cabs on {directory.taxi_phone}. They take about {travel.taxi_wait} minutes to come.",
-      "Show {voucher}, and ask for {@corner.text()}.",
+      "{payment}, and ask for {@corner.text()}.",
     ]
     :bus(to_stop, ride, from_stop) =>
       turns("Go", to_stop) + @bus_steps(ride) + turns("Go", from_stop)
@@ -237,6 +248,7 @@ pub fn Slip.text(self) -> Text {
     "{@promise}.",
     "Leave by {time_text(@first.trip.leave_by)}. Intake closes at {time_text(@first.closes)}.",
   ]
+  if @start() is some(start) { lines.push(start) }
   lines.append(@first.lines())
   if @if_turned_away() is some(advice) { lines.push(advice) }
   if @fallback is some(second) {

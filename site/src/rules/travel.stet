@@ -90,6 +90,12 @@ pub fn Route.timing(self, travel: Travel) -> Timing {
   }
 }
 
+pub fn Route.start(self) -> Corner {
+  match self {
+    :walk(path) | :bus(path, _, _) | :taxi(path) | :drive(path) => path.from
+  }
+}
+
 pub fn Route.mode(self) -> Mode {
   match self {
     :walk(_) => :foot

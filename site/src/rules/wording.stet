@@ -3,8 +3,8 @@ import ./directory { Place, PlaceId }
 import ./fit
 import ./ledger { Ledger }
 import ./night { span_text, time_text }
-import ./party { Party, beds_text }
-import ./prospects { Obstacle }
+import ./party { beds_text }
+import ./prospects { Obstacle, Search }
 import ./questions { Fact, Replies }
 import ./ranking { Call }
 import ./travel { Trip }
@@ -24,9 +24,10 @@ pub fn case_for(call: Call, ledger: Ledger) -> Text {
 }
 
 // What to say on the phone. It has nothing personal in it.
-pub fn script(party: Party, already_held: Int) -> Text {
+pub fn script(search: Search, already_held: Int) -> Text {
+  whereabouts = if search.is_by_phone() { "on the other line" } else { "here" }
   besides = if already_held > 0 { ", besides the {already_held} you're holding for us" } else { "" }
-  "“This is {directory.home_name}. We're full, and I have {party.text()} here. "
+  "“This is {directory.home_name}. We're full, and I have {search.party.text()} {whereabouts}. "
     + "How many beds do you have free{besides}?”"
 }
 

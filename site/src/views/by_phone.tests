@@ -1,7 +1,7 @@
 // Helping a party by phone, from the door that turned it away.
 import test_tabs { BrowserTab, css, open_tab }
 import ../helpers {
-  couple_on_their_way, figures, heading, older_night, press, rows, skip, turn_away,
+  couple_on_their_way, figures, heading, hear_all_full, older_night, press, rows, skip, turn_away,
 }
 
 with test_tabs
@@ -154,4 +154,63 @@ test "Undo puts them back on the list, and another tab can't help them a second 
   tab.click("Undo")
   expect rows(other)[0].ends_with("Waiting at St. Brendan's Hall")
   expect other.is_enabled("Help them now")
+}
+
+test "the screen, the map and the slip say where they are" {
+  tab = couple_calling()
+  expect tab.is_visible("Arrival 1 is on the phone from St. Brendan's Hall, Birch St & 3rd Ave.")
+  expect tab.texts(css(".pin.theirs .name")) == ["They are here"]
+  expect tab.attribute(css(".pin.theirs"), "transform") == "translate(206 82)"
+  press(tab, ["On foot", "They'd rather not say", "2 beds free", "They'll hold 2 beds"])
+  expect tab.attribute(css(".first polyline"), "points") == "206,82 206,82 263,82 263,38"
+  expect tab.is_visible("Start from Birch St & 3rd Ave.")
+  tab.click("Copy as a message")
+  expect (tab.copied() else "").lines().has("Start from Birch St & 3rd Ave.")
+}
+
+test "a taxi is told that we're paying, and the next arrival is at our own door again" {
+  tab = couple_calling()
+  tab.click("Taxi voucher")
+  expect heading(tab) == "The Boathouse" and tab.texts(css(".facts dd"))[0] == "25 min by taxi"
+  expect tab.has_text(css("blockquote"), "I have 2 adults and 1 pet on the other line.")
+  press(tab, ["2 beds free", "They'll hold 2 beds"])
+  expect tab.texts(css(".times dd")) == ["10:00 pm", "9:55 pm", "10:30 pm"]
+  expect tab.is_visible("Say that Lantern House is paying, and ask for Garnet St & 11th Ave.")
+  expect not tab.has_text(css(".step"), "voucher")
+  expect tab.texts(css(".fallback h3")) == ["If that falls through: Tannery Row Cabins"]
+  expect tab.has_text(css(".fallback"), "It's 12 min on foot")
+
+  press(tab, ["They're on their way", "Find 1 bed", "On foot", "Call: Open Door Annex"])
+  expect tab.texts(css(".facts dd"))[0] == "16 min on foot"
+  expect tab.has_text(css("blockquote"), "I have 1 adult here.")
+  expect tab.count(css(".caller, .pin.theirs")) == 0 and set_aside_as(tab, "Turned them away") == []
+}
+
+test "the way to the warming room starts there too, and they count as left without a bed" {
+  tab = couple_calling()
+  tab.click("On foot")
+  hear_all_full(tab)
+  expect tab.texts(css(".paper li"))[0] == "Go 3 blocks east on Birch St to 6th Ave."
+  expect tab.texts(css(".times dd")) == ["5:43 am", "9:42 pm", "6:00 am"]
+  tab.click("They're on their way")
+  expect rows(tab).is_empty() and figures(tab) == ["1 Arrivals", "2 Left without a bed"]
+}
+
+test "a family that can reach nowhere is sent the outreach van" {
+  tab = open_tab("/")
+  press(tab, ["Fewer pets", "Fewer adults", "More children", "More children", "Find 3 beds"])
+  press(tab, ["On foot", "3 beds free", "They'll hold 3 beds", "They're on their way"])
+  skip(tab, 45)
+  turn_away(tab, "No beds after all")
+  tab.click("Help them now")
+  expect starts_slow(tab)
+  tab.click("On foot")
+  expect trips(tab).is_empty() and tab.count(css(".paper")) == 0
+  expect tab.has_text(
+    css(".alert"),
+    "Send the night outreach van, 555-0199, to Garnet St & 2nd Ave.",
+  )
+  expect tab.texts(css(".tries span")) == ["A taxi would reach 4 more places."]
+  tab.click("They're waiting for the van")
+  expect rows(tab).is_empty() and figures(tab) == ["1 Arrivals", "3 Left without a bed"]
 }

@@ -37,7 +37,7 @@ view Briefing(search: Search, place: Place, call: Call) {
     </div>
     <div><dt>"Intake closes"</dt><dd>{time_text(place.closes)}</dd></div>
   </dl>
-  <blockquote>{wording.script(search.party, tonight.ledger.held(place.id))}</blockquote>
+  <blockquote>{wording.script(search, tonight.ledger.held(place.id))}</blockquote>
   if wording.checks_text(place, search.replies) is some(rules) {
     <p class="needs-check">
       <strong>"Needs a check: {rules}. "</strong>

@@ -39,6 +39,12 @@ pub view NoBedCard(guest: Arrival, search: Search) {
     if tonight.handout is some(written) {
       <Paper written={written}/>
       <FinishButton guest={guest} label="They're on their way"/>
+    } else if search.is_by_phone() {
+      <p class="alert warning">
+        "They can't reach even the warming room. Send the night outreach van, "
+        "{directory.outreach_phone}, to {search.from.text()}."
+      </p>
+      <FinishButton guest={guest} label="They're waiting for the van"/>
     } else {
       <p class="alert warning">
         "They can't reach even the warming room while it's open. Let them wait inside, and call "

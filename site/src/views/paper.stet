@@ -34,6 +34,7 @@ pub view Paper(written: Slip) {
       <div><dt>"Go now, arrive"</dt><dd>{time_text(@first.trip.arrives)}</dd></div>
       <div><dt>"Intake closes"</dt><dd>{time_text(@first.closes)}</dd></div>
     </dl>
+    if written.start() is some(start) { <p class="start">{start}</p> }
     <Steps to={@first}/>
     if written.if_turned_away() is some(advice) { <p class="call-us">{advice}</p> }
     <div class="fallback">

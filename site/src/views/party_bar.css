@@ -1,4 +1,5 @@
 .bar { display: grid; gap: .5rem }
+.caller { display: flex; align-items: center; gap: .5rem; color: var(--good); font-weight: 600 }
 .chips { display: flex; flex-wrap: wrap; align-items: center; gap: .35rem }
 .waiting { display: flex; flex-wrap: wrap; justify-content: space-between; gap: 0 1rem; color: var(--dim) }
 

@@ -12,6 +12,13 @@ pub view PartyBar(guest: Arrival, on.correct: Correction) {
   live has_beds = guest.notes.stage is :held(_)
 
   <section class="bar" aria-label="This party">
+    if guest.caller is some(caller) {
+      <p class="caller">
+        <Icon name={icons.map_pin}/>
+        "Arrival {caller.guest} is on the phone from {caller.at.details().name}, "
+        "{guest.corner().text()}."
+      </p>
+    }
     <div class="chips">
       <Chip
         icon={icons.users}

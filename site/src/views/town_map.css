@@ -31,8 +31,8 @@ text { text-anchor: middle }
 .unlit { --tint: #3a4969 }
 .unlit .glow, .refuge .glow { opacity: 0 }
 .unlit .name { fill: #8494b3 }
-.ours { --tint: var(--good) }
-.ours .name { fill: var(--good); font-weight: 700 }
+.ours, .theirs { --tint: var(--good) }
+.ours .name, .theirs .name { fill: var(--good); font-weight: 700 }
 .refuge { --tint: #8fb4e8 }
 .refuge .name { fill: #8fb4e8 }
 

@@ -7,14 +7,17 @@ import ../rules/travel { Route }
 import ../tonight
 import ./streets { Streets, points, x_of, y_of }
 
-type Light = ours | current | lit | unlit | refuge
+type Light = ours | theirs | current | lit | unlit | refuge
 
 live route = match tonight.step {
   some(:call(call)) => some(call.trip.route)
   else => tonight.handout?.first.trip.route
 }
 
+live caller_at = tonight.arrival?.caller?.at
+
 fn light_of(place: PlaceId) -> Light {
+  if @caller_at == place { return :theirs }
   if tonight.step?.place() == place { return :current }
   if tonight.board.in_play.any(row => row.place == place) { :lit } else { :unlit }
 }
@@ -42,7 +45,7 @@ pub view TownMap() {
         for place in directory.places key place.id {
           <Pin
             at={place.corner}
-            name={place.short_name}
+            name={if @caller_at == place.id { "They are here" } else { place.short_name }}
             light={light_of(place.id)}
             mark={mark_of(place.id)}
           />
