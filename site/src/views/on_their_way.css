@@ -5,10 +5,9 @@ li { margin: 0; padding-block: .5rem }
 li + li { border-top: 1px solid var(--line) }
 
 .party { display: flex; flex-wrap: wrap; align-items: center; gap: .4rem 1rem }
-.about, .state { display: grid; line-height: 1.3 }
-.about { flex: 1 1 12rem }
+.about { display: grid; flex: 1 1 14rem; line-height: 1.3 }
 small { color: var(--dim); font-size: .8rem }
-.state { font-size: .85rem; text-align: end }
+.state { display: flex; flex-wrap: wrap; gap: 0 .75rem; font-size: .9rem }
 .late { color: var(--late) }
 .waiting { color: var(--lamp) }
-.actions { --gap: .3rem }
+.actions { --gap: .4rem; flex-basis: 100% }

@@ -24,7 +24,6 @@ view StrandedRow(row: Stranded) {
   <Row guest={row.guest} party={row.party} place={row.at}>
     <p class="state"><strong class="waiting">"Waiting at {row.at.details().name}"</strong></p>
     <div class="row actions">
-      if tonight.arrival is not none { <small>"After the party on the card"</small> }
       <button
         class="small primary"
         disabled={tonight.arrival is not none}
@@ -32,6 +31,7 @@ view StrandedRow(row: Stranded) {
       >
         "Help them now"
       </button>
+      if tonight.arrival is not none { <small>"Someone else is being helped."</small> }
     </div>
   </Row>
 }
@@ -52,8 +52,8 @@ view ExpectedRow(row: Expected) {
       </button>
       <button class="small" on.click={@is_asking_why = true}>"They were turned away"</button>
     </div>
+    if @is_asking_why { <WhyDialog row={row} on.close={@is_asking_why = false}/> }
   </Row>
-  if @is_asking_why { <WhyDialog row={row} on.close={@is_asking_why = false}/> }
 }
 
 // Nothing is recorded until there's a reason, since that decides what becomes of the beds.

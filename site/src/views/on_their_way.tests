@@ -247,3 +247,16 @@ test "that count isn't lost if the outcome is undone, or saved again if somethin
   press(tab, ["Undo", "They've left"])
   expect tab.is_visible("{if is_outcome_undone { 4 } else { 6 }} beds left as of 9:00 pm")
 }
+
+test "the list and its dialog fit a phone, and aren't printed with a slip" {
+  tab = older_night()
+  tab.resize(360, 740)
+  for label in ["They were turned away", "No beds after all"] {
+    expect not tab.overflows_horizontally(css("html"))
+    tab.click(label)
+  }
+
+  expect not tab.overflows_horizontally(css("html")) and tab.is_visible("On their way")
+  tab.set_printing(true)
+  expect not tab.is_visible("On their way")
+}
