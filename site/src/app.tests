@@ -126,3 +126,23 @@ test "the personal answers in a night that can't be read go when the next night 
   for label in ["Tonight", "Start a new night", "Forget tonight"] { tab.click(label) }
   expect not (tab.stored(:local, "tonight.unread") else "").contains("can_climb")
 }
+
+test "so do those in a night that another version of the page wrote, and this one saved over" {
+  tab = calling_brendan()
+  saved = tab.stored(:local, "tonight") else ""
+  tab.store(:local, "tonight", saved.replace(`"guests":`, `"from_a_later_page":1,"guests":`))
+  tab.reload()
+  if each(false, true) {
+    tab.click("They've left")
+    expect (tab.stored(:local, "tonight.replaced") else "").contains("can_climb")
+  }
+
+  if each(false, true) {
+    for label in ["Tonight", "Start a new night", "Forget tonight"] { tab.click(label) }
+  } else {
+    tab.close()
+    wait(22h)
+  }
+
+  expect open_tab("/").stored(:local, "tonight.replaced") is none
+}

@@ -76,8 +76,10 @@ pub fn start_new_night() {
   @history.clear()
   @store.set(new_night(@moment))
 
-  // The slot keeps a copy of a night that it couldn't read, which may have personal answers in it.
+  // The slot keeps a copy of a night that it couldn't read, and of one that lost anything when it
+  // was saved over, which the line above may have done. Either may have personal answers in it.
   _ = Storage.set(:local, "tonight.unread", none)
+  _ = Storage.set(:local, "tonight.replaced", none)
 }
 
 pub fn skip_ahead() {
