@@ -1,5 +1,5 @@
 import test_tabs { css, open_tab, wait }
-import ./helpers { calling_brendan, couple_on_foot, couple_placed, heading }
+import ./helpers { calling_brendan, couple_on_foot, couple_placed, heading, older_night, turn_away }
 
 with test_tabs
 
@@ -90,6 +90,14 @@ test "a damaged save gives a fresh night" {
 test "the page survives random use" {
   set_time_limit(5m)
   simulate(only: [], () => calling_brendan().run_random_steps(40))
+}
+
+test "so it does with one party on its way and another being helped by phone" {
+  set_time_limit(5m)
+  tab = older_night()
+  turn_away(tab, "Not this party")
+  for label in ["They're on their way", "Help them now"] { tab.click(label) }
+  tab.run_random_steps(60)
 }
 
 test "every screen fits a phone" {

@@ -149,7 +149,7 @@ pub fn Arrival.split(edit self, first: Party, mode: Mode?) -> Bool {
   @waiting.push(Group { party: rest, replies })
   @memories.push(Memory { replies: @notes.replies, refused_by: @notes.refused_by })
   @party = first
-  @notes = Notes { replies, travel: @notes.travel }
+  @notes = Notes { replies, travel: @notes.travel, left_briskly: false }
   if @has_car() and mode is some(own) and edit @notes.travel is some(way) { way.mode = own }
   true
 }

@@ -11,13 +11,22 @@ import ./travel { Mode, Travel }
 // An avenue counted from the west, and a street counted from the north.
 type Spot = (Int, Int)
 
-data Walker { spot: Spot, time: Int, is_slow: Bool, minutes_on_foot: Int = 0, taxi_rides: Int = 0 }
+data Walker {
+  spot: Spot,
+  time: Int,
+  is_slow: Bool,
+  has_vouchers: Bool,
+  minutes_on_foot: Int = 0,
+  vouchers_used: Int = 0,
+}
+
 data Timetable { stops: List<Spot>, starts: List<Int> }
 
 const streets: List<Text> = [
   "Alder", "Birch", "Cedar", "Dock", "Elm", "Foundry", "Garnet", "Harbor",
 ]
 
+const our_door: Spot = (4, 4)
 const bridges: List<Int> = [2, 5]
 
 const bus_12 = Timetable {
@@ -94,8 +103,12 @@ fn Walker.ride(edit self, boarding: Str, riding: Str) {
 
 // Each driver keeps a voucher, so the slip has to name the next one.
 fn Walker.take_taxi(edit self, step: Str) {
-  expect between(step, "Show ", ",") == ["the voucher", "the second voucher"][@taxi_rides]
-  @taxi_rides += 1
+  if @has_vouchers {
+    expect between(step, "Show ", ",") == ["the voucher", "the second voucher"][@vouchers_used]
+    @vouchers_used += 1
+  } else {
+    expect step.starts_with("Say that Lantern House is paying, ")
+  }
 
   to = read_spot(between(step, "ask for ", "."))
   ways = if crosses_river(@spot, to) { bridges } else { [to.1] }
@@ -115,7 +128,7 @@ fn followed(half: Str, name: Str, start: Walker) -> Walker {
       "Go" => walker.turn(step, if start.is_slow { 6 } else { 4 })
       "Drive" => walker.turn(step, 1)
       "At" => walker.ride(step, steps[i + 1])
-      "Show" => walker.take_taxi(step)
+      "Show" | "Say" => walker.take_taxi(step)
       else => expect step.starts_with("Ride ") or step.starts_with("Call Alder Cabs ")
     }
   }
@@ -133,22 +146,25 @@ fn followed(half: Str, name: Str, start: Walker) -> Walker {
 
 // Tries the slip at once and at its "Leave by", and its fallback from then and at its own limit.
 // The vouchers that come with it have to be just used up.
-fn follow_slip(desk: Desk, name: Str, now: Int, is_slow: Bool) -> Bool {
+fn follow_slip(desk: Desk, name: Str, now: Int, is_slow: Bool, spot: Spot) -> Bool {
   arrival = desk.arrival else panic("someone is at the door")
   written = slip.for_arrival(arrival, desk.ledger, now) else return false
   (first, second) = written.text().cut_text("\n\nIf that falls through: ")
   leave_by = read_time(between(first, "Leave by ", "."))
   expect now <= leave_by
+  has_vouchers = spot == our_door
+  expect has_vouchers or read_spot(between(first, "Start from ", ".")) == spot
   for start in [now, leave_by] {
-    there = followed(first.cut_text("\n\n").0, name, Walker { spot: (4, 4), time: start, is_slow })
+    setting_out = Walker { spot, time: start, is_slow, has_vouchers }
+    there = followed(first.cut_text("\n\n").0, name, setting_out)
     if start == now { expect there.time == written.first.trip.arrives }
-    if second is none { expect there.taxi_rides == written.vouchers() }
+    if second is none { expect there.vouchers_used == written.vouchers() }
     fallback = (second else continue).cut_text("\n\n").0
     set_out_by = read_time(between(fallback, "Set out by ", ","))
     expect there.time + 10 <= set_out_by and not fallback.starts_with(name)
     for time in [there.time + 10, set_out_by] {
       ended = followed(fallback, fallback.cut(',').0, Walker { ..there, time, minutes_on_foot: 0 })
-      expect ended.taxi_rides == written.vouchers()
+      expect ended.vouchers_used == written.vouchers()
     }
   }
 
@@ -166,15 +182,61 @@ test "whoever follows a slip is at the door in time, and so they are at its fall
       asking = Desk().after([Command.welcome(people), :travel(travel)], now)
       for place in PlaceId.all {
         held = asking.after([:hold(place, 2)], now) catch _ { continue }
-        expect follow_slip(held, place.details().name, now, travel.is_slow)
+        expect follow_slip(held, place.details().name, now, travel.is_slow, our_door)
         slips += 1
       }
 
       all_full = asking.after(PlaceId.all.map(place => Command.hear(place, :beds(0))), now)
-      expect follow_slip(all_full, "Library Warming Room", now, travel.is_slow) or now > am(5, 30)
+      expect follow_slip(all_full, "Library Warming Room", now, travel.is_slow, our_door)
+        or now > am(5, 30)
     }
   }
 
   // The loop did try some. Slow walkers, who reach the fewest places, get 952.
+  expect slips > 900
+}
+
+// The desk once the place has turned a party away, and the party is being helped by phone.
+fn helping_at(door: PlaceId) -> Desk {
+  party = Party { adults: 1, children: if door == :juniper { 1 } else { 0 } }
+  Desk().after(
+    [
+      :welcome(party),
+      :travel(Travel { mode: :car }),
+      :hold(door, 9),
+      :finish,
+      :follow_up(1, :turned_away(:not_this_party)),
+      :help(1),
+    ],
+    pm(9),
+  )
+}
+
+test "so is a party that starts from any door that turned it away, and it's never sent back" {
+  travel = Travel { mode: each(Mode.foot, :bus, :taxi, :car), is_slow: each(false, true) }
+  var slips = 0
+
+  for door in directory.places {
+    spot = (Int(door.corner.avenue), Int(door.corner.street))
+
+    // Seven shares no factor with the buses' gaps, so each length of wait comes up.
+    for now in pm(9)..am(6) by 7 {
+      for people in parties {
+        asking = helping_at(door.id).after([Command.recount(people), :travel(travel)], now)
+        for place in PlaceId.all {
+          held = asking.after([:hold(place, 2)], now) catch _ { continue }
+          expect follow_slip(held, place.details().name, now, travel.is_slow, spot)
+          written = slip.for_arrival(held.arrival else panic("they're calling"), held.ledger, now)
+          expect written is some(it) and not it.text().contains(door.name)
+          slips += 1
+        }
+
+        all_full = asking.after(PlaceId.all.map(place => Command.hear(place, :beds(0))), now)
+        has_slip = follow_slip(all_full, "Library Warming Room", now, travel.is_slow, spot)
+        expect has_slip or now > am(5, 25) or travel.mode is :foot | :bus
+      }
+    }
+  }
+
   expect slips > 900
 }
