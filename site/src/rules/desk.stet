@@ -44,6 +44,7 @@ pub fn Desk.guest(self) -> Int { @arrival?.caller?.guest else @guests }
 pub fn Desk.expected(self, id: Int) -> Expected? {
   claim (result is not none) == (@ledger.holds.has(id) and @arrival?.notes.stage != :held(id))
   claim if result is some(row) { row.id == id and @ledger.holds.get(id) == row.hold }
+  claim if result is some(row) { row.due == (@departures.get(id)?.due else row.hold.due) }
 
   if @arrival?.notes.stage == :held(id) { return none }
   hold = try @ledger.holds.get(id)
@@ -147,7 +148,7 @@ spec fn Desk.memory(self) -> Memory { @memories().last() else Memory {} }
 
 // The party that the command would start to help by phone.
 spec fn Desk.called_back(self, command: Command) -> Stranded? {
-  if command is :help(id) { @stranded.first_where(row => row.id == id) } else { none }
+  if command is :help(id) { @stranded[try @stranded.find_where(row => row.id == id)] } else { none }
 }
 
 // The outcome that the command would record, and the hold of the party that it's about.
@@ -209,10 +210,20 @@ pub fn Desk.apply(edit self, command: Command, now: Minute) {
       }
   }
 
+  // Nobody else is listed.
+  claim every id: Int {
+    if @expected(id) is not none and old @expected(id) is none {
+      command == :finish and old @arrival?.notes.stage == :held(id)
+    }
+  }
+
   // It stays listed, just as it was, until an outcome is recorded for it.
   claim every id: Int {
     if (old @expected(id)) is some(row) and (old @outcome_of(command))?.0 != id {
-      @expected(id) == row
+      @ledger.holds.get(id) == row.hold
+        and @departures.get(id) == (old @departures).get(id)
+        and @arrival?.notes.stage != :held(id)
+        and @expected(id) == row
     }
   }
 
@@ -254,7 +265,9 @@ pub fn Desk.apply(edit self, command: Command, now: Minute) {
       and (top.id == id and top.at == row.hold.place)
       and (top.party == row.hold.party and top.guest == row.hold.guest)
   } else if succeeds and command is :help(id) {
-    @stranded == (old @stranded).filter(row => row.id != id)
+    before = old @stranded
+    before.find_where(row => row.id == id) is some(at)
+      and @stranded == before[..at] + before[at + 1..]
   } else {
     @stranded == old @stranded
   }
@@ -796,6 +809,6 @@ fn Desk.past_from_log(self, hold: Hold) -> Past {
 
 fn Desk.help(edit self, id: Int) {
   if @arrival is not none { fail Refusal.not_now }
-  @arrival = Arrival.by_phone(@stranded.first_where(row => row.id == id) else fail Refusal.not_now)
-  @stranded.retain(row => row.id != id)
+  at = @stranded.find_where(row => row.id == id) else fail Refusal.not_now
+  @arrival = Arrival.by_phone(@stranded.remove(at))
 }

@@ -52,6 +52,14 @@ pub data Place {
 
 pub fn PlaceId.details(self) -> read Place { places[Int(self)] }
 
+// A corner names just one door.
+pub proof fn doors_are_apart() {
+  claim every id: PlaceId {
+    id.details().corner != warming_room
+      and every other: PlaceId { other == id or other.details().corner != id.details().corner }
+  }
+}
+
 expect places.map(place => place.id) == PlaceId.all
 expect places.all(place => place.needs.all(fact => fact.rule() is not none))
 

@@ -62,6 +62,12 @@ spec fn is_best_fallback(second: Destination?, stranded: Search, ledger: Ledger)
 
 pub data Slip { promise: Text, first: Destination, fallback: Destination? }
 
+spec fn Slip.avoids(self, places: [PlaceId]) -> Bool {
+  every place in places {
+    @first.corner != place.details().corner and @fallback?.corner != place.details().corner
+  }
+}
+
 // A voucher is good for one ride.
 pub fn Slip.vouchers(self) -> Int {
   if @first.is_by_phone { return 0 }
@@ -100,12 +106,7 @@ pub fn for_arrival(arrival: Arrival, ledger: Ledger, now: Minute) -> Slip? {
   }
 
   // Neither half leads to a door that has turned them away.
-  claim if result is some(written) {
-    every place in arrival.turned_away_by() {
-      door = place.details().corner
-      written.first.corner != door and written.fallback?.corner != door
-    }
-  }
+  claim if result is some(written) { written.avoids(arrival.turned_away_by()) }
 
   // Whenever they set out, up to "Leave by", they're in time for the first door, and can spend ten
   // minutes there and still set out for the fallback by the time that the slip gives.
@@ -136,6 +137,9 @@ pub fn for_arrival(arrival: Arrival, ledger: Ledger, now: Minute) -> Slip? {
 }
 
 fn for_bed(search: Search, ledger: Ledger, sent: Call) -> Slip {
+  claim if not search.turned_away_by.has(sent.place) { result.avoids(search.turned_away_by) }
+
+  proof directory.doors_are_apart()
   stranded = ranking.turned_away(search, sent)
   first = shelter(search, sent)
   follows_a_taxi = first.is_by_taxi()
@@ -150,6 +154,9 @@ fn for_bed(search: Search, ledger: Ledger, sent: Call) -> Slip {
 
 // It's none if they can't reach even the warming room before it closes.
 fn for_no_bed(search: Search) -> Slip? {
+  claim if result is some(written) { written.avoids(search.turned_away_by) }
+
+  proof directory.doors_are_apart()
   Slip {
     promise: "A warm seat for {search.party.text()}, but no bed",
     first: try warming_room(search),
