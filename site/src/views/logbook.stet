@@ -26,7 +26,8 @@ action ask_to_start_over() {
 
   is_sure = await dialog.confirm(
     "Start a new night?",
-    detail: "This forgets every call and every held bed, and sets the clock back to nine.",
+    detail: "This forgets every call, every held bed and everyone who's on their way or waiting, "
+      + "and sets the clock back to nine.",
     accept: "Forget tonight",
     is_destructive: true,
   )
