@@ -27,12 +27,6 @@ real speed, and **+15 min** skips it ahead.
 
 ## Following a party
 
-Three rules always hold:
-- Everyone who leaves for held beds stays listed until exactly one outcome is recorded, and everyone
-  who's turned away stays listed until they're helped.
-- Nobody is sent somewhere they can't reach in time from where they really are.
-- A hold's beds come back at most once, and never after check-in.
-
 The list is by due time, and then in order of leaving. A party is due when its slip says as it leaves,
 or five minutes before intake closes if "They left in time". It's late from 15 minutes after that, or
 from closing if that's sooner, but the clock never frees a bed. Its slip has our number.
@@ -55,7 +49,9 @@ once nobody else is being helped. That works as at our door, except that:
 
 ## The rules that it keeps
 
-**Nobody is sent somewhere they can't reach before intake closes.**
+**Nobody is sent somewhere they can't reach before intake closes, from where they really are.**
+- Proved: trips start at our door, or for a party that's helped by phone, at the door that it was last
+  sent to and turned away from. That stays so however they split, rejoin or are recounted.
 - Proved: a call is suggested, beds are held and a slip is written only for a trip that ends at the
   directory's door at least five minutes before the directory's closing time. That's so if they leave
   now, and at any minute up to the trip's "leave by" time.
@@ -64,7 +60,9 @@ once nobody else is being helped. That works as at our door, except that:
 - Proved: "leave by" covers the fallback. Whenever they leave up to then, they can spend ten minutes
   at the first door and still reach it in time. It's the likeliest other shelter for which that's so,
   or else the warming room, and it's missing only if that's out of reach too. It's never a place that
-  has said no to any of them.
+  has said no to any of them. Once a group has left, that means the noes up to then and its own since.
+- Proved: no call is suggested to a place that turned them away, no beds are held there for them, and
+  neither half of their slip leads to it.
 - Proved: each route joins its two corners, by a means that they have, with at most 45 minutes on
   foot. A place isn't called out of reach if one of the routes found for it would be in time.
 - Proved: no group is timed by car unless it was said to have one. A party with a car can't split
@@ -74,9 +72,30 @@ once nobody else is being helped. That works as at our door, except that:
 - The proofs take each route's speed and bus timetable as given, and stop before a slip is put into
   words. A test follows the words, with its own speeds and timetable, for each place, way of
   traveling and minute of the night. It also checks that the vouchers to hand out are exactly the
-  taxi rides on the slip, and that none is shown twice.
+  taxi rides on the slip, and that none is shown twice. It does the same for every seventh minute
+  from each shelter's door, where there are no vouchers.
 - Also only tested: that no other pair of bus stops would keep a shelter in reach from our door, that
   a group that waited starts with the slow walk ticked, the clock, and what the page draws.
+
+**Everyone who leaves for held beds stays listed until exactly one outcome is recorded, and everyone
+who's turned away stays listed until they're helped.**
+- Proved: a group is listed when it leaves for held beds, and at no other time, with the due time
+  given above. Its row stays as it is until it has an outcome. The list has each such group, earliest
+  due first, and a row is late just when it's said to be above.
+- Proved: a listed party takes any outcome at any time, and never a second. That's logged, and changes
+  no other hold and nothing that's on record for the party that's being helped.
+- Proved: a party that's turned away goes to the top, and leaves the list only to be helped, which
+  works exactly when nobody else is. It starts with its own number, the pace and the refusals that
+  were noted as it left, and no personal answer.
+- Only tested: that ties are in order of leaving, that each button gives its own row's outcome, that a
+  count on the call's card is left alone, Tonight's figures, the words on the call, slip and card,
+  what's recovered from an older save, Undo, reloading and tabs.
+- The list is part of the night, so it goes at 6 am, or when a new night is started.
+
+**A hold's beds come back at most once, and never after check-in.**
+- Proved: an outcome ends the hold, and a hold that has ended can't be released or given an outcome.
+  Check-in changes no count of free beds. "They never came" and "Not this party" give back just that
+  hold's beds, and "No beds after all" leaves none. No other place's count changes.
 
 **A declined question leaves a place marked as needing a check, and never rules it out.**
 - Proved: the desk keeps a reply just as it was given, and never records an answer that wasn't given.
@@ -93,9 +112,10 @@ once nobody else is being helped. That works as at our door, except that:
 - Proved: a count that's heard is the count that's kept. A hold leaves what the place said it had,
   less a bed for each adult and child, and changes no other place's count or anyone else's hold.
 - Proved: for a party that's still looking, a hold succeeds exactly when there are beds enough, the
-  place's rules allow it and they can get there. The ledger never holds more than was offered.
+  place's rules allow it, it hasn't turned them away and they can get there. The ledger never holds
+  more than was offered.
 - Proved: a release ends the hold that was named and no other, and gives back just its beds, once.
-  Nothing else changes a count, and a command that's refused changes nothing.
+  Only an outcome can also change a count, and a command that's refused changes nothing.
 - Only tested: that the page passes on the hold that was picked and the count that was entered,
   however the call ends, the figures that it shows, Undo, reloading, and sharing the night between tabs.
 
@@ -126,7 +146,8 @@ once nobody else is being helped. That works as at our door, except that:
   they can't go there. The call that's suggested next is the best, and the list leaves out no place
   that's worth a call.
 - Proved: a place is marked "Not for this party" only if it said no, or was skipped or given back while
-  they could have gone there. That may have been before a split that they've since taken back.
+  they could have gone there. That may have been before a split that they've since taken back, or
+  before they left and were turned away.
 - Only tested: the chances themselves, which are invented, the order of the list as it's drawn, the
   hints about a taxi or a split, and what's suggested when a first reply rules a place out.
 
@@ -139,7 +160,16 @@ checked as it's loaded. One that breaks the desk's rules is replaced by a fresh 
   Changing an answer or splitting moves it on only if they then can't go there, so a better call may
   be second in the list.
 - A count of free beds leaves out those already held for us, and the script asks for it that way. It's
-  saved with whatever is done next, so a reload before that loses it.
+  saved with whatever is done next, so a reload before that loses it. An outcome leaves it on the card
+  as it was entered, and saves it first only if it changes that very place's beds.
+- "They were turned away" records nothing until there's a reason. The last party to be turned away is
+  at the very top, and its row goes when "Help them now" is pressed. The list is hidden while empty.
+- A group that has left is a party of its own, so a place that turns it away is still open to the
+  other groups. Tonight's "due from" is still the earliest that they could have been there.
+- The slow walk is kept for a party that's on its way, even if "step-free" was what ticked it. For one
+  that an older page saw off, it starts ticked only if there are children. The places that said no are
+  then read from the log, which doesn't have those that were skipped. They're never its fallback, and
+  are marked unless the arrival had split.
 - A place that's full isn't suggested again that night, unless beds are given back. One that said no
   isn't suggested again to that party, and one that didn't answer comes back after ten minutes. Any of
   them can be tried again by hand. A split or a change of numbers makes a new party, which a place
@@ -152,8 +182,10 @@ checked as it's loaded. One that breaks the desk's rules is replaced by a fresh 
   that it can't reach that way. Any other party's first group travels as the party did, since each
   group can have its own voucher. The second group is asked in its turn. The hint that a split might
   help counts the places in reach of an adult who keeps the car.
-- A trip by bus uses one line, between the stops that are nearest to its two ends. A call's "In reach
-  until" is for any route, and a slip's "Leave by" is for the one that it describes, so may be earlier.
+- A trip by bus uses one line, between the stops that are nearest to its two ends. For five trips from
+  one shelter to another, other stops would keep the door in reach for up to nine minutes longer. A
+  call's "In reach until" is for any route, and a slip's "Leave by" is for the one that it describes,
+  so may be earlier.
 - Nobody is asked to walk for more than 45 minutes. Unless it's unticked, a slow walk is assumed for
   children, for anyone who says they need a step-free place, and for every part of a slow party that
   splits. Taking back "step-free" leaves it ticked, so that nobody is hurried. Pets may ride the bus.
@@ -167,7 +199,8 @@ checked as it's loaded. One that breaks the desk's rules is replaced by a fresh 
 - The night is saved in this browser until its clock reaches 6 am. Personal answers are erased from
   the save when the party leaves, though Undo can bring them back until the page is closed. A save
   that can't be read, or that another version of the page saved over, is kept aside, answers and all,
-  until the next night begins.
+  until the next night begins. A page from before parties were followed can't read a night that has
+  an outcome in it.
 - Tabs share one night, but a browser has no lock on its storage. If two save within a few
   milliseconds, one change can be lost. A browser that's killed can lose its last minute of changes.
 - The owner has accepted those limits on Undo, on two tabs and on a killed browser.
@@ -182,5 +215,5 @@ It uses Stet's look, icons, dialog, toasts, data_table, zoomable and undo. These
 - **tabs**, since the three screens have addresses, so that Back works.
 - **tooltips**, since each reason is written out, where it can be read on a phone.
 - **shortcuts**, since a stray key could answer for a place, and each step is a few buttons.
-- **data_table** for the order of calls and the log, whose order is their meaning and mustn't be
-  changed by sorting. The directory uses it.
+- **data_table** for the order of calls, the parties on their way and the log, whose order is their
+  meaning and mustn't be changed by sorting. The directory uses it.
