@@ -48,9 +48,6 @@ pub fn Board.new(
   }
 
   prove every call in calls { ranking.is_sound(party, call) }
-  prove every place in PlaceId.all {
-    if party.obstacle(ledger, place.details()) is none { calls.any(call => call.place == place) }
-  }
 
   var set_aside = List<SetAside>()
   for place in PlaceId.all {

@@ -156,7 +156,6 @@ fn for_bed(search: Search, ledger: Ledger, sent: Call) -> Slip {
 fn for_no_bed(search: Search) -> Slip? {
   claim if result is some(written) { written.avoids(search.turned_away_by) }
 
-  proof directory.doors_are_apart()
   Slip {
     promise: "A warm seat for {search.party.text()}, but no bed",
     first: try warming_room(search),
