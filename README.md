@@ -81,7 +81,7 @@ once nobody else is being helped. That works as at our door, except that:
 who's turned away stays listed until they're helped.**
 - Proved: a group is listed when it leaves for held beds, and at no other time, with the due time
   given above. Its row stays as it is until it has an outcome. The list has each such group, earliest
-  due first, and a row is late just when it's said to be above.
+  due first. A row is late exactly from 15 minutes after it's due, or from closing if that's sooner.
 - Proved: a listed party takes any outcome at any time, and never a second. That's logged, and changes
   no other hold and nothing that's on record for the party that's being helped.
 - Proved: a party that's turned away goes to the top, and leaves the list only to be helped, which
