@@ -25,6 +25,19 @@ Click an answer above the card to change it, or use Undo. **Tonight** has the lo
 which can be given back, and **Directory** has every place. The clock starts at nine and runs at the
 real speed, and **+15 min** skips it ahead.
 
+## Changing the numbers once beds are held
+
+While a slip with held beds is on the card, the party's chip opens the form for adults, children and
+pets, which says who to call and tell. The other chips stay locked, and so does this one after a split.
+- The hold stays at the same place, for the same arrival, and is now for the new party. So are the
+  slip, its fallback, Tonight and the party's row once it leaves.
+- The place's beds left go down or up by the difference, and keep their "as of" time.
+- The change is logged. Giving the same numbers again changes and logs nothing.
+- The rest is as for any change of numbers, but no question is asked. A rule whose answer was dropped
+  is marked on the slip as needing a check.
+- The change is refused if the place has too few beds left, if its rules don't take the new party, or
+  if a child's slow walk puts it out of reach. The form says why, and the hold stays as it was.
+
 ## Following a party
 
 The list is by due time, and then in order of leaving. A party is due when its slip says as it leaves,
@@ -45,6 +58,8 @@ once nobody else is being helped. That works as at our door, except that:
   are recounted. "Not for this party" marks stay, and a place that ever said no isn't their fallback.
 - Travel is asked again, with the slow walk as they left. Personal questions are asked again as needed.
 - The script says "on the other line". There are no vouchers, so a taxi is told that we're paying.
+- The page says "Who's on the phone?", "Pay for a taxi" and "still there", in place of "Who's at the
+  door?", "Use a voucher" and "still here".
 - If even the warming room is out of reach, the outreach van is sent to their corner.
 
 ## The rules that it keeps
@@ -118,6 +133,10 @@ who's turned away stays listed until they're helped.**
   Only an outcome can also change a count, and a command that's refused changes nothing.
 - Only tested: that the page passes on the hold that was picked and the count that was entered,
   however the call ends, the figures that it shows, Undo, reloading, and sharing the night between tabs.
+
+**The hold, the slip and Tonight always agree on who the party is.**
+
+**Changing one party's numbers never changes another party's hold, or another place's count.**
 
 **A party is split only by choice.**
 - Proved: no command but "split" divides a party, and nothing on the page but the split dialog can
