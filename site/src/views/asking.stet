@@ -5,13 +5,22 @@ import ../rules/questions { Question, Reply }
 import ../rules/travel { Mode, Travel }
 import ./controls { Card, Stepper }
 
-pub view PartyCard(eyebrow: Str, intro: Str, start: Party, on.done: Party) {
+pub view PartyCard(
+  eyebrow: Str,
+  intro: Str,
+  start: Party,
+  is_by_phone: Bool = false,
+  on.done: Party,
+) {
   var adults = start.adults
   var children = start.children
   var pets = start.pets
   live counted = Party { adults: @adults, children: @children, pets: @pets }
 
-  <Card eyebrow={eyebrow} title="Who's at the door?">
+  <Card
+    eyebrow={eyebrow}
+    title={if is_by_phone { "Who's on the phone?" } else { "Who's at the door?" }}
+  >
     <p class="muted">{intro}</p>
     <Stepper label="Adults" icon={icons.user} count={edit @adults} least={1}/>
     <Stepper label="Children" icon={icons.baby} count={edit @children}/>

@@ -196,13 +196,20 @@ test "the way to the warming room starts there too, and they count as left witho
   expect rows(tab).is_empty() and figures(tab) == ["1 Arrivals", "2 Left without a bed"]
 }
 
-test "a family that can reach nowhere is sent the outreach van" {
+// Juniper has turned away an adult and two children at 9:45, and they're being asked how they
+// travel.
+fn family_calling() -> BrowserTab {
   tab = open_tab("/")
   press(tab, ["Fewer pets", "Fewer adults", "More children", "More children", "Find 3 beds"])
   press(tab, ["On foot", "3 beds free", "They'll hold 3 beds", "They're on their way"])
   skip(tab, 45)
   turn_away(tab, "No beds after all")
   tab.click("Help them now")
+  tab
+}
+
+test "a family that can reach nowhere is sent the outreach van" {
+  tab = family_calling()
   expect starts_slow(tab)
   tab.click("On foot")
   expect trips(tab).is_empty() and tab.count(css(".paper")) == 0
@@ -213,4 +220,36 @@ test "a family that can reach nowhere is sent the outreach van" {
   expect tab.texts(css(".tries span")) == ["A taxi would reach 4 more places."]
   tab.click("They're waiting for the van")
   expect rows(tab).is_empty() and figures(tab) == ["1 Arrivals", "3 Left without a bed"]
+}
+
+test "the hint about a taxi offers to pay for it, since there are no vouchers" {
+  tab = family_calling()
+  tab.click("On foot")
+  expect tab.texts(css(".tries li")) == ["A taxi would reach 4 more places. Pay for a taxi"]
+  tab.click("Pay for a taxi")
+  expect tab.count(css(".in-play li")) == 4
+}
+
+test "a recount asks who's on the phone, and at our own door who's at the door" {
+  tab = couple_calling()
+  tab.click("Change: 2 adults and 1 pet")
+  expect heading(tab) == "Who's on the phone?"
+  press(tab, ["Leave it as it was", "They've left"])
+  expect heading(tab) == "Who's at the door?"
+  press(tab, ["Find 1 bed", "Change: 1 adult"])
+  expect heading(tab) == "Who's at the door?"
+}
+
+test "a party that hasn't set out in time is still there, and one at our door is still here" {
+  tab = couple_calling()
+  press(tab, ["On foot", "They'd rather not say", "4 beds free", "They'll hold 2 beds"])
+  skip(tab, 90)
+  expect tab.has_text(css(".alert"), "If they're still there, don't send them.")
+  press(tab, ["They're still there. Release the beds", "They've left"])
+  expect figures(tab) == ["1 Arrivals", "2 Left without a bed"]
+
+  press(tab, ["Find 1 bed", "On foot", "Call: Open Door Annex", "1 bed free", "They'll hold 1 bed"])
+  skip(tab, 345)
+  expect tab.has_text(css(".alert"), "If they're still here, don't send them.")
+  expect tab.is_visible("They're still here. Release the beds")
 }

@@ -18,6 +18,7 @@ pub view Correcting(guest: Arrival, answer: Correction, on.close) {
       eyebrow="Change an answer"
       intro="If the people change, any personal questions that matter will be asked again."
       start={guest.party}
+      is_by_phone={guest.caller is not none}
       on.done={change(:recount(value))}
     />
     :travel => <TravelCard

@@ -21,13 +21,15 @@ pub view SendCard(guest: Arrival) {
 }
 
 pub view OverdueCard(guest: Arrival, place: PlaceId) {
+  live whereabouts = if guest.caller is none { "here" } else { "there" }
+
   <Card eyebrow="Too late to set out" title="Have they left for {place.details().name}?">
     <p class="alert danger" role="alert">
-      "If they're still here, don't send them. They can no longer count on getting there before "
-      "intake closes at {time_text(place.details().closes)}."
+      "If they're still {@whereabouts}, don't send them. They can no longer count on getting there "
+      "before intake closes at {time_text(place.details().closes)}."
     </p>
     <button class="choice" on.click={release_beds(guest)}>
-      "They're still here. Release the beds"
+      "They're still {@whereabouts}. Release the beds"
     </button>
     <button class="choice" on.click={perform([:finish])}>"They left in time"</button>
   </Card>

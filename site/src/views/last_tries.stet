@@ -25,7 +25,9 @@ pub view LastTries(guest: Arrival, search: Search) {
     if @by_taxi > 0 {
       <li>
         <span>"A taxi would reach {more_places(@by_taxi)}."</span>
-        <button class="small" on.click={perform([:travel(@taxi)])}>"Use a voucher"</button>
+        <button class="small" on.click={perform([:travel(@taxi)])}>
+          if search.is_by_phone() { "Pay for a taxi" } else { "Use a voucher" }
+        </button>
       </li>
     }
     if @alone > 0 {
