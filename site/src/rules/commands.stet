@@ -18,6 +18,8 @@ pub type Command =
   // Takes down a count without ending the call.
   | note_count(PlaceId, Beds)
   | hold(PlaceId, free: Beds)
+  // Recounts the party that has the slip for this hold, and keeps the hold for them.
+  | change_hold(hold: Int, party: Party)
   | release(hold: Int)
   // `mode` is how the first group will travel, which only a party with a car is asked.
   | split(first: Party, mode: Mode?)
@@ -68,6 +70,7 @@ pub type Event =
   | split(Party)
   | no_bed(Party)
   | followed_up(PlaceId, Party, Outcome)
+  | hold_changed(PlaceId, Party)
 
 pub data Entry { at: Minute, guest: Int, event: Event }
 pub Entry is Json
@@ -80,6 +83,8 @@ pub fn Event.text(self) -> Text {
     :heard(place, :beds(free)) => "{place.details().name} had {beds_text(free)} free."
     :held(place, party) =>
       "{place.details().name} held {beds_text(party.beds())} for {party.text()}."
+    :hold_changed(place, party) =>
+      "{place.details().name} now holds {beds_text(party.beds())} for {party.text()}."
     :released(place, party) => "We gave {beds_text(party.beds())} back to {place.details().name}."
     :split(party) => "A party of {party.text()} chose to split."
     :no_bed(party) => "No bed was held for {party.text()}."

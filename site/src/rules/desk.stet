@@ -166,7 +166,8 @@ pub fn Desk.apply(edit self, command: Command, now: Minute) {
   claim if command is not :split(..) { @splits() <= old @splits() }
 
   // Only these commands change who's in which group.
-  claim if command is not (:welcome(_) | :help(_) | :recount(_) | :split(..) | :rejoin | :finish) {
+  claim if command is not (:welcome(_) | :help(_) | :recount(_) | :change_hold(..))
+      and command is not (:split(..) | :rejoin | :finish) {
     @arrival?.party == old @arrival?.party and @arrival?.waiting == old @arrival?.waiting
   }
 
@@ -387,7 +388,7 @@ pub fn Desk.apply(edit self, command: Command, now: Minute) {
 
   // Beds are held only when asked for, and for the whole of the party that's being helped. That
   // leaves the place with exactly that many fewer than it said it had.
-  claim if command is not (:hold(..) | :release(_) | :follow_up(..)) {
+  claim if command is not (:hold(..) | :change_hold(..) | :release(_) | :follow_up(..)) {
     @ledger.holds == old @ledger.holds
   }
 
@@ -423,9 +424,9 @@ pub fn Desk.apply(edit self, command: Command, now: Minute) {
     }) and every id, hold in old @ledger.holds { @ledger.holds.get(id) == hold }
   }
 
-  // Nothing but a call, a release or an outcome changes a count.
+  // Nothing but a call, a change to a hold, a release or an outcome changes a count.
   claim if command is not (:hold(..) | :hear(_, :beds(_)) | :note_count(..))
-      and command is not (:release(_) | :follow_up(..)) {
+      and command is not (:change_hold(..) | :release(_) | :follow_up(..)) {
     every place: PlaceId { @ledger.free(place) == old @ledger.free(place) }
   }
 
@@ -562,6 +563,7 @@ pub fn Desk.apply(edit self, command: Command, now: Minute) {
     :hear(place, answer) => @hear(place, answer, now)
     :note_count(place, free) => @note_count(place, free, now)
     :hold(place, free) => @hold(place, free, now)
+    :change_hold(id, party) => @change_hold(id, party, now)
     :release(id) => @release(id, now)
     :split(first, mode) => @split(first, mode, now)
     :rejoin => {
@@ -714,17 +716,26 @@ fn Desk.note_count(edit self, place: PlaceId, free: Beds, now: Minute) {
   @note(:heard(place, :beds(free)), now)
 }
 
+// When they'd get there if they left now. It fails, with the reason, if they can't be sent there.
+fn Desk.earliest_at(self, arrival: Arrival, place: PlaceId, now: Minute) -> Minute {
+  search = search_for(arrival, now) else fail Refusal.not_now
+  if fit.bar(place.details(), arrival.party, search.replies) is not none {
+    fail Refusal.not_allowed_in
+  }
+
+  if search.obstacle(@ledger, place.details()) == :too_far { fail Refusal.too_far }
+  call = ranking.call_to(search, @ledger, place) else fail Refusal.out_of_reach
+  call.trip.arrives
+}
+
 fn Desk.hold(edit self, place: PlaceId, free: Beds, now: Minute) {
   var arrival = @still_looking()
   party = arrival.party
-  search = search_for(arrival, now) else fail Refusal.not_now
-  if fit.bar(place.details(), party, search.replies) is not none { fail Refusal.not_allowed_in }
-  if search.obstacle(@ledger, place.details()) == :too_far { fail Refusal.too_far }
-  call = ranking.call_to(search, @ledger, place) else fail Refusal.out_of_reach
+  due = @earliest_at(arrival, place, now)
   if free < party.beds() { fail Refusal.too_few_beds }
 
   @ledger.hear(place, free, now)
-  id = @ledger.hold(Hold { place, party, guest: @guest(), due: call.trip.arrives }) catch _ {
+  id = @ledger.hold(Hold { place, party, guest: @guest(), due }) catch _ {
     panic("the beds were just counted")
   }
 
@@ -732,6 +743,21 @@ fn Desk.hold(edit self, place: PlaceId, free: Beds, now: Minute) {
   @note(:held(place, party), now)
   arrival.notes.stage = :held(id)
   @arrival = arrival
+}
+
+// The new party has to pass every test that a new hold would, or the old hold stands.
+fn Desk.change_hold(edit self, id: Int, party: Party, now: Minute) {
+  before = @arrival else fail Refusal.not_now
+  if before.notes.stage != :held(id) or not before.is_together() { fail Refusal.not_now }
+  :send(sent) = step.next_step(before, @ledger, now) else fail Refusal.not_now
+  if party == before.party { return }
+
+  var arrival = before.recounted(party)
+  arrival.notes.stage = :held(id)
+  due = @earliest_at(arrival, sent.place, now)
+  @ledger.change(id, party, due) catch _ { fail Refusal.too_few_beds }
+  @arrival = arrival
+  @note(:hold_changed(sent.place, party), now)
 }
 
 fn Desk.release(edit self, id: Int, now: Minute) {

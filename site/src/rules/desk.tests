@@ -72,6 +72,9 @@ test "any night keeps a true count, and can be saved" (given: List<(Command, u8)
     match command {
       :hear(place, :beds(free)) | :note_count(place, free) => pencil[place] = free
       :hold(place, free) => pencil[place] = free - people
+      :change_hold(id, party) => if before.ledger.holds.get(id) is some(hold) {
+        pencil.get_or_insert(hold.place, 0) += people - party.adults - party.children
+      }
       :follow_up(id, :turned_away(:no_beds)) => if before.ledger.holds.get(id) is some(hold) {
         pencil[hold.place] = 0
       }
@@ -103,6 +106,43 @@ test "a release gives back the hold that was named, among several" {
   expect desk.ledger.free(:annex) == 7 + released
   expect desk.ledger.holds.keys().sorted() == [1, 2, 3].filter(id => id != released)
   expect desk.apply(:release(released), pm(9)) fails :not_now
+}
+
+test "a hold isn't changed for a party that couldn't have been given it" {
+  var desk = desk_after([:hold(:brendan, 3)])
+  expect desk.apply(:change_hold(1, Party { adults: 4 }), pm(9)) fails :too_few_beds
+  expect desk.apply(:change_hold(1, Party { adults: 1, children: 1 }), pm(9)) fails :not_allowed_in
+
+  // Marigold is three blocks off, so it has to be left for by 10:43, or by 10:37 with a child.
+  with_child = Command.change_hold(1, Party { adults: 2, children: 1 })
+  desk = desk_after([:hold(:marigold, 3)])
+  expect desk.apply(with_child, pm(10, 38)) fails :out_of_reach
+  desk.apply(with_child, pm(10, 37))
+  expect desk.ledger.holds.get(1)?.due == pm(10, 55)
+
+  // Northgate is ten blocks off, which is an hour at a slow walk.
+  desk = desk_after([:hold(:motel, 3)])
+  expect desk.apply(with_child, pm(9)) fails :too_far
+}
+
+test "only the hold on the slip can be changed, and not after a split" {
+  (hold, on_foot) = (Command.hold(:brendan, 5), Command.travel(Travel { mode: :foot }))
+  split = Command.split(Party { adults: 1 }, none)
+  (given, now) = each<(List<Command>, Minute)>(
+    ([hold], pm(9, 21)),
+    ([hold, :release(1)], pm(9)),
+    ([hold, :finish], pm(9)),
+    ([hold, :finish, :welcome(couple), on_foot, hold], pm(9)),
+    ([split, hold], pm(9)),
+    ([split, :finish, on_foot, hold], pm(9)),
+  )
+
+  expect desk_after(given).after([:change_hold(1, Party { adults: 2 })], now) fails :not_now
+}
+
+test "the same numbers change nothing, even later on" {
+  desk = desk_after([:reply(:stairs, :told(:step_free)), :hold(:second_wind, 2)])
+  expect desk.after([:change_hold(1, couple)], pm(9, 30)) == desk
 }
 
 // What can happen between a refusal and a hold.

@@ -92,6 +92,13 @@ pub fn Ledger.hold(edit self, hold: Hold) -> Int {
   @next_hold - 1
 }
 
+// Makes a hold one for `party`. Only the difference in beds is taken or given back.
+pub fn Ledger.change(edit self, id: Int, party: Party, due: Minute) {
+  hold = copy @holds.get(id) else fail Refusal.no_such_hold
+  if (@free(hold.place) else 0) < party.beds() - hold.party.beds() { fail Refusal.too_few_beds }
+  @holds[id] = Hold { ..hold, party, due }
+}
+
 // Gives a hold's beds back, which can be done only once.
 pub fn Ledger.release(edit self, id: Int) -> Hold {
   claim succeeds == (old @holds).has(id) and not @holds.has(id)

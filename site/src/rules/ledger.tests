@@ -49,3 +49,19 @@ test "beds that are checked in to are neither held nor free, and can't be releas
   expect ledger.release(couple) fails :no_such_hold
   expect ledger.check_in(couple) fails :no_such_hold
 }
+
+test "a changed hold takes or gives back the difference, up to the last bed" {
+  var ledger = Ledger()
+  ledger.hear(:motel, 5, 7)
+  couple = ledger.hold(hold_for(Party { adults: 2 }))
+  other = ledger.hold(hold_for(Party { adults: 1 }))
+  expect ledger.change(couple, Party { adults: 5 }, 0) fails :too_few_beds
+  ledger.change(couple, Party { adults: 2, children: 2 }, 0)
+  expect ledger.free(:motel) == 0
+  ledger.change(couple, Party { adults: 1, pets: 3 }, 0)
+  expect ledger.free(:motel) == 3 and ledger.heard_at(:motel) == 7
+  expect ledger.holds.get(other) == hold_for(Party { adults: 1 })
+  _ = ledger.release(couple)
+  expect ledger.free(:motel) == 4
+  expect ledger.change(couple, Party { adults: 1 }, 0) fails :no_such_hold
+}
