@@ -5,11 +5,13 @@ import ../rules/questions { Question, Reply }
 import ../rules/travel { Mode, Travel }
 import ./controls { Card, Stepper }
 
+// `hold` is theirs, if they already have beds.
 pub view PartyCard(
   eyebrow: Str,
   intro: Str,
   start: Party,
   is_by_phone: Bool = false,
+  hold: Int? = none,
   on.done: Party,
 ) {
   var adults = start.adults
@@ -27,7 +29,8 @@ pub view PartyCard(
     <Stepper label="Pets" icon={icons.dog} count={edit @pets}/>
     <small class="muted">"A service animal isn't a pet, so leave it out of the count."</small>
     <button class="primary large" on.click={on.done(@counted)}>
-      "Find {beds_text(@counted.beds())}"
+      if hold is none { "Find " } else { "Change to " }
+      {beds_text(@counted.beds())}
     </button>
   </Card>
 }

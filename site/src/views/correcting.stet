@@ -1,11 +1,15 @@
 // Shows an earlier question again, so that its answer can be changed.
 import ../rules/arrival { Arrival }
 import ../rules/commands { Command }
+import ../rules/party { Party }
 import ../tonight
 import ./asking { PartyCard, QuestionCard, TravelCard }
 import ./party_bar { Correction }
 
 pub view Correcting(guest: Arrival, answer: Correction, on.close) {
+  live hold = if guest.notes.stage is :held(id) { some(id) } else { none }
+  live holder = if @hold is some(id) { tonight.ledger.holds.get(id)?.place.details() } else { none }
+
   fn change(command: Command) {
     proved require command is not :split(..)
 
@@ -13,13 +17,27 @@ pub view Correcting(guest: Arrival, answer: Correction, on.close) {
     tonight.perform([command])
   }
 
+  fn recount(party: Party) {
+    id = @hold else return change(:recount(party))
+
+    // The same numbers leave nothing to save, or for Undo to take back.
+    if party == guest.party { on.close() } else { change(:change_hold(id, party)) }
+  }
+
   match answer {
     :party => <PartyCard
       eyebrow="Change an answer"
-      intro="If the people change, any personal questions that matter will be asked again."
+      intro={
+        if @holder is some(place) {
+          "Call {place.name} on {place.phone} to tell them"
+        } else {
+          "If the people change, any personal questions that matter will be asked again."
+        }
+      }
       start={guest.party}
       is_by_phone={guest.caller is not none}
-      on.done={change(:recount(value))}
+      hold={@hold}
+      on.done={recount(value)}
     />
     :travel => <TravelCard
       starts_slow={guest.notes.travel?.is_slow else false}

@@ -61,9 +61,10 @@ test "a place that said no comes back after a recount only if the party has chan
   expect tab.texts(css(".in-play strong")).has("St. Brendan's Hall")
 }
 
-test "the answers can't be changed under beds that are held" {
+test "only the numbers can be changed under beds that are held" {
   tab = couple_placed()
-  expect tab.is_disabled("Change: 2 adults and 1 pet") and tab.is_disabled("Change: On foot")
+  expect tab.is_enabled("Change: 2 adults and 1 pet") and tab.is_disabled("Change: On foot")
+  expect tab.is_disabled("Change: Stairs are fine")
 }
 
 test "undo goes back a step at a time, and takes the count with it" {

@@ -64,14 +64,15 @@ view Welcome() {
 view Helping(guest: Arrival, next: Step) {
   var correcting: Correction? = none
 
-  // Choosing a place from the list, or a step in another tab, abandons the correction.
+  // Choosing a place from the list, or a step in another tab, abandons the correction. So does
+  // running out of time for held beds, since the form would hide the warning not to send them.
   task follow_the_desk {
-    restart on guest.notes.stage
+    restart on guest.notes.stage, next is :overdue(_)
 
     @correcting = none
   }
 
-  <PartyBar guest={guest} on.correct={@correcting = value}/>
+  <PartyBar guest={guest} next={next} on.correct={@correcting = value}/>
   if @correcting is some(answer) {
     <Correcting key={answer} guest={guest} answer={answer} on.close={@correcting = none}/>
   } else {

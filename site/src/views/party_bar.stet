@@ -2,13 +2,14 @@
 import icons { Icon }
 import ../rules/arrival { Arrival }
 import ../rules/questions { Question }
+import ../rules/step { Step }
 import ../tonight { perform }
 import ./asking { mode_icon }
 
 // An answer that the coordinator has gone back to.
 pub type Correction = party | travel | reply(Question)
 
-pub view PartyBar(guest: Arrival, on.correct: Correction) {
+pub view PartyBar(guest: Arrival, next: Step, on.correct: Correction) {
   live has_beds = guest.notes.stage is :held(_)
 
   <section class="bar" aria-label="This party">
@@ -23,7 +24,7 @@ pub view PartyBar(guest: Arrival, on.correct: Correction) {
       <Chip
         icon={icons.users}
         label={guest.party.text()}
-        disabled={@has_beds or not guest.is_together()}
+        disabled={next is :overdue(_) or not guest.is_together()}
         on.click={on.correct(:party)}
       />
       if guest.notes.travel is some(way) {
