@@ -3,6 +3,7 @@ import icons { Icon }
 import ../rules/party { Party, beds_text }
 import ../rules/questions { Question, Reply }
 import ../rules/travel { Mode, Travel }
+import ../tonight
 import ./controls { Card, Stepper }
 
 // `hold` is theirs, if they already have beds.
@@ -18,6 +19,11 @@ pub view PartyCard(
   var children = start.children
   var pets = start.pets
   live counted = Party { adults: @adults, children: @children, pets: @pets }
+  live problem = if hold is some(id) {
+    tonight.refusal_of([:change_hold(id, @counted)])
+  } else {
+    none
+  }
 
   <Card
     eyebrow={eyebrow}
@@ -28,7 +34,13 @@ pub view PartyCard(
     <Stepper label="Children" icon={icons.baby} count={edit @children}/>
     <Stepper label="Pets" icon={icons.dog} count={edit @pets}/>
     <small class="muted">"A service animal isn't a pet, so leave it out of the count."</small>
-    <button class="primary large" on.click={on.done(@counted)}>
+    if @problem is some(refusal) {
+      <p class="alert warning" role="alert">
+        "{refusal.text()} The hold is still for {start.text()}. To look again for this party, "
+        "release the beds first."
+      </p>
+    }
+    <button class="primary large" disabled={@problem is not none} on.click={on.done(@counted)}>
       if hold is none { "Find " } else { "Change to " }
       {beds_text(@counted.beds())}
     </button>

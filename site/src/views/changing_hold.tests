@@ -1,7 +1,8 @@
 // Changing a party's numbers once its beds are held.
-import test_tabs { BrowserTab, css, open_tab }
+import test_tabs { BrowserTab, css, open_tab, wait }
 import ../helpers {
-  calling_brendan, couple_placed, figures, heading, older_night, press, rows, skip, turn_away,
+  calling_brendan, couple_on_their_way, couple_placed, figures, heading, older_night, press, rows,
+  skip, turn_away,
 }
 
 with test_tabs
@@ -187,4 +188,67 @@ test "a hold that an older page saved can be changed" {
   press(tab, ["Change: 1 adult", "More adults", "Change to 2 beds"])
   expect promise(tab) == "2 beds held for 2 adults"
     and beds_left(tab) == "2 beds left as of 9:15 pm"
+}
+
+// The form gives this reason and takes no press, and leaving it finds the hold as it was.
+fn expect_refusal(tab: BrowserTab, button: Str, reason: Str, party: Str) {
+  expect tab.has_text(css(".alert"), "{reason} The hold is still for {party}.")
+  expect tab.is_disabled(button)
+  tab.click("Leave it as it was")
+  expect promise(tab).ends_with("held for {party}")
+  expect not log(tab).any(line => line.contains("now holds"))
+}
+
+test "they can have the last bed, but not one more" {
+  tab = couple_placed()
+  press(tab, [couple_chip, "More adults", "More adults", "More adults", "More adults"])
+  reason = "There aren't enough beds for that many people."
+  expect_refusal(tab, "Change to 6 beds", reason, "2 adults and 1 pet")
+  press(tab, [couple_chip, "More adults", "More adults", "More adults", "Change to 5 beds"])
+  expect beds_left(tab) == "Full as of 9:00 pm"
+  press(tab, ["Change: 5 adults and 1 pet", "Fewer adults", "Change to 4 beds"])
+  expect beds_left(tab) == "1 bed left as of 9:00 pm"
+}
+
+test "a place's rules on children and pets apply to the new party" {
+  (before, place, party, change, button) = each(
+    ("More pets", "The Boathouse", "1 adult and 1 pet", "More children", "Change to 2 beds"),
+    ("More adults", "Open Door Annex", "2 adults", "More pets", "Change to 2 beds"),
+    (
+      "More children",
+      "Juniper Family Rooms",
+      "1 adult and 1 child",
+      "Fewer children",
+      "Change to 1 bed",
+    ),
+  )
+
+  tab = open_tab("/")
+  press(tab, ["Fewer adults", "Fewer pets", before])
+  tab.click(css(".step .primary"))
+  tab.click("On foot")
+  if heading(tab) != place { tab.click("Call: {place}") }
+  tab.click("6 beds free")
+  tab.click(css(".outcome .primary"))
+  press(tab, ["Change: {party}", change])
+  expect_refusal(tab, button, "That place's rules don't take this party.", party)
+}
+
+test "a child can't join once the slow walk would miss intake" {
+  // Marigold has to be left for by 10:43, or by 10:37 with a child.
+  tab = adult_at_marigold()
+  press(tab, ["Change: 1 adult", "More children"])
+  wait(97m + 5s)
+  expect tab.is_enabled("Change to 2 beds")
+  wait(1m)
+  expect_refusal(tab, "Change to 2 beds", "They can't get there before intake closes.", "1 adult")
+}
+
+test "the form follows the beds that another party gives back" {
+  tab = couple_on_their_way()
+  press(tab, ["Find 1 bed", "On foot", "Yes, stairs are fine", "1 bed free", "They'll hold 1 bed"])
+  press(tab, ["Change: 1 adult", "More adults"])
+  expect tab.is_disabled("Change to 2 beds")
+  press(tab, ["They never came", "Change to 2 beds"])
+  expect beds_left(tab) == "1 bed left as of 9:00 pm"
 }
