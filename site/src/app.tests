@@ -100,6 +100,13 @@ test "so it does with one party on its way and another being helped by phone" {
   tab.run_random_steps(60)
 }
 
+test "so it does from the form that changes a hold" {
+  set_time_limit(5m)
+  tab = couple_placed()
+  tab.click("Change: 2 adults and 1 pet")
+  tab.run_random_steps(40)
+}
+
 test "every screen fits a phone" {
   tab = calling_brendan()
   tab.resize(360, 740)

@@ -16,12 +16,17 @@ table Shelter | place: PlaceId {
   annex       | :annex
 }
 
+// Each place says that it has five beds, so the last two don't fit.
+type Adults = Int where 1 <= it <= 7
+
 // A row is picked by its position, counting round and round.
 type Turn =
   | welcome
   | split
   | rejoin
   | send(Shelter)
+  // Their numbers change once the beds are held.
+  | send_as(Shelter, Adults)
   | give_up
   | record(row: u8, Outcome)
   | release(row: u8)
@@ -35,6 +40,8 @@ data Sent { people: People, place: PlaceId, due: Int }
 data Roll {
   guests: Int = 0,
   helping: List<People> = [],
+  // Some of those who came with `helping` have gone.
+  some_have_left: Bool = false,
   sent: List<Sent> = [],
   waiting: List<People> = [],
   free: Map<PlaceId, Int> = Map(),
@@ -51,6 +58,26 @@ fn Roll.listed(self) -> List<Sent> { @sent.sorted_by(row => row.due) }
 fn People.minutes_to(self, place: PlaceId) -> Int {
   from = @turned_away_by.last()?.details().corner else directory.home
   town.shortest_path(from, place.details().corner).blocks() + 4
+}
+
+fn Roll.see_off(edit self) -> People? {
+  people = try @helping.pop()
+  @some_have_left = not @helping.is_empty()
+  people
+}
+
+// Only a party that hasn't split can change, and only within the five beds.
+fn change_numbers(edit desk: Desk, edit roll: Roll, adults: Adults, now: Int) {
+  some(:held(id)) = desk.arrival?.notes.stage else panic("beds are held")
+  command = Command.change_hold(id, Party { adults })
+  if roll.helping.size > 1 or roll.some_have_left {
+    expect desk.apply(command, now) fails :not_now
+  } else if adults > 5 {
+    expect desk.apply(command, now) fails :too_few_beds
+  } else {
+    desk.apply(command, now)
+    roll.helping[0].adults = adults
+  }
 }
 
 fn Roll.record(edit self, row: Sent, outcome: Outcome) {
@@ -86,21 +113,22 @@ fn take_turn(edit desk: Desk, edit roll: Roll, turn: Turn, now: Int) {
       desk.apply(:rejoin, now)
       roll.helping[roll.helping.size - 1].adults += part.adults
     }
-    :send(shelter) => if roll.helping.last() is some(people) {
+    :send(shelter) | :send_as(shelter, _) => if roll.helping.last() is some(asking) {
       place = shelter.place
-      if people.turned_away_by.has(place) {
+      if asking.turned_away_by.has(place) {
         expect desk.apply(:hold(place, 5), now) fails _
         return
       }
 
       // They leave a minute after the beds are held.
       desk.apply(:hold(place, 5), now)
+      if turn is :send_as(_, adults) { change_numbers(edit desk, edit roll, adults, now) }
       desk.apply(:finish, now + 1)
+      people = roll.see_off() else panic("someone is being helped")
       roll.free[place] = 5 - people.adults
       roll.sent.push(Sent { people, place, due: now + 1 + people.minutes_to(place) })
-      _ = roll.helping.pop()
     }
-    :give_up => if roll.helping.pop() is some(people) {
+    :give_up => if roll.see_off() is some(people) {
       desk.apply(:finish, now)
       roll.without_beds += people.adults
     }
@@ -181,4 +209,12 @@ test "so they are when each place in turn sends them away" {
   }
 
   check_night(turns + [:split, :send(:motel), :rejoin, :send(:county), :give_up])
+}
+
+test "so they are when their numbers change, at our door and by phone" {
+  (adults, outcome) = (each(1..=7), each(Outcome.got_in, :never_came, :turned_away(:no_beds)))
+  check_night([
+    :welcome, :send(:motel), :welcome, :send_as(:motel, adults), :record(1, outcome), :help(0),
+    :send_as(:annex, 8 - adults), :record(0, outcome), :release(0),
+  ])
 }
