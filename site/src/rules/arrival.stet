@@ -199,6 +199,20 @@ pub fn Arrival.recounted(self, everyone: Party) -> Arrival {
     way.is_slow
   }
 
+  // Answers are kept only for the same people, and they travel as they did.
+  claim every question: Question {
+    reply = @notes.replies.to(question)
+    result.notes.replies.to(question)
+      == if (everyone.adults, everyone.children) == (@party.adults, @party.children)
+          or reply == :declined {
+            reply
+          } else {
+            :unasked
+          }
+  }
+
+  claim result.notes.travel?.mode == @notes.travel?.mode and result.caller == @caller
+
   has_same_people = everyone.adults == @party.adults and everyone.children == @party.children
   replies = if has_same_people { @notes.replies } else { @notes.replies.for_more() }
   has_gained_children = @party.children == 0 and everyone.children > 0

@@ -86,6 +86,20 @@ spec fn Desk.may_hold(self, place: PlaceId, free: Beds, now: Minute) -> Bool {
     and free >= arrival.party.adults + arrival.party.children
 }
 
+// The hold's slip is on the card and they haven't split. The place has the extra beds and would let
+// the new party in, and that party can get there in time.
+spec fn Desk.may_change_hold(self, id: Int, party: Party, now: Minute) -> Bool {
+  opaque
+  @arrival is some(arrival)
+    and (arrival.notes.stage == :held(id) and @is_together())
+    and @ledger.holds.get(id) is some(hold)
+    and @could_go_to(hold.place, now)
+    and party.beds() - hold.party.beds() <= (@ledger.free(hold.place) else 0)
+    and search_for(arrival.recounted(party), now) is some(search)
+    and fit.bar(hold.place.details(), party, search.replies) is none
+    and search.trip_to(hold.place.details().corner, hold.place.details().closes) is not none
+}
+
 spec fn Desk.is_worth_a_call(self, place: PlaceId, now: Minute) -> Bool {
   @arrival is some(arrival)
     and search_for(arrival, now) is some(search)
@@ -404,6 +418,19 @@ pub fn Desk.apply(edit self, command: Command, now: Minute) {
       and @ledger.holds.get(id) is some(hold)
       and (hold.place == place and hold.guest == @guest())
       and (hold.party == old @arrival?.party and hold.party == @arrival?.party)
+  }
+
+  // Changing one party's numbers changes no other party's hold, and no other place's count. The
+  // rest of what it does is claimed on `change_hold`.
+  claim if command is :change_hold(id, _) {
+    (fails or old @arrival?.notes.stage == :held(id))
+      and (every other: Int {
+        other == id or @ledger.holds.get(other) == (old @ledger.holds).get(other)
+      })
+      and every place: PlaceId {
+        (old @ledger.holds).get(id)?.place == place
+          or @ledger.free(place) == old @ledger.free(place)
+      }
   }
 
   // A release ends the hold that was named and no other, and gives back just that hold's beds.
@@ -747,9 +774,49 @@ fn Desk.hold(edit self, place: PlaceId, free: Beds, now: Minute) {
 
 // The new party has to pass every test that a new hold would, or the old hold stands.
 fn Desk.change_hold(edit self, id: Int, party: Party, now: Minute) {
+  claim succeeds == old @may_change_hold(id, party, now)
+  claim if fails or old @arrival?.party == party { identical(self, old self) }
+  claim if succeeds { @is_together() }
+
+  // It's then the new party's, at the same place and for the same arrival. The place's count moves
+  // by the difference, and the change is logged.
+  claim if succeeds and (old @ledger.holds).get(id) is some(was) {
+    @ledger.holds.get(id) is some(hold)
+      and (hold.party == party and hold.place == was.place and hold.guest == was.guest)
+      and (@arrival?.party == party and @arrival?.notes.stage == :held(id))
+      and (@guests == old @guests and @guest() == old @guest())
+      and (@ledger.free(hold.place) else 0)
+        == (old @ledger.free(hold.place) else 0) + was.party.beds() - party.beds()
+  }
+
+  claim if succeeds and (old @ledger.holds).get(id) is some(was) and party != was.party {
+    event = Event.hold_changed(was.place, party)
+    @log == old @log + [Entry { at: now, guest: old @guest(), event }]
+  }
+
+  // It makes no count look newer than it is.
+  claim every place: PlaceId { @ledger.heard_at(place) == old @ledger.heard_at(place) }
+
+  // It never costs them their slip, and no question comes first.
+  claim if succeeds and @arrival is some(after) {
+    if step.next_step(after, @ledger, now) returns next { next is :send(_) }
+  }
+
+  // Answers are kept only for the same people, and a first child slows the walk.
+  claim if succeeds and (old @arrival?.party) is some(was) {
+    has_same_people = party.adults == was.adults and party.children == was.children
+    (every question: Question {
+      reply = old @reply_to(question)
+      @reply_to(question) == if has_same_people or reply == :declined { reply } else { :unasked }
+    })
+      and @arrival?.notes.travel?.mode == old @arrival?.notes.travel?.mode
+      and if was.children == 0 and party.children > 0 { @arrival?.notes.travel?.is_slow == true }
+  }
+
   before = @arrival else fail Refusal.not_now
   if before.notes.stage != :held(id) or not before.is_together() { fail Refusal.not_now }
   :send(sent) = step.next_step(before, @ledger, now) else fail Refusal.not_now
+  prove @ledger.holds.get(id)?.place == sent.place
   if party == before.party { return }
 
   var arrival = before.recounted(party)

@@ -94,8 +94,23 @@ pub fn Ledger.hold(edit self, hold: Hold) -> Int {
 
 // Makes a hold one for `party`. Only the difference in beds is taken or given back.
 pub fn Ledger.change(edit self, id: Int, party: Party, due: Minute) {
+  claim succeeds
+    == ((old @holds).get(id) is some(before)
+      and party.beds() <= before.party.beds() + (old @free(before.place) else 0))
+  claim if fails { identical(self, old self) }
+  claim if succeeds and (old @holds).get(id) is some(before) {
+    @holds.get(id) == Hold { ..before, party, due }
+      and @free(before.place)
+        == (old @free(before.place) else 0) + before.party.beds() - party.beds()
+      and every other: PlaceId { other == before.place or @free(other) == old @free(other) }
+  }
+
+  claim every other: Int { other == id or @holds.get(other) == (old @holds).get(other) }
+  claim every place: PlaceId { @heard_at(place) == old @heard_at(place) }
+
   hold = copy @holds.get(id) else fail Refusal.no_such_hold
-  if (@free(hold.place) else 0) < party.beds() - hold.party.beds() { fail Refusal.too_few_beds }
+  free = @free(hold.place) else panic("beds are held only where some were offered")
+  if free < party.beds() - hold.party.beds() { fail Refusal.too_few_beds }
   @holds[id] = Hold { ..hold, party, due }
 }
 

@@ -100,6 +100,11 @@ pub fn for_arrival(arrival: Arrival, ledger: Ledger, now: Minute) -> Slip? {
       and is_best_fallback(written.fallback, ranking.turned_away(search, sent), ledger)
   }
 
+  // It promises a bed to each of the party that's being helped, which is whom their hold is for.
+  claim if step is :send(_) {
+    result?.promise == "{beds_text(arrival.party.beds())} held for {arrival.party.text()}"
+  }
+
   // The fallback never leads to a door that has said no to any of them.
   claim if result is some(written) and written.fallback is some(second) {
     every place in arrival.ever_refused_by { second.corner != place.details().corner }
