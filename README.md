@@ -130,13 +130,26 @@ who's turned away stays listed until they're helped.**
   place's rules allow it, it hasn't turned them away and they can get there. The ledger never holds
   more than was offered.
 - Proved: a release ends the hold that was named and no other, and gives back just its beds, once.
-  Only an outcome can also change a count, and a command that's refused changes nothing.
+  Only an outcome or a change to a hold can also change a count, and a command that's refused changes
+  nothing.
 - Only tested: that the page passes on the hold that was picked and the count that was entered,
   however the call ends, the figures that it shows, Undo, reloading, and sharing the night between tabs.
 
 **The hold, the slip and Tonight always agree on who the party is.**
+- Proved: whatever is done, a party that has beds has a hold for exactly its adults, children and pets,
+  and its slip promises beds to that party. When it leaves, it's listed with that hold.
+- Proved: a hold can be changed exactly when its slip is on the card, they haven't split, the place has
+  the extra beds and would let the new party in, and that party can get there in time. It stays at the
+  same place, for the same arrival, they still have a slip, and the change is logged. The same numbers,
+  or a change that's refused, change nothing.
+- Proved: answers are kept only if the adults and children are as many as before, and a declined
+  question stays declined. They travel by the same means, and slowly if they had no child and now do.
+- Only tested: that Tonight draws each hold as it's kept, its "due from" time, the words of the form and
+  the log, that the form passes on the numbers that it shows, Undo, reloading and tabs.
 
 **Changing one party's numbers never changes another party's hold, or another place's count.**
+- Proved: no other hold changes, nor any other place's count, nor any "as of" time. The place's own count
+  moves by exactly the difference in beds, and never below zero.
 
 **A party is split only by choice.**
 - Proved: no command but "split" divides a party, and nothing on the page but the split dialog can
@@ -185,6 +198,11 @@ checked as it's loaded. One that breaks the desk's rules is replaced by a fresh 
   at the very top, and its row goes when "Help them now" is pressed. The list is hidden while empty.
 - A group that has left is a party of its own, so a place that turns it away is still open to the
   other groups. Tonight's "due from" is still the earliest that they could have been there.
+- A hold grows only into the beds that the place is known to have left. If it now says that it has more,
+  release the beds, change the numbers and call it again. A change moves Tonight's "due from" to when the
+  new party would get there by leaving at once. Once it's too late to set out there's no slip, so the chip
+  is locked, and a form that's open gives way to the warning. A slip that was printed or copied before a
+  change has the old numbers.
 - The slow walk is kept for a party that's on its way, even if "step-free" was what ticked it. For one
   that an older page saw off, it starts ticked only if there are children. The places that said no are
   then read from the log, which doesn't have those that were skipped. They're never its fallback, and
@@ -219,7 +237,7 @@ checked as it's loaded. One that breaks the desk's rules is replaced by a fresh 
   the save when the party leaves, though Undo can bring them back until the page is closed. A save
   that can't be read, or that another version of the page saved over, is kept aside, answers and all,
   until the next night begins. A page from before parties were followed can't read a night that has
-  an outcome in it.
+  an outcome in it, and one from before holds could be changed can't read a night with such a change.
 - Tabs share one night, but a browser has no lock on its storage. If two save within a few
   milliseconds, one change can be lost. A browser that's killed can lose its last minute of changes.
 - The owner has accepted those limits on Undo, on two tabs and on a killed browser.
