@@ -776,7 +776,11 @@ fn Desk.hold(edit self, place: PlaceId, free: Beds, now: Minute) {
 fn Desk.change_hold(edit self, id: Int, party: Party, now: Minute) {
   claim succeeds == old @may_change_hold(id, party, now)
   claim if fails or old @arrival?.party == party { identical(self, old self) }
-  claim if succeeds { @is_together() }
+
+  // `apply` claims these too, and is proved more easily if they're settled here.
+  claim if succeeds { @is_together() and @splits() == 0 }
+  claim if old @arrival?.has_slow_walker() == true { @arrival?.has_slow_walker() == true }
+  claim every other: Int { @expected(other) == old @expected(other) }
 
   // It's then the new party's, at the same place and for the same arrival. The place's count moves
   // by the difference, and the change is logged.
