@@ -64,26 +64,35 @@ once nobody else is being helped. That works as at our door, except that:
 
 ## The rules that it keeps
 
+A place is "worth a call" if its rules allow the party and they can get there in time. It isn't if it
+turned them away, is marked "Not for this party", is known to have too few beds, or didn't answer in the
+last ten minutes. "The desk" is the page's record of the night, and a "command" is one change to it.
+
 **Nobody is sent somewhere they can't reach before intake closes, from where they really are.**
-- Proved: trips start at our door, or for a party that's helped by phone, at the door that it was last
-  sent to and turned away from. That stays so however they split, rejoin or are recounted.
+- Proved: trips start at our door, or for a party that's helped by phone, at the place that held its
+  beds and turned it away. That stays so however they split, rejoin or are recounted. The page can't be
+  told that they've moved on from there, even to their fallback.
 - Proved: a call is suggested, beds are held and a slip is written only for a trip that ends at the
   directory's door at least five minutes before the directory's closing time. That's so if they leave
   now, and at any minute up to the trip's "leave by" time.
 - Proved: the slip is for the place that holds their beds, or for the warming room if there are none.
   Its name, corner, phone number and closing time are the directory's, and so are its fallback's.
 - Proved: "leave by" covers the fallback. Whenever they leave up to then, they can spend ten minutes
-  at the first door and still reach it in time. It's the likeliest other shelter for which that's so,
-  or else the warming room, and it's missing only if that's out of reach too. It's never a place that
-  has said no to any of them. Once a group has left, that means the noes up to then and its own since.
+  at the first door and still reach it in time.
+- Proved: the fallback is the likeliest other shelter that would then be worth a call, or else the
+  warming room. It's missing only if that's out of reach too. It's never a place that has said no to
+  any of them, though once a group has left, a later no counts only for those who were told it.
 - Proved: no call is suggested to a place that turned them away, no beds are held there for them, and
   neither half of their slip leads to it.
 - Proved: each route joins its two corners, by a means that they have, with at most 45 minutes on
   foot. A place isn't called out of reach if one of the routes found for it would be in time.
-- Proved: no group is timed by car unless it was said to have one. A party with a car can't split
-  without saying how the first group travels, and that group is timed that way, at the party's pace.
-  The one gap is a group that was saved in mid-split by a page that didn't ask, which keeps the car.
+- Proved: after a split, no group is timed by car unless it was said to have one. A party with a car
+  can't split without saying how the first group travels, and that group is timed that way, at the
+  party's pace. A group that was saved in mid-split by a page that didn't ask keeps the car.
 - Proved: a slow walk isn't forgotten when the group being helped splits, rejoins or is recounted.
+- A change of numbers doesn't ask about travel again, so the proofs go by the earlier answer. The party
+  keeps the car even if its driver has gone, and an adult who joins is timed at the party's pace. Once
+  beds are held, that can't be put right without releasing them, so the slip may be too hopeful.
 - The proofs take each route's speed and bus timetable as given, and stop before a slip is put into
   words. A test follows the words, with its own speeds and timetable, for each place, way of
   traveling and minute of the night. It also checks that the vouchers to hand out are exactly the
@@ -111,6 +120,8 @@ who's turned away stays listed until they're helped.**
 - Proved: an outcome ends the hold, and a hold that has ended can't be released or given an outcome.
   Check-in changes no count of free beds. "They never came" and "Not this party" give back just that
   hold's beds, and "No beds after all" leaves none. No other place's count changes.
+- It isn't proved that the beds then stay in the count. If they come back after a count was entered on a
+  call to that place, holding beds or calling on saves that count again, and loses them (REVIEWS.md).
 
 **A declined question leaves a place marked as needing a check, and never rules it out.**
 - Proved: the desk keeps a reply just as it was given, and never records an answer that wasn't given.
@@ -145,7 +156,8 @@ who's turned away stays listed until they're helped.**
 - Proved: answers are kept only if the adults and children are as many as before, and a declined
   question stays declined. They travel by the same means, and slowly if they had no child and now do.
 - Only tested: that Tonight draws each hold as it's kept, its "due from" time, the words of the form and
-  the log, that the form passes on the numbers that it shows, Undo, reloading and tabs.
+  the log, that the form's button makes the change that it shows, Undo, reloading and tabs.
+- This is about the slip on the card. One that was printed or copied before a change is out of date.
 
 **Changing one party's numbers never changes another party's hold, or another place's count.**
 - Proved: no other hold changes, nor any other place's count, nor any "as of" time. The place's own count
@@ -174,9 +186,9 @@ who's turned away stays listed until they're helped.**
   score comes from its own chance and trip, and rises with the chance. If there's any chance, it also
   rises with a shorter trip (under 70 minutes) and with less time to spare (from 100 minutes down to 2).
 - Proved: the time to spare lasts until none of their routes would get them there.
-- Proved: a call that's on the card stays until it's ended, the party rejoins, or a change means that
-  they can't go there. The call that's suggested next is the best, and the list leaves out no place
-  that's worth a call.
+- Proved: a call that's on the card stays until it's ended, another is chosen, the party rejoins, or a
+  change means that they can't go there. The call that's suggested next is the best, and the list leaves
+  out no place that's worth a call.
 - Proved: a place is marked "Not for this party" only if it said no, or was skipped or given back while
   they could have gone there. That may have been before a split that they've since taken back, or
   before they left and were turned away.
@@ -201,8 +213,7 @@ checked as it's loaded. One that breaks the desk's rules is replaced by a fresh 
 - A hold grows only into the beds that the place is known to have left. If it now says that it has more,
   release the beds, change the numbers and call it again. A change moves Tonight's "due from" to when the
   new party would get there by leaving at once. Once it's too late to set out there's no slip, so the chip
-  is locked, and a form that's open gives way to the warning. A slip that was printed or copied before a
-  change has the old numbers.
+  is locked, and a form that's open gives way to the warning.
 - The slow walk is kept for a party that's on its way, even if "step-free" was what ticked it. For one
   that an older page saw off, it starts ticked only if there are children. The places that said no are
   then read from the log, which doesn't have those that were skipped. They're never its fallback, and
