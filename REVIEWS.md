@@ -69,3 +69,68 @@ outcome disturbs the call on the card, or the count that's been entered for it" 
 9. **A party that has no outcome goes with the night.** At 6 am on the page's clock, its row is erased,
    and the notice says only that a new night has begun. That's at most nine hours after the night began,
    whatever the real time is.
+
+## 2027-01-09, at 7eb85f9
+
+A second review of the same code, which looked where the first didn't. Two small bugs were found, and
+there are six more gaps for the owner. Each was seen on the released page in Chromium. Cases begin as
+above, and the first review's bug and gaps still stand.
+
+### What was tried
+
+- Five older versions of the page were built, and 30 random nights from each were opened in this one.
+  The party, its answers, the holds, the counts and the log all came through. Each night was then played
+  on and rolled back. The older page read it correctly unless README.md says that it can't.
+- A tab of the last version left open beside this one. It couldn't save over a night that it can't read.
+- Trying a place again after it said no, didn't answer or was skipped, and then leaving that call.
+- The directory's search and sorting, the printed and the copied slip, a screen 320 pixels wide, blocked
+  storage, and 401 parties on their way (about 25 ms a press). All of these behaved.
+
+### Bug 1: a place that said no is suggested again, once "Try again" has been pressed on it
+
+**Input.** St. Brendan's says "Not this party" to the couple. Press "Try again" on it, and then "No
+answer". Press "+15 min", and end the call to The Boathouse with "They're full".
+
+**The right answer.** St. Brendan's stays set aside, and Second Wind is next. README.md says that a place
+that said no "isn't suggested again to that party", though it can be tried by hand. The party is the
+same, and the place's last word was no.
+
+**What the page did.** It showed "Call now: St. Brendan's Hall", ahead of seven places that hadn't been
+called, with "They have only 5 min to set out". Only the log still says that it refused them.
+
+**No second call is needed.** After the no, press "Try again", then "Call" on The Boathouse, and then
+"They're full". St. Brendan's is suggested at once, with "Odds of a bed: likely", also after a reload. The
+same happens to a place that was skipped. A place that said no still wasn't made the fallback.
+
+### Bug 2: a night that can't be read is lost with no warning, if the page is on Tonight
+
+**Input.** St. Brendan's has 5 beds free and holds the couple's 2, and they leave. Damage the browser's
+save, by cutting it short or by changing `"offered":5` to `"offered":1`. Reload on Tonight. Press "+15
+min", and go to The door.
+
+**The right answer.** A warning that the night was lost. README.md says that such a save "is replaced by
+a fresh night, with a warning", and a party was on its way to held beds.
+
+**What the page did.** Tonight said "No beds are held just now", with no warning. After "+15 min" The
+door had none either, so it's never shown. Directory has none, and a reload on The door does show it.
+
+### For the owner to decide, worst first
+
+10. **A slip still promises beds at a place that has just said it has none.** The couple leave for St.
+    Brendan's, and a lone adult's slip for it is on the card. The couple are turned away, "No beds after
+    all". The card still says "They have somewhere to sleep", with no hint to ring again. Releasing that
+    bed then makes the full place "1 bed left", and it's the next lone adult's first call.
+11. **The fallback can need the same check as the first door.** 2 adults on foot choose Tannery Row
+    Cabins, would rather not say about ID, and hold 2 beds. The fallback is County Night Shelter, and both
+    halves say "Needs a check: Photo ID required". If they're turned away for that, it fails too.
+12. **A split can pick a fallback that one of the two is sure to be refused by.** 2 adults on foot say
+    "No, someone doesn't" about ID, and split for The Boathouse's 1 bed. ID isn't asked about again, and
+    the fallback is County Night Shelter, where together it's Northgate. This is item 4, by another way.
+13. **Nothing suggests waiting when nobody picked up.** If all eight of the couple's places don't answer,
+    the card has the warming room's slip and a hint to split. "Worth another try" comes only once the
+    ten minutes are up, and by then they may have gone.
+14. **Setting the device's clock back reopens doors.** At 9:30 pm the couple's card says not to send them
+    to St. Brendan's. With the device set back half an hour, it's 9:00 pm and they have a slip again.
+15. **A rollback can lose the night for good.** Once a night has an outcome, a page from before parties
+    were followed starts afresh, and one press there saves over it. Back on this version the holds and
+    the list are gone. A copy is kept aside, but nothing on the page mentions it or can bring it back.
