@@ -84,6 +84,31 @@ pub fn figures(tab: BrowserTab) -> List<Text> {
   lines
 }
 
+pub const couple_chip = "Change: 2 adults and 1 pet"
+
+pub fn promise(tab: BrowserTab) -> Text { tab.texts(css(".promise")).join(" / ") }
+pub fn checks(tab: BrowserTab) -> List<Text> { tab.texts(css(".paper > .check")) }
+pub fn chips(tab: BrowserTab) -> List<Text> { tab.texts(css(".chip")) }
+pub fn arrives(tab: BrowserTab) -> Text { tab.texts(css(".times dd"))[1] }
+
+pub fn fallback(tab: BrowserTab) -> Text {
+  tab.texts(css(".fallback h3")).join(" / ").replace("If that falls through: ", "")
+}
+
+// What's known of the beds at the place that's on the slip.
+pub fn beds_left(tab: BrowserTab) -> Text { tab.texts(css(".current small"))[0].cut_text(" · ").0 }
+
+// Reads Tonight, and ends at the door screen.
+fn on_tonight(tab: BrowserTab, selector: Str) -> List<Text> {
+  tab.click("Tonight")
+  lines = tab.texts(css(selector))
+  tab.click("The door")
+  lines
+}
+
+pub fn log(tab: BrowserTab) -> List<Text> { on_tonight(tab, ".log li") }
+pub fn holds(tab: BrowserTab) -> List<Text> { on_tonight(tab, ".holds div") }
+
 pub const couple_at_brendan = "Arrival 1 · 2 adults and 1 pet St. Brendan's Hall · 555-0114"
 
 // A night that was saved before parties were followed, at 9:15 pm. Second Wind has said no to the

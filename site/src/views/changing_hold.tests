@@ -1,36 +1,12 @@
 // Changing a party's numbers once its beds are held.
 import test_tabs { BrowserTab, css, open_tab, wait }
 import ../helpers {
-  calling_brendan, couple_on_their_way, couple_placed, figures, heading, older_night, press, rows,
-  skip, turn_away,
+  arrives, beds_left, calling_brendan, checks, chips, couple_chip, couple_on_their_way,
+  couple_placed, fallback, figures, heading, holds, log, older_night, press, promise, rows, skip,
+  turn_away,
 }
 
 with test_tabs
-
-const couple_chip = "Change: 2 adults and 1 pet"
-
-fn promise(tab: BrowserTab) -> Text { tab.texts(css(".promise")).join(" / ") }
-fn checks(tab: BrowserTab) -> List<Text> { tab.texts(css(".paper > .check")) }
-fn chips(tab: BrowserTab) -> List<Text> { tab.texts(css(".chip")) }
-fn arrives(tab: BrowserTab) -> Text { tab.texts(css(".times dd"))[1] }
-
-fn fallback(tab: BrowserTab) -> Text {
-  tab.texts(css(".fallback h3")).join(" / ").replace("If that falls through: ", "")
-}
-
-// What's known of the beds at the place that's on the slip.
-fn beds_left(tab: BrowserTab) -> Text { tab.texts(css(".current small"))[0].cut_text(" · ").0 }
-
-// Reads Tonight, and ends at the door screen.
-fn on_tonight(tab: BrowserTab, selector: Str) -> List<Text> {
-  tab.click("Tonight")
-  lines = tab.texts(css(selector))
-  tab.click("The door")
-  lines
-}
-
-fn log(tab: BrowserTab) -> List<Text> { on_tonight(tab, ".log li") }
-fn holds(tab: BrowserTab) -> List<Text> { on_tonight(tab, ".holds div") }
 
 test "a friend joins the couple, and is counted from the slip to the check-in" {
   tab = couple_placed()

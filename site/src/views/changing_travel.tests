@@ -1,0 +1,73 @@
+// How a party travels once its numbers change.
+import test_tabs { BrowserTab, css, open_tab }
+import ../helpers {
+  arrives, beds_left, chips, couple_chip, couple_placed, fallback, heading, holds, log, press,
+  promise, rows, skip,
+}
+
+with test_tabs
+
+const slow_walk = css("input[type=checkbox]")
+
+fn picked(tab: BrowserTab) -> List<Text> { tab.texts(css(".modes [aria-pressed=true]")) }
+fn leave_by(tab: BrowserTab) -> Text { tab.texts(css(".times dd"))[0] }
+
+fn driving_to_northgate() -> BrowserTab {
+  tab = open_tab("/")
+  press(tab, ["Find 2 beds", "Their own car", "Call: Northgate Motel Rooms", "4 beds free"])
+  tab
+}
+
+// The driver goes elsewhere, and the other will walk.
+fn lose_the_driver(tab: BrowserTab, button: Str) {
+  press(tab, [couple_chip, "Fewer adults"])
+  expect picked(tab).is_empty() and tab.is_disabled(button)
+  press(tab, ["On foot", button])
+}
+
+test "a party whose driver drops out says how it will travel, and one Undo brings back the car" {
+  tab = driving_to_northgate()
+  tab.click("They'll hold 2 beds")
+  lose_the_driver(tab, "Change to 1 bed")
+  expect leave_by(tab) == "12:15 am" and arrives(tab) == "9:40 pm"
+  expect not tab.has_text(css(".paper"), "Drive") and beds_left(tab) == "3 beds left as of 9:00 pm"
+  tab.click("Undo")
+  expect chips(tab) == ["2 adults and 1 pet", "Their own car"]
+  expect leave_by(tab) == "12:41 am" and tab.has_text(css(".paper"), "Drive")
+}
+
+test "so it does during the call, which stays on the card" {
+  tab = driving_to_northgate()
+  lose_the_driver(tab, "Find 1 bed")
+  expect heading(tab) == "Northgate Motel Rooms"
+  expect tab.texts(css(".facts dd"))[0] == "40 min on foot"
+  tab.click("Undo")
+  expect chips(tab) == ["2 adults and 1 pet", "Their own car"]
+}
+
+test "someone who joins with a cane can't walk there in time, but a taxi will do" {
+  tab = couple_placed()
+  skip(tab, 15)
+  press(tab, [couple_chip, "More adults", slow_walk])
+  expect picked(tab) == ["On foot"] and tab.is_disabled("Change to 3 beds")
+  expect tab.has_text(css(".alert"), "They can't get there before intake closes.")
+  press(tab, ["Taxi voucher", "Change to 3 beds"])
+  expect chips(tab) == ["3 adults and 1 pet", "Taxi voucher, slow walk"]
+  expect leave_by(tab) == "9:23 pm" and arrives(tab) == "9:32 pm"
+  expect fallback(tab) == "The Boathouse" and tab.is_visible("Give them 2 taxi vouchers")
+  tab.click("They're on their way")
+  expect rows(tab)
+    == ["Arrival 1 · 3 adults and 1 pet St. Brendan's Hall · 555-0114 | Due at 9:32 pm"]
+}
+
+test "travel alone can be changed under a hold, which logs nothing, and can be undone" {
+  tab = couple_placed()
+  before = log(tab)
+  press(tab, [couple_chip, slow_walk, "Change to 2 beds"])
+  expect leave_by(tab) == "9:10 pm" and arrives(tab) == "9:30 pm"
+  expect chips(tab) == ["2 adults and 1 pet", "On foot, slow walk", "Stairs are fine"]
+  expect beds_left(tab) == "3 beds left as of 9:00 pm" and log(tab) == before
+  expect holds(tab)[0].ends_with("due from 9:30 pm")
+  tab.click("Undo")
+  expect arrives(tab) == "9:20 pm" and promise(tab) == "2 beds held for 2 adults and 1 pet"
+}
