@@ -567,7 +567,9 @@ pub fn Desk.apply(edit self, command: Command, now: Minute) {
 
   // No group is timed by car unless that very group was said to have one.
   claim if succeeds and @is_timed_by_car() and not gives_a_car(command) {
-    old @is_timed_by_car() and command is not (:split(..) | :rejoin | :finish)
+    old @is_timed_by_car()
+      and @arrival?.party == old @arrival?.party
+      and command is not (:split(..) | :rejoin | :finish)
   }
 
   // A slow walker isn't forgotten until they leave, or say something else about how they get about.

@@ -4,6 +4,7 @@ import ../helpers {
   arrives, beds_left, chips, couple_chip, couple_placed, fallback, heading, holds, log, press,
   promise, rows, skip,
 }
+import ../rules/travel { Mode }
 
 with test_tabs
 
@@ -70,4 +71,84 @@ test "travel alone can be changed under a hold, which logs nothing, and can be u
   expect holds(tab)[0].ends_with("due from 9:30 pm")
   tab.click("Undo")
   expect arrives(tab) == "9:20 pm" and promise(tab) == "2 beds held for 2 adults and 1 pet"
+}
+
+table Nudge      | label: Str {
+  more_adults    | "More adults"
+  fewer_adults   | "Fewer adults"
+  more_children  | "More children"
+  fewer_children | "Fewer children"
+  more_pets      | "More pets"
+}
+
+type Edit = nudge(Nudge) | pick(Mode) | toggle_slow_walk
+type Edits = List<Edit> where it.size <= 12
+
+// Marigold House takes children and pets, and is in reach however they go.
+fn check_form(mode: Mode, is_slow: Bool, is_held: Bool, edits: [Edit]) {
+  tab = open_tab("/")
+  press(tab, ["More adults", "Find 3 beds"])
+  if is_slow { tab.click(slow_walk) }
+  press(tab, [mode.label, "Call: Marigold House", "They'd rather not say"])
+  tab.type("Another number", "99")
+  if is_held { tab.click("They'll hold 3 beds") }
+  tab.click("Change: 3 adults and 1 pet")
+  expect picked(tab) == [mode.label] and tab.is_checked(slow_walk) == is_slow
+
+  var said = mode, adults_lost = 0, has_had_a_child = false
+  for step in edits {
+    match step {
+      :nudge(nudge) => if tab.is_enabled(nudge.label) {
+        tab.click(nudge.label)
+        if nudge == :fewer_adults { adults_lost += 1 }
+        if nudge == :more_adults { adults_lost -= 1 }
+        if nudge == :more_children and not has_had_a_child {
+          expect tab.is_checked(slow_walk)
+          has_had_a_child = true
+        }
+      }
+      :pick(way) => {
+        tab.click(way.label)
+        said = way
+        adults_lost = 0
+      }
+      :toggle_slow_walk => {
+        was_ticked = tab.is_checked(slow_walk)
+        tab.click(slow_walk)
+        expect tab.is_checked(slow_walk) != was_ticked
+      }
+    }
+  }
+
+  if said == :car and adults_lost > 0 {
+    expect picked(tab).is_empty() and tab.is_disabled(css(".step .primary"))
+    return
+  }
+
+  expect picked(tab) == [said.label]
+  shown = said.label + if tab.is_checked(slow_walk) { ", slow walk" } else { "" }
+  tab.click(css(".step .primary"))
+  expect chips(tab)[1] == shown
+}
+
+test "whatever is pressed, they travel as the form shows, and no car outlasts an adult unasked" (
+  mode: Mode,
+  is_slow: Bool,
+  is_held: Bool,
+  edits: Edits,
+) {
+  set_time_limit(2m)
+  check_form(mode, is_slow, is_held, edits)
+}
+
+test "so they do when a child's slow walk is unticked, or a car is picked between two losses" {
+  edits: List<Edit> = each(
+    [:nudge(:more_children), :toggle_slow_walk, :nudge(:more_children)],
+    [:nudge(:fewer_adults), :pick(:car)],
+    [:nudge(:fewer_adults), :pick(:car), :nudge(:fewer_adults)],
+    [:nudge(:fewer_adults), :nudge(:more_children)],
+    [:nudge(:fewer_adults), :nudge(:more_adults)],
+  )
+
+  check_form(:car, false, each(false, true), edits)
 }
