@@ -25,18 +25,24 @@ Click an answer above the card to change it, or use Undo. **Tonight** has the lo
 which can be given back, and **Directory** has every place. The clock starts at nine and runs at the
 real speed, and **+15 min** skips it ahead.
 
-## Changing the numbers once beds are held
+## Changing the numbers
 
-While a slip with held beds is on the card, the party's chip opens the form for adults, children and
-pets, which says who to call and tell. The other chips stay locked, and so does this one after a split.
+Once travel has been given, the form for adults, children and pets also shows the four ways of traveling
+and the slow walk, as they stand. The party then travels as the form says, and one Undo takes it all back.
+- Adding a first child ticks the slow walk, which can be unticked again.
+- If a party with a car loses an adult, no way is picked, and the button is off until one is.
+
+While a slip with held beds is on the card, the party's chip still opens that form, which says who to
+call and tell. The other chips stay locked, and so does this one after a split.
 - The hold stays at the same place, for the same arrival, and is now for the new party. So are the
-  slip, its fallback, Tonight and the party's row once it leaves.
+  slip, its fallback, its vouchers, Tonight and the party's row once it leaves.
 - The place's beds left go down or up by the difference, and keep their "as of" time.
-- The change is logged. Giving the same numbers again changes and logs nothing.
+- New numbers are logged. Travel alone can be changed too, which logs nothing. Giving the same numbers
+  and travel again changes nothing.
 - The rest is as for any change of numbers, but no question is asked. A rule whose answer was dropped
   is marked on the slip as needing a check.
 - The change is refused if the place has too few beds left, if its rules don't take the new party, or
-  if a child's slow walk puts it out of reach. The form says why, and the hold stays as it was.
+  if they couldn't get there in time that way. The form says why, and the hold stays as it was.
 
 ## Following a party
 
@@ -89,10 +95,11 @@ last ten minutes. "The desk" is the page's record of the night, and a "command" 
 - Proved: after a split, no group is timed by car unless it was said to have one. A party with a car
   can't split without saying how the first group travels, and that group is timed that way, at the
   party's pace. A group that was saved in mid-split by a page that didn't ask keeps the car.
-- Proved: a slow walk isn't forgotten when the group being helped splits, rejoins or is recounted.
-- A change of numbers doesn't ask about travel again, so the proofs go by the earlier answer. The party
-  keeps the car even if its driver has gone, and an adult who joins is timed at the party's pace. Once
-  beds are held, that can't be put right without releasing them, so the slip may be too hopeful.
+- Proved: a slow walk isn't forgotten when the group being helped splits, rejoins or is recounted,
+  unless the recount itself says that they aren't slow.
+- Proved: after a change of numbers, with beds held or not, they're timed by just the way and the pace
+  that came with that command. It's only tested that those are the ones that the form showed, that it
+  unpicks the car when an adult goes, and that it ticks the slow walk for a first child.
 - The proofs take each route's speed and bus timetable as given, and stop before a slip is put into
   words. A test follows the words, with its own speeds and timetable, for each place, way of
   traveling and minute of the night. It also checks that the vouchers to hand out are exactly the
@@ -151,10 +158,10 @@ who's turned away stays listed until they're helped.**
   and its slip promises beds to that party. When it leaves, it's listed with that hold.
 - Proved: a hold can be changed exactly when its slip is on the card, they haven't split, the place has
   the extra beds and would let the new party in, and that party can get there in time. It stays at the
-  same place, for the same arrival, they still have a slip, and the change is logged. The same numbers,
-  or a change that's refused, change nothing.
+  same place, for the same arrival, they still have a slip, and it's logged just if the numbers differ.
+  The same numbers and travel, or a change that's refused, change nothing.
 - Proved: answers are kept only if the adults and children are as many as before, and a declined
-  question stays declined. They travel by the same means, and slowly if they had no child and now do.
+  question stays declined.
 - Only tested: that Tonight draws each hold as it's kept, its "due from" time, the words of the form and
   the log, that the form's button makes the change that it shows, Undo, reloading and tabs.
 - This is about the slip on the card. One that was printed or copied before a change is out of date.
@@ -214,6 +221,8 @@ checked as it's loaded. One that breaks the desk's rules is replaced by a fresh 
   release the beds, change the numbers and call it again. A change moves Tonight's "due from" to when the
   new party would get there by leaving at once. Once it's too late to set out there's no slip, so the chip
   is locked, and a form that's open gives way to the warning.
+- In the form, a car counts only while there are as many adults as when it was picked. So putting the
+  adult back brings it back, and losing another asks again. Taking back a first child takes back its tick.
 - The slow walk is kept for a party that's on its way, even if "step-free" was what ticked it. For one
   that an older page saw off, it starts ticked only if there are children. The places that said no are
   then read from the log, which doesn't have those that were skipped. They're never its fallback, and

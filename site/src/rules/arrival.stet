@@ -187,19 +187,14 @@ pub fn Arrival.move_on(edit self) -> Bool {
   true
 }
 
-// The same arrival, with a mistake in its numbers put right. What was said about other people
+// The same arrival, with new numbers, and traveling by `way`. What was said about other people
 // can't be relied on, but a pet more or less changes nothing.
-pub fn Arrival.recounted(self, everyone: Party) -> Arrival {
+pub fn Arrival.recounted(self, everyone: Party, way: Travel?) -> Arrival {
   claim result.party == everyone and result.is_together()
 
   claim if everyone == @party { result.notes.refused_by == @notes.refused_by }
 
-  // Children who were left out of the count aren't timed at the adults' pace.
-  claim if @party.children == 0 and everyone.children > 0 and result.notes.travel is some(way) {
-    way.is_slow
-  }
-
-  // Answers are kept only for the same people, and they travel as they did.
+  // Answers are kept only for the same people.
   claim every question: Question {
     reply = @notes.replies.to(question)
     result.notes.replies.to(question)
@@ -211,20 +206,19 @@ pub fn Arrival.recounted(self, everyone: Party) -> Arrival {
           }
   }
 
-  claim result.notes.travel?.mode == @notes.travel?.mode and result.caller == @caller
+  claim result.notes.travel == way and result.caller == @caller
 
   has_same_people = everyone.adults == @party.adults and everyone.children == @party.children
   replies = if has_same_people { @notes.replies } else { @notes.replies.for_more() }
-  has_gained_children = @party.children == 0 and everyone.children > 0
-  travel = @notes.travel.map(way => Travel { ..way, is_slow: way.is_slow or has_gained_children })
   refused_by: List<PlaceId> = if everyone == @party { @notes.refused_by } else { [] }
   left_briskly = has_same_people and @notes.left_briskly
-  notes = Notes { replies, travel, refused_by, left_briskly }
+  notes = Notes { replies, travel: way, refused_by, left_briskly }
+  is_unticked = @notes.travel?.is_slow == true and way?.is_slow == false
   Arrival {
     everyone,
     party: everyone,
     notes,
-    was_slow: @has_been_slow(),
+    was_slow: @has_been_slow() and not is_unticked,
     ever_refused_by: @ever_refused_by,
     memories: [],
     caller: @caller,

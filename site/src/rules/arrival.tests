@@ -29,6 +29,7 @@ test "a party that rejoins is whole, and isn't held to what one part said" {
 test "a recount keeps the replies only if the people are the same" {
   var arrival = Arrival(family)
   arrival.notes.replies.set(:id, :told(:has_id))
-  expect arrival.recounted(Party { ..family, pets: 0 }).notes.replies.to(:id) == :told(:has_id)
-  expect arrival.recounted(Party { ..family, adults: 3 }).notes.replies.to(:id) == :unasked
+  expect arrival.recounted(Party { ..family, pets: 0 }, none).notes.replies.to(:id)
+    == :told(:has_id)
+  expect arrival.recounted(Party { ..family, adults: 3 }, none).notes.replies.to(:id) == :unasked
 }

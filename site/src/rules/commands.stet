@@ -9,7 +9,8 @@ import ./travel { Mode, Travel }
 
 pub type Command =
   | welcome(Party)
-  | recount(Party)
+  // The travel is what the form showed. If it showed none, they're asked next.
+  | recount(Party, Travel?)
   | travel(Travel)
   | reply(Question, Reply)
   | choose(PlaceId)
@@ -19,7 +20,7 @@ pub type Command =
   | note_count(PlaceId, Beds)
   | hold(PlaceId, free: Beds)
   // Recounts the party that has the slip for this hold, and keeps the hold for them.
-  | change_hold(hold: Int, party: Party)
+  | change_hold(hold: Int, party: Party, travel: Travel)
   | release(hold: Int)
   // `mode` is how the first group will travel, which only a party with a car is asked.
   | split(first: Party, mode: Mode?)

@@ -13,7 +13,7 @@ import ./prospects { Search, door_margin }
 import ./questions { Fact, Question, Reply }
 import ./ranking
 import ./step { search_for }
-import ./travel { Mode }
+import ./travel { Mode, Travel }
 
 pub type Desk {
   pub readonly ledger: Ledger = Ledger(),
@@ -87,15 +87,15 @@ spec fn Desk.may_hold(self, place: PlaceId, free: Beds, now: Minute) -> Bool {
 }
 
 // The hold's slip is on the card and they haven't split. The place has the extra beds and would let
-// the new party in, and that party can get there in time.
-spec fn Desk.may_change_hold(self, id: Int, party: Party, now: Minute) -> Bool {
+// the new party in, and that party can get there in time by `way`.
+spec fn Desk.may_change_hold(self, id: Int, party: Party, way: Travel, now: Minute) -> Bool {
   opaque
   @arrival is some(arrival)
     and (arrival.notes.stage == :held(id) and @is_together())
     and @ledger.holds.get(id) is some(hold)
     and @could_go_to(hold.place, now)
     and party.beds() - hold.party.beds() <= (@ledger.free(hold.place) else 0)
-    and search_for(arrival.recounted(party), now) is some(search)
+    and search_for(arrival.recounted(party, way), now) is some(search)
     and fit.bar(hold.place.details(), party, search.replies) is none
     and search.trip_to(hold.place.details().corner, hold.place.details().closes) is not none
 }
@@ -129,9 +129,18 @@ spec fn Desk.could_go_to(self, id: PlaceId, now: Minute) -> Bool {
 
 spec fn Desk.is_timed_by_car(self) -> Bool { @arrival?.notes.travel?.mode == :car }
 
+// How the command says that they travel, and at what pace.
+spec fn way_given(command: Command) -> Travel? {
+  match command {
+    :travel(way) | :change_hold(_, _, way) => way
+    :recount(_, way) => way
+    else => none
+  }
+}
+
 // The command says that whoever is being helped once it's done has a car.
 spec fn gives_a_car(command: Command) -> Bool {
-  (command is :travel(way) and way.mode == :car) or command is :split(_, some(:car))
+  way_given(command)?.mode == :car or command is :split(_, some(:car))
 }
 
 spec fn Desk.is_turned_down(self, place: PlaceId) -> Bool {
@@ -180,15 +189,15 @@ pub fn Desk.apply(edit self, command: Command, now: Minute) {
   claim if command is not :split(..) { @splits() <= old @splits() }
 
   // Only these commands change who's in which group.
-  claim if command is not (:welcome(_) | :help(_) | :recount(_) | :change_hold(..))
+  claim if command is not (:welcome(_) | :help(_) | :recount(..) | :change_hold(..))
       and command is not (:split(..) | :rejoin | :finish) {
     @arrival?.party == old @arrival?.party and @arrival?.waiting == old @arrival?.waiting
   }
 
   // A new arrival can't push out the last, and a recount can't lose a group that's waiting.
   claim if command is :welcome(_) { succeeds == (old @arrival is none) }
-  claim if command is :recount(_) { succeeds == (old @is_looking() and old @is_together()) }
-  claim if succeeds and command is :welcome(party) | :recount(party) { @arrival?.party == party }
+  claim if command is :recount(..) { succeeds == (old @is_looking() and old @is_together()) }
+  claim if succeeds and command is :welcome(party) | :recount(party, _) { @arrival?.party == party }
 
   // A split is the one that they chose, and those who wait aren't asked what they've declined.
   claim if command is :split(first, mode) and (old @arrival) is some(before) {
@@ -422,7 +431,7 @@ pub fn Desk.apply(edit self, command: Command, now: Minute) {
 
   // Changing one party's numbers changes no other party's hold, and no other place's count. The
   // rest of what it does is claimed on `change_hold`.
-  claim if command is :change_hold(id, _) {
+  claim if command is :change_hold(id, _, _) {
     (fails or old @arrival?.notes.stage == :held(id))
       and (every other: Int {
         other == id or @ledger.holds.get(other) == (old @ledger.holds).get(other)
@@ -511,7 +520,7 @@ pub fn Desk.apply(edit self, command: Command, now: Minute) {
     needs_a_call = match command {
       :hear(..) | :pass_over(_) => true
       :release(id) => old @arrival?.notes.stage == :held(id)
-      :travel(_) | :recount(_) | :split(..) => not may_stay
+      :travel(_) | :recount(..) | :split(..) => not may_stay
       :reply(question, _) => old @reply_to(question) != :unasked and not may_stay
       else => false
     }
@@ -552,7 +561,11 @@ pub fn Desk.apply(edit self, command: Command, now: Minute) {
   }
 
   // Trips are timed by the way of traveling that they gave, and slowly if they can't take stairs.
-  claim if succeeds and command is :travel(way) { @arrival?.notes.travel == way }
+  // A change of numbers carries over no car and no pace but the one that it gives.
+  claim if succeeds and command is :travel(_) | :recount(..) | :change_hold(..) {
+    @arrival?.notes.travel == way_given(command)
+  }
+
   claim if succeeds and command is :reply(_, :told(:step_free)) {
     @arrival?.notes.travel?.is_slow != false
   }
@@ -573,14 +586,15 @@ pub fn Desk.apply(edit self, command: Command, now: Minute) {
   }
 
   // A slow walker isn't forgotten until they leave, or say something else about how they get about.
-  claim if command is not (:travel(_) | :reply(:stairs, _) | :finish)
+  claim if command is not (:reply(:stairs, _) | :finish)
+      and way_given(command)?.is_slow != false
       and old @arrival?.has_slow_walker() == true {
     @arrival?.has_slow_walker() == true
   }
 
   match command {
     :welcome(party) => @welcome(party)
-    :recount(party) => @recount(party, now)
+    :recount(party, way) => @recount(party, way, now)
     :travel(way) => {
       var arrival = @still_looking()
       arrival.notes.travel = way
@@ -592,7 +606,7 @@ pub fn Desk.apply(edit self, command: Command, now: Minute) {
     :hear(place, answer) => @hear(place, answer, now)
     :note_count(place, free) => @note_count(place, free, now)
     :hold(place, free) => @hold(place, free, now)
-    :change_hold(id, party) => @change_hold(id, party, now)
+    :change_hold(id, party, way) => @change_hold(id, party, way, now)
     :release(id) => @release(id, now)
     :split(first, mode) => @split(first, mode, now)
     :rejoin => {
@@ -682,10 +696,10 @@ fn Desk.welcome(edit self, party: Party) {
   @guests += 1
 }
 
-fn Desk.recount(edit self, party: Party, now: Minute) {
+fn Desk.recount(edit self, party: Party, way: Travel?, now: Minute) {
   arrival = @still_looking()
   if not arrival.is_together() { fail Refusal.not_now }
-  @amend(arrival.recounted(party), now)
+  @amend(arrival.recounted(party, way), now)
 }
 
 fn Desk.reply(edit self, question: Question, reply: Reply, now: Minute) {
@@ -775,17 +789,19 @@ fn Desk.hold(edit self, place: PlaceId, free: Beds, now: Minute) {
 }
 
 // The new party has to pass every test that a new hold would, or the old hold stands.
-fn Desk.change_hold(edit self, id: Int, party: Party, now: Minute) {
-  claim succeeds == old @may_change_hold(id, party, now)
-  claim if fails or old @arrival?.party == party { identical(self, old self) }
+fn Desk.change_hold(edit self, id: Int, party: Party, way: Travel, now: Minute) {
+  claim succeeds == old @may_change_hold(id, party, way, now)
+  claim if fails or (old @arrival?.party == party and old @arrival?.notes.travel == way) {
+    identical(self, old self)
+  }
 
   // `apply` claims these too, and is proved more easily if they're settled here.
   claim if succeeds { @is_together() and @splits() == 0 }
-  claim if old @arrival?.has_slow_walker() == true { @arrival?.has_slow_walker() == true }
+  claim if succeeds { @arrival?.notes.travel == way }
   claim every other: Int { @expected(other) == old @expected(other) }
 
   // It's then the new party's, at the same place and for the same arrival. The place's count moves
-  // by the difference, and the change is logged.
+  // by the difference.
   claim if succeeds and (old @ledger.holds).get(id) is some(was) {
     @ledger.holds.get(id) is some(hold)
       and (hold.party == party and hold.place == was.place and hold.guest == was.guest)
@@ -795,9 +811,14 @@ fn Desk.change_hold(edit self, id: Int, party: Party, now: Minute) {
         == (old @ledger.free(hold.place) else 0) + was.party.beds() - party.beds()
   }
 
-  claim if succeeds and (old @ledger.holds).get(id) is some(was) and party != was.party {
+  // New numbers are logged, and travel alone isn't.
+  claim if succeeds and (old @ledger.holds).get(id) is some(was) {
     event = Event.hold_changed(was.place, party)
-    @log == old @log + [Entry { at: now, guest: old @guest(), event }]
+    if party == was.party {
+      @log == old @log
+    } else {
+      @log == old @log + [Entry { at: now, guest: old @guest(), event }]
+    }
   }
 
   // It makes no count look newer than it is.
@@ -808,29 +829,27 @@ fn Desk.change_hold(edit self, id: Int, party: Party, now: Minute) {
     if step.next_step(after, @ledger, now) returns next { next is :send(_) }
   }
 
-  // Answers are kept only for the same people, and a first child slows the walk.
+  // Answers are kept only for the same people.
   claim if succeeds and (old @arrival?.party) is some(was) {
     has_same_people = party.adults == was.adults and party.children == was.children
-    (every question: Question {
+    every question: Question {
       reply = old @reply_to(question)
       @reply_to(question) == if has_same_people or reply == :declined { reply } else { :unasked }
-    })
-      and @arrival?.notes.travel?.mode == old @arrival?.notes.travel?.mode
-      and if was.children == 0 and party.children > 0 { @arrival?.notes.travel?.is_slow == true }
+    }
   }
 
   before = @arrival else fail Refusal.not_now
   if before.notes.stage != :held(id) or not before.is_together() { fail Refusal.not_now }
   :send(sent) = step.next_step(before, @ledger, now) else fail Refusal.not_now
   prove @ledger.holds.get(id)?.place == sent.place
-  if party == before.party { return }
+  if party == before.party and before.notes.travel == way { return }
 
-  var arrival = before.recounted(party)
+  var arrival = before.recounted(party, way)
   arrival.notes.stage = :held(id)
   due = @earliest_at(arrival, sent.place, now)
   @ledger.change(id, party, due) catch _ { fail Refusal.too_few_beds }
   @arrival = arrival
-  @note(:hold_changed(sent.place, party), now)
+  if party != before.party { @note(:hold_changed(sent.place, party), now) }
 }
 
 fn Desk.release(edit self, id: Int, now: Minute) {

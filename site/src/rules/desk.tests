@@ -4,6 +4,7 @@ import ./step { Step, next_step }
 import ./travel { Travel }
 
 const couple = Party { adults: 2, pets: 1 }
+const walking = Travel { mode: :foot }
 
 fn desk_after(given: [Command]) -> Desk {
   var desk = Desk()
@@ -72,7 +73,7 @@ test "any night keeps a true count, and can be saved" (given: List<(Command, u8)
     match command {
       :hear(place, :beds(free)) | :note_count(place, free) => pencil[place] = free
       :hold(place, free) => pencil[place] = free - people
-      :change_hold(id, party) => if before.ledger.holds.get(id) is some(hold) {
+      :change_hold(id, party, _) => if before.ledger.holds.get(id) is some(hold) {
         pencil.get_or_insert(hold.place, 0) += people - party.adults - party.children
       }
       :follow_up(id, :turned_away(:no_beds)) => if before.ledger.holds.get(id) is some(hold) {
@@ -110,11 +111,15 @@ test "a release gives back the hold that was named, among several" {
 
 test "a hold isn't changed for a party that couldn't have been given it" {
   var desk = desk_after([:hold(:brendan, 3)])
-  expect desk.apply(:change_hold(1, Party { adults: 4 }), pm(9)) fails :too_few_beds
-  expect desk.apply(:change_hold(1, Party { adults: 1, children: 1 }), pm(9)) fails :not_allowed_in
+  expect desk.apply(:change_hold(1, Party { adults: 4 }, walking), pm(9)) fails :too_few_beds
+  expect desk.apply(
+    :change_hold(1, Party { adults: 1, children: 1 }, walking),
+    pm(9),
+  ) fails :not_allowed_in
 
   // Marigold is three blocks off, so it has to be left for by 10:43, or by 10:37 with a child.
-  with_child = Command.change_hold(1, Party { adults: 2, children: 1 })
+  slowly = Travel { ..walking, is_slow: true }
+  with_child = Command.change_hold(1, Party { adults: 2, children: 1 }, slowly)
   desk = desk_after([:hold(:marigold, 3)])
   expect desk.apply(with_child, pm(10, 38)) fails :out_of_reach
   desk.apply(with_child, pm(10, 37))
@@ -137,12 +142,14 @@ test "only the hold on the slip can be changed, and not after a split" {
     ([split, :finish, on_foot, hold], pm(9)),
   )
 
-  expect desk_after(given).after([:change_hold(1, Party { adults: 2 })], now) fails :not_now
+  expect desk_after(given)
+    .after([:change_hold(1, Party { adults: 2 }, walking)], now) fails :not_now
 }
 
-test "the same numbers change nothing, even later on" {
+test "the same numbers and travel change nothing, even later on" {
   desk = desk_after([:reply(:stairs, :told(:step_free)), :hold(:second_wind, 2)])
-  expect desk.after([:change_hold(1, couple)], pm(9, 30)) == desk
+  expect desk.after([:change_hold(1, couple, Travel { ..walking, is_slow: true })], pm(9, 30))
+    == desk
 }
 
 // What can happen between a refusal and a hold.
@@ -153,7 +160,9 @@ fn Turn.commands(self, refusing: PlaceId) -> List<Command> {
   match self {
     :split => [:split(Party { adults: 1 }, :car)]
     :rejoin => [:rejoin, by_car]
-    :recount(pets) => [:recount(Party { adults: 3, pets: if pets { 1 } else { 0 } })]
+    :recount(pets) => [
+      :recount(Party { adults: 3, pets: if pets { 1 } else { 0 } }, Travel { mode: :car }),
+    ]
     :next_group => [:finish, by_car]
     :try_again => [:choose(refusing)]
     :no_answer => [:hear(refusing, :no_answer)]

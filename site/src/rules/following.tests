@@ -222,7 +222,7 @@ test "so is a party that starts from any door that turned it away, and it's neve
     // Seven shares no factor with the buses' gaps, so each length of wait comes up.
     for now in pm(9)..am(6) by 7 {
       for people in parties {
-        asking = helping_at(door.id).after([Command.recount(people), :travel(travel)], now)
+        asking = helping_at(door.id).after([:recount(people, travel)], now)
         for place in PlaceId.all {
           held = asking.after([:hold(place, 2)], now) catch _ { continue }
           expect follow_slip(held, place.details().name, now, travel.is_slow, spot)

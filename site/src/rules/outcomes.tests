@@ -69,7 +69,7 @@ fn Roll.see_off(edit self) -> People? {
 // Only a party that hasn't split can change, and only within the five beds.
 fn change_numbers(edit desk: Desk, edit roll: Roll, adults: Adults, now: Int) {
   some(:held(id)) = desk.arrival?.notes.stage else panic("beds are held")
-  command = Command.change_hold(id, Party { adults })
+  command = Command.change_hold(id, Party { adults }, Travel { mode: :car })
   if roll.helping.size > 1 or roll.some_have_left {
     expect desk.apply(command, now) fails :not_now
   } else if adults > 5 {

@@ -95,17 +95,16 @@ fn check_form(mode: Mode, is_slow: Bool, is_held: Bool, edits: [Edit]) {
   tab.click("Change: 3 adults and 1 pet")
   expect picked(tab) == [mode.label] and tab.is_checked(slow_walk) == is_slow
 
-  var said = mode, adults_lost = 0, has_had_a_child = false
+  var said = mode, adults_lost = 0, children = 0
   for step in edits {
     match step {
       :nudge(nudge) => if tab.is_enabled(nudge.label) {
         tab.click(nudge.label)
         if nudge == :fewer_adults { adults_lost += 1 }
         if nudge == :more_adults { adults_lost -= 1 }
-        if nudge == :more_children and not has_had_a_child {
-          expect tab.is_checked(slow_walk)
-          has_had_a_child = true
-        }
+        if nudge == :fewer_children { children -= 1 }
+        if nudge == :more_children { children += 1 }
+        if nudge == :more_children and children == 1 { expect tab.is_checked(slow_walk) }
       }
       :pick(way) => {
         tab.click(way.label)
@@ -137,13 +136,13 @@ test "whatever is pressed, they travel as the form shows, and no car outlasts an
   is_held: Bool,
   edits: Edits,
 ) {
-  set_time_limit(2m)
   check_form(mode, is_slow, is_held, edits)
 }
 
 test "so they do when a child's slow walk is unticked, or a car is picked between two losses" {
   edits: List<Edit> = each(
     [:nudge(:more_children), :toggle_slow_walk, :nudge(:more_children)],
+    [:nudge(:more_children), :toggle_slow_walk, :nudge(:fewer_children), :nudge(:more_children)],
     [:nudge(:fewer_adults), :pick(:car)],
     [:nudge(:fewer_adults), :pick(:car), :nudge(:fewer_adults)],
     [:nudge(:fewer_adults), :nudge(:more_children)],
@@ -151,4 +150,30 @@ test "so they do when a child's slow walk is unticked, or a car is picked betwee
   )
 
   check_form(:car, false, each(false, true), edits)
+}
+
+test "the form has no travel until that's been given, and follows another tab's change to it" {
+  tab = open_tab("/")
+  press(tab, ["Find 2 beds", couple_chip, "More children"])
+  expect tab.count(slow_walk) == 0 and not tab.is_visible("On foot")
+  press(tab, ["Find 3 beds", "On foot"])
+  press(tab, ["They'd rather not say", "Change: 2 adults, 1 child and 1 pet"])
+  expect picked(tab) == ["On foot"] and tab.is_checked(slow_walk)
+  press(open_tab("/"), ["Change: On foot, slow walk", slow_walk, "Taxi voucher"])
+  expect picked(tab) == ["Taxi voucher"] and not tab.is_checked(slow_walk)
+}
+
+test "a slow walk that's unticked in the form isn't assumed again after a split" {
+  tab = open_tab("/")
+  press(tab, ["More adults", "Find 3 beds", slow_walk, "On foot", "Change: 3 adults and 1 pet"])
+  press(tab, ["Fewer adults", slow_walk, "Find 2 beds", "Split up…", "They choose to split"])
+  tab.click("They've left")
+  expect heading(tab) == "How can you get there?" and not tab.is_checked(slow_walk)
+}
+
+test "the form fits a phone" {
+  tab = driving_to_northgate()
+  tab.resize(360, 740)
+  press(tab, [couple_chip, "Fewer adults"])
+  expect not tab.overflows_horizontally(css("html"))
 }

@@ -2,6 +2,7 @@
 import ../rules/arrival { Arrival }
 import ../rules/commands { Command }
 import ../rules/party { Party }
+import ../rules/travel { Travel }
 import ../tonight
 import ./asking { PartyCard, QuestionCard, TravelCard }
 import ./party_bar { Correction }
@@ -17,15 +18,18 @@ pub view Correcting(guest: Arrival, answer: Correction, on.close) {
     tonight.perform([command])
   }
 
-  fn recount(party: Party) {
-    id = @hold else return change(:recount(party))
+  fn recount(party: Party, travel: Travel?) {
+    id = @hold else return change(:recount(party, travel))
+    way = travel else panic("a party that has beds has said how it travels")
 
-    // The same numbers leave nothing to save, or for Undo to take back.
-    if party == guest.party { on.close() } else { change(:change_hold(id, party)) }
+    // The same answers leave nothing to save, or for Undo to take back.
+    if party == guest.party and guest.notes.travel == way { return on.close() }
+    change(:change_hold(id, party, way))
   }
 
   match answer {
     :party => <PartyCard
+      key={guest.notes.travel}
       eyebrow="Change an answer"
       intro={
         if @holder is some(place) {
@@ -35,9 +39,10 @@ pub view Correcting(guest: Arrival, answer: Correction, on.close) {
         }
       }
       start={guest.party}
+      travel={guest.notes.travel}
       is_by_phone={guest.caller is not none}
       hold={@hold}
-      on.done={recount(value)}
+      on.done={recount(value.0, value.1)}
     />
     :travel => <TravelCard
       starts_slow={guest.notes.travel?.is_slow else false}

@@ -57,7 +57,7 @@ view Welcome() {
       }
     }
     start={if @is_first { Party { adults: 2, pets: 1 } } else { Party { adults: 1 } }}
-    on.done={perform([:welcome(value)])}
+    on.done={perform([:welcome(value.0)])}
   />
 }
 

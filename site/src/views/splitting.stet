@@ -7,7 +7,7 @@ import ../rules/commands { Command }
 import ../rules/party { Party }
 import ../rules/travel { Mode }
 import ../tonight
-import ./asking { ModeButtons }
+import ./asking { ModeGrid }
 import ./controls { Stepper }
 
 // `first` is who's offered as the first group, and `then` is done for them along with the split.
@@ -52,10 +52,11 @@ pub view SplitDialog(party: Party, title: Str, first: Party, then: [Command] = [
         <div><dt>"Second"</dt><dd>{party.without(@going)?.text() else ""}</dd></div>
       </dl>
       if tonight.arrival?.has_car() == true {
-        <fieldset>
-          <legend>"How will the first group travel?"</legend>
-          <div class="modes"><ModeButtons chosen={@mode} on.choose={@mode = value}/></div>
-        </fieldset>
+        <ModeGrid
+          question="How will the first group travel?"
+          chosen={@mode}
+          on.choose={@mode = value}
+        />
       }
       if @problem is some(refusal) and refusal != :needs_a_mode {
         <p class="alert warning" role="alert">{refusal.text()}</p>
