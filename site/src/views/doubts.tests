@@ -1,0 +1,63 @@
+// The warning on a hold whose place has since said that it has no beds.
+import test_tabs { BrowserTab, css, open_tab }
+import ../helpers { couple_placed, heading, older_night, press, promise, skip, turn_away }
+
+with test_tabs
+
+const warning = "St. Brendan's Hall has since said it has no beds. Call 555-0114 to check."
+
+fn on_card(tab: BrowserTab) -> List<Text> { tab.texts(css(".step .doubt")) }
+fn on_rows(tab: BrowserTab) -> List<Text> { tab.texts(css(".away .doubt")) }
+
+// The couple are on their way to St. Brendan's, and a lone adult's slip for it is on the card.
+fn both_held() -> BrowserTab {
+  tab = couple_placed()
+  press(tab, ["They're on their way", "Find 1 bed", "On foot", "Yes, stairs are fine"])
+  press(tab, ["3 beds free", "They'll hold 1 bed"])
+  tab
+}
+
+test "a hold at a place that had no beds after all has a warning, on its card and then its row" {
+  tab = both_held()
+  turn_away(tab, "No beds after all")
+  expect on_card(tab) == [warning] and on_rows(tab).is_empty()
+  tab.reload()
+  expect on_card(tab) == [warning] and promise(tab) == "1 bed held for 1 adult"
+  tab.click("Copy as a message")
+  expect tab.copied() is some(message) and not message.contains("no beds")
+  tab.click("They're on their way")
+  expect on_card(tab).is_empty() and on_rows(tab) == [warning]
+}
+
+test "there's none if the place just wouldn't take the other party, or that outcome is undone" {
+  tab = both_held()
+  reason = each("Not this party", "No beds after all")
+  turn_away(tab, reason)
+  if reason == "No beds after all" { tab.click("Undo") }
+  expect on_card(tab).is_empty()
+  tab.click("They're on their way")
+  expect on_rows(tab).is_empty()
+}
+
+test "it outlasts a change to the hold and the time to set out, but isn't printed" {
+  tab = both_held()
+  turn_away(tab, "No beds after all")
+  press(tab, ["Change: 1 adult", "More pets", "Change to 1 bed"])
+  if each(false, true) {
+    skip(tab, 30)
+    expect heading(tab) == "Have they left for St. Brendan's Hall?"
+  }
+
+  expect tab.is_visible(warning)
+  tab.set_printing(true)
+  expect not tab.is_visible(warning)
+}
+
+test "a hold that an older page saved gets it too" {
+  tab = older_night()
+  press(tab, ["They're on their way", "Find 1 bed", "On foot", "Call: The Boathouse"])
+  press(tab, ["3 beds free", "They'll hold 1 bed"])
+  turn_away(tab, "No beds after all")
+  expect on_card(tab) == ["The Boathouse has since said it has no beds. Call 555-0163 to check."]
+  expect on_rows(tab).is_empty()
+}
