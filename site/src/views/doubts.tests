@@ -1,5 +1,5 @@
 // The warning on a hold whose place has since said that it has no beds.
-import test_tabs { BrowserTab, css, open_tab }
+import test_tabs { BrowserTab, css, in_row, open_tab }
 import ../helpers { couple_placed, heading, older_night, press, promise, skip, turn_away }
 
 with test_tabs
@@ -60,4 +60,63 @@ test "a hold that an older page saved gets it too" {
   turn_away(tab, "No beds after all")
   expect on_card(tab) == ["The Boathouse has since said it has no beds. Call 555-0163 to check."]
   expect on_rows(tab).is_empty()
+}
+
+table Shelter | name: Str               | phone: Str {
+  motel       | "Northgate Motel Rooms" | "555-0122"
+  annex       | "Open Door Annex"       | "555-0177"
+}
+
+// `row` counts round and round those who are on their way.
+type Turn = hold(Shelter) | no_beds(row: u8) | never_came(row: u8)
+type Turns = List<Turn> where it.size <= 5
+
+// The last of these is on the card.
+data Promised { guest: Int, shelter: Shelter, is_in_doubt: Bool = false }
+
+fn Promised.warnings(self) -> List<Text> {
+  if not @is_in_doubt { return [] }
+  ["{@shelter.name} has since said it has no beds. Call {@shelter.phone} to check."]
+}
+
+fn hold_one_bed(tab: BrowserTab, shelter: Shelter) {
+  press(tab, ["Find 1 bed", "Their own car"])
+  for label in ["Call: {shelter.name}", "Try again: {shelter.name}"] {
+    if tab.is_visible(label) { tab.click(label) }
+  }
+
+  press(tab, ["2 beds free", "They'll hold 1 bed"])
+}
+
+test "just the holds that were there when a place had no beds have the warning" (turns: Turns) {
+  tab = open_tab("/")
+  press(tab, ["Fewer adults", "Fewer pets"])
+  var promised = List<Promised>(), guests = 0
+  for turn in [Turn.hold(:motel), :hold(:motel), :hold(:annex)] + turns {
+    match turn {
+      :hold(shelter) => {
+        if guests > 0 { tab.click("They're on their way") }
+        hold_one_bed(tab, shelter)
+        guests += 1
+        promised.push(Promised { guest: guests, shelter })
+      }
+      :no_beds(row) | :never_came(row) => if promised.size > 1 {
+        ended = promised.remove(Int(row) % (promised.size - 1))
+        who = "Arrival {ended.guest} · 1 adult"
+        if turn is :no_beds(_) {
+          press(tab, [in_row(who, "They were turned away"), "No beds after all"])
+          for edit other in promised {
+            if other.shelter == ended.shelter { other.is_in_doubt = true }
+          }
+        } else {
+          tab.click(in_row(who, "They never came"))
+        }
+      }
+    }
+
+    for party in promised {
+      row = css(".party[aria-label^='Arrival {party.guest} '] .doubt")
+      expect (if party.guest == guests { on_card(tab) } else { tab.texts(row) }) == party.warnings()
+    }
+  }
 }
