@@ -57,6 +57,9 @@ from closing if that's sooner, but the clock never frees a bed. Its slip has our
 | Turned away, "Not this party" | are given back | waits at the top of the list |
 | Turned away, "No beds after all" | go, and the place is full, though other holds stay | the same |
 
+After "No beds after all", each other hold at that place has a warning to call and check, on its card and
+its row, for as long as it lasts. That isn't printed or copied, and a hold that's made later has none.
+
 No outcome disturbs the call on the card or another party's hold. A party that's waiting can be helped
 once nobody else is being helped. That works as at our door, except that:
 - Every trip starts at the door that turned them away, and they keep their arrival number.
@@ -120,7 +123,8 @@ who's turned away stays listed until they're helped.**
   were noted as it left, and no personal answer.
 - Only tested: that ties are in order of leaving, that each button gives its own row's outcome, that a
   count on the call's card is left alone, Tonight's figures, the words on the call, slip and card,
-  what's recovered from an older save, Undo, reloading and tabs.
+  which holds are warned that their place has since had no beds, what's recovered from an older save,
+  Undo, reloading and tabs.
 - The list is part of the night, so it goes at 6 am, or when a new night is started.
 
 **A hold's beds come back at most once, and never after check-in.**
@@ -215,6 +219,8 @@ checked as it's loaded. One that breaks the desk's rules is replaced by a fresh 
   as it was entered, and saves it first only if it changes that very place's beds.
 - "They were turned away" records nothing until there's a reason. The last party to be turned away is
   at the very top, and its row goes when "Help them now" is pressed. The list is hidden while empty.
+- Only "No beds after all" puts a warning on a hold, since "They're full" is about the beds besides ours.
+  A later count doesn't lift it, and nor does a change to the hold.
 - A group that has left is a party of its own, so a place that turns it away is still open to the
   other groups. Tonight's "due from" is still the earliest that they could have been there.
 - A hold grows only into the beds that the place is known to have left. If it now says that it has more,

@@ -1,4 +1,11 @@
-import test_tabs { BrowserTab, css, open_tab, role }
+import json
+import test_tabs { BrowserTab, css, open_blank_tab, open_tab, role }
+import ./rules/commands { Command }
+import ./rules/desk { Desk }
+import ./rules/directory { PlaceId }
+import ./rules/night { evening }
+import ./rules/party { Count, Party }
+import ./rules/travel { Travel }
 
 pub fn heading(tab: BrowserTab) -> Text { tab.texts(css("h1")).join(" / ") }
 
@@ -23,6 +30,20 @@ pub fn couple_placed() -> BrowserTab {
   tab.click("5 beds free")
   tab.click("They'll hold 2 beds")
   tab
+}
+
+// A night in which these were done at nine, for a test that's run too often to press its way there.
+pub fn night_after(given: [Command]) -> BrowserTab {
+  tab = open_blank_tab()
+  desk = json.encode(Desk().after(given, evening))
+  tab.store(:local, "tonight", `{"clock":{"began":"` + "{Clock.now()}" + `"},"desk":` + desk + "}")
+  tab.visit("/")
+  tab
+}
+
+// A party comes by car, and has beds held at a place that has five free.
+pub fn placing(adults: Count, place: PlaceId) -> List<Command> {
+  [:welcome(Party { adults }), :travel(Travel { mode: :car }), :hold(place, 5)]
 }
 
 pub fn hear_all_full(tab: BrowserTab) { end_every_call(tab, "They're full") }

@@ -35,6 +35,7 @@ pub live can_skip = @now + skip_minutes < morning
 pub live log = @store.value.desk.log
 pub live ledger = @store.value.desk.ledger
 pub live on_their_way = @store.value.desk.on_their_way()
+pub live holds_in_doubt = @store.value.desk.holds_in_doubt()
 pub live stranded = @store.value.desk.stranded
 pub live arrival = @store.value.desk.arrival
 pub live search = if @arrival is some(guest) { search_for(guest, @now) } else { none }

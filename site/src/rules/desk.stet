@@ -65,6 +65,26 @@ pub fn Desk.on_their_way(self) -> List<Expected> {
   @ledger.holds.keys().filter_map(id => @expected(id)).sorted_by(row => (row.due, row.id))
 }
 
+// The holds whose place has turned a party away for want of beds since they were made. Each hold
+// is logged as it's made, and they're numbered from 1 in that order.
+pub fn Desk.holds_in_doubt(self) -> Set<Int> {
+  var latest = 0, last_doubted = Map<PlaceId, Int>()
+  for entry in @log {
+    match entry.event {
+      :held(..) => latest += 1
+      :followed_up(place, _, :turned_away(:no_beds)) => last_doubted[place] = latest
+      else => {}
+    }
+  }
+
+  var doubted = Set<Int>()
+  for id, hold in @ledger.holds {
+    if last_doubted.get(hold.place) is some(last) and id <= last { doubted.add(id) }
+  }
+
+  doubted
+}
+
 spec fn Desk.is_together(self) -> Bool {
   @arrival is not some(arrival) or (arrival.is_together() and arrival.party == arrival.everyone)
 }

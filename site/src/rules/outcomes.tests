@@ -34,7 +34,7 @@ type Turn =
 
 // They're at the last door that turned them away, or else at ours.
 data People { guest: Int, adults: Int, turned_away_by: List<PlaceId> = [] }
-data Sent { people: People, place: PlaceId, due: Int }
+data Sent { people: People, place: PlaceId, due: Int, is_in_doubt: Bool = false }
 
 // The last of `helping` is on the card. `sent` is in order of leaving.
 data Roll {
@@ -93,7 +93,12 @@ fn Roll.record(edit self, row: Sent, outcome: Outcome) {
   }
 
   if outcome is :never_came | :turned_away(:not_this_party) { @free[row.place] += beds }
-  if outcome == :turned_away(:no_beds) { @free[row.place] = 0 }
+  if outcome == :turned_away(:no_beds) {
+    @free[row.place] = 0
+    for edit other in @sent {
+      if other.place == row.place { other.is_in_doubt = true }
+    }
+  }
 }
 
 fn take_turn(edit desk: Desk, edit roll: Roll, turn: Turn, now: Int) {
@@ -158,6 +163,8 @@ fn check_against(desk: Desk, roll: Roll, now: Int) {
   expect desk.on_their_way()
       .map(row => (row.hold.guest, row.hold.party.beds(), row.hold.place, row.due))
     == roll.listed().map(row => (row.people.guest, row.people.adults, row.place, row.due))
+  expect desk.on_their_way().map(row => desk.holds_in_doubt().has(row.id))
+    == roll.listed().map(row => row.is_in_doubt)
   expect desk.stranded.map(row => (row.guest, row.party.beds(), some(row.at)))
     == roll.waiting.map(row => (row.guest, row.adults, row.turned_away_by.last()))
   expect PlaceId.all.all(place => desk.ledger.free(place) == roll.free.get(place))

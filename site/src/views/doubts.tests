@@ -1,6 +1,8 @@
 // The warning on a hold whose place has since said that it has no beds.
-import test_tabs { BrowserTab, css, in_row, open_tab }
-import ../helpers { couple_placed, heading, older_night, press, promise, skip, turn_away }
+import test_tabs { BrowserTab, css, in_row }
+import ../helpers {
+  couple_placed, heading, night_after, older_night, placing, press, promise, skip, turn_away,
+}
 
 with test_tabs
 
@@ -89,13 +91,19 @@ fn hold_one_bed(tab: BrowserTab, shelter: Shelter) {
 }
 
 test "just the holds that were there when a place had no beds have the warning" (turns: Turns) {
-  tab = open_tab("/")
-  press(tab, ["Fewer adults", "Fewer pets"])
-  var promised = List<Promised>(), guests = 0
-  for turn in [Turn.hold(:motel), :hold(:motel), :hold(:annex)] + turns {
+  at_motel = placing(1, :motel) + [:finish]
+  tab = night_after(at_motel + at_motel + placing(1, :annex))
+  var guests = 3
+  var promised: List<Promised> = [
+    Promised { guest: 1, shelter: :motel },
+    Promised { guest: 2, shelter: :motel },
+    Promised { guest: 3, shelter: :annex },
+  ]
+
+  for turn in turns {
     match turn {
       :hold(shelter) => {
-        if guests > 0 { tab.click("They're on their way") }
+        tab.click("They're on their way")
         hold_one_bed(tab, shelter)
         guests += 1
         promised.push(Promised { guest: guests, shelter })

@@ -5,6 +5,7 @@ import ../rules/night { time_text }
 import ../rules/prospects { Search }
 import ../tonight { perform }
 import ./controls { Card }
+import ./doubts { Doubt }
 import ./last_tries { LastTries }
 import ./paper { Paper }
 
@@ -14,6 +15,7 @@ fn release_beds(guest: Arrival) {
 
 pub view SendCard(guest: Arrival) {
   <Card eyebrow="Beds held" title="They have somewhere to sleep">
+    if guest.notes.stage is :held(id) { <Doubt hold={id}/> }
     if tonight.handout is some(written) { <Paper written={written}/> }
     <FinishButton guest={guest} label="They're on their way"/>
     <button class="link" on.click={release_beds(guest)}>"They won't go. Release the beds"</button>
@@ -28,6 +30,7 @@ pub view OverdueCard(guest: Arrival, place: PlaceId) {
       "If they're still {@whereabouts}, don't send them. They can no longer count on getting there "
       "before intake closes at {time_text(place.details().closes)}."
     </p>
+    if guest.notes.stage is :held(id) { <Doubt hold={id}/> }
     <button class="choice" on.click={release_beds(guest)}>
       "They're still {@whereabouts}. Release the beds"
     </button>

@@ -6,6 +6,7 @@ import ../rules/directory { PlaceId }
 import ../rules/night { time_text }
 import ../rules/party { Party, beds_text }
 import ../tonight { perform }
+import ./doubts { Doubt }
 
 pub view OnTheirWay() {
   if tonight.stranded.is_empty() and tonight.on_their_way.is_empty() { return }
@@ -45,6 +46,7 @@ view ExpectedRow(row: Expected) {
       <span>"Due at {time_text(row.due)}"</span>
       if row.is_late(tonight.now) { <strong class="late">"Late: call to check"</strong> }
     </p>
+    <Doubt hold={row.id}/>
     <div class="row actions">
       <button class="small" on.click={perform([:follow_up(row.id, :got_in)])}>"They got in"</button>
       <button class="small" on.click={perform([:follow_up(row.id, :never_came)])}>
