@@ -1,5 +1,5 @@
 import test_tabs { BrowserTab, css, open_tab, wait }
-import ../helpers { calling_brendan, couple_on_foot, couple_placed, heading }
+import ../helpers { calling_brendan, couple_on_foot, couple_placed, heading, press, skip }
 
 with test_tabs
 
@@ -91,4 +91,34 @@ test "an unanswered call doesn't hide an earlier count, and is forgotten once th
   tab.click("Not this party")
   tab.click("They've left")
   expect tab.is_visible("3 beds left as of 9:00 pm")
+}
+
+test "a place that said no isn't suggested again after a try by hand goes unanswered" {
+  tab = calling_brendan()
+  press(tab, ["Not this party", "Try again: St. Brendan's Hall", "No answer"])
+  skip(tab, 15)
+  tab.click("They're full")
+  if each(false, true) { tab.reload() }
+  expect tab.texts(css(".current strong")) == ["Second Wind"]
+  expect reason_for(tab, "St. Brendan's Hall") == "Not for this party"
+}
+
+test "nor after it's left for another call, whether it said no, was skipped or was given back" {
+  marking: List<Text> = each(
+    ["Not this party"],
+    ["Skip this place"],
+    ["4 beds free", "They'll hold 2 beds", "They won't go. Release the beds"],
+  )
+
+  tab = calling_brendan()
+  press(tab, marking + ["Try again: St. Brendan's Hall", "Call: The Boathouse", "They're full"])
+  expect tab.texts(css(".current strong")) == ["Second Wind"]
+  expect reason_for(tab, "St. Brendan's Hall") == "Not for this party"
+}
+
+test "a place that's tried by hand stays on the card for that call, and can hold their beds" {
+  tab = calling_brendan()
+  press(tab, ["Not this party", "Try again: St. Brendan's Hall"])
+  press(tab, ["Change: On foot", "Taxi voucher", "4 beds free", "They'll hold 2 beds"])
+  expect tab.texts(css(".paper h2")) == ["St. Brendan's Hall"]
 }
