@@ -128,6 +128,8 @@ spec fn Desk.is_worth_a_call(self, place: PlaceId, now: Minute) -> Bool {
 
 // The place whose call is on the card, so that someone may be speaking to it.
 spec fn Desk.on_the_phone(self, now: Minute) -> PlaceId? {
+  opaque
+
   claim if result is some(place) { @arrival?.notes.stage == :calling(place) }
 
   match step.next_step(try @arrival, @ledger, now) {
@@ -139,6 +141,7 @@ spec fn Desk.on_the_phone(self, now: Minute) -> PlaceId? {
 
 // The place's rules allow them, it hasn't turned them away, and they can get there in time.
 spec fn Desk.could_go_to(self, id: PlaceId, now: Minute) -> Bool {
+  opaque
   place = id.details()
   @arrival is some(arrival)
     and search_for(arrival, now) is some(search)
@@ -885,6 +888,9 @@ fn Desk.release(edit self, id: Int, now: Minute) {
 }
 
 fn Desk.split(edit self, first: Party, mode: Mode?, now: Minute) {
+  // `apply` claims this too, and is proved more easily if it's settled here.
+  claim if old @arrival?.has_slow_walker() == true { @arrival?.has_slow_walker() == true }
+
   var arrival = @still_looking()
   if arrival.has_car() and mode is none { fail Refusal.needs_a_mode }
   whole = arrival.party
