@@ -577,6 +577,22 @@ pub fn Desk.apply(edit self, command: Command, now: Minute) {
     }
   }
 
+  // It stays written off for as long as that same party is being helped.
+  claim every place: PlaceId {
+    if old @is_turned_down(place)
+        and command != :finish
+        and @arrival?.party == old @arrival?.party {
+      @is_turned_down(place)
+    }
+  }
+
+  // Such a place is on the card only by hand, and only until that one call ends.
+  claim if succeeds and @arrival?.notes.stage is some(:calling(place)) and @is_turned_down(place) {
+    command == :choose(place)
+      or (old @arrival?.notes.stage == :calling(place)
+        and command is not (:hear(..) | :pass_over(_) | :rejoin | :finish))
+  }
+
   // A no is on record until the last of them has left, so that the place can't be their fallback.
   claim if succeeds and command is :hear(place, :refused) { @was_ever_turned_down(place) }
   claim every place: PlaceId {
@@ -703,6 +719,7 @@ spec fn is_best(stage: Stage, search: Search, ledger: Ledger) -> Bool {
 
 fn best_call(arrival: Arrival, ledger: Ledger, now: Minute) -> Stage {
   claim if search_for(arrival, now) is some(search) { is_best(result, search, ledger) }
+  claim if result is :calling(place) { not arrival.notes.refused_by.has(place) }
 
   search = search_for(arrival, now) else return :looking
   best = ranking.calls(search, ledger).first() else return :looking
