@@ -203,6 +203,8 @@ who's turned away stays listed until they're helped.**
 - Proved: a place is marked "Not for this party" only if it said no, or was skipped or given back while
   they could have gone there. That may have been before a split that they've since taken back, or
   before they left and were turned away.
+- Proved: the mark stays until that party leaves, splits, rejoins or changes its numbers. Meanwhile the
+  place is their call only if it's chosen by hand, and only until that one call ends.
 - Only tested: the chances themselves, which are invented, the order of the list as it's drawn, the
   hints about a taxi or a split, and what's suggested when a first reply rules a place out.
 
@@ -235,7 +237,7 @@ checked as it's loaded. One that breaks the desk's rules is replaced by a fresh 
   are marked unless the arrival had split.
 - A place that's full isn't suggested again that night, unless beds are given back. One that said no
   isn't suggested again to that party, and one that didn't answer comes back after ten minutes. Any of
-  them can be tried again by hand. A split or a change of numbers makes a new party, which a place
+  them can be tried again by hand, which lifts no mark. A split or a change of numbers makes a new party, which a place
   that said no may be asked about.
 - When the very people who split rejoin, they get back the answers and the "Not for this party" marks
   that they had just before. A question that has had a reply since is asked again, unless it stands

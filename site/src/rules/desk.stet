@@ -764,10 +764,10 @@ fn Desk.can_call(self, arrival: Arrival, place: PlaceId, now: Minute) -> Bool {
   search_for(arrival, now) is some(search) and ranking.call_to(search, @ledger, place) is not none
 }
 
+// Choosing a place is for that one call, so any "Not for this party" stays.
 fn Desk.choose(edit self, place: PlaceId, now: Minute) {
   var arrival = @still_looking()
   if not @can_call(arrival, place, now) { fail Refusal.out_of_reach }
-  arrival.notes.refused_by.retain(other => other != place)
   arrival.notes.stage = :calling(place)
   @arrival = arrival
 }
