@@ -84,6 +84,19 @@ pub fn turn_away(tab: BrowserTab, reason: Str) {
   tab.click(css("dialog button", text: reason))
 }
 
+// Records the outcome for the couple, who are the only party on its way.
+pub fn record(tab: BrowserTab, outcome: Str) {
+  match outcome {
+    "Not this party" | "No beds after all" => turn_away(tab, outcome)
+    "Release" => {
+      press(tab, ["Tonight", "Release 2 beds at St. Brendan's Hall"])
+      tab.click(css("dialog button", text: "Release"))
+      tab.click("The door")
+    }
+    else => tab.click(outcome)
+  }
+}
+
 // The rows under "On their way", without their buttons.
 pub fn rows(tab: BrowserTab) -> List<Text> {
   states = tab.texts(css(".away .state"))

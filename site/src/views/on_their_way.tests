@@ -1,7 +1,7 @@
 import test_tabs { BrowserTab, css, in_row, open_tab, wait }
 import ../helpers {
   calling_brendan, couple_at_brendan, couple_holding, couple_on_foot, couple_on_their_way, figures,
-  hear_all_full, older_night, press, rows, skip, turn_away,
+  hear_all_full, older_night, press, record, rows, skip, turn_away,
 }
 
 with test_tabs
@@ -188,18 +188,6 @@ test "nothing is recorded until there's a reason, or if another tab has answered
   expect tab.is_visible("No beds after all")
   open_tab("/").click("They got in")
   expect not tab.is_visible("No beds after all") and figures(tab) == ["1 Arrivals", "2 Checked in"]
-}
-
-fn record(tab: BrowserTab, outcome: Str) {
-  match outcome {
-    "Not this party" | "No beds after all" => turn_away(tab, outcome)
-    "Release" => {
-      press(tab, ["Tonight", "Release 2 beds at St. Brendan's Hall"])
-      tab.click(css("dialog button", text: "Release"))
-      tab.click("The door")
-    }
-    else => tab.click(outcome)
-  }
 }
 
 // The couple are on their way, and the place has just told us of 4 beds for a lone adult.
