@@ -1,8 +1,13 @@
 // The count on the call's card, as beds come back to that place.
-import test_tabs { BrowserTab, open_tab }
+import json { Json }
+import test_tabs { BrowserTab, css, in_row, open_tab }
 import ../helpers {
-  beds_left, couple_on_their_way, couple_placed, heading, log, press, record, rows,
+  beds_left, couple_on_their_way, couple_placed, heading, log, night_after, placing, press, record,
+  rows,
 }
+import ../rules/desk { Desk }
+import ../rules/party { Party }
+import ../rules/travel { Travel }
 
 with test_tabs
 
@@ -63,4 +68,111 @@ test "the largest count that can be entered goes up too" {
   tab.click("They'll hold 1 bed")
   tab.reload()
   expect beds_left(tab) == "1000 beds left as of 9:00 pm"
+}
+
+table Outcome | presses: List<Text> {
+  got_in      | ["They got in"]
+  never_came  | ["They never came"]
+  refused     | ["They were turned away", "Not this party"]
+  no_beds     | ["They were turned away", "No beds after all"]
+}
+
+table Ending | label: Str {
+  hold       | "They'll hold 1 bed"
+  refused    | "Not this party"
+  no_answer  | "No answer"
+  skipped    | "Skip this place"
+  left       | "They've left"
+  another    | "Call: The Boathouse"
+}
+
+data Night { desk: Desk }
+Night is Json
+
+// Arrivals 1 and 2 have that many beds at Northgate, and arrival 3 is going elsewhere.
+type Guest = Int where 1 <= it <= 3
+type Typed = Int where 1 <= it <= 9
+type Turn = enter(Typed) | record(Guest, Outcome, is_in_other_tab: Bool) | undo
+type Turns = List<Turn> where it.size <= 6
+
+fn free_at_northgate(tab: BrowserTab) -> Int? {
+  saved = try tab.stored(:local, "tonight")
+  (try json.try_decode<Night>(saved)).desk.ledger.free(:motel)
+}
+
+// Northgate's beds, on the card and on record.
+data Pencil { entered: Int?, kept: Int, listed: List<Guest> }
+
+fn Pencil.record(edit self, guest: Guest, outcome: Outcome, is_in_other_tab: Bool) {
+  @listed.retain(other => other != guest)
+  if guest == 3 or outcome == :got_in { return }
+  if not is_in_other_tab { @kept = @entered else @kept }
+  @kept = if outcome == :no_beds { 0 } else { @kept + guest }
+  @entered = if outcome == :no_beds { none } else { @entered.map(beds => beds + guest) }
+}
+
+fn check_call(turns: [Turn], ending: Ending) {
+  tab = night_after(
+    placing(1, :motel)
+      + [:finish]
+      + placing(2, :motel)
+      + [:finish]
+      + placing(3, :annex)
+      + [:finish, :welcome(Party { adults: 1 }), :travel(Travel { mode: :car }), :choose(:motel)]
+  )
+  other_tab = open_tab("/")
+  var pencil = Pencil { entered: none, kept: 3, listed: [1, 2, 3] }
+
+  // Only the tab that made the latest change can undo, and a count that's entered isn't undone.
+  var earlier = List<Pencil>(), recorder = tab
+  for turn in turns {
+    match turn {
+      :enter(beds) => {
+        tab.type("Another number", "")
+        tab.type("Another number", "{beds}")
+        pencil.entered = beds
+        for edit before in earlier { before.entered = beds }
+      }
+      :record(guest, outcome, is_in_other_tab) => if pencil.listed.has(guest) {
+        if (recorder == other_tab) != is_in_other_tab { earlier.clear() }
+        recorder = if is_in_other_tab { other_tab } else { tab }
+        who = "Arrival {guest} · {Party { adults: guest }.text()}"
+        recorder.click(in_row(who, outcome.presses[0]))
+        for reason in outcome.presses[1..] { recorder.click(css("dialog button", text: reason)) }
+        earlier.push(pencil)
+        pencil.record(guest, outcome, is_in_other_tab)
+      }
+      :undo => if earlier.pop() is some(before) {
+        recorder.click("Undo")
+        pencil = before
+      }
+    }
+
+    expect count(tab).to_int() == pencil.entered
+  }
+
+  if ending == :hold and pencil.entered is none { return }
+  tab.click(ending.label)
+  left = if ending == :no_answer { pencil.kept } else { pencil.entered else pencil.kept }
+  expect free_at_northgate(tab) == if ending == :hold { left - 1 } else { left }
+}
+
+test "whatever comes back during a call, and however that ends, the count is true" (
+  turns: Turns,
+  ending: Ending,
+) {
+  check_call([Turn.enter(4)] + turns, ending)
+}
+
+test "so it is when a count is entered between outcomes, or before one is undone" {
+  first = Turn.record(1, :never_came, each(false, true))
+  second = Turn.record(2, :never_came, false)
+  turns: List<Turn> = each(
+    [:enter(1), first, second],
+    [:enter(1), first, :enter(1), second],
+    [:enter(1), first, :enter(5), :undo, second],
+    [:enter(1), :record(2, :no_beds, false), first],
+  )
+
+  check_call(turns, :skipped)
 }
