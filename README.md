@@ -60,8 +60,11 @@ from closing if that's sooner, but the clock never frees a bed. Its slip has our
 After "No beds after all", each other hold at that place has a warning to call and check, on its card and
 its row, for as long as it lasts. That isn't printed or copied, and a hold that's made later has none.
 
-No outcome disturbs the call on the card or another party's hold. A party that's waiting can be helped
-once nobody else is being helped. That works as at our door, except that:
+No outcome ends the call on the card or another party's hold. If beds come back to the place that's on the
+card, a count that's been entered goes up by as many, and "No beds after all" clears it. Undo puts it back.
+
+A party that's waiting can be helped once nobody else is being helped. That works as at our door, except
+that:
 - Every trip starts at the door that turned them away, and they keep their arrival number.
 - A place that turned them away is never again their call or fallback, even if they split, rejoin or
   are recounted. "Not for this party" marks stay, and a place that ever said no isn't their fallback.
@@ -122,7 +125,7 @@ who's turned away stays listed until they're helped.**
   works exactly when nobody else is. It starts with its own number, the pace and the refusals that
   were noted as it left, and no personal answer.
 - Only tested: that ties are in order of leaving, that each button gives its own row's outcome, that a
-  count on the call's card is left alone, Tonight's figures, the words on the call, slip and card,
+  count for another place is left alone, Tonight's figures, the words on the call, slip and card,
   which holds are warned that their place has since had no beds, what's recovered from an older save,
   Undo, reloading and tabs.
 - The list is part of the night, so it goes at 6 am, or when a new night is started.
@@ -131,8 +134,8 @@ who's turned away stays listed until they're helped.**
 - Proved: an outcome ends the hold, and a hold that has ended can't be released or given an outcome.
   Check-in changes no count of free beds. "They never came" and "Not this party" give back just that
   hold's beds, and "No beds after all" leaves none. No other place's count changes.
-- It isn't proved that the beds then stay in the count. If they come back after a count was entered on a
-  call to that place, holding beds or calling on saves that count again, and loses them (REVIEWS.md).
+- Only tested: that beds which come back during a call to that place stay in the count, however the call
+  ends, unless a new count is entered. Outcomes, entries and Undo are drawn at random, from two tabs.
 
 **A declined question leaves a place marked as needing a check, and never rules it out.**
 - Proved: the desk keeps a reply just as it was given, and never records an answer that wasn't given.
@@ -217,8 +220,9 @@ checked as it's loaded. One that breaks the desk's rules is replaced by a fresh 
   Changing an answer or splitting moves it on only if they then can't go there, so a better call may
   be second in the list.
 - A count of free beds leaves out those already held for us, and the script asks for it that way. It's
-  saved with whatever is done next, so a reload before that loses it. An outcome leaves it on the card
-  as it was entered, and saves it first only if it changes that very place's beds.
+  saved with whatever is done next, so a reload before that loses it. An outcome saves it first only if it
+  changes that very place's beds. Beds that come back can take it past 999. "They're full" is a new count,
+  of none. A count that's entered after an outcome is the place's own word, so Undo leaves it alone.
 - "They were turned away" records nothing until there's a reason. The last party to be turned away is
   at the very top, and its row goes when "Help them now" is pressed. The list is hidden while empty.
 - Only "No beds after all" puts a warning on a hold, since "They're full" is about the beds besides ours.

@@ -5,12 +5,12 @@ import extra/undo
 import widgets/toasts
 import ./rules/board { Board }
 import ./rules/commands { Command, Refusal }
+import ./rules/count { Count, Entered }
 import ./rules/desk { Desk }
 import ./rules/directory { PlaceId }
 import ./rules/night { NightClock, morning }
 import ./rules/slip
 import ./rules/step { next_step, search_for }
-import ./views/count_picker
 
 pub const skip_minutes = 15
 
@@ -22,6 +22,10 @@ fn new_night(began: Moment) -> Saved { Saved { clock: NightClock { began }, desk
 var opened_at = Clock.now()
 var moment = Clock.now()
 var history = undo.History<Saved>.new(max_steps: 100)
+
+// This outlives the call's card, so that it can be passed on to the desk with whatever is done
+// next.
+var entered = Entered {}
 
 // Undo would wipe out another tab's work, so it can't go back past that.
 live store = storage.slot("tonight", new_night(@opened_at), on.outside_change: @history.clear())
@@ -44,6 +48,12 @@ live on_the_phone = @step?.phone_call()?.0
 live turned_away_by = @arrival?.caller?.turned_away_by else []
 pub live board = Board(@search, @step?.place(), @ledger, @now, turned_away_by: @turned_away_by)
 
+pub live count = if @on_the_phone is some(place) {
+  @entered.count(place, @log, @ledger)
+} else {
+  Count {}
+}
+
 pub live handout = if @arrival is some(guest) {
   slip.for_arrival(guest, @ledger, @now)
 } else {
@@ -61,7 +71,14 @@ task keep_time {
 task drop_entered_count {
   restart on @guest_number, @on_the_phone
 
-  count_picker.clear()
+  @entered = Entered {}
+}
+
+// Undo can cut the log back to before the count was entered, and what's logged next is still newer.
+task follow_the_log {
+  restart on @log.size
+
+  @entered.log_size = min(@entered.log_size, @log.size)
 }
 
 // Last night's counts would mislead, so they go in the morning, or when the page is next opened.
@@ -88,10 +105,13 @@ pub fn skip_ahead() {
   @store.change(saved => saved.clock.minutes_skipped += skip_minutes)
 }
 
+pub fn enter_count(text: Str) { @entered = Entered { text, log_size: @log.size } }
+
 // A count is worth remembering even if this party isn't going there.
 fn with_entered_count(all: [Command]) -> List<Command> {
   if @on_the_phone is some(place)
-      and count_picker.fresh is some(free)
+      and @count.beds is some(free)
+      and not @count.is_saved
       and all.all(command => needs_count_first(command, place)) {
     return [Command.note_count(place, free)] + all
   }
@@ -99,8 +119,8 @@ fn with_entered_count(all: [Command]) -> List<Command> {
   all
 }
 
-// An outcome leaves the count on the card. If it changes that very place's beds, the count is saved
-// ahead of it, so that the older news can't be saved over the newer.
+// An outcome doesn't end the call. If it changes that very place's beds, the count is saved ahead
+// of it, so that the desk and the card then agree.
 fn needs_count_first(command: Command, place: PlaceId) -> Bool {
   id = command.ended_hold() else return not command.settles_count()
   @ledger.holds.get(id)?.place == place and command is not :follow_up(_, :got_in)
@@ -130,12 +150,7 @@ fn carry_out(all: [Command]) -> Bool {
     return false
   }
 
-  if all.any(command => command.ended_hold() is none) {
-    count_picker.clear()
-  } else if given != all {
-    count_picker.mark_passed_on(@log.size)
-  }
-
+  if all.any(command => command.ended_hold() is none) { @entered = Entered {} }
   @history.record(before)
   true
 }
@@ -149,5 +164,4 @@ pub fn refusal_of(all: [Command]) -> Refusal? {
 pub fn take_back() {
   var saved = copy @store.value
   if @history.undo(edit saved) { @store.set(saved) }
-  count_picker.rewind(@log.size)
 }

@@ -99,6 +99,18 @@ pub fn Event.text(self) -> Text {
   }
 }
 
+pub fn Event.beds_given_back(self, place: PlaceId) -> Int {
+  match self {
+    :released(to, party) | :followed_up(to, party, :never_came | :turned_away(:not_this_party))
+      if to == place => party.beds()
+    else => 0
+  }
+}
+
+pub fn Event.empties(self, place: PlaceId) -> Bool {
+  self is :followed_up(at, _, :turned_away(:no_beds)) and at == place
+}
+
 pub fn Event.people_without_beds(self) -> Int {
   if self is :no_bed(party) { party.beds() } else { 0 }
 }

@@ -4,7 +4,8 @@ import ./directory { PlaceId }
 import ./night { Minute }
 import ./party { Party }
 
-pub type Beds = Int where 0 <= it <= 999
+// Beds that come back can take a count past the most that can be entered.
+pub type Beds = Int where 0 <= it <= Size.largest()
 
 // `guest` is the number of the arrival that the party belongs to.
 pub data Hold { place: PlaceId, party: Party, guest: Int, due: Minute }

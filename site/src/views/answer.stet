@@ -11,7 +11,7 @@ pub view AnswerForm(place: PlaceId, party: Party, is_in_reach: Bool) {
     <h2>"What did they say?"</h2>
     <CountPicker/>
     <div class="outcome" aria-live="polite">
-      if count_picker.free is some(beds) {
+      if tonight.count.beds is some(beds) {
         <Outcome place={place} party={party} free={beds} is_in_reach={is_in_reach}/>
       }
     </div>

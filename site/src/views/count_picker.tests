@@ -46,6 +46,7 @@ test "a hold keeps the beds that came back, by any outcome and from any tab" {
     each(("They never came", 4), ("Release", 4), ("Not this party", 4), ("They got in", 2))
   tab = three_entered()
   record(if each(false, true) { open_tab("/") } else { tab }, outcome)
+  expect heading(tab) == "St. Brendan's Hall" and count(tab) == "{left + 1}"
   tab.click("They'll hold 1 bed")
   expect beds_left(tab) == "{left} beds left as of 9:00 pm"
 }
@@ -67,7 +68,7 @@ test "the largest count that can be entered goes up too" {
   expect count(tab) == "1001"
   tab.click("They'll hold 1 bed")
   tab.reload()
-  expect beds_left(tab) == "1000 beds left as of 9:00 pm"
+  expect beds_left(tab) == "1,000 beds left as of 9:00 pm"
 }
 
 table Outcome | presses: List<Text> {

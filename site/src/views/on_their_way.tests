@@ -199,8 +199,8 @@ fn in_mid_call(place: Str) -> BrowserTab {
   tab
 }
 
-test "no outcome disturbs the call on the card, or the count that's been entered for it" {
-  place = each("St. Brendan's Hall", "The Boathouse")
+test "no outcome disturbs a call to another place, or the count that's been entered for it" {
+  place = "The Boathouse"
   tab = in_mid_call(place)
   record(
     tab,
