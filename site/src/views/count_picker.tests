@@ -2,8 +2,8 @@
 import json { Json }
 import test_tabs { BrowserTab, css, in_row, open_tab }
 import ../helpers {
-  beds_left, couple_on_their_way, couple_placed, heading, log, night_after, placing, press, record,
-  rows,
+  beds_left, calling_brendan, couple_on_their_way, couple_placed, heading, log, night_after,
+  placing, press, record, rows,
 }
 import ../rules/desk { Desk }
 import ../rules/party { Party }
@@ -69,6 +69,22 @@ test "the largest count that can be entered goes up too" {
   tab.click("They'll hold 1 bed")
   tab.reload()
   expect beds_left(tab) == "1,000 beds left as of 9:00 pm"
+}
+
+const advice = "Enter a whole number from 0 to 999."
+
+test "a count that can't be read says so, until the box is emptied or put right" {
+  tab = calling_brendan()
+  for typed in ["abc", "2.5", "-1", "1000"] {
+    tab.type("Another number", typed)
+    expect tab.is_visible(advice) and not tab.is_visible("They'll hold 2 beds")
+    tab.type("Another number", "")
+    expect not tab.is_visible(advice)
+  }
+
+  tab.type("Another number", "abc")
+  if each(true, false) { tab.type("Another number", "4") } else { tab.click("4 beds free") }
+  expect not tab.is_visible(advice) and tab.is_visible("They'll hold 2 beds")
 }
 
 table Outcome | presses: List<Text> {
