@@ -87,6 +87,22 @@ test "a count that can't be read says so, until the box is emptied or put right"
   expect not tab.is_visible(advice) and tab.is_visible("They'll hold 2 beds")
 }
 
+test "whatever is typed gets a response, which is the message unless it's a count" {
+  tab = calling_brendan()
+  last = each("", "1", "99999999999999999999")
+  keys: List<Text> = ["", " ", "0", "7", "99", "-", ".", "x"]
+  for first in keys {
+    for second in keys {
+      typed = first + second + last
+      tab.type("Another number", typed)
+      digits = typed.trim()
+      is_a_count = digits == "-0" or (digits.parse_digits(10) is some(number) and number <= 999)
+      expect tab.count(css(".outcome .primary")) == if is_a_count { 1 } else { 0 }
+      expect tab.is_visible(advice) == not (is_a_count or digits.is_empty())
+    }
+  }
+}
+
 table Outcome | presses: List<Text> {
   got_in      | ["They got in"]
   never_came  | ["They never came"]
