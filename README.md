@@ -15,7 +15,8 @@ written in Stet, whose pages are experimental, and has been tried only in Chromi
 
 1. Say who's at the door and how they can travel. A personal question comes up only when the next
    place to call has a rule about it, and they can always decline.
-2. Make the call that's shown, and enter what was said. Since nobody will pick up, you decide.
+2. Make the call that's shown, and enter what was said. Since nobody will pick up, you decide. A count
+   is a whole number from 0 to 999, and the card says so if anything else is typed.
 3. When beds are held, print or copy the slip. If none turn up, the slip is for the warming room, and
    the page says whether a taxi, another try or a split might help.
 4. A party that leaves for held beds is listed under **On their way** until you say that they got in,

@@ -5,6 +5,8 @@ import ./ledger { Beds, Ledger }
 
 type Typed = Int where 0 <= it <= 999
 
+pub const advice = "Enter a whole number from 0 to 999."
+
 fn parse(text: Str) -> Typed? { Typed.of(try text.trim().to_int()) }
 
 // What was entered, and the size of the log by then. All that has become of it since is read from
@@ -13,6 +15,8 @@ pub data Entered { text: Text = "", log_size: Int = 0 }
 
 // `text` is for the box. `is_saved` says that the desk already has this count.
 pub data Count { text: Text = "", beds: Beds? = none, is_saved: Bool = false }
+
+pub fn Count.is_unreadable(self) -> Bool { @beds is none and not @text.is_blank() }
 
 pub fn Entered.count(self, place: PlaceId, log: [Entry], ledger: Ledger) -> Count {
   since = log[min(@log_size, log.size)..].map(entry => entry.event)

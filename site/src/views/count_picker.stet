@@ -1,4 +1,5 @@
 // The count of free beds on the call's card.
+import ../rules/count { advice }
 import ../rules/ledger { Beds }
 import ../rules/party { beds_text }
 import ../tonight
@@ -23,8 +24,10 @@ pub view CountPicker() {
       inputmode="numeric"
       aria-label="Another number"
       placeholder="7+"
+      aria-invalid={tonight.count.is_unreadable()}
       value={tonight.count.text}
       on.input={tonight.enter_count(value)}
     />
+    if tonight.count.is_unreadable() { <p role="alert">{advice}</p> }
   </div>
 }

@@ -71,20 +71,20 @@ test "the largest count that can be entered goes up too" {
   expect beds_left(tab) == "1,000 beds left as of 9:00 pm"
 }
 
-const advice = "Enter a whole number from 0 to 999."
+const message = "Enter a whole number from 0 to 999."
 
 test "a count that can't be read says so, until the box is emptied or put right" {
   tab = calling_brendan()
   for typed in ["abc", "2.5", "-1", "1000"] {
     tab.type("Another number", typed)
-    expect tab.is_visible(advice) and not tab.is_visible("They'll hold 2 beds")
+    expect tab.is_visible(message) and not tab.is_visible("They'll hold 2 beds")
     tab.type("Another number", "")
-    expect not tab.is_visible(advice)
+    expect not tab.is_visible(message)
   }
 
   tab.type("Another number", "abc")
   if each(true, false) { tab.type("Another number", "4") } else { tab.click("4 beds free") }
-  expect not tab.is_visible(advice) and tab.is_visible("They'll hold 2 beds")
+  expect not tab.is_visible(message) and tab.is_visible("They'll hold 2 beds")
 }
 
 test "whatever is typed gets a response, which is the message unless it's a count" {
@@ -98,7 +98,7 @@ test "whatever is typed gets a response, which is the message unless it's a coun
       digits = typed.trim()
       is_a_count = digits == "-0" or (digits.parse_digits(10) is some(number) and number <= 999)
       expect tab.count(css(".outcome .primary")) == if is_a_count { 1 } else { 0 }
-      expect tab.is_visible(advice) == not (is_a_count or digits.is_empty())
+      expect tab.is_visible(message) == not (is_a_count or digits.is_empty())
     }
   }
 }
