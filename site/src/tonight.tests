@@ -10,10 +10,10 @@ fn has_warning(tab: BrowserTab) -> Bool {
   tab.texts(css(".alert")).any(text => text.contains("couldn't be read"))
 }
 
-// The page is opened on a save that it can't read, an hour into that night.
+// The page is opened on a save that it can't read, ten minutes into that night.
 fn after_a_lost_night() -> BrowserTab {
   tab = couple_placed()
-  wait(1h)
+  wait(10m)
   tab.store(:local, "tonight", "not a desk", is_heard: false)
   tab.reload()
   tab
@@ -41,4 +41,37 @@ test "a night in which nothing was entered is over by the next day" {
   open_tab("/").close()
   wait(22h)
   expect clock(open_tab("/")) == "9:00 pm"
+}
+
+type Turn = pause(minutes: u8) | reload | new_tab | reopen | enter
+type Turns = List<Turn> where it.size <= 6
+
+test "whatever is opened, closed or entered, the clock goes by when the night began" (
+  is_after_a_loss: Bool,
+  turns: Turns,
+) {
+  var tab = if is_after_a_loss { after_a_lost_night() } else { open_tab("/") }
+  var minutes = 0, has_entered = false
+  wait(5s)
+  for turn in turns {
+    match turn {
+      :pause(length) => {
+        wait(1m * (Int(length) % 10))
+        minutes += length % 10
+      }
+      :reload => tab.reload()
+      :new_tab => tab = open_tab("/")
+      :reopen => {
+        tab.close()
+        tab = open_tab("/")
+      }
+      :enter => if not has_entered {
+        tab.click("Find 2 beds")
+        has_entered = true
+      }
+    }
+
+    expect clock(tab) == "9:{minutes.zero_pad(2)} pm"
+    expect has_warning(tab) == (is_after_a_loss and not has_entered)
+  }
 }
