@@ -23,8 +23,8 @@ written in Stet, whose pages are experimental, and has been tried only in Chromi
    never came or were turned away. If they were turned away, **Help them now** starts again by phone.
 
 Click an answer above the card to change it, or use Undo. **Tonight** has the log and the held beds,
-which can be given back, and **Directory** has every place. The clock starts at nine and runs at the
-real speed, and **+15 min** skips it ahead.
+which can be given back, and **Directory** has every place. The clock starts at nine when the page is
+first opened and runs at the real speed, through reloads too, and **+15 min** skips it ahead.
 
 ## Changing the numbers
 
@@ -271,6 +271,9 @@ checked as it's loaded. One that breaks the desk's rules is replaced by a fresh 
   that can't be read, or that another version of the page saved over, is kept aside, answers and all,
   until the next night begins. A page from before parties were followed can't read a night that has
   an outcome in it, and one from before holds could be changed can't read a night with such a change.
+  No earlier page can read a night in which returned beds took a count past 999.
+- Opening the page saves only its clock. So a night that can't be read keeps its warning, and isn't saved
+  over, until something is entered or the new night ends.
 - Tabs share one night, but a browser has no lock on its storage. If two save within a few
   milliseconds, one change can be lost. A browser that's killed can lose its last minute of changes.
 - The owner has accepted those limits on Undo, on two tabs and on a killed browser.

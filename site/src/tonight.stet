@@ -27,8 +27,13 @@ var history = undo.History<Saved>.new(max_steps: 100)
 // next.
 var entered = Entered {}
 
+// A night isn't saved until something is entered, so that just opening the page can't save over one
+// that it can't read. Until then, its clock is kept here.
+live first_clock = storage.slot<NightClock?>("first_clock", none, shows_notice: false)
+live began = @first_clock.value?.began else @opened_at
+
 // Undo would wipe out another tab's work, so it can't go back past that.
-live store = storage.slot("tonight", new_night(@opened_at), on.outside_change: @history.clear())
+live store = storage.slot("tonight", new_night(@began), on.outside_change: @history.clear())
 
 pub live now = @store.value.clock.time_at(@moment)
 pub live is_night_lost = @store.is_unreadable
@@ -64,6 +69,16 @@ task keep_time {
   loop {
     @moment = Clock.now()
     await sleep(2s)
+  }
+}
+
+task keep_first_clock {
+  restart on @store.found is none
+
+  if @store.found is none {
+    if @first_clock.value is none { @first_clock.set(NightClock { began: Clock.now() }) }
+  } else if @first_clock.value is not none {
+    @first_clock.set(none)
   }
 }
 

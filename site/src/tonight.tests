@@ -1,5 +1,5 @@
 // The clock, before anything has been entered.
-import test_tabs { BrowserTab, css, open_tab, wait }
+import test_tabs { BrowserTab, css, open_blank_tab, open_tab, wait }
 import ./helpers { couple_placed, heading, press }
 
 with test_tabs
@@ -74,4 +74,13 @@ test "whatever is opened, closed or entered, the clock goes by when the night be
     expect clock(tab) == "9:{minutes.zero_pad(2)} pm"
     expect has_warning(tab) == (is_after_a_loss and not has_entered)
   }
+}
+
+test "the clock runs, and a party can be helped, in a browser that saves nothing" {
+  tab = open_blank_tab()
+  tab.set_storage_full(true)
+  tab.visit("/")
+  wait(40m + 5s)
+  press(tab, ["Find 2 beds", "On foot"])
+  expect clock(tab) == "9:40 pm" and heading(tab) == "The Boathouse"
 }
