@@ -242,8 +242,8 @@ checked as it's loaded. One that breaks the desk's rules is replaced by a fresh 
   are marked unless the arrival had split.
 - A place that's full isn't suggested again that night, unless beds are given back. One that said no
   isn't suggested again to that party, and one that didn't answer comes back after ten minutes. Any of
-  them can be tried again by hand, which lifts no mark. A split or a change of numbers makes a new party, which a place
-  that said no may be asked about.
+  them can be tried again by hand, which lifts no mark. A split or a change of numbers makes a new party,
+  which a place that said no may be asked about.
 - When the very people who split rejoin, they get back the answers and the "Not for this party" marks
   that they had just before. A question that has had a reply since is asked again, unless it stands
   declined. If a group has left, or the split was saved by a page that didn't remember it, the rejoin

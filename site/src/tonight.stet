@@ -23,8 +23,7 @@ var opened_at = Clock.now()
 var moment = Clock.now()
 var history = undo.History<Saved>.new(max_steps: 100)
 
-// This outlives the call's card, so that it can be passed on to the desk with whatever is done
-// next.
+// The count outlives the call's card, so that it can be saved with whatever is done next.
 var entered = Entered {}
 
 // A night isn't saved until something is entered, so that just opening the page can't save over one

@@ -19,7 +19,7 @@ pub type Command =
   // Takes down a count without ending the call.
   | note_count(PlaceId, Beds)
   | hold(PlaceId, free: Beds)
-  // Recounts the party that has the slip for this hold, and keeps the hold for them.
+  // Changes the numbers or the travel of the party that has this hold's slip, and keeps the hold.
   | change_hold(hold: Int, party: Party, travel: Travel)
   | release(hold: Int)
   // `mode` is how the first group will travel, which only a party with a car is asked.
