@@ -1,5 +1,7 @@
 import test_tabs { css, open_tab, wait }
-import ./helpers { calling_brendan, couple_on_foot, couple_placed, heading, older_night, turn_away }
+import ./helpers {
+  calling_brendan, couple_on_foot, couple_placed, heading, older_night, press, skip, turn_away,
+}
 
 with test_tabs
 
@@ -54,7 +56,7 @@ test "skipping ahead closes doors, and can be undone" {
 
 test "just before morning, a party that can reach nowhere isn't sent anywhere" {
   tab = open_tab("/")
-  for _ in 0..35 { tab.click("Skip ahead 15 minutes") }
+  skip(tab, 525)
   expect tab.texts(css("header time")) == ["5:45 am"] and tab.is_disabled("Skip ahead 15 minutes")
   tab.click("Find 2 beds")
   tab.click("On foot")
@@ -71,7 +73,7 @@ test "last night's answers are gone when the page is opened the next day" {
 
 test "starting a new night asks first" {
   tab = couple_placed()
-  for label in ["Skip ahead 15 minutes", "Tonight", "Start a new night"] { tab.click(label) }
+  press(tab, ["Skip ahead 15 minutes", "Tonight", "Start a new night"])
   tab.press("escape")
   expect tab.texts(css(".stats dd")) == ["1", "2", "0", "0", "0"]
   tab.click("Start a new night")
@@ -96,7 +98,7 @@ test "so it does with one party on its way and another being helped by phone" {
   set_time_limit(5m)
   tab = older_night()
   turn_away(tab, "Not this party")
-  for label in ["They're on their way", "Help them now"] { tab.click(label) }
+  press(tab, ["They're on their way", "Help them now"])
   tab.run_random_steps(60)
 }
 
@@ -138,7 +140,7 @@ test "the personal answers in a night that can't be read go when the next night 
   tab.store(:local, "tonight", (tab.stored(:local, "tonight") else "").replace("brendan", "gone"))
   tab.reload()
   if each(false, true) { tab.click("Find 2 beds") }
-  for label in ["Tonight", "Start a new night", "Forget tonight"] { tab.click(label) }
+  press(tab, ["Tonight", "Start a new night", "Forget tonight"])
   expect not (tab.stored(:local, "tonight.unread") else "").contains("can_climb")
 }
 
@@ -153,7 +155,7 @@ test "so do those in a night that another version of the page wrote, and this on
   }
 
   if each(false, true) {
-    for label in ["Tonight", "Start a new night", "Forget tonight"] { tab.click(label) }
+    press(tab, ["Tonight", "Start a new night", "Forget tonight"])
   } else {
     tab.close()
     wait(22h)

@@ -81,10 +81,7 @@ test "a declined question marks each place that has a rule about it" {
 
 test "an unanswered call doesn't hide an earlier count, and is forgotten once they pick up" {
   tab = couple_placed()
-  for label in ["They're on their way", "Find 1 bed", "On foot", "Yes, stairs are fine"] {
-    tab.click(label)
-  }
-
+  press(tab, ["They're on their way", "Find 1 bed", "On foot", "Yes, stairs are fine"])
   tab.click("No answer")
   tab.click("Try again: St. Brendan's Hall")
   expect tab.has_text(css(".why"), "3 beds left as of 9:00 pm, but no answer at 9:00 pm.")

@@ -1,5 +1,7 @@
 import test_tabs { css, open_tab, wait }
-import ../helpers { calling_brendan, couple_on_foot, couple_placed, heading, hear_all_full }
+import ../helpers {
+  calling_brendan, couple_on_foot, couple_placed, heading, hear_all_full, press, skip,
+}
 
 with test_tabs
 
@@ -84,7 +86,7 @@ test "any question that's declined needs a check on the call, the list, the slip
   expect heading(tab) == place and tab.count(css(".in-play li")) == 8
   expect tab.texts(css(".needs-check strong")) == ["Needs a check: {rule}."]
   expect tab.texts(css(".current .check")) == ["Needs a check: {rule}"]
-  for label in ["2 beds free", "They'll hold 2 beds", "Copy as a message"] { tab.click(label) }
+  press(tab, ["2 beds free", "They'll hold 2 beds", "Copy as a message"])
   expect tab.texts(css(".paper > .check")) == ["Needs a check: {rule}."]
   (first_half, _) = (tab.copied() else "").cut_text("If that falls through")
   expect first_half.contains("Needs a check: {rule}.")
@@ -108,7 +110,7 @@ test "a party that had already left keeps its beds" {
 test "the next arrival starts with the place that had beds left" {
   tab = couple_placed()
   tab.click("They're on their way")
-  for label in ["Find 1 bed", "On foot", "Yes, stairs are fine"] { tab.click(label) }
+  press(tab, ["Find 1 bed", "On foot", "Yes, stairs are fine"])
   expect heading(tab) == "St. Brendan's Hall"
   expect tab.has_text(css("blockquote"), "besides the 2 you're holding for us?")
 }
@@ -124,12 +126,8 @@ test "when every place is full, they're directed to the warming room" {
 
 test "each half of the slip has its own address, times and directions" {
   tab = open_tab("/")
-  for label in [
-    "Fewer pets", "Find 2 beds", "Their own car", "Call: County Night Shelter", "Yes, they have ID",
-    "2 beds free", "They'll hold 2 beds",
-  ] {
-    tab.click(label)
-  }
+  press(tab, ["Fewer pets", "Find 2 beds", "Their own car", "Call: County Night Shelter"])
+  press(tab, ["Yes, they have ID", "2 beds free", "They'll hold 2 beds"])
 
   // County is 10 blocks away and Open Door is 6 from there, with 4 minutes to park at each.
   expect tab.texts(css(".paper h2, .paper h3"))
@@ -168,16 +166,11 @@ test "the count that was entered is the one that's kept, whichever way the call 
   )
 
   tab = open_tab("/")
-  for label in ["More adults", "More adults", "Find 4 beds", "On foot", "Yes, stairs are fine"] {
-    tab.click(label)
-  }
-
+  press(tab, ["More adults", "More adults", "Find 4 beds", "On foot", "Yes, stairs are fine"])
   tab.type("Another number", count)
   tab.click(ending)
   if ending.starts_with("Ask") {
-    for label in ["They choose to split", "They're on their way. Help the others"] {
-      tab.click(label)
-    }
+    press(tab, ["They choose to split", "They're on their way. Help the others"])
   }
 
   tab.click(if ending == "They'll hold 4 beds" { "They're on their way" } else { "They've left" })
@@ -186,7 +179,7 @@ test "the count that was entered is the one that's kept, whichever way the call 
 
 test "a count that was entered is remembered if the party leaves during the call" {
   tab = calling_brendan()
-  for label in ["4 beds free", "They've left"] { tab.click(label) }
+  press(tab, ["4 beds free", "They've left"])
   expect tab.is_visible("4 beds left as of 9:00 pm")
 }
 
@@ -207,7 +200,7 @@ test "whatever is done next, a count that was entered is still on the card or ha
 
   tab = calling_brendan()
   tab.type("Another number", "12")
-  for label in presses { tab.click(label) }
+  press(tab, presses)
   is_on_card = tab.is_visible("Another number") and tab.value("Another number") == "12"
   expect not is_on_card or heading(tab) == "St. Brendan's Hall"
   tab.click("Tonight")
@@ -218,7 +211,7 @@ test "whatever is done next, a count that was entered is still on the card or ha
 
 test "a count isn't carried over to another call by Undo or by another tab" {
   tab = calling_brendan()
-  for label in ["Call: The Boathouse", "4 beds free"] { tab.click(label) }
+  press(tab, ["Call: The Boathouse", "4 beds free"])
   if each(true, false) { tab.click("Undo") } else { open_tab("/").click("No answer") }
   expect heading(tab) == "St. Brendan's Hall" and tab.value("Another number") == ""
   tab.click("They've left")
@@ -228,13 +221,8 @@ test "a count isn't carried over to another call by Undo or by another tab" {
 test "a door isn't said to be closing just because the quickest bus there is about to stop" {
   // At a slow walk, the last bus 12 has to be left for by 11:18, but the last bus 7 only by 1:05.
   tab = open_tab("/")
-  for _ in 0..9 { tab.click("Skip ahead 15 minutes") }
-  for label in [
-    "Fewer pets", "More children", "Find 3 beds", "Bus or on foot", "Yes, they have ID",
-  ] {
-    tab.click(label)
-  }
-
+  skip(tab, 135)
+  press(tab, ["Fewer pets", "More children", "Find 3 beds", "Bus or on foot", "Yes, they have ID"])
   expect heading(tab) == "County Night Shelter"
   expect tab.texts(css(".why")) == ["Odds of a bed: likely. They have 1 h 50 min to set out."]
   expect tab.texts(css(".facts dd")) == ["38 min by bus", "1:05 am", "2:00 am"]

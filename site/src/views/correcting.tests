@@ -1,5 +1,5 @@
 import test_tabs { css, open_tab }
-import ../helpers { calling_brendan, couple_on_foot, couple_placed, heading }
+import ../helpers { calling_brendan, couple_on_foot, couple_placed, heading, press }
 
 with test_tabs
 
@@ -23,9 +23,9 @@ test "any answer can be taken back, which leaves every place in play" {
   )
 
   tab = calling_brendan()
-  for label in ["Call: {place}", answer] { tab.click(label) }
+  press(tab, ["Call: {place}", answer])
   expect not tab.texts(css(".in-play strong")).has(place)
-  for label in ["Change: {chip}", "They'd rather not say"] { tab.click(label) }
+  press(tab, ["Change: {chip}", "They'd rather not say"])
   expect tab.count(css(".in-play li")) == 8 and tab.is_visible("Change: {topic}: not said")
 }
 
@@ -55,9 +55,9 @@ test "a recount changes the calls, and one that's abandoned doesn't" {
 
 test "a place that said no comes back after a recount only if the party has changed" {
   tab = calling_brendan()
-  for label in ["Not this party", "Change: 2 adults and 1 pet", "Find 2 beds"] { tab.click(label) }
+  press(tab, ["Not this party", "Change: 2 adults and 1 pet", "Find 2 beds"])
   expect heading(tab) == "The Boathouse" and tab.is_visible("Try again: St. Brendan's Hall")
-  for label in ["Change: 2 adults and 1 pet", "Fewer pets", "Find 2 beds"] { tab.click(label) }
+  press(tab, ["Change: 2 adults and 1 pet", "Fewer pets", "Find 2 beds"])
   expect tab.texts(css(".in-play strong")).has("St. Brendan's Hall")
 }
 
@@ -105,15 +105,8 @@ test "choosing a place in the middle of a correction goes to that call" {
 
 test "settling a check in the middle of a call stays with the place that's on the phone" {
   tab = calling_brendan()
-  for label in [
-    "Call: Second Wind",
-    "They'd rather not say",
-    "Change: Sobriety: not said",
-    "Yes, that's fine",
-  ] {
-    tab.click(label)
-  }
-
+  press(tab, ["Call: Second Wind", "They'd rather not say", "Change: Sobriety: not said"])
+  tab.click("Yes, that's fine")
   expect heading(tab) == "Second Wind" and tab.count(css(".needs-check")) == 0
 }
 
@@ -125,6 +118,6 @@ test "a change of travel, a recount or a split stays with the place that's on th
   )
 
   tab = calling_brendan()
-  for label in ["Call: The Boathouse", opening, ending] { tab.click(label) }
+  press(tab, ["Call: The Boathouse", opening, ending])
   expect heading(tab) == "The Boathouse"
 }

@@ -1,5 +1,5 @@
 import test_tabs { css, open_tab, wait }
-import ../helpers { calling_brendan, couple_on_foot, end_every_call, heading, hear_all_full }
+import ../helpers { calling_brendan, couple_on_foot, end_every_call, heading, hear_all_full, press }
 
 with test_tabs
 
@@ -39,7 +39,7 @@ test "a taxi is offered for a place that had beds, but went out of reach on foot
   // The Boathouse has to be left for by 9:53 on foot, or by 10:05 in a taxi.
   was_held = each(false, true)
   tab = calling_brendan()
-  for label in ["Call: The Boathouse", "4 beds free"] { tab.click(label) }
+  press(tab, ["Call: The Boathouse", "4 beds free"])
   if was_held { tab.click("They'll hold 2 beds") }
   wait(54m + 5s)
   tab.click(if was_held { "They're still here. Release the beds" } else { "Go to the next call" })
@@ -51,17 +51,8 @@ test "a taxi is offered for a place that had beds, but went out of reach on foot
 
 test "a split is suggested when a place with beds wouldn't take them together" {
   tab = open_tab("/")
-  for label in [
-    "Fewer pets",
-    "Find 2 beds",
-    "On foot",
-    "Call: The Boathouse",
-    "6 beds free",
-    "Not this party",
-  ] {
-    tab.click(label)
-  }
-
+  press(tab, ["Fewer pets", "Find 2 beds", "On foot", "Call: The Boathouse", "6 beds free"])
+  tab.click("Not this party")
   hear_all_full(tab)
   expect tab.texts(css(".tries span")) == ["1 more place might take one adult alone."]
 }
@@ -78,6 +69,6 @@ test "a hint counts just the places that there are to call once it's taken" {
   end_every_call(tab, ending)
   words = (tab.texts(css(".tries span")).first_where(line => line.contains(hint)) else "").words()
   promised = words.list().filter_map(word => word.to_int())
-  for label in [opening, choice] { tab.click(label) }
+  press(tab, [opening, choice])
   expect promised == [tab.count(css(".in-play li"))]
 }

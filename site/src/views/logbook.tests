@@ -1,5 +1,5 @@
 import test_tabs { css, open_tab, wait }
-import ../helpers { calling_brendan, couple_placed, figures, heading }
+import ../helpers { calling_brendan, couple_placed, figures, heading, press }
 
 with test_tabs
 
@@ -15,11 +15,8 @@ test "the log has each call, newest first, and the totals count people" {
   tab.click("1 bed free")
   tab.click("Not this party")
   wait(4m + 5s)
-  for label in ["6 beds free", "They'll hold 2 beds", "They're on their way"] { tab.click(label) }
-  for label in ["More children", "More children", "Find 3 beds", "They've left"] {
-    tab.click(label)
-  }
-
+  press(tab, ["6 beds free", "They'll hold 2 beds", "They're on their way"])
+  press(tab, ["More children", "More children", "Find 3 beds", "They've left"])
   tab.click("Tonight")
   expect tab.texts(css(".stats dd")) == ["2", "2", "0", "0", "3"]
   expect tab.texts(css(".holds small")) == ["Arrival 1 · 2 adults and 1 pet · due from 9:36 pm"]
@@ -34,10 +31,7 @@ test "the log has each call, newest first, and the totals count people" {
 
 test "releasing beds asks first, and gives back just those" {
   tab = couple_placed()
-  for label in ["They're on their way", "Tonight", "Release 2 beds at St. Brendan's Hall"] {
-    tab.click(label)
-  }
-
+  press(tab, ["They're on their way", "Tonight", "Release 2 beds at St. Brendan's Hall"])
   tab.press("escape")
   expect tab.count(css(".holds li")) == 1
   tab.click("Release 2 beds at St. Brendan's Hall")
@@ -58,16 +52,10 @@ test "releasing the beds of a party that's still here takes their directions awa
 
 test "each row releases its own beds" {
   tab = couple_placed()
-  for label in ["They're on their way", "Find 1 bed", "On foot", "Call: The Boathouse"] {
-    tab.click(label)
-  }
-
-  for label in ["4 beds free", "They'll hold 1 bed", "They're on their way"] { tab.click(label) }
-  for label in ["More adults", "More adults", "Find 3 beds", "On foot", "Call: Open Door Annex"] {
-    tab.click(label)
-  }
-
-  for label in ["6 beds free", "They'll hold 3 beds", "Tonight"] { tab.click(label) }
+  press(tab, ["They're on their way", "Find 1 bed", "On foot", "Call: The Boathouse"])
+  press(tab, ["4 beds free", "They'll hold 1 bed", "They're on their way"])
+  press(tab, ["More adults", "More adults", "Find 3 beds", "On foot", "Call: Open Door Annex"])
+  press(tab, ["6 beds free", "They'll hold 3 beds", "Tonight"])
   tab.click("Release 1 bed at The Boathouse")
   tab.click(css("dialog button", text: "Release"))
   expect tab.texts(css(".holds strong"))
@@ -75,7 +63,7 @@ test "each row releases its own beds" {
   expect tab.texts(css(".stats dd")) == ["3", "5", "0", "1", "0"]
 
   // The third party is still at the door, and it's their own hold that the slip gives back.
-  for label in ["The door", "They won't go. Release the beds", "Tonight"] { tab.click(label) }
+  press(tab, ["The door", "They won't go. Release the beds", "Tonight"])
   expect tab.texts(css(".holds strong")) == ["2 beds at St. Brendan's Hall"]
 }
 
@@ -85,7 +73,7 @@ test "a release that's confirmed late doesn't take a hold that another tab has m
   office.click("Release 2 beds at St. Brendan's Hall")
 
   // Undo frees the hold's number, so the Boathouse's hold gets the same one.
-  for label in ["Undo", "They're full", "4 beds free", "They'll hold 2 beds"] { desk.click(label) }
+  press(desk, ["Undo", "They're full", "4 beds free", "They'll hold 2 beds"])
   office.click(css("dialog button", text: "Release"))
   expect office.texts(css(".holds strong")) == ["2 beds at The Boathouse"]
   expect desk.texts(css(".paper h2")) == ["The Boathouse"]

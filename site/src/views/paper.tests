@@ -1,27 +1,16 @@
 import test_tabs { BrowserTab, css, open_tab }
-import ../helpers { couple_on_foot, couple_placed, hear_all_full }
+import ../helpers { couple_on_foot, couple_placed, hear_all_full, press }
 
 with test_tabs
-
-fn after_pressing(labels: [Text]) -> BrowserTab {
-  tab = open_tab("/")
-  for label in labels { tab.click(label) }
-  tab
-}
 
 fn voucher_steps(tab: BrowserTab) -> List<Text> {
   tab.texts(css(".paper li")).filter(step => step.contains("voucher"))
 }
 
 test "a slip with two taxi rides comes with two vouchers" {
-  tab = after_pressing([
-    "Find 2 beds",
-    "Taxi voucher",
-    "Yes, stairs are fine",
-    "2 beds free",
-    "They'll hold 2 beds",
-  ])
-
+  tab = open_tab("/")
+  press(tab, ["Find 2 beds", "Taxi voucher", "Yes, stairs are fine", "2 beds free"])
+  tab.click("They'll hold 2 beds")
   second = "Show the second voucher, and ask for Garnet St & 11th Ave."
   expect voucher_steps(tab) == ["Show the voucher, and ask for Birch St & 3rd Ave.", second]
   expect tab.is_visible("Give them 2 taxi vouchers")
@@ -35,9 +24,10 @@ test "a slip with two taxi rides comes with two vouchers" {
 
 test "a slip with one taxi ride comes with one voucher, whichever half it's in" {
   (place, is_in_fallback) = each(("The Boathouse", false), ("Marigold House", true))
-  tab = after_pressing(["Find 2 beds", "Taxi voucher", "Call: {place}"])
+  tab = open_tab("/")
+  press(tab, ["Find 2 beds", "Taxi voucher", "Call: {place}"])
   if place == "Marigold House" { tab.click("A place for women") }
-  for label in ["2 beds free", "They'll hold 2 beds"] { tab.click(label) }
+  press(tab, ["2 beds free", "They'll hold 2 beds"])
   expect tab.texts(css(".vouchers")) == ["Give them 1 taxi voucher"]
   expect voucher_steps(tab) is [step] and step.starts_with("Show the voucher, ")
   expect tab.has_text(css(".fallback"), "Show the voucher") == is_in_fallback
@@ -51,7 +41,8 @@ test "a party on foot gets no line about vouchers" {
 test "the warming room's slip has a voucher only if they ride there" {
   // It's 16 minutes by taxi, and so it is on foot unless the walk is slow.
   is_slow = each(true, false)
-  tab = after_pressing(["Find 2 beds", "Taxi voucher"])
+  tab = open_tab("/")
+  press(tab, ["Find 2 beds", "Taxi voucher"])
   if is_slow { tab.click("No, it has to be step-free") }
   hear_all_full(tab)
   expect tab.texts(css(".paper h2")) == ["Library Warming Room"]

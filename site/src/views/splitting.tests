@@ -1,5 +1,5 @@
 import test_tabs { BrowserTab, css, open_tab }
-import ../helpers { calling_brendan, couple_on_foot, heading, hear_all_full }
+import ../helpers { calling_brendan, couple_on_foot, heading, hear_all_full, press }
 
 with test_tabs
 
@@ -34,10 +34,7 @@ test "a couple who choose to split take the one bed, and then the other is helpe
 
 test "a first group has to fit the beds and the place's rules" {
   tab = open_tab("/")
-  for label in ["Fewer pets", "More children", "More children", "Find 4 beds", "On foot"] {
-    tab.click(label)
-  }
-
+  press(tab, ["Fewer pets", "More children", "More children", "Find 4 beds", "On foot"])
   tab.click("2 beds free")
   tab.click("Ask if some of them want the 2 beds…")
   expect tab.is_enabled("They choose to split") and tab.is_disabled("More adults")
@@ -51,12 +48,8 @@ test "a first group has to fit the beds and the place's rules" {
 
 test "a lone parent isn't offered a split" {
   tab = open_tab("/")
-  for label in [
-    "Fewer pets", "Fewer adults", "More children", "Find 2 beds", "On foot", "1 bed free",
-  ] {
-    tab.click(label)
-  }
-
+  press(tab, ["Fewer pets", "Fewer adults", "More children", "Find 2 beds", "On foot"])
+  tab.click("1 bed free")
   expect tab.is_visible("That's 1 bed short.")
   expect not tab.is_visible("Ask if some of them want the 1 bed…")
     and not tab.is_visible("Split up…")
@@ -73,10 +66,7 @@ test "a party that has split can come back together" {
 
 test "a party that needs a step-free place is still timed at a slow walk after a split" {
   tab = couple_on_foot()
-  for label in ["No, it has to be step-free", "Split up…", "They choose to split"] {
-    tab.click(label)
-  }
-
+  press(tab, ["No, it has to be step-free", "Split up…", "They choose to split"])
   tab.click(each("Bring them back together", "They've left"))
   tab.click("On foot")
   expect tab.is_visible("Change: On foot, slow walk")
@@ -84,66 +74,46 @@ test "a party that needs a step-free place is still timed at a slow walk after a
 
 test "so is a group that says it needs one before saying how it travels" {
   tab = calling_brendan()
-  for label in ["Split up…", "They choose to split", "They've left", "Change: Stairs are fine"] {
-    tab.click(label)
-  }
-
-  for label in ["No, it has to be step-free", "On foot"] { tab.click(label) }
+  press(tab, ["Split up…", "They choose to split", "They've left", "Change: Stairs are fine"])
+  press(tab, ["No, it has to be step-free", "On foot"])
   expect tab.is_visible("Change: On foot, slow walk")
 }
 
 test "a group that says it needs a step-free place is still timed slowly once it rejoins" {
   tab = couple_on_foot()
-  for label in [
-    "Split up…",
-    "They choose to split",
-    "No, it has to be step-free",
-    "Bring them back together",
-    "On foot",
-  ] {
-    tab.click(label)
-  }
-
+  press(tab, ["Split up…", "They choose to split", "No, it has to be step-free"])
+  press(tab, ["Bring them back together", "On foot"])
   expect tab.texts(css(".chip")) == ["2 adults and 1 pet", "On foot, slow walk"]
 }
 
 test "undoing back to a need for a step-free place ticks the slow walk again" {
   tab = calling_brendan()
-  for label in [
-    "Split up…", "They choose to split", "They've left", "Change: Stairs are fine",
-    "No, it has to be step-free", "Change: Step-free", "Yes, stairs are fine", "Undo", "On foot",
-  ] {
-    tab.click(label)
-  }
-
+  press(tab, ["Split up…", "They choose to split", "They've left", "Change: Stairs are fine"])
+  press(tab, ["No, it has to be step-free", "Change: Step-free", "Yes, stairs are fine", "Undo"])
+  tab.click("On foot")
   expect tab.texts(css(".chip")) == ["1 adult and 1 pet", "On foot, slow walk", "Step-free"]
 }
 
 test "a place that has just said no isn't the fallback once they split" {
   tab = calling_brendan()
-  for label in [
-    "Call: Northgate Motel Rooms", "6 beds free", "Not this party", "1 bed free",
-    "Ask if some of them want the 1 bed…", "They choose to split",
-  ] {
-    tab.click(label)
-  }
-
+  press(tab, ["Call: Northgate Motel Rooms", "6 beds free", "Not this party", "1 bed free"])
+  press(tab, ["Ask if some of them want the 1 bed…", "They choose to split"])
   expect tab.texts(css(".paper h2, .paper h3"))
     == ["St. Brendan's Hall", "If that falls through: Second Wind"]
 }
 
 test "a box that was unticked for the whole party isn't carried over to a part of it" {
   tab = open_tab("/")
-  for label in ["More children", "Find 3 beds"] { tab.click(label) }
+  press(tab, ["More children", "Find 3 beds"])
   tab.click(css("input[type=checkbox]"))
   expect not tab.is_checked(css("input[type=checkbox]"))
-  for label in ["Split up…", "More children", "They choose to split"] { tab.click(label) }
+  press(tab, ["Split up…", "More children", "They choose to split"])
   expect tab.is_checked(css("input[type=checkbox]"))
 }
 
 fn couple_by_car() -> BrowserTab {
   tab = open_tab("/")
-  for label in ["Find 2 beds", "Their own car"] { tab.click(label) }
+  press(tab, ["Find 2 beds", "Their own car"])
   tab
 }
 
@@ -154,16 +124,9 @@ test "a couple with a car say how the first of them travels, and the slip goes b
   )
 
   tab = couple_by_car()
-  for label in [
-    "Call: Northgate Motel Rooms",
-    "1 bed free",
-    "Ask if some of them want the 1 bed…",
-  ] {
-    tab.click(label)
-  }
-
+  press(tab, ["Call: Northgate Motel Rooms", "1 bed free", "Ask if some of them want the 1 bed…"])
   expect tab.is_disabled("They choose to split")
-  for label in [way, "They choose to split"] { tab.click(label) }
+  press(tab, [way, "They choose to split"])
   expect tab.texts(css(".promise")) == ["1 bed held for 1 adult and 1 pet"]
   expect tab.texts(css(".times dd")) == [leave_by, arrives, "1:00 am"]
   expect tab.texts(css(".paper li"))[0].starts_with(verb)
@@ -174,14 +137,9 @@ test "a couple with a car say how the first of them travels, and the slip goes b
 
 test "a split can't be confirmed if the first group's way wouldn't get it to the beds in time" {
   tab = open_tab("/")
-  for label in [
-    "Skip ahead 15 minutes", "Skip ahead 15 minutes", "Find 2 beds", "Their own car",
-    "Call: St. Brendan's Hall", "Yes, stairs are fine", "1 bed free",
-    "Ask if some of them want the 1 bed…",
-  ] {
-    tab.click(label)
-  }
-
+  press(tab, ["Skip ahead 15 minutes", "Skip ahead 15 minutes", "Find 2 beds", "Their own car"])
+  press(tab, ["Call: St. Brendan's Hall", "Yes, stairs are fine", "1 bed free"])
+  tab.click("Ask if some of them want the 1 bed…")
   for way in ["Taxi voucher", "Their own car", "On foot"] {
     tab.click(way)
     is_in_time = way == "Their own car"
@@ -198,13 +156,8 @@ test "a split can't be confirmed if the first group's way wouldn't get it to the
 
 test "nor if the beds are too far for its walk, however long the door is open" {
   tab = couple_by_car()
-  for label in [
-    "No, it has to be step-free", "Call: Northgate Motel Rooms", "1 bed free",
-    "Ask if some of them want the 1 bed…", "On foot",
-  ] {
-    tab.click(label)
-  }
-
+  press(tab, ["No, it has to be step-free", "Call: Northgate Motel Rooms", "1 bed free"])
+  press(tab, ["Ask if some of them want the 1 bed…", "On foot"])
   expect tab.texts(css("dialog .alert")) == ["They can't get there, since it's too far to walk."]
   expect tab.is_disabled("They choose to split")
 }
@@ -214,18 +167,18 @@ test "wherever the dialog is opened, it offers the four ways with none chosen" {
   tab = couple_by_car()
   tab.click("Yes, stairs are fine")
   if opening == "Ask them…" { hear_all_full(tab) } else { tab.click("1 bed free") }
-  for label in [opening, "Their own car", "Stay together", opening] { tab.click(label) }
+  press(tab, [opening, "Their own car", "Stay together", opening])
   expect tab.texts(css("dialog [aria-pressed=false]"))
     == ["On foot", "Bus or on foot", "Taxi voucher", "Their own car"]
   expect tab.is_disabled("They choose to split") and tab.count(css("dialog .alert")) == 0
-  for label in ["Taxi voucher", "They choose to split"] { tab.click(label) }
+  press(tab, ["Taxi voucher", "They choose to split"])
   expect tab.texts(css(".chip"))[1] == "Taxi voucher"
 }
 
 test "a party with no car isn't asked, and the first group keeps its way" {
   way = each("On foot", "Bus or on foot", "Taxi voucher")
   tab = open_tab("/")
-  for label in ["Find 2 beds", way, "Yes, stairs are fine", "Split up…"] { tab.click(label) }
+  press(tab, ["Find 2 beds", way, "Yes, stairs are fine", "Split up…"])
   expect not tab.is_visible("How will the first group travel?")
   tab.click("They choose to split")
   expect tab.texts(css(".chip")) == ["1 adult", way, "Stairs are fine"]
@@ -235,17 +188,17 @@ test "a group that gives up the car keeps the slow walk, and the call if it's st
   // At a slow walk, Second Wind is 30 minutes away, and Northgate is too far.
   (place, stays) = each(("Second Wind", true), ("Northgate Motel Rooms", false))
   tab = couple_by_car()
-  for label in ["No, it has to be step-free", "Call: {place}"] { tab.click(label) }
+  press(tab, ["No, it has to be step-free", "Call: {place}"])
   if stays { tab.click("Yes, that's fine") }
-  for label in ["Split up…", "On foot", "They choose to split"] { tab.click(label) }
+  press(tab, ["Split up…", "On foot", "They choose to split"])
   expect tab.texts(css(".chip"))[1] == "On foot, slow walk" and (heading(tab) == place) == stays
 }
 
 test "the dialog follows a change of travel that's made in another tab" {
   tab = couple_by_car()
-  for label in ["Split up…", "Their own car"] { tab.click(label) }
+  press(tab, ["Split up…", "Their own car"])
   other = open_tab("/")
-  for label in ["Change: Their own car", "On foot"] { other.click(label) }
+  press(other, ["Change: Their own car", "On foot"])
   expect not tab.is_visible("How will the first group travel?")
   tab.click("They choose to split")
   expect tab.texts(css(".chip")) == ["1 adult", "On foot"]
@@ -254,7 +207,7 @@ test "the dialog follows a change of travel that's made in another tab" {
 // Stairs are fine, St. Brendan's has said no to the couple, and they've split.
 fn split_after_a_refusal() -> BrowserTab {
   tab = calling_brendan()
-  for label in ["Not this party", "Split up…", "They choose to split"] { tab.click(label) }
+  press(tab, ["Not this party", "Split up…", "They choose to split"])
   tab
 }
 
@@ -265,7 +218,7 @@ fn is_brendan_ruled_out(tab: BrowserTab) -> Bool {
 test "a couple who rejoin get back their answers and refusals, even after a reload" {
   tab = split_after_a_refusal()
   tab.reload()
-  for label in ["Bring them back together", "On foot"] { tab.click(label) }
+  press(tab, ["Bring them back together", "On foot"])
   expect tab.texts(css(".chip")) == ["2 adults and 1 pet", "On foot", "Stairs are fine"]
   expect is_brendan_ruled_out(tab) and heading(tab) == "The Boathouse"
   tab.click("Try again: St. Brendan's Hall")
@@ -274,29 +227,15 @@ test "a couple who rejoin get back their answers and refusals, even after a relo
 
 test "an answer that's taken back while they're split stays declined when they rejoin" {
   tab = split_after_a_refusal()
-  for label in [
-    "Change: Stairs are fine",
-    "They'd rather not say",
-    "Bring them back together",
-    "On foot",
-  ] {
-    tab.click(label)
-  }
-
+  press(tab, ["Change: Stairs are fine", "They'd rather not say", "Bring them back together"])
+  tab.click("On foot")
   expect tab.texts(css(".chip")) == ["2 adults and 1 pet", "On foot", "Stairs: not said"]
   expect is_brendan_ruled_out(tab) and heading(tab) == "The Boathouse"
 }
 
 test "one that's changed is forgotten, apart from the slow walk" {
   tab = split_after_a_refusal()
-  for label in [
-    "Change: Stairs are fine",
-    "No, it has to be step-free",
-    "Bring them back together",
-  ] {
-    tab.click(label)
-  }
-
+  press(tab, ["Change: Stairs are fine", "No, it has to be step-free", "Bring them back together"])
   expect tab.is_checked(css("input[type=checkbox]"))
   tab.click("On foot")
   expect tab.texts(css(".chip")) == ["2 adults and 1 pet", "On foot, slow walk"]
@@ -305,14 +244,9 @@ test "one that's changed is forgotten, apart from the slow walk" {
 
 test "a rejoin after a group has left makes a new party" {
   tab = open_tab("/")
-  for label in [
-    "More adults", "Find 3 beds", "On foot", "Yes, stairs are fine", "Not this party",
-    "Split up…", "More adults", "They choose to split", "Split up…", "They choose to split",
-    "They've left", "Bring them back together", "On foot",
-  ] {
-    tab.click(label)
-  }
-
+  press(tab, ["More adults", "Find 3 beds", "On foot", "Yes, stairs are fine", "Not this party"])
+  press(tab, ["Split up…", "More adults", "They choose to split", "Split up…"])
+  press(tab, ["They choose to split", "They've left", "Bring them back together", "On foot"])
   expect tab.texts(css(".chip")) == ["2 adults and 1 pet", "On foot"]
   expect tab.texts(css(".in-play strong"))[0] == "St. Brendan's Hall"
   expect heading(tab) == "Can everyone manage a flight of stairs?"
@@ -320,10 +254,7 @@ test "a rejoin after a group has left makes a new party" {
 
 test "what's kept for a rejoin is erased from the save as soon as one of them leaves" {
   tab = couple_on_foot()
-  for label in ["No, it has to be step-free", "Split up…", "They choose to split"] {
-    tab.click(label)
-  }
-
+  press(tab, ["No, it has to be step-free", "Split up…", "They choose to split"])
   expect (tab.stored(:local, "tonight") else "").contains("step_free")
   tab.click("They've left")
   expect tab.stored(:local, "tonight") is some(saved) and not saved.contains("step_free")
@@ -344,6 +275,6 @@ test "a night that was saved before splits were remembered opens, and rejoins as
   tab.store(:local, "tonight", `{"clock":{"began":"` + "{Clock.now()}" + `"},"desk":` + desk + "}")
   tab.reload()
   expect heading(tab) == "The Boathouse"
-  for label in ["Bring them back together", "On foot"] { tab.click(label) }
+  press(tab, ["Bring them back together", "On foot"])
   expect tab.texts(css(".chip")) == ["2 adults and 1 pet", "On foot"]
 }

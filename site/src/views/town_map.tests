@@ -1,5 +1,5 @@
 import test_tabs { css }
-import ../helpers { calling_brendan, couple_placed }
+import ../helpers { calling_brendan, couple_placed, press }
 
 with test_tabs
 
@@ -21,7 +21,7 @@ test "the route runs from our door to theirs, and the fallback's runs on from th
 
 test "a ride is drawn between its own two stops" {
   tab = calling_brendan()
-  for label in ["Change: On foot", "Bus or on foot", "They're full"] { tab.click(label) }
+  press(tab, ["Change: On foot", "Bus or on foot", "They're full"])
   expect tab.attribute(css(".first polyline:not(.walked)"), "points")
     == "320,258 434,258 548,258 688,258"
 }
