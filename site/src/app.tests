@@ -1,6 +1,7 @@
 import test_tabs { css, open_tab, wait }
 import ./helpers {
-  calling_brendan, couple_on_foot, couple_placed, heading, older_night, press, skip, turn_away,
+  calling_brendan, clock, couple_holding, couple_on_foot, heading, older_night, press, skip,
+  turn_away,
 }
 
 with test_tabs
@@ -39,51 +40,51 @@ test "a family is asked nothing personal, and is timed at a slow walk" {
 
 test "the clock runs from nine, and a reload loses nothing" {
   tab = calling_brendan()
-  expect tab.texts(css("header time")) == ["9:00 pm"]
+  expect clock(tab) == "9:00 pm"
   wait(7m + 5s)
   tab.reload()
-  expect tab.texts(css("header time")) == ["9:07 pm"] and heading(tab) == "St. Brendan's Hall"
+  expect clock(tab) == "9:07 pm" and heading(tab) == "St. Brendan's Hall"
 }
 
 test "skipping ahead closes doors, and can be undone" {
   tab = calling_brendan()
   tab.click("Skip ahead 15 minutes")
   tab.click("Skip ahead 15 minutes")
-  expect tab.texts(css("header time")) == ["9:30 pm"] and tab.is_visible("Too late")
+  expect clock(tab) == "9:30 pm" and tab.is_visible("Too late")
   tab.click("Undo")
-  expect tab.texts(css("header time")) == ["9:15 pm"] and tab.is_visible("Call now")
+  expect clock(tab) == "9:15 pm" and tab.is_visible("Call now")
 }
 
 test "just before morning, a party that can reach nowhere isn't sent anywhere" {
   tab = open_tab("/")
   skip(tab, 525)
-  expect tab.texts(css("header time")) == ["5:45 am"] and tab.is_disabled("Skip ahead 15 minutes")
+  expect clock(tab) == "5:45 am" and tab.is_disabled("Skip ahead 15 minutes")
   tab.click("Find 2 beds")
   tab.click("On foot")
   expect tab.count(css(".paper")) == 0 and tab.is_visible("They're waiting inside")
 }
 
 test "last night's answers are gone when the page is opened the next day" {
-  couple_placed().close()
+  couple_holding().close()
   wait(22h)
   tab = open_tab("/tonight")
-  expect tab.texts(css("header time")) == ["9:00 pm"]
+  expect clock(tab) == "9:00 pm"
   expect tab.texts(css(".stats dd")) == ["0", "0", "0", "0", "0"]
 }
 
 test "starting a new night asks first" {
-  tab = couple_placed()
+  tab = couple_holding()
   press(tab, ["Skip ahead 15 minutes", "Tonight", "Start a new night"])
   tab.press("escape")
   expect tab.texts(css(".stats dd")) == ["1", "2", "0", "0", "0"]
   tab.click("Start a new night")
   tab.click("Forget tonight")
-  expect heading(tab) == "Who's at the door?" and tab.texts(css("header time")) == ["9:00 pm"]
+  expect heading(tab) == "Who's at the door?" and clock(tab) == "9:00 pm"
   expect tab.count(css(".in-play li")) == 13 and tab.is_visible("Closes in 45 min")
 }
 
 test "a damaged save gives a fresh night" {
-  tab = couple_placed()
+  tab = couple_holding()
   tab.store(:local, "tonight", "not a desk")
   tab.reload()
   expect heading(tab) == "Who's at the door?"
@@ -104,7 +105,7 @@ test "so it does with one party on its way and another being helped by phone" {
 
 test "so it does from the form that changes a hold" {
   set_time_limit(5m)
-  tab = couple_placed()
+  tab = couple_holding()
   tab.click("Change: 2 adults and 1 pet")
   tab.run_random_steps(40)
 }
@@ -119,7 +120,7 @@ test "every screen fits a phone" {
 }
 
 test "a printout has the slip and nothing else" {
-  tab = couple_placed()
+  tab = couple_holding()
   expect tab.is_visible("Order of calls") and tab.is_visible("Print")
   tab.set_printing(true)
   expect tab.is_visible("2 beds held for 2 adults and 1 pet")
@@ -127,7 +128,7 @@ test "a printout has the slip and nothing else" {
 }
 
 test "a night that can't be read isn't dropped without a word" {
-  tab = couple_placed()
+  tab = couple_holding()
   tab.store(:local, "tonight", (tab.stored(:local, "tonight") else "").replace("brendan", "gone"))
   tab.reload()
   expect tab.texts(css(".alert")).any(text => text.contains("couldn't be read"))

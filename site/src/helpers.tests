@@ -7,8 +7,6 @@ import ./rules/night { evening }
 import ./rules/party { Count, Party }
 import ./rules/travel { Travel }
 
-pub fn heading(tab: BrowserTab) -> Text { tab.texts(css("h1")).join(" / ") }
-
 // The couple with a dog, on foot, at the first question.
 pub fn couple_on_foot() -> BrowserTab {
   tab = open_tab("/")
@@ -24,21 +22,38 @@ pub fn calling_brendan() -> BrowserTab {
   tab
 }
 
-// The couple hold two of St. Brendan's five beds.
-pub fn couple_placed() -> BrowserTab {
+// The couple hold two of St. Brendan's free beds, and haven't left yet.
+pub fn couple_holding(free: Int = 5) -> BrowserTab {
   tab = calling_brendan()
-  tab.click("5 beds free")
-  tab.click("They'll hold 2 beds")
+  press(tab, ["{free} beds free", "They'll hold 2 beds"])
+  tab
+}
+
+// The same, once they've left at nine.
+pub fn couple_on_their_way(free: Int = 5) -> BrowserTab {
+  tab = couple_holding(free: free)
+  tab.click("They're on their way")
+  tab
+}
+
+// The same, during the call to St. Brendan's for a lone adult on foot, for whom stairs are fine.
+pub fn next_adult_calling(free: Int = 5) -> BrowserTab {
+  tab = couple_on_their_way(free: free)
+  press(tab, ["Find 1 bed", "On foot", "Yes, stairs are fine"])
+  tab
+}
+
+// Opens the page at nine, on a desk that was saved as this JSON.
+pub fn night_saved_as(desk: Str) -> BrowserTab {
+  tab = open_blank_tab()
+  tab.store(:local, "tonight", `{"clock":{"began":"` + "{Clock.now()}" + `"},"desk":` + desk + "}")
+  tab.visit("/")
   tab
 }
 
 // A night in which these were done at nine, for a test that's run too often to press its way there.
 pub fn night_after(given: [Command]) -> BrowserTab {
-  tab = open_blank_tab()
-  desk = json.encode(Desk().after(given, evening))
-  tab.store(:local, "tonight", `{"clock":{"began":"` + "{Clock.now()}" + `"},"desk":` + desk + "}")
-  tab.visit("/")
-  tab
+  night_saved_as(json.encode(Desk().after(given, evening)))
 }
 
 // A party comes by car, and has beds held at a place that has five free.
@@ -62,20 +77,6 @@ pub fn press(tab: BrowserTab, labels: [Text]) {
 
 pub fn skip(tab: BrowserTab, minutes: Int) {
   for _ in 0..minutes / 15 { tab.click("Skip ahead 15 minutes") }
-}
-
-// The couple hold two of St. Brendan's three beds, and haven't left yet.
-pub fn couple_holding() -> BrowserTab {
-  tab = calling_brendan()
-  press(tab, ["3 beds free", "They'll hold 2 beds"])
-  tab
-}
-
-// The same, once they've left at nine.
-pub fn couple_on_their_way() -> BrowserTab {
-  tab = couple_holding()
-  tab.click("They're on their way")
-  tab
 }
 
 // Records it for the last row.
@@ -119,7 +120,10 @@ pub fn figures(tab: BrowserTab) -> List<Text> {
 }
 
 pub const couple_chip = "Change: 2 adults and 1 pet"
+pub const slow_walk = css("input[type=checkbox]")
 
+pub fn heading(tab: BrowserTab) -> Text { tab.texts(css("h1")).join(" / ") }
+pub fn clock(tab: BrowserTab) -> Text { tab.texts(css("header time")).join(" / ") }
 pub fn promise(tab: BrowserTab) -> Text { tab.texts(css(".promise")).join(" / ") }
 pub fn checks(tab: BrowserTab) -> List<Text> { tab.texts(css(".paper > .check")) }
 pub fn chips(tab: BrowserTab) -> List<Text> { tab.texts(css(".chip")) }
@@ -131,6 +135,20 @@ pub fn fallback(tab: BrowserTab) -> Text {
 
 // What's known of the beds at the place that's on the slip.
 pub fn beds_left(tab: BrowserTab) -> Text { tab.texts(css(".current small"))[0].cut_text(" · ").0 }
+
+// Each place that's set aside, with the reason.
+pub fn set_aside(tab: BrowserTab) -> List<(Text, Text)> {
+  (names, reasons) = (tab.texts(css(".set-aside span")), tab.texts(css(".set-aside small")))
+  List.filled_by(names.size, i => (names[i], reasons[i]))
+}
+
+pub fn set_aside_as(tab: BrowserTab, reason: Str) -> List<Text> {
+  set_aside(tab).filter(row => row.1 == reason).map(row => row.0)
+}
+
+pub fn reason_for(tab: BrowserTab, name: Str) -> Text? {
+  set_aside(tab).first_where(row => row.0 == name)?.1
+}
 
 // Reads Tonight, and ends at the door screen.
 fn on_tonight(tab: BrowserTab, selector: Str) -> List<Text> {

@@ -1,10 +1,8 @@
 // The clock, before anything has been entered.
 import test_tabs { BrowserTab, css, open_blank_tab, open_tab, wait }
-import ./helpers { couple_placed, heading, press }
+import ./helpers { clock, couple_holding, heading, press }
 
 with test_tabs
-
-fn clock(tab: BrowserTab) -> Text { tab.texts(css("header time")).join(" / ") }
 
 fn has_warning(tab: BrowserTab) -> Bool {
   tab.texts(css(".alert")).any(text => text.contains("couldn't be read"))
@@ -12,7 +10,7 @@ fn has_warning(tab: BrowserTab) -> Bool {
 
 // The page is opened on a save that it can't read, ten minutes into that night.
 fn after_a_lost_night() -> BrowserTab {
-  tab = couple_placed()
+  tab = couple_holding()
   wait(10m)
   tab.store(:local, "tonight", "not a desk", is_heard: false)
   tab.reload()

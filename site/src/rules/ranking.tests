@@ -1,18 +1,5 @@
-import ./night { Minute, am, pm }
-import ./party { Party }
-import ./questions { Replies }
-import ./travel { Mode, Travel }
-
-fn couple_with_dog(now: Minute = pm(9), mode: Mode = :foot) -> Search {
-  Search {
-    party: Party { adults: 2, pets: 1 },
-    replies: Replies {},
-    travel: Travel { mode },
-    refused_by: [],
-    from: directory.home,
-    now,
-  }
-}
+import ./helpers { couple_with_dog }
+import ./night { am, pm }
 
 fn order(search: Search, ledger: Ledger = Ledger()) -> List<PlaceId> {
   calls(search, ledger).map(call => call.place)

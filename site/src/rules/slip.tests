@@ -1,22 +1,12 @@
+import ./helpers { couple_with_dog }
 import ./night { am, pm }
 import ./party { Party }
-import ./questions { Replies }
-import ./travel { Mode, Travel }
-
-fn couple(mode: Mode, now: Minute) -> Search {
-  Search {
-    party: Party { adults: 2, pets: 1 },
-    replies: Replies {},
-    travel: Travel { mode },
-    refused_by: [],
-    from: directory.home,
-    now,
-  }
-}
+import ./travel { Mode }
 
 fn slip_to(place: PlaceId, mode: Mode, now: Minute) -> Slip {
-  sent = ranking.call_to(couple(mode, now), Ledger(), place) else panic("it's in reach")
-  for_bed(couple(mode, now), Ledger(), sent)
+  search = couple_with_dog(now, mode)
+  sent = ranking.call_to(search, Ledger(), place) else panic("it's in reach")
+  for_bed(search, Ledger(), sent)
 }
 
 test "a slip has the bus to catch, the last that will do, and a fallback from the first door" {
@@ -63,13 +53,13 @@ test "when no other shelter is in reach, the fallback is the warming room" {
 }
 
 test "nobody is sent to the warming room either, if it will have closed" {
-  expect for_no_bed(couple(:foot, am(5, 39)))?.first.trip.arrives == am(5, 55)
-  expect for_no_bed(couple(:foot, am(5, 40))) is none
+  expect for_no_bed(couple_with_dog(am(5, 39)))?.first.trip.arrives == am(5, 55)
+  expect for_no_bed(couple_with_dog(am(5, 40))) is none
 }
 
 test "the closing time on a slip is the directory's, after midnight too" {
   // County is 10 blocks away by the north bridge, so a car takes 14 minutes with the parking.
-  search = Search { ..couple(:car, pm(9)), party: Party { adults: 2 } }
+  search = Search { ..couple_with_dog(pm(9), :car), party: Party { adults: 2 } }
   sent = ranking.call_to(search, Ledger(), :county) else panic("it's in reach")
   expect for_bed(search, Ledger(), sent).text().lines()[..3] == [
     "County Night Shelter, Dock St & 12th Ave · 555-0100",

@@ -1,22 +1,19 @@
 // Helping a party by phone, from the door that turned it away.
 import test_tabs { BrowserTab, css, open_tab }
 import ../helpers {
-  couple_on_their_way, figures, heading, hear_all_full, older_night, press, rows, skip, turn_away,
+  checks, chips, couple_on_their_way, figures, heading, hear_all_full, older_night, press, rows,
+  set_aside_as, skip, slow_walk, turn_away,
 }
 
 with test_tabs
 
 // St. Brendan's has turned the couple away at 9:30, and they're being asked how they can travel.
 fn couple_calling() -> BrowserTab {
-  tab = couple_on_their_way()
+  tab = couple_on_their_way(free: 3)
   skip(tab, 30)
   turn_away(tab, "Not this party")
   tab.click("Help them now")
   tab
-}
-
-fn set_aside_as(tab: BrowserTab, reason: Str) -> List<Text> {
-  tab.texts(css(".set-aside .about")).filter_map(line => line.strip_suffix(" {reason}"))
 }
 
 // Each place that's worth a call, with the trip there.
@@ -30,15 +27,12 @@ fn trips(tab: BrowserTab) -> List<Text> {
   lines
 }
 
-fn starts_slow(tab: BrowserTab) -> Bool { tab.is_checked(css("input[type=checkbox]")) }
-fn toggle_slow_walk(tab: BrowserTab) { tab.click(css("input[type=checkbox]")) }
-
 test "the couple are timed from the door that turned them away, and keep their number" {
   tab = couple_calling()
-  expect rows(tab).is_empty() and not starts_slow(tab)
+  expect rows(tab).is_empty() and not tab.is_checked(slow_walk)
   tab.click("On foot")
   tab.reload()
-  expect tab.texts(css(".chip")) == ["2 adults and 1 pet", "On foot"]
+  expect chips(tab) == ["2 adults and 1 pet", "On foot"]
   expect set_aside_as(tab, "Turned them away") == ["St. Brendan's Hall"]
   expect set_aside_as(tab, "Too far to walk").has("The Boathouse")
   expect trips(tab) == [
@@ -50,7 +44,7 @@ test "the couple are timed from the door that turned them away, and keep their n
   press(tab, ["They'd rather not say", "2 beds free", "They'll hold 2 beds"])
   expect tab.texts(css(".paper li"))[0] == "Go 1 block east on Birch St to 4th Ave."
   expect tab.texts(css(".times dd")) == ["10:47 pm", "9:38 pm", "11:00 pm"]
-  expect tab.texts(css(".paper > .check")) == ["Needs a check: Sober house."]
+  expect checks(tab) == ["Needs a check: Sober house."]
   expect tab.texts(css(".fallback h3")) == ["If that falls through: Northgate Motel Rooms"]
   tab.click("They're on their way")
   expect rows(tab) == ["Arrival 1 · 2 adults and 1 pet Second Wind · 555-0108 | Due at 9:38 pm"]
@@ -104,7 +98,7 @@ test "each group of a split is followed by itself, and may be turned away again"
 test "the slow walk and the places that said no are kept, but no personal answer" {
   tab = open_tab("/")
   tab.click("Find 2 beds")
-  toggle_slow_walk(tab)
+  tab.click(slow_walk)
   press(tab, ["On foot", "Yes, stairs are fine"])
   press(tab, ["Not this party", "Call: Marigold House", "A place for women", "2 beds free"])
   expect (tab.stored(:local, "tonight") else "").contains("women")
@@ -116,7 +110,7 @@ test "the slow walk and the places that said no are kept, but no personal answer
   skip(tab, 15)
   turn_away(tab, "Not this party")
   tab.click("Help them now")
-  expect starts_slow(tab)
+  expect tab.is_checked(slow_walk)
   tab.click("Their own car")
   expect set_aside_as(tab, "Not for this party") == ["St. Brendan's Hall"]
   expect set_aside_as(tab, "Turned them away") == ["Marigold House"]
@@ -127,13 +121,13 @@ test "the slow walk and the places that said no are kept, but no personal answer
 test "a family that left without the slow walk starts without it" {
   tab = open_tab("/")
   press(tab, ["Fewer pets", "More children", "Find 3 beds"])
-  toggle_slow_walk(tab)
+  tab.click(slow_walk)
   press(tab, ["On foot", "3 beds free", "They'll hold 3 beds", "They're on their way"])
   turn_away(tab, "No beds after all")
   tab.click("Help them now")
-  expect not starts_slow(tab)
+  expect not tab.is_checked(slow_walk)
   press(tab, ["Change: 2 adults and 1 child", "More children", "Find 4 beds"])
-  expect starts_slow(tab)
+  expect tab.is_checked(slow_walk)
 }
 
 test "a place that said no to a party in an older save is still marked, and isn't its fallback" {
@@ -210,7 +204,7 @@ fn family_calling() -> BrowserTab {
 
 test "a family that can reach nowhere is sent the outreach van" {
   tab = family_calling()
-  expect starts_slow(tab)
+  expect tab.is_checked(slow_walk)
   tab.click("On foot")
   expect trips(tab).is_empty() and tab.count(css(".paper")) == 0
   expect tab.has_text(

@@ -1,12 +1,10 @@
-import test_tabs { BrowserTab, css, open_tab, wait }
-import ../helpers { calling_brendan, couple_on_foot, couple_placed, heading, press, skip }
+import test_tabs { css, open_tab, wait }
+import ../helpers {
+  calling_brendan, couple_on_foot, couple_on_their_way, heading, next_adult_calling, press,
+  reason_for, set_aside, skip,
+}
 
 with test_tabs
-
-fn reason_for(tab: BrowserTab, name: Str) -> Text? {
-  at = try tab.texts(css(".set-aside .about span")).find(name)
-  tab.texts(css(".set-aside small"))[at]
-}
 
 test "the couple's calls are listed in order, with the reason that each other place is out" {
   // By hand, the scores are 734, 500, 218, 192, 168, 150, 114 and 84 thousand.
@@ -22,7 +20,7 @@ test "the couple's calls are listed in order, with the reason that each other pl
     "Not asked yet: Sober house",
   ]
   expect tab.texts(css(".in-play time"))[..3] == ["9:45 pm", "10:30 pm", "11:00 pm"]
-  expect tab.texts(css(".set-aside small")) == List.filled(5, "No pets")
+  expect set_aside(tab).map(row => row.1) == List.filled(5, "No pets")
 }
 
 test "a bar is as long as the time left, and its bright part as the trip" {
@@ -33,8 +31,7 @@ test "a bar is as long as the time left, and its bright part as the trip" {
 }
 
 test "the next arrival sees exactly the beds that are left" {
-  tab = couple_placed()
-  tab.click("They're on their way")
+  tab = couple_on_their_way()
   expect tab.is_visible("3 beds left as of 9:00 pm")
   for _ in 0..3 { tab.click("More adults") }
   tab.click("Find 4 beds")
@@ -80,8 +77,7 @@ test "a declined question marks each place that has a rule about it" {
 }
 
 test "an unanswered call doesn't hide an earlier count, and is forgotten once they pick up" {
-  tab = couple_placed()
-  press(tab, ["They're on their way", "Find 1 bed", "On foot", "Yes, stairs are fine"])
+  tab = next_adult_calling()
   tab.click("No answer")
   tab.click("Try again: St. Brendan's Hall")
   expect tab.has_text(css(".why"), "3 beds left as of 9:00 pm, but no answer at 9:00 pm.")

@@ -1,6 +1,7 @@
 import test_tabs { css, open_tab, wait }
 import ../helpers {
-  calling_brendan, couple_on_foot, couple_placed, heading, hear_all_full, press, skip,
+  calling_brendan, checks, clock, couple_holding, couple_on_foot, heading, hear_all_full,
+  next_adult_calling, press, promise, skip,
 }
 
 with test_tabs
@@ -50,9 +51,9 @@ test "a place that goes out of reach during the call can't be held" {
 }
 
 test "the slip has the way there, and a fallback that's timed from that door" {
-  tab = couple_placed()
+  tab = couple_holding()
   expect tab.texts(css(".paper h2")) == ["St. Brendan's Hall"]
-  expect tab.texts(css(".promise")) == ["2 beds held for 2 adults and 1 pet"]
+  expect promise(tab) == "2 beds held for 2 adults and 1 pet"
   expect tab.texts(css(".times dd")) == ["9:20 pm", "9:20 pm", "9:45 pm"]
   wait(3m + 5s)
   expect tab.texts(css(".times dd")) == ["9:20 pm", "9:23 pm", "9:45 pm"]
@@ -87,13 +88,13 @@ test "any question that's declined needs a check on the call, the list, the slip
   expect tab.texts(css(".needs-check strong")) == ["Needs a check: {rule}."]
   expect tab.texts(css(".current .check")) == ["Needs a check: {rule}"]
   press(tab, ["2 beds free", "They'll hold 2 beds", "Copy as a message"])
-  expect tab.texts(css(".paper > .check")) == ["Needs a check: {rule}."]
+  expect checks(tab) == ["Needs a check: {rule}."]
   (first_half, _) = (tab.copied() else "").cut_text("If that falls through")
   expect first_half.contains("Needs a check: {rule}.")
 }
 
 test "the directions go once it's too late to set out" {
-  tab = couple_placed()
+  tab = couple_holding()
   wait(21m + 5s)
   expect heading(tab) == "Have they left for St. Brendan's Hall?" and tab.count(css(".paper")) == 0
   tab.click("They're still here. Release the beds")
@@ -101,16 +102,14 @@ test "the directions go once it's too late to set out" {
 }
 
 test "a party that had already left keeps its beds" {
-  tab = couple_placed()
+  tab = couple_holding()
   wait(21m + 5s)
   tab.click("They left in time")
   expect heading(tab) == "Who's at the door?" and tab.is_visible("3 beds left as of 9:00 pm")
 }
 
 test "the next arrival starts with the place that had beds left" {
-  tab = couple_placed()
-  tab.click("They're on their way")
-  press(tab, ["Find 1 bed", "On foot", "Yes, stairs are fine"])
+  tab = next_adult_calling()
   expect heading(tab) == "St. Brendan's Hall"
   expect tab.has_text(css("blockquote"), "besides the 2 you're holding for us?")
 }
@@ -151,7 +150,7 @@ test "a hold is judged by the time of the press, even if the page's clock hasn't
   tab.reload()
   tab.click("2 beds free")
   wait(20m + 59s + 200ms)
-  expect tab.texts(css("header time")) == ["9:20 pm"]
+  expect clock(tab) == "9:20 pm"
   tab.click("They'll hold 2 beds")
   expect tab.is_visible("They can't get there before intake closes.") and tab.is_visible("Too late")
 }

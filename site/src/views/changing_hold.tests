@@ -1,15 +1,15 @@
 // Changing a party's numbers once its beds are held.
 import test_tabs { BrowserTab, css, open_tab, wait }
 import ../helpers {
-  arrives, beds_left, calling_brendan, checks, chips, couple_chip, couple_on_their_way,
-  couple_placed, fallback, figures, heading, holds, log, older_night, press, promise, rows, skip,
-  turn_away,
+  arrives, beds_left, calling_brendan, checks, chips, couple_chip, couple_holding,
+  couple_on_their_way, fallback, figures, heading, holds, log, next_adult_calling, older_night,
+  press, promise, reason_for, rows, skip, turn_away,
 }
 
 with test_tabs
 
 test "a friend joins the couple, and is counted from the slip to the check-in" {
-  tab = couple_placed()
+  tab = couple_holding()
   skip(tab, 15)
   press(tab, [couple_chip, "More adults"])
   expect heading(tab) == "Who's at the door?"
@@ -36,7 +36,7 @@ test "a friend joins the couple, and is counted from the slip to the check-in" {
 }
 
 fn one_stays_behind() -> BrowserTab {
-  tab = couple_placed()
+  tab = couple_holding()
   expect fallback(tab) == "Second Wind"
   press(tab, [couple_chip, "Fewer adults", "Change to 1 bed"])
   tab
@@ -60,7 +60,7 @@ test "if the other never comes, just that one bed is given back" {
 }
 
 test "leaving the dog keeps their answer, and the same numbers again change nothing" {
-  tab = couple_placed()
+  tab = couple_holding()
   press(tab, [couple_chip, "Fewer pets", "Change to 2 beds"])
   expect promise(tab) == "2 beds held for 2 adults" and checks(tab).is_empty()
   expect chips(tab) == ["2 adults", "On foot", "Stairs are fine"]
@@ -106,8 +106,7 @@ test "another party's hold at the same place is left as it was" {
 }
 
 test "by phone, they're still at the door that turned them away" {
-  tab = couple_placed()
-  tab.click("They're on their way")
+  tab = couple_on_their_way()
   skip(tab, 30)
   turn_away(tab, "Not this party")
   press(tab, ["Help them now", "On foot", "They'd rather not say", "4 beds free"])
@@ -117,7 +116,7 @@ test "by phone, they're still at the door that turned them away" {
   tab.click("Change to 3 beds")
   expect beds_left(tab) == "1 bed left as of 9:30 pm"
   expect tab.is_visible("Start from Birch St & 3rd Ave.") and arrives(tab) == "9:38 pm"
-  expect tab.texts(css(".set-aside .about")).has("St. Brendan's Hall Turned them away")
+  expect reason_for(tab, "St. Brendan's Hall") == "Turned them away"
   skip(tab, 90)
   expect tab.is_visible("They're still there. Release the beds")
 }
@@ -140,7 +139,7 @@ test "each group of a split keeps its numbers" {
 }
 
 test "once it's too late to set out, the form gives way to the warning, and the chip is locked" {
-  tab = couple_placed()
+  tab = couple_holding()
   press(tab, [couple_chip, "More adults"])
   skip(tab, 15)
   expect tab.is_visible("Change to 3 beds")
@@ -149,7 +148,7 @@ test "once it's too late to set out, the form gives way to the warning, and the 
 }
 
 test "another tab shows the change, and drops a form that was about the old numbers or hold" {
-  first = couple_placed()
+  first = couple_holding()
   second = open_tab("/")
   press(first, [couple_chip, "Fewer adults"])
   press(second, [couple_chip, "More adults", "Change to 3 beds"])
@@ -176,7 +175,7 @@ fn expect_refusal(tab: BrowserTab, button: Str, reason: Str, party: Str) {
 }
 
 test "they can have the last bed, but not one more" {
-  tab = couple_placed()
+  tab = couple_holding()
   press(tab, [couple_chip, "More adults", "More adults", "More adults", "More adults"])
   reason = "There aren't enough beds for that many people."
   expect_refusal(tab, "Change to 6 beds", reason, "2 adults and 1 pet")
@@ -221,8 +220,8 @@ test "a child can't join once the slow walk would miss intake" {
 }
 
 test "the form follows the beds that another party gives back" {
-  tab = couple_on_their_way()
-  press(tab, ["Find 1 bed", "On foot", "Yes, stairs are fine", "1 bed free", "They'll hold 1 bed"])
+  tab = next_adult_calling(free: 3)
+  press(tab, ["1 bed free", "They'll hold 1 bed"])
   press(tab, ["Change: 1 adult", "More adults"])
   expect tab.is_disabled("Change to 2 beds")
   press(tab, ["They never came", "Change to 2 beds"])

@@ -1,14 +1,12 @@
 // How a party travels once its numbers change.
 import test_tabs { BrowserTab, css, open_tab }
 import ../helpers {
-  arrives, beds_left, chips, couple_chip, couple_placed, fallback, heading, holds, log, press,
-  promise, rows, skip,
+  arrives, beds_left, chips, couple_chip, couple_holding, fallback, heading, holds, log, press,
+  promise, rows, skip, slow_walk,
 }
 import ../rules/travel { Mode }
 
 with test_tabs
-
-const slow_walk = css("input[type=checkbox]")
 
 fn picked(tab: BrowserTab) -> List<Text> { tab.texts(css(".modes [aria-pressed=true]")) }
 fn leave_by(tab: BrowserTab) -> Text { tab.texts(css(".times dd"))[0] }
@@ -47,7 +45,7 @@ test "so it does during the call, which stays on the card" {
 }
 
 test "someone who joins with a cane can't walk there in time, but a taxi will do" {
-  tab = couple_placed()
+  tab = couple_holding()
   skip(tab, 15)
   press(tab, [couple_chip, "More adults", slow_walk])
   expect picked(tab) == ["On foot"] and tab.is_disabled("Change to 3 beds")
@@ -62,7 +60,7 @@ test "someone who joins with a cane can't walk there in time, but a taxi will do
 }
 
 test "travel alone can be changed under a hold, which logs nothing, and can be undone" {
-  tab = couple_placed()
+  tab = couple_holding()
   before = log(tab)
   press(tab, [couple_chip, slow_walk, "Change to 2 beds"])
   expect leave_by(tab) == "9:10 pm" and arrives(tab) == "9:30 pm"

@@ -1,12 +1,14 @@
 import test_tabs { css, open_tab }
-import ../helpers { calling_brendan, couple_on_foot, couple_placed, heading, press }
+import ../helpers {
+  calling_brendan, chips, couple_holding, couple_on_foot, heading, press, promise, slow_walk,
+}
 
 with test_tabs
 
 test "taking back an answer brings back the place that it ruled out" {
   tab = couple_on_foot()
   tab.click("No, it has to be step-free")
-  expect tab.texts(css(".chip")) == ["2 adults and 1 pet", "On foot, slow walk", "Step-free"]
+  expect chips(tab) == ["2 adults and 1 pet", "On foot, slow walk", "Step-free"]
   expect not tab.texts(css(".in-play strong")).has("St. Brendan's Hall")
   tab.click("Change: Step-free")
   tab.click("They'd rather not say")
@@ -35,7 +37,7 @@ test "changing how they travel times the trip again" {
   tab.click("Taxi voucher")
   expect tab.texts(css(".facts dd")) == ["17 min by taxi", "9:23 pm", "9:45 pm"]
   tab.click("Change: Taxi voucher")
-  tab.click(css("input[type=checkbox]"))
+  tab.click(slow_walk)
   tab.click("On foot")
   expect tab.texts(css(".facts dd")) == ["30 min on foot", "9:10 pm", "9:45 pm"]
 }
@@ -49,7 +51,7 @@ test "a recount changes the calls, and one that's abandoned doesn't" {
   tab.click("Change: 2 adults and 1 pet")
   tab.click("More children")
   tab.click("Find 3 beds")
-  expect tab.texts(css(".chip")) == ["2 adults, 1 child and 1 pet", "On foot, slow walk"]
+  expect chips(tab) == ["2 adults, 1 child and 1 pet", "On foot, slow walk"]
   expect not tab.texts(css(".in-play strong")).has("St. Brendan's Hall")
 }
 
@@ -62,16 +64,16 @@ test "a place that said no comes back after a recount only if the party has chan
 }
 
 test "only the numbers can be changed under beds that are held" {
-  tab = couple_placed()
+  tab = couple_holding()
   expect tab.is_enabled("Change: 2 adults and 1 pet") and tab.is_disabled("Change: On foot")
   expect tab.is_disabled("Change: Stairs are fine")
 }
 
 test "undo goes back a step at a time, and takes the count with it" {
-  tab = couple_placed()
+  tab = couple_holding()
   tab.click("They're on their way")
   tab.click("Undo")
-  expect tab.texts(css(".promise")) == ["2 beds held for 2 adults and 1 pet"]
+  expect promise(tab) == "2 beds held for 2 adults and 1 pet"
   tab.click("Undo")
   expect heading(tab) == "St. Brendan's Hall"
   expect tab.texts(css(".current small")) == ["Likely · 20 min on foot"]

@@ -2,7 +2,7 @@
 import json { Json }
 import test_tabs { BrowserTab, css, in_row, open_tab }
 import ../helpers {
-  beds_left, calling_brendan, couple_on_their_way, couple_placed, heading, log, night_after,
+  beds_left, calling_brendan, couple_on_their_way, heading, log, next_adult_calling, night_after,
   placing, press, record, rows,
 }
 import ../rules/desk { Desk }
@@ -13,21 +13,8 @@ with test_tabs
 
 fn count(tab: BrowserTab) -> Text { tab.value("Another number") }
 
-// The couple are on their way to St. Brendan's, which has just told us of 3 beds for a lone adult.
-fn three_entered() -> BrowserTab {
-  tab = couple_placed()
-  press(tab, [
-    "They're on their way",
-    "Find 1 bed",
-    "On foot",
-    "Yes, stairs are fine",
-    "3 beds free",
-  ])
-  tab
-}
-
 test "beds that come back make up a count that was short, until that's undone" {
-  tab = couple_on_their_way()
+  tab = couple_on_their_way(free: 3)
   press(tab, ["More adults", "Find 2 beds", "On foot", "Try again: St. Brendan's Hall"])
   press(tab, ["Yes, stairs are fine", "1 bed free", "They never came"])
   expect count(tab) == "3"
@@ -44,7 +31,8 @@ test "beds that come back make up a count that was short, until that's undone" {
 test "a hold keeps the beds that came back, by any outcome and from any tab" {
   (outcome, left) =
     each(("They never came", 4), ("Release", 4), ("Not this party", 4), ("They got in", 2))
-  tab = three_entered()
+  tab = next_adult_calling()
+  tab.click("3 beds free")
   record(if each(false, true) { open_tab("/") } else { tab }, outcome)
   expect heading(tab) == "St. Brendan's Hall" and count(tab) == "{left + 1}"
   tab.click("They'll hold 1 bed")
@@ -52,7 +40,8 @@ test "a hold keeps the beds that came back, by any outcome and from any tab" {
 }
 
 test "no beds after all clears the count, but not the call, and Undo puts it back" {
-  tab = three_entered()
+  tab = next_adult_calling()
+  tab.click("3 beds free")
   recorder = if each(false, true) { open_tab("/") } else { tab }
   record(recorder, "No beds after all")
   expect heading(tab) == "St. Brendan's Hall" and count(tab) == ""
@@ -62,7 +51,8 @@ test "no beds after all clears the count, but not the call, and Undo puts it bac
 }
 
 test "the largest count that can be entered goes up too" {
-  tab = three_entered()
+  tab = next_adult_calling()
+  tab.click("3 beds free")
   tab.type("Another number", "999")
   tab.click("They never came")
   expect count(tab) == "1001"

@@ -1,7 +1,7 @@
 // The warning on a hold whose place has since said that it has no beds.
 import test_tabs { BrowserTab, css, in_row }
 import ../helpers {
-  couple_placed, heading, night_after, older_night, placing, press, promise, skip, turn_away,
+  heading, next_adult_calling, night_after, older_night, placing, press, promise, skip, turn_away,
 }
 
 with test_tabs
@@ -11,16 +11,9 @@ const warning = "St. Brendan's Hall has since said it has no beds. Call 555-0114
 fn on_card(tab: BrowserTab) -> List<Text> { tab.texts(css(".step .doubt")) }
 fn on_rows(tab: BrowserTab) -> List<Text> { tab.texts(css(".away .doubt")) }
 
-// The couple are on their way to St. Brendan's, and a lone adult's slip for it is on the card.
-fn both_held() -> BrowserTab {
-  tab = couple_placed()
-  press(tab, ["They're on their way", "Find 1 bed", "On foot", "Yes, stairs are fine"])
-  press(tab, ["3 beds free", "They'll hold 1 bed"])
-  tab
-}
-
 test "a hold at a place that had no beds after all has a warning, on its card and then its row" {
-  tab = both_held()
+  tab = next_adult_calling()
+  press(tab, ["3 beds free", "They'll hold 1 bed"])
   turn_away(tab, "No beds after all")
   expect on_card(tab) == [warning] and on_rows(tab).is_empty()
   tab.reload()
@@ -32,7 +25,8 @@ test "a hold at a place that had no beds after all has a warning, on its card an
 }
 
 test "there's none if the place just wouldn't take the other party, or that outcome is undone" {
-  tab = both_held()
+  tab = next_adult_calling()
+  press(tab, ["3 beds free", "They'll hold 1 bed"])
   reason = each("Not this party", "No beds after all")
   turn_away(tab, reason)
   if reason == "No beds after all" { tab.click("Undo") }
@@ -42,7 +36,8 @@ test "there's none if the place just wouldn't take the other party, or that outc
 }
 
 test "it outlasts a change to the hold and the time to set out, but isn't printed" {
-  tab = both_held()
+  tab = next_adult_calling()
+  press(tab, ["3 beds free", "They'll hold 1 bed"])
   turn_away(tab, "No beds after all")
   press(tab, ["Change: 1 adult", "More pets", "Change to 1 bed"])
   if each(false, true) {

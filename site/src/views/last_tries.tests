@@ -1,5 +1,7 @@
 import test_tabs { css, open_tab, wait }
-import ../helpers { calling_brendan, couple_on_foot, end_every_call, heading, hear_all_full, press }
+import ../helpers {
+  calling_brendan, couple_on_foot, end_every_call, heading, hear_all_full, press, promise,
+}
 
 with test_tabs
 
@@ -9,7 +11,7 @@ test "with no bed for the couple, a split is suggested but not made" {
 
   // Friends, Harbor Light, County and Open Door were ruled out only by the dog.
   expect tab.texts(css(".tries span")) == ["4 more places might take one adult alone."]
-  expect tab.texts(css(".promise")) == ["A warm seat for 2 adults and 1 pet, but no bed"]
+  expect promise(tab) == "A warm seat for 2 adults and 1 pet, but no bed"
   tab.click("Ask them…")
   tab.click("They choose to split")
   expect heading(tab) == "Friends Meeting House"

@@ -1,10 +1,10 @@
 import test_tabs { css }
-import ../helpers { couple_placed }
+import ../helpers { couple_holding }
 
 with test_tabs
 
 test "the directory shows each place's rules, and its beds less those that are held" {
-  tab = couple_placed()
+  tab = couple_holding()
   tab.click("Directory")
   expect tab.count(css(".place")) == 13
   expect tab.texts(css(".place strong"))[..2] == ["Friends Meeting House", "St. Brendan's Hall"]

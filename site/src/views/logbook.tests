@@ -1,5 +1,5 @@
 import test_tabs { css, open_tab, wait }
-import ../helpers { calling_brendan, couple_placed, figures, heading, press }
+import ../helpers { calling_brendan, couple_holding, figures, heading, press }
 
 with test_tabs
 
@@ -30,7 +30,7 @@ test "the log has each call, newest first, and the totals count people" {
 }
 
 test "releasing beds asks first, and gives back just those" {
-  tab = couple_placed()
+  tab = couple_holding()
   press(tab, ["They're on their way", "Tonight", "Release 2 beds at St. Brendan's Hall"])
   tab.press("escape")
   expect tab.count(css(".holds li")) == 1
@@ -42,7 +42,7 @@ test "releasing beds asks first, and gives back just those" {
 }
 
 test "releasing the beds of a party that's still here takes their directions away" {
-  tab = couple_placed()
+  tab = couple_holding()
   tab.click("Tonight")
   tab.click("Release 2 beds at St. Brendan's Hall")
   tab.click(css("dialog button", text: "Release"))
@@ -51,7 +51,7 @@ test "releasing the beds of a party that's still here takes their directions awa
 }
 
 test "each row releases its own beds" {
-  tab = couple_placed()
+  tab = couple_holding()
   press(tab, ["They're on their way", "Find 1 bed", "On foot", "Call: The Boathouse"])
   press(tab, ["4 beds free", "They'll hold 1 bed", "They're on their way"])
   press(tab, ["More adults", "More adults", "Find 3 beds", "On foot", "Call: Open Door Annex"])
@@ -68,7 +68,7 @@ test "each row releases its own beds" {
 }
 
 test "a release that's confirmed late doesn't take a hold that another tab has made since" {
-  desk = couple_placed()
+  desk = couple_holding()
   office = open_tab("/tonight")
   office.click("Release 2 beds at St. Brendan's Hall")
 

@@ -1,13 +1,14 @@
-import test_tabs { BrowserTab, css, in_row, open_tab, wait }
+import test_tabs { css, in_row, open_tab, wait }
 import ../helpers {
-  calling_brendan, couple_at_brendan, couple_holding, couple_on_foot, couple_on_their_way, figures,
-  hear_all_full, older_night, press, record, rows, skip, turn_away,
+  calling_brendan, clock, couple_at_brendan, couple_holding, couple_on_foot, couple_on_their_way,
+  figures, heading, hear_all_full, next_adult_calling, older_night, press, record, rows, skip,
+  turn_away,
 }
 
 with test_tabs
 
 test "a party is listed once it leaves, and is late 15 minutes after it's due" {
-  tab = couple_holding()
+  tab = couple_holding(free: 3)
   expect not tab.is_visible("On their way")
   tab.click("They're on their way")
   expect tab.is_visible("On their way") and rows(tab) == ["{couple_at_brendan} | Due at 9:20 pm"]
@@ -18,17 +19,17 @@ test "a party is listed once it leaves, and is late 15 minutes after it's due" {
 }
 
 test "the clock never takes a party off the list, or frees its beds" {
-  tab = couple_on_their_way()
+  tab = couple_on_their_way(free: 3)
   skip(tab, 120)
   tab.reload()
-  expect tab.texts(css("header time")) == ["11:00 pm"]
+  expect clock(tab) == "11:00 pm"
   expect rows(tab) == ["{couple_at_brendan} | Due at 9:20 pm Late: call to check"]
   tab.click("Tonight")
   expect tab.texts(css(".holds strong")) == ["2 beds at St. Brendan's Hall"]
 }
 
 test "a party that leaves later is due later, and is late once intake closes" {
-  tab = couple_holding()
+  tab = couple_holding(free: 3)
   skip(tab, 15)
   tab.click("They're on their way")
   wait(29m + 5s)
@@ -38,7 +39,7 @@ test "a party that leaves later is due later, and is late once intake closes" {
 }
 
 test "a party that left in time is due five minutes before intake closes" {
-  tab = couple_holding()
+  tab = couple_holding(free: 3)
   skip(tab, 30)
   tab.click("They left in time")
   expect rows(tab) == ["{couple_at_brendan} | Due at 9:40 pm"]
@@ -52,7 +53,7 @@ test "a party that's sent to the warming room isn't listed" {
 }
 
 test "the earliest due is first, and then the first to leave" {
-  tab = couple_on_their_way()
+  tab = couple_on_their_way(free: 3)
   for place in ["The Boathouse", "Friends Meeting House", "Open Door Annex"] {
     press(tab, ["Find 1 bed", "On foot", "Call: {place}", "1 bed free", "They'll hold 1 bed"])
     tab.click("They're on their way")
@@ -67,7 +68,7 @@ test "the earliest due is first, and then the first to leave" {
 }
 
 test "another tab sees the row, and Undo brings the party back to the door" {
-  tab = couple_on_their_way()
+  tab = couple_on_their_way(free: 3)
   other = open_tab("/")
   expect rows(other) == ["{couple_at_brendan} | Due at 9:20 pm"]
   tab.click("Undo")
@@ -83,7 +84,7 @@ test "an older save lists those who had left, due at the time that Tonight shows
 }
 
 test "beds that a party got in to are checked in, and no longer held for us" {
-  tab = couple_on_their_way()
+  tab = couple_on_their_way(free: 3)
   tab.click("They got in")
   expect rows(tab).is_empty() and tab.is_visible("1 bed left as of 9:00 pm")
   expect figures(tab) == ["1 Arrivals", "2 Checked in"]
@@ -92,12 +93,12 @@ test "beds that a party got in to are checked in, and no longer held for us" {
   expect tab.texts(css(".log li"))[0]
     == "2 adults and 1 pet got in at St. Brendan's Hall. 9:00 pm · Arrival 1"
   press(tab, ["The door", "Find 1 bed", "On foot", "Yes, stairs are fine"])
-  expect tab.texts(css("h1")) == ["St. Brendan's Hall"]
+  expect heading(tab) == "St. Brendan's Hall"
   expect tab.has_text(css("blockquote"), "How many beds do you have free?")
 }
 
 test "a party that never came gives its beds back, and so does a release, until it's undone" {
-  tab = couple_on_their_way()
+  tab = couple_on_their_way(free: 3)
   if each(true, false) {
     press(tab, ["They never came", "Tonight"])
   } else {
@@ -125,7 +126,7 @@ test "each row answers for its own party, and a double click for one only" {
 }
 
 test "a release that's confirmed after another tab has checked them in gives nothing back" {
-  desk = couple_on_their_way()
+  desk = couple_on_their_way(free: 3)
   office = open_tab("/tonight")
   office.click("Release 2 beds at St. Brendan's Hall")
   desk.click("They got in")
@@ -135,7 +136,7 @@ test "a release that's confirmed after another tab has checked them in gives not
 }
 
 test "a party that the place wouldn't take gives its beds back, and waits there" {
-  tab = couple_on_their_way()
+  tab = couple_on_their_way(free: 3)
   skip(tab, 30)
   turn_away(tab, "Not this party")
   tab.reload()
@@ -181,7 +182,7 @@ test "each party that's turned away moves to the top" {
 }
 
 test "nothing is recorded until there's a reason, or if another tab has answered first" {
-  tab = couple_on_their_way()
+  tab = couple_on_their_way(free: 3)
   press(tab, ["They were turned away", "Cancel"])
   expect rows(tab) == ["{couple_at_brendan} | Due at 9:20 pm"]
   tab.click("They were turned away")
@@ -190,23 +191,15 @@ test "nothing is recorded until there's a reason, or if another tab has answered
   expect not tab.is_visible("No beds after all") and figures(tab) == ["1 Arrivals", "2 Checked in"]
 }
 
-// The couple are on their way, and the place has just told us of 4 beds for a lone adult.
-fn in_mid_call(place: Str) -> BrowserTab {
-  tab = couple_on_their_way()
-  press(tab, ["Find 1 bed", "On foot", "Yes, stairs are fine"])
-  if place != "St. Brendan's Hall" { tab.click("Call: {place}") }
-  tab.click("4 beds free")
-  tab
-}
-
 test "no outcome disturbs a call to another place, or the count that's been entered for it" {
   place = "The Boathouse"
-  tab = in_mid_call(place)
+  tab = next_adult_calling(free: 3)
+  press(tab, ["Call: {place}", "4 beds free"])
   record(
     tab,
     each("They got in", "They never came", "Release", "Not this party", "No beds after all"),
   )
-  expect tab.texts(css("h1")) == [place] and tab.value("Another number") == "4"
+  expect heading(tab) == place and tab.value("Another number") == "4"
   tab.click("They'll hold 1 bed")
   expect tab.texts(css(".paper h2")) == [place] and tab.has_text(css(".current"), "3 beds left")
 }
@@ -219,7 +212,8 @@ test "a count that was entered before an outcome is saved once, and not over it"
     ("No beds after all", "Full"),
   )
 
-  tab = in_mid_call("St. Brendan's Hall")
+  tab = next_adult_calling(free: 3)
+  tab.click("4 beds free")
   record(tab, outcome)
   tab.click("They've left")
   expect tab.texts(css(".order .about")).has("St. Brendan's Hall {news}")
@@ -229,7 +223,8 @@ test "a count that was entered before an outcome is saved once, and not over it"
 
 test "that count isn't lost if the outcome is undone, or saved again if something later is" {
   is_outcome_undone = each(true, false)
-  tab = in_mid_call("St. Brendan's Hall")
+  tab = next_adult_calling(free: 3)
+  tab.click("4 beds free")
   tab.click("They never came")
   if not is_outcome_undone { skip(tab, 15) }
   press(tab, ["Undo", "They've left"])

@@ -1,5 +1,5 @@
 import test_tabs { BrowserTab, css, open_tab }
-import ../helpers { couple_on_foot, couple_placed, hear_all_full, press }
+import ../helpers { couple_holding, couple_on_foot, hear_all_full, press }
 
 with test_tabs
 
@@ -35,7 +35,7 @@ test "a slip with one taxi ride comes with one voucher, whichever half it's in" 
 }
 
 test "a party on foot gets no line about vouchers" {
-  expect not couple_placed().screen().contains("voucher")
+  expect not couple_holding().screen().contains("voucher")
 }
 
 test "the warming room's slip has a voucher only if they ride there" {
@@ -52,7 +52,7 @@ test "the warming room's slip has a voucher only if they ride there" {
 
 test "a slip with held beds has our number, on the screen, in print and copied" {
   advice = "If you're turned away, call Lantern House on 555-0104."
-  tab = couple_placed()
+  tab = couple_holding()
   expect tab.is_visible(advice)
   tab.click("Copy as a message")
   expect (tab.copied() else "").lines().has(advice)

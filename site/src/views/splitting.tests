@@ -1,5 +1,8 @@
 import test_tabs { BrowserTab, css, open_tab }
-import ../helpers { calling_brendan, couple_on_foot, heading, hear_all_full, press }
+import ../helpers {
+  calling_brendan, chips, couple_on_foot, heading, hear_all_full, night_saved_as, press, promise,
+  reason_for, set_aside, slow_walk,
+}
 
 with test_tabs
 
@@ -23,13 +26,13 @@ test "a couple who choose to split take the one bed, and then the other is helpe
   tab = offered_one_bed()
   tab.click("Fewer pets")
   tab.click("They choose to split")
-  expect tab.texts(css(".promise")) == ["1 bed held for 1 adult"]
+  expect promise(tab) == "1 bed held for 1 adult"
   expect tab.texts(css(".waiting span")) == ["Still to help: 1 adult and 1 pet"]
   tab.click("They're on their way. Help the others")
   tab.click("On foot")
   expect heading(tab) == "The Boathouse"
   expect tab.has_text(css("blockquote"), "I have 1 adult and 1 pet here")
-  expect tab.texts(css(".set-aside .about"))[0].ends_with("Full")
+  expect set_aside(tab)[0] == ("St. Brendan's Hall", "Full")
 }
 
 test "a first group has to fit the beds and the place's rules" {
@@ -83,7 +86,7 @@ test "a group that says it needs a step-free place is still timed slowly once it
   tab = couple_on_foot()
   press(tab, ["Split up…", "They choose to split", "No, it has to be step-free"])
   press(tab, ["Bring them back together", "On foot"])
-  expect tab.texts(css(".chip")) == ["2 adults and 1 pet", "On foot, slow walk"]
+  expect chips(tab) == ["2 adults and 1 pet", "On foot, slow walk"]
 }
 
 test "undoing back to a need for a step-free place ticks the slow walk again" {
@@ -91,7 +94,7 @@ test "undoing back to a need for a step-free place ticks the slow walk again" {
   press(tab, ["Split up…", "They choose to split", "They've left", "Change: Stairs are fine"])
   press(tab, ["No, it has to be step-free", "Change: Step-free", "Yes, stairs are fine", "Undo"])
   tab.click("On foot")
-  expect tab.texts(css(".chip")) == ["1 adult and 1 pet", "On foot, slow walk", "Step-free"]
+  expect chips(tab) == ["1 adult and 1 pet", "On foot, slow walk", "Step-free"]
 }
 
 test "a place that has just said no isn't the fallback once they split" {
@@ -105,10 +108,10 @@ test "a place that has just said no isn't the fallback once they split" {
 test "a box that was unticked for the whole party isn't carried over to a part of it" {
   tab = open_tab("/")
   press(tab, ["More children", "Find 3 beds"])
-  tab.click(css("input[type=checkbox]"))
-  expect not tab.is_checked(css("input[type=checkbox]"))
+  tab.click(slow_walk)
+  expect not tab.is_checked(slow_walk)
   press(tab, ["Split up…", "More children", "They choose to split"])
-  expect tab.is_checked(css("input[type=checkbox]"))
+  expect tab.is_checked(slow_walk)
 }
 
 fn couple_by_car() -> BrowserTab {
@@ -127,12 +130,12 @@ test "a couple with a car say how the first of them travels, and the slip goes b
   press(tab, ["Call: Northgate Motel Rooms", "1 bed free", "Ask if some of them want the 1 bed…"])
   expect tab.is_disabled("They choose to split")
   press(tab, [way, "They choose to split"])
-  expect tab.texts(css(".promise")) == ["1 bed held for 1 adult and 1 pet"]
+  expect promise(tab) == "1 bed held for 1 adult and 1 pet"
   expect tab.texts(css(".times dd")) == [leave_by, arrives, "1:00 am"]
   expect tab.texts(css(".paper li"))[0].starts_with(verb)
   tab.click("They're on their way. Help the others")
   expect heading(tab) == "How can you get there?" and tab.is_visible("Change: 1 adult")
-  expect tab.texts(css(".set-aside .about")) == ["Northgate Motel Rooms Full"]
+  expect set_aside(tab) == [("Northgate Motel Rooms", "Full")]
 }
 
 test "a split can't be confirmed if the first group's way wouldn't get it to the beds in time" {
@@ -148,7 +151,7 @@ test "a split can't be confirmed if the first group's way wouldn't get it to the
   }
 
   tab.click("Stay together")
-  expect tab.texts(css(".chip")) == ["2 adults and 1 pet", "Their own car", "Stairs are fine"]
+  expect chips(tab) == ["2 adults and 1 pet", "Their own car", "Stairs are fine"]
   expect heading(tab) == "St. Brendan's Hall"
   tab.click("Tonight")
   expect tab.is_visible("No beds are held just now.")
@@ -172,7 +175,7 @@ test "wherever the dialog is opened, it offers the four ways with none chosen" {
     == ["On foot", "Bus or on foot", "Taxi voucher", "Their own car"]
   expect tab.is_disabled("They choose to split") and tab.count(css("dialog .alert")) == 0
   press(tab, ["Taxi voucher", "They choose to split"])
-  expect tab.texts(css(".chip"))[1] == "Taxi voucher"
+  expect chips(tab)[1] == "Taxi voucher"
 }
 
 test "a party with no car isn't asked, and the first group keeps its way" {
@@ -181,7 +184,7 @@ test "a party with no car isn't asked, and the first group keeps its way" {
   press(tab, ["Find 2 beds", way, "Yes, stairs are fine", "Split up…"])
   expect not tab.is_visible("How will the first group travel?")
   tab.click("They choose to split")
-  expect tab.texts(css(".chip")) == ["1 adult", way, "Stairs are fine"]
+  expect chips(tab) == ["1 adult", way, "Stairs are fine"]
 }
 
 test "a group that gives up the car keeps the slow walk, and the call if it's still in reach" {
@@ -191,7 +194,7 @@ test "a group that gives up the car keeps the slow walk, and the call if it's st
   press(tab, ["No, it has to be step-free", "Call: {place}"])
   if stays { tab.click("Yes, that's fine") }
   press(tab, ["Split up…", "On foot", "They choose to split"])
-  expect tab.texts(css(".chip"))[1] == "On foot, slow walk" and (heading(tab) == place) == stays
+  expect chips(tab)[1] == "On foot, slow walk" and (heading(tab) == place) == stays
 }
 
 test "the dialog follows a change of travel that's made in another tab" {
@@ -201,7 +204,7 @@ test "the dialog follows a change of travel that's made in another tab" {
   press(other, ["Change: Their own car", "On foot"])
   expect not tab.is_visible("How will the first group travel?")
   tab.click("They choose to split")
-  expect tab.texts(css(".chip")) == ["1 adult", "On foot"]
+  expect chips(tab) == ["1 adult", "On foot"]
 }
 
 // Stairs are fine, St. Brendan's has said no to the couple, and they've split.
@@ -211,16 +214,13 @@ fn split_after_a_refusal() -> BrowserTab {
   tab
 }
 
-fn is_brendan_ruled_out(tab: BrowserTab) -> Bool {
-  tab.texts(css(".set-aside .about")).has("St. Brendan's Hall Not for this party")
-}
-
 test "a couple who rejoin get back their answers and refusals, even after a reload" {
   tab = split_after_a_refusal()
   tab.reload()
   press(tab, ["Bring them back together", "On foot"])
-  expect tab.texts(css(".chip")) == ["2 adults and 1 pet", "On foot", "Stairs are fine"]
-  expect is_brendan_ruled_out(tab) and heading(tab) == "The Boathouse"
+  expect chips(tab) == ["2 adults and 1 pet", "On foot", "Stairs are fine"]
+  expect reason_for(tab, "St. Brendan's Hall") == "Not for this party"
+    and heading(tab) == "The Boathouse"
   tab.click("Try again: St. Brendan's Hall")
   expect heading(tab) == "St. Brendan's Hall"
 }
@@ -229,17 +229,18 @@ test "an answer that's taken back while they're split stays declined when they r
   tab = split_after_a_refusal()
   press(tab, ["Change: Stairs are fine", "They'd rather not say", "Bring them back together"])
   tab.click("On foot")
-  expect tab.texts(css(".chip")) == ["2 adults and 1 pet", "On foot", "Stairs: not said"]
-  expect is_brendan_ruled_out(tab) and heading(tab) == "The Boathouse"
+  expect chips(tab) == ["2 adults and 1 pet", "On foot", "Stairs: not said"]
+  expect reason_for(tab, "St. Brendan's Hall") == "Not for this party"
+    and heading(tab) == "The Boathouse"
 }
 
 test "one that's changed is forgotten, apart from the slow walk" {
   tab = split_after_a_refusal()
   press(tab, ["Change: Stairs are fine", "No, it has to be step-free", "Bring them back together"])
-  expect tab.is_checked(css("input[type=checkbox]"))
+  expect tab.is_checked(slow_walk)
   tab.click("On foot")
-  expect tab.texts(css(".chip")) == ["2 adults and 1 pet", "On foot, slow walk"]
-  expect is_brendan_ruled_out(tab)
+  expect chips(tab) == ["2 adults and 1 pet", "On foot, slow walk"]
+  expect reason_for(tab, "St. Brendan's Hall") == "Not for this party"
 }
 
 test "a rejoin after a group has left makes a new party" {
@@ -247,7 +248,7 @@ test "a rejoin after a group has left makes a new party" {
   press(tab, ["More adults", "Find 3 beds", "On foot", "Yes, stairs are fine", "Not this party"])
   press(tab, ["Split up…", "More adults", "They choose to split", "Split up…"])
   press(tab, ["They choose to split", "They've left", "Bring them back together", "On foot"])
-  expect tab.texts(css(".chip")) == ["2 adults and 1 pet", "On foot"]
+  expect chips(tab) == ["2 adults and 1 pet", "On foot"]
   expect tab.texts(css(".in-play strong"))[0] == "St. Brendan's Hall"
   expect heading(tab) == "Can everyone manage a flight of stairs?"
 }
@@ -271,10 +272,8 @@ test "a night that was saved before splits were remembered opens, and rejoins as
     + stairs
     + `}],"gone":[],"was_slow":false,"ever_refused_by":["brendan"]},"guests":1,"log":[]}`
 
-  tab = open_tab("/")
-  tab.store(:local, "tonight", `{"clock":{"began":"` + "{Clock.now()}" + `"},"desk":` + desk + "}")
-  tab.reload()
+  tab = night_saved_as(desk)
   expect heading(tab) == "The Boathouse"
   press(tab, ["Bring them back together", "On foot"])
-  expect tab.texts(css(".chip")) == ["2 adults and 1 pet", "On foot"]
+  expect chips(tab) == ["2 adults and 1 pet", "On foot"]
 }

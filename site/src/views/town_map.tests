@@ -1,5 +1,5 @@
 import test_tabs { css }
-import ../helpers { calling_brendan, couple_placed, press }
+import ../helpers { calling_brendan, couple_holding, press }
 
 with test_tabs
 
@@ -12,7 +12,7 @@ test "the map numbers the calls, and puts out the lights of places that are set 
 }
 
 test "the route runs from our door to theirs, and the fallback's runs on from there" {
-  tab = couple_placed()
+  tab = couple_holding()
   expect tab.attribute(css(".pin.ours"), "transform") == "translate(320 214)"
   expect tab.attribute(css(".pin.current"), "transform") == "translate(206 82)"
   expect tab.attribute(css(".first polyline"), "points") == "320,214 320,214 206,214 206,82"
