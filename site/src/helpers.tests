@@ -1,5 +1,5 @@
 import json
-import test_tabs { BrowserTab, css, open_blank_tab, open_tab, role }
+import test_tabs { BrowserTab, css, open_blank_tab, open_tab, role, wait }
 import ./rules/commands { Command }
 import ./rules/desk { Desk }
 import ./rules/directory { PlaceId }
@@ -160,6 +160,19 @@ fn on_tonight(tab: BrowserTab, selector: Str) -> List<Text> {
 
 pub fn log(tab: BrowserTab) -> List<Text> { on_tonight(tab, ".log li") }
 pub fn holds(tab: BrowserTab) -> List<Text> { on_tonight(tab, ".holds div") }
+
+pub fn has_lost_night_warning(tab: BrowserTab) -> Bool {
+  tab.texts(css(".alert")).any(text => text.contains("couldn't be read"))
+}
+
+// The page is opened on a save that it can't read, ten minutes into that night.
+pub fn after_a_lost_night() -> BrowserTab {
+  tab = couple_holding()
+  wait(10m)
+  tab.store(:local, "tonight", "not a desk", is_heard: false)
+  tab.reload()
+  tab
+}
 
 pub const couple_at_brendan = "Arrival 1 · 2 adults and 1 pet St. Brendan's Hall · 555-0114"
 

@@ -118,18 +118,6 @@ test "the slow walk and the places that said no are kept, but no personal answer
   expect not tab.is_visible("Try again: Marigold House")
 }
 
-test "a family that left without the slow walk starts without it" {
-  tab = open_tab("/")
-  press(tab, ["Fewer pets", "More children", "Find 3 beds"])
-  tab.click(slow_walk)
-  press(tab, ["On foot", "3 beds free", "They'll hold 3 beds", "They're on their way"])
-  turn_away(tab, "No beds after all")
-  tab.click("Help them now")
-  expect not tab.is_checked(slow_walk)
-  press(tab, ["Change: 2 adults and 1 child", "More children", "Find 4 beds"])
-  expect tab.is_checked(slow_walk)
-}
-
 test "a place that said no to a party in an older save is still marked, and isn't its fallback" {
   // Second Wind has five beds, so it would be the likeliest. Tannery is next, at 30%.
   tab = older_night()

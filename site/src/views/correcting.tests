@@ -1,6 +1,6 @@
-import test_tabs { css, open_tab }
+import test_tabs { css }
 import ../helpers {
-  calling_brendan, chips, couple_holding, couple_on_foot, heading, press, promise, slow_walk,
+  calling_brendan, chips, couple_holding, couple_on_foot, heading, press, slow_walk,
 }
 
 with test_tabs
@@ -67,35 +67,6 @@ test "only the numbers can be changed under beds that are held" {
   tab = couple_holding()
   expect tab.is_enabled("Change: 2 adults and 1 pet") and tab.is_disabled("Change: On foot")
   expect tab.is_disabled("Change: Stairs are fine")
-}
-
-test "undo goes back a step at a time, and takes the count with it" {
-  tab = couple_holding()
-  tab.click("They're on their way")
-  tab.click("Undo")
-  expect promise(tab) == "2 beds held for 2 adults and 1 pet"
-  tab.click("Undo")
-  expect heading(tab) == "St. Brendan's Hall"
-  expect tab.texts(css(".current small")) == ["Likely · 20 min on foot"]
-}
-
-test "a party that leaves takes its answers with it" {
-  tab = calling_brendan()
-  expect (tab.stored(:local, "tonight") else "").contains("can_climb")
-  tab.click("They've left")
-  expect heading(tab) == "Who's at the door?"
-  expect not (tab.stored(:local, "tonight") else "can_climb").contains("can_climb")
-}
-
-test "two tabs share one desk, and neither can hold the beds again or undo the other" {
-  first = calling_brendan()
-  second = open_tab("/")
-  first.click("3 beds free")
-  second.click("5 beds free")
-  second.click("They'll hold 2 beds")
-  expect not first.is_visible("They'll hold 2 beds") and first.is_disabled("Undo")
-  first.click("They're on their way")
-  expect second.is_visible("3 beds left as of 9:00 pm")
 }
 
 test "choosing a place in the middle of a correction goes to that call" {

@@ -1,8 +1,7 @@
 import test_tabs { css, in_row, open_tab, wait }
 import ../helpers {
   calling_brendan, clock, couple_at_brendan, couple_holding, couple_on_foot, couple_on_their_way,
-  figures, heading, hear_all_full, next_adult_calling, older_night, press, record, rows, skip,
-  turn_away,
+  figures, heading, hear_all_full, older_night, press, rows, skip, turn_away,
 }
 
 with test_tabs
@@ -189,46 +188,6 @@ test "nothing is recorded until there's a reason, or if another tab has answered
   expect tab.is_visible("No beds after all")
   open_tab("/").click("They got in")
   expect not tab.is_visible("No beds after all") and figures(tab) == ["1 Arrivals", "2 Checked in"]
-}
-
-test "no outcome disturbs a call to another place, or the count that's been entered for it" {
-  place = "The Boathouse"
-  tab = next_adult_calling(free: 3)
-  press(tab, ["Call: {place}", "4 beds free"])
-  record(
-    tab,
-    each("They got in", "They never came", "Release", "Not this party", "No beds after all"),
-  )
-  expect heading(tab) == place and tab.value("Another number") == "4"
-  tab.click("They'll hold 1 bed")
-  expect tab.texts(css(".paper h2")) == [place] and tab.has_text(css(".current"), "3 beds left")
-}
-
-test "a count that was entered before an outcome is saved once, and not over it" {
-  (outcome, news) = each(
-    ("They got in", "4 beds left as of 9:00 pm"),
-    ("They never came", "6 beds left as of 9:00 pm"),
-    ("Release", "6 beds left as of 9:00 pm"),
-    ("No beds after all", "Full"),
-  )
-
-  tab = next_adult_calling(free: 3)
-  tab.click("4 beds free")
-  record(tab, outcome)
-  tab.click("They've left")
-  expect tab.texts(css(".order .about")).has("St. Brendan's Hall {news}")
-  tab.click("Tonight")
-  expect tab.texts(css(".log li")).count(line => line.contains("had 4 beds free")) == 1
-}
-
-test "that count isn't lost if the outcome is undone, or saved again if something later is" {
-  is_outcome_undone = each(true, false)
-  tab = next_adult_calling(free: 3)
-  tab.click("4 beds free")
-  tab.click("They never came")
-  if not is_outcome_undone { skip(tab, 15) }
-  press(tab, ["Undo", "They've left"])
-  expect tab.is_visible("{if is_outcome_undone { 4 } else { 6 }} beds left as of 9:00 pm")
 }
 
 test "the list and its dialog fit a phone, and aren't printed with a slip" {

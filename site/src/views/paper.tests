@@ -1,10 +1,60 @@
-import test_tabs { BrowserTab, css, open_tab }
-import ../helpers { couple_holding, couple_on_foot, hear_all_full, press }
+import test_tabs { BrowserTab, css, open_tab, wait }
+import ../helpers { couple_holding, couple_on_foot, hear_all_full, press, promise }
 
 with test_tabs
 
 fn voucher_steps(tab: BrowserTab) -> List<Text> {
   tab.texts(css(".paper li")).filter(step => step.contains("voucher"))
+}
+
+test "the slip has the way there, and a fallback that's timed from that door" {
+  tab = couple_holding()
+  expect tab.texts(css(".paper h2")) == ["St. Brendan's Hall"]
+  expect promise(tab) == "2 beds held for 2 adults and 1 pet"
+  expect tab.texts(css(".times dd")) == ["9:20 pm", "9:20 pm", "9:45 pm"]
+  wait(3m + 5s)
+  expect tab.texts(css(".times dd")) == ["9:20 pm", "9:23 pm", "9:45 pm"]
+  expect tab.texts(css(".paper > ol li")) == [
+    "Go 2 blocks west on Elm St to 3rd Ave.",
+    "Go 3 blocks north on 3rd Ave to Birch St.",
+    "Use the red door beside the church, and go up one flight.",
+  ]
+  expect tab.texts(css(".fallback h3")) == ["If that falls through: Second Wind"]
+  expect tab.has_text(
+    css(".fallback"),
+    "It's 8 min on foot from the first door. Set out by 10:47 pm",
+  )
+  expect tab.texts(css(".fallback .check")) == ["Needs a check: Sober house."]
+  tab.click("Copy as a message")
+  expect (tab.copied() else "").starts_with("St. Brendan's Hall, Birch St & 3rd Ave · 555-0114\n")
+}
+
+test "each half of the slip has its own address, times and directions" {
+  tab = open_tab("/")
+  press(tab, ["Fewer pets", "Find 2 beds", "Their own car", "Call: County Night Shelter"])
+  press(tab, ["Yes, they have ID", "2 beds free", "They'll hold 2 beds"])
+
+  // County is 10 blocks away and Open Door is 6 from there, with 4 minutes to park at each.
+  expect tab.texts(css(".paper h2, .paper h3"))
+    == ["County Night Shelter", "If that falls through: Open Door Annex"]
+  expect tab.texts(css(".times dd")) == ["1:41 am", "9:14 pm", "2:00 am"]
+  expect tab.texts(css(".paper .address"))
+    == ["Dock St & 12th Ave · 555-0100", "Elm St & 9th Ave · 555-0177"]
+  expect tab.has_text(css(".paper .fallback"), "Set out by 4:45 am, as it closes at 5:00 am.")
+  expect tab.texts(css(".fallback li")) == [
+    "Drive 2 blocks south on 12th Ave to Foundry St.",
+    "Drive 3 blocks west on Foundry St, over the bridge, to 9th Ave.",
+    "Drive 1 block north on 9th Ave to Elm St.",
+    "Ring at the loading dock, on the river side.",
+  ]
+}
+
+test "a printout has the slip and nothing else" {
+  tab = couple_holding()
+  expect tab.is_visible("Order of calls") and tab.is_visible("Print")
+  tab.set_printing(true)
+  expect tab.is_visible("2 beds held for 2 adults and 1 pet")
+  expect not tab.is_visible("Order of calls") and not tab.is_visible("Print")
 }
 
 test "a slip with two taxi rides comes with two vouchers" {

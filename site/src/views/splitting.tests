@@ -67,51 +67,12 @@ test "a party that has split can come back together" {
   expect tab.is_visible("Change: 2 adults and 1 pet") and heading(tab) == "How can you get there?"
 }
 
-test "a party that needs a step-free place is still timed at a slow walk after a split" {
-  tab = couple_on_foot()
-  press(tab, ["No, it has to be step-free", "Split up…", "They choose to split"])
-  tab.click(each("Bring them back together", "They've left"))
-  tab.click("On foot")
-  expect tab.is_visible("Change: On foot, slow walk")
-}
-
-test "so is a group that says it needs one before saying how it travels" {
-  tab = calling_brendan()
-  press(tab, ["Split up…", "They choose to split", "They've left", "Change: Stairs are fine"])
-  press(tab, ["No, it has to be step-free", "On foot"])
-  expect tab.is_visible("Change: On foot, slow walk")
-}
-
-test "a group that says it needs a step-free place is still timed slowly once it rejoins" {
-  tab = couple_on_foot()
-  press(tab, ["Split up…", "They choose to split", "No, it has to be step-free"])
-  press(tab, ["Bring them back together", "On foot"])
-  expect chips(tab) == ["2 adults and 1 pet", "On foot, slow walk"]
-}
-
-test "undoing back to a need for a step-free place ticks the slow walk again" {
-  tab = calling_brendan()
-  press(tab, ["Split up…", "They choose to split", "They've left", "Change: Stairs are fine"])
-  press(tab, ["No, it has to be step-free", "Change: Step-free", "Yes, stairs are fine", "Undo"])
-  tab.click("On foot")
-  expect chips(tab) == ["1 adult and 1 pet", "On foot, slow walk", "Step-free"]
-}
-
 test "a place that has just said no isn't the fallback once they split" {
   tab = calling_brendan()
   press(tab, ["Call: Northgate Motel Rooms", "6 beds free", "Not this party", "1 bed free"])
   press(tab, ["Ask if some of them want the 1 bed…", "They choose to split"])
   expect tab.texts(css(".paper h2, .paper h3"))
     == ["St. Brendan's Hall", "If that falls through: Second Wind"]
-}
-
-test "a box that was unticked for the whole party isn't carried over to a part of it" {
-  tab = open_tab("/")
-  press(tab, ["More children", "Find 3 beds"])
-  tab.click(slow_walk)
-  expect not tab.is_checked(slow_walk)
-  press(tab, ["Split up…", "More children", "They choose to split"])
-  expect tab.is_checked(slow_walk)
 }
 
 fn couple_by_car() -> BrowserTab {

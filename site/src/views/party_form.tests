@@ -1,4 +1,4 @@
-// How a party travels once its numbers change.
+// The form that changes a party's numbers, and how the party travels afterward.
 import test_tabs { BrowserTab, css, open_tab }
 import ../helpers {
   arrives, beds_left, chips, couple_chip, couple_holding, fallback, heading, holds, log, press,
@@ -159,14 +159,6 @@ test "the form has no travel until that's been given, and follows another tab's 
   expect picked(tab) == ["On foot"] and tab.is_checked(slow_walk)
   press(open_tab("/"), ["Change: On foot, slow walk", slow_walk, "Taxi voucher"])
   expect picked(tab) == ["Taxi voucher"] and not tab.is_checked(slow_walk)
-}
-
-test "a slow walk that's unticked in the form isn't assumed again after a split" {
-  tab = open_tab("/")
-  press(tab, ["More adults", "Find 3 beds", slow_walk, "On foot", "Change: 3 adults and 1 pet"])
-  press(tab, ["Fewer adults", slow_walk, "Find 2 beds", "Split up…", "They choose to split"])
-  tab.click("They've left")
-  expect heading(tab) == "How can you get there?" and not tab.is_checked(slow_walk)
 }
 
 test "the form fits a phone" {

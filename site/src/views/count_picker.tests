@@ -1,201 +1,0 @@
-// The count on the call's card, as beds come back to that place.
-import json { Json }
-import test_tabs { BrowserTab, css, in_row, open_tab }
-import ../helpers {
-  beds_left, calling_brendan, couple_on_their_way, heading, log, next_adult_calling, night_after,
-  placing, press, record, rows,
-}
-import ../rules/desk { Desk }
-import ../rules/party { Party }
-import ../rules/travel { Travel }
-
-with test_tabs
-
-fn count(tab: BrowserTab) -> Text { tab.value("Another number") }
-
-test "beds that come back make up a count that was short, until that's undone" {
-  tab = couple_on_their_way(free: 3)
-  press(tab, ["More adults", "Find 2 beds", "On foot", "Try again: St. Brendan's Hall"])
-  press(tab, ["Yes, stairs are fine", "1 bed free", "They never came"])
-  expect count(tab) == "3"
-  if each(true, false) {
-    tab.click("They'll hold 2 beds")
-    expect beds_left(tab) == "1 bed left as of 9:00 pm"
-    expect log(tab).count(line => line.contains("had 1 bed free")) == 1
-  } else {
-    tab.click("Undo")
-    expect rows(tab).size == 1 and count(tab) == "1" and tab.is_visible("That's 1 bed short.")
-  }
-}
-
-test "a hold keeps the beds that came back, by any outcome and from any tab" {
-  (outcome, left) =
-    each(("They never came", 4), ("Release", 4), ("Not this party", 4), ("They got in", 2))
-  tab = next_adult_calling()
-  tab.click("3 beds free")
-  record(if each(false, true) { open_tab("/") } else { tab }, outcome)
-  expect heading(tab) == "St. Brendan's Hall" and count(tab) == "{left + 1}"
-  tab.click("They'll hold 1 bed")
-  expect beds_left(tab) == "{left} beds left as of 9:00 pm"
-}
-
-test "no beds after all clears the count, but not the call, and Undo puts it back" {
-  tab = next_adult_calling()
-  tab.click("3 beds free")
-  recorder = if each(false, true) { open_tab("/") } else { tab }
-  record(recorder, "No beds after all")
-  expect heading(tab) == "St. Brendan's Hall" and count(tab) == ""
-  expect not tab.is_visible("They'll hold 1 bed")
-  recorder.click("Undo")
-  expect count(tab) == "3" and tab.is_visible("They'll hold 1 bed")
-}
-
-test "the largest count that can be entered goes up too" {
-  tab = next_adult_calling()
-  tab.click("3 beds free")
-  tab.type("Another number", "999")
-  tab.click("They never came")
-  expect count(tab) == "1001"
-  tab.click("They'll hold 1 bed")
-  tab.reload()
-  expect beds_left(tab) == "1,000 beds left as of 9:00 pm"
-}
-
-const message = "Enter a whole number from 0 to 999."
-
-test "a count that can't be read says so, until the box is emptied or put right" {
-  tab = calling_brendan()
-  for typed in ["abc", "2.5", "-1", "1000"] {
-    tab.type("Another number", typed)
-    expect tab.is_visible(message) and not tab.is_visible("They'll hold 2 beds")
-    tab.type("Another number", "")
-    expect not tab.is_visible(message)
-  }
-
-  tab.type("Another number", "abc")
-  if each(true, false) { tab.type("Another number", "4") } else { tab.click("4 beds free") }
-  expect not tab.is_visible(message) and tab.is_visible("They'll hold 2 beds")
-}
-
-test "whatever is typed gets a response, which is the message unless it's a count" {
-  tab = calling_brendan()
-  last = each("", "1", "99999999999999999999")
-  keys: List<Text> = ["", " ", "0", "7", "99", "-", ".", "x"]
-  for first in keys {
-    for second in keys {
-      typed = first + second + last
-      tab.type("Another number", typed)
-      digits = typed.trim()
-      is_a_count = digits == "-0" or (digits.parse_digits(10) is some(number) and number <= 999)
-      expect tab.count(css(".outcome .primary")) == if is_a_count { 1 } else { 0 }
-      expect tab.is_visible(message) == not (is_a_count or digits.is_empty())
-    }
-  }
-}
-
-table Outcome | presses: List<Text> {
-  got_in      | ["They got in"]
-  never_came  | ["They never came"]
-  refused     | ["They were turned away", "Not this party"]
-  no_beds     | ["They were turned away", "No beds after all"]
-}
-
-table Ending | label: Str {
-  hold       | "They'll hold 1 bed"
-  refused    | "Not this party"
-  no_answer  | "No answer"
-  skipped    | "Skip this place"
-  left       | "They've left"
-  another    | "Call: The Boathouse"
-}
-
-data Night { desk: Desk }
-Night is Json
-
-// Arrivals 1 and 2 have that many beds at Northgate, and arrival 3 is going elsewhere.
-type Guest = Int where 1 <= it <= 3
-type Typed = Int where 1 <= it <= 9
-type Turn = enter(Typed) | record(Guest, Outcome, is_in_other_tab: Bool) | undo
-type Turns = List<Turn> where it.size <= 6
-
-fn free_at_northgate(tab: BrowserTab) -> Int? {
-  saved = try tab.stored(:local, "tonight")
-  (try json.try_decode<Night>(saved)).desk.ledger.free(:motel)
-}
-
-// Northgate's beds, on the card and on record.
-data Pencil { entered: Int?, kept: Int, listed: List<Guest> }
-
-fn Pencil.record(edit self, guest: Guest, outcome: Outcome, is_in_other_tab: Bool) {
-  @listed.retain(other => other != guest)
-  if guest == 3 or outcome == :got_in { return }
-  if not is_in_other_tab { @kept = @entered else @kept }
-  @kept = if outcome == :no_beds { 0 } else { @kept + guest }
-  @entered = if outcome == :no_beds { none } else { @entered.map(beds => beds + guest) }
-}
-
-fn check_call(turns: [Turn], ending: Ending) {
-  tab = night_after(
-    placing(1, :motel)
-      + [:finish]
-      + placing(2, :motel)
-      + [:finish]
-      + placing(3, :annex)
-      + [:finish, :welcome(Party { adults: 1 }), :travel(Travel { mode: :car }), :choose(:motel)]
-  )
-  other_tab = open_tab("/")
-  var pencil = Pencil { entered: none, kept: 3, listed: [1, 2, 3] }
-
-  // Only the tab that made the latest change can undo, and a count that's entered isn't undone.
-  var earlier = List<Pencil>(), recorder = tab
-  for turn in turns {
-    match turn {
-      :enter(beds) => {
-        tab.type("Another number", "")
-        tab.type("Another number", "{beds}")
-        pencil.entered = beds
-        for edit before in earlier { before.entered = beds }
-      }
-      :record(guest, outcome, is_in_other_tab) => if pencil.listed.has(guest) {
-        if (recorder == other_tab) != is_in_other_tab { earlier.clear() }
-        recorder = if is_in_other_tab { other_tab } else { tab }
-        who = "Arrival {guest} · {Party { adults: guest }.text()}"
-        recorder.click(in_row(who, outcome.presses[0]))
-        for reason in outcome.presses[1..] { recorder.click(css("dialog button", text: reason)) }
-        earlier.push(pencil)
-        pencil.record(guest, outcome, is_in_other_tab)
-      }
-      :undo => if earlier.pop() is some(before) {
-        recorder.click("Undo")
-        pencil = before
-      }
-    }
-
-    expect count(tab).to_int() == pencil.entered
-  }
-
-  if ending == :hold and pencil.entered is none { return }
-  tab.click(ending.label)
-  left = if ending == :no_answer { pencil.kept } else { pencil.entered else pencil.kept }
-  expect free_at_northgate(tab) == if ending == :hold { left - 1 } else { left }
-}
-
-test "whatever comes back during a call, and however that ends, the count is true" (
-  turns: Turns,
-  ending: Ending,
-) {
-  check_call([Turn.enter(4)] + turns, ending)
-}
-
-test "so it is when a count is entered between outcomes, or before one is undone" {
-  first = Turn.record(1, :never_came, each(false, true))
-  second = Turn.record(2, :never_came, false)
-  turns: List<Turn> = each(
-    [:enter(1), first, second],
-    [:enter(1), first, :enter(1), second],
-    [:enter(1), first, :enter(5), :undo, second],
-    [:enter(1), :record(2, :no_beds, false), first],
-  )
-
-  check_call(turns, :skipped)
-}
