@@ -1,4 +1,4 @@
-import test_tabs { css }
+import test_tabs { css, open_tab }
 import ./helpers {
   calling_brendan, couple_holding, couple_on_foot, heading, older_night, press, turn_away,
 }
@@ -22,6 +22,12 @@ test "a declined question keeps the place, and marks it as needing a check" {
   tab.click("They'd rather not say")
   expect heading(tab) == "St. Brendan's Hall"
   expect tab.texts(css(".needs-check strong")) == ["Needs a check: Up a flight of stairs."]
+}
+
+test "an address that the page doesn't have leads back to the door" {
+  tab = open_tab("/nowhere")
+  tab.click("Go back to the door")
+  expect heading(tab) == "Who's at the door?"
 }
 
 test "the page survives random use" {

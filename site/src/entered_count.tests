@@ -133,6 +133,27 @@ test "beds that come back make up a count that was short, until that's undone" {
   }
 }
 
+test "so they do for a count of none, at a place that was full" {
+  tab = couple_on_their_way(free: 2)
+  press(tab, ["Find 1 bed", "On foot", "Try again: St. Brendan's Hall", "Yes, stairs are fine"])
+  tab.type("Another number", "0")
+  expect tab.is_visible("That's 1 bed short.") and tab.is_visible("Call on")
+  tab.click("They never came")
+  expect count(tab) == "2"
+  tab.click("They'll hold 1 bed")
+  expect beds_left(tab) == "1 bed left as of 9:00 pm"
+}
+
+test "a count that can't be read stays as typed when beds come back, and is never saved" {
+  tab = next_adult_calling()
+  tab.type("Another number", "abc")
+  tab.click("They never came")
+  expect count(tab) == "abc" and tab.is_visible(message)
+  expect beds_left(tab) == "5 beds left as of 9:00 pm"
+  tab.click("Skip this place")
+  expect log(tab).size == 3 and log(tab).all(line => line.ends_with("Arrival 1"))
+}
+
 test "a hold keeps the beds that came back, by any outcome and from any tab" {
   (outcome, left) =
     each(("They never came", 4), ("Release", 4), ("Not this party", 4), ("They got in", 2))

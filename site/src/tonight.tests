@@ -1,8 +1,8 @@
 // The saved night: how it ends, what happens if it can't be read, Undo and other tabs.
 import test_tabs { css, open_tab, wait }
 import ./helpers {
-  after_a_lost_night, calling_brendan, clock, couple_holding, has_lost_night_warning, heading,
-  press, promise,
+  after_a_lost_night, calling_brendan, clock, couple_holding, couple_on_their_way,
+  has_lost_night_warning, heading, press, promise, rows, skip,
 }
 
 with test_tabs
@@ -12,6 +12,18 @@ test "last night's answers are gone when the page is opened the next day" {
   wait(22h)
   tab = open_tab("/tonight")
   expect clock(tab) == "9:00 pm"
+  expect tab.texts(css(".stats dd")) == ["0", "0", "0", "0", "0"]
+}
+
+test "a page that stays open until six begins a new night, and says so" {
+  tab = couple_on_their_way()
+  skip(tab, 525)
+  wait(14m + 55s)
+  expect clock(tab) == "5:59 am" and rows(tab).size == 1
+  wait(8s)
+  expect tab.is_visible("That night is over, so a new one has begun at nine.")
+  expect clock(tab) == "9:00 pm" and rows(tab).is_empty()
+  tab.click("Tonight")
   expect tab.texts(css(".stats dd")) == ["0", "0", "0", "0", "0"]
 }
 

@@ -1,7 +1,8 @@
 // The warning on a hold whose place has since said that it has no beds.
 import test_tabs { BrowserTab, css, in_row }
 import ../helpers {
-  heading, next_adult_calling, night_after, older_night, placing, press, promise, skip, turn_away,
+  beds_left, heading, next_adult_calling, night_after, older_night, placing, press, promise, skip,
+  turn_away,
 }
 
 with test_tabs
@@ -33,6 +34,15 @@ test "there's none if the place just wouldn't take the other party, or that outc
   expect on_card(tab).is_empty()
   tab.click("They're on their way")
   expect on_rows(tab).is_empty()
+}
+
+test "nor on a hold that's made afterward, though an earlier one was made and undone" {
+  tab = next_adult_calling()
+  press(tab, ["3 beds free", "They'll hold 1 bed", "Undo"])
+  turn_away(tab, "No beds after all")
+  press(tab, ["2 beds free", "They'll hold 1 bed"])
+  expect promise(tab) == "1 bed held for 1 adult" and on_card(tab).is_empty()
+  expect beds_left(tab) == "1 bed left as of 9:00 pm"
 }
 
 test "it outlasts a change to the hold and the time to set out, but isn't printed" {

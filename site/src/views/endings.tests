@@ -1,6 +1,8 @@
 // The cards that end a search, with a bed or without one.
 import test_tabs { css, wait }
-import ../helpers { couple_holding, couple_on_foot, heading, hear_all_full }
+import ../helpers {
+  calling_brendan, clock, couple_holding, couple_on_foot, heading, hear_all_full, press,
+}
 
 with test_tabs
 
@@ -10,6 +12,17 @@ test "the directions go once it's too late to set out" {
   expect heading(tab) == "Have they left for St. Brendan's Hall?" and tab.count(css(".paper")) == 0
   tab.click("They're still here. Release the beds")
   expect heading(tab) == "The Boathouse"
+}
+
+test "beds can be held in the last minute to set out, and the slip goes a minute later" {
+  tab = calling_brendan()
+  wait(20m + 5s)
+  expect heading(tab) == "St. Brendan's Hall"
+  expect tab.has_text(css(".why"), "They'd have to leave this minute.")
+  press(tab, ["2 beds free", "They'll hold 2 beds"])
+  expect tab.texts(css(".times dd")) == ["9:20 pm", "9:40 pm", "9:45 pm"]
+  wait(1m)
+  expect clock(tab) == "9:21 pm" and heading(tab) == "Have they left for St. Brendan's Hall?"
 }
 
 test "a party that had already left keeps its beds" {

@@ -75,3 +75,27 @@ test "a family that left without the slow walk starts without it" {
   press(tab, ["Change: 2 adults and 1 child", "More children", "Find 4 beds"])
   expect tab.is_checked(slow_walk)
 }
+
+test "a pet who joins that family doesn't tick it, but an adult does" {
+  tab = open_tab("/")
+  press(tab, ["Fewer pets", "More children", "Find 3 beds", slow_walk, "On foot"])
+  expect heading(tab) == "Juniper Family Rooms"
+  press(tab, ["3 beds free", "They'll hold 3 beds", "They're on their way"])
+  turn_away(tab, "Not this party")
+  tab.click("Help them now")
+  expect not tab.is_checked(slow_walk)
+  press(tab, ["Change: 2 adults and 1 child", "More pets", "Find 3 beds"])
+  expect not tab.is_checked(slow_walk)
+  press(tab, ["Change: 2 adults, 1 child and 1 pet", "More adults", "Find 4 beds"])
+  expect tab.is_checked(slow_walk)
+}
+
+test "a slow walk that was given for a child stays when the child is taken off" {
+  tab = open_tab("/")
+  press(tab, ["Fewer pets", "More children", "Find 3 beds", "On foot"])
+  expect heading(tab) == "Juniper Family Rooms"
+  press(tab, ["Change: 2 adults and 1 child", "Fewer children"])
+  expect tab.is_checked(slow_walk)
+  tab.click("Find 2 beds")
+  expect chips(tab) == ["2 adults", "On foot, slow walk"]
+}
