@@ -8,6 +8,8 @@ import ./questions { Question, Replies, Reply }
 import ./town { Corner }
 import ./travel { Mode, Travel }
 
+part slow_walk
+
 // The place being called is kept, and not worked out afresh as the clock moves. Otherwise it could
 // change in the middle of a call, and the answer would be put down to the wrong place.
 pub type Stage = looking | calling(PlaceId) | held(id: Int)
@@ -17,7 +19,7 @@ pub data Notes {
   travel: Travel? = none,
   refused_by: List<PlaceId> = [],
   stage: Stage = :looking,
-  // These very people were turned away after leaving without the slow walk.
+  // With `Arrival.was_slow`, this is how a `Pace` is saved.
   left_briskly: Bool = false,
 }
 
@@ -37,7 +39,7 @@ pub type Arrival {
   pub notes: Notes = Notes {},
   pub readonly waiting: List<Group> = [],
   pub readonly gone: List<Party> = [],
-  // One of them needed a slow walk before the groups last changed, and it isn't known which.
+  // With `Notes.left_briskly`, this is how a `Pace` is saved.
   was_slow: Bool = false,
   // Each place that has been in `refused_by` for any of them. It may be called again when things
   // change, but it's never their fallback, since nobody asks a fallback first.
@@ -65,11 +67,10 @@ pub fn Arrival.new(everyone: Party) -> Arrival {
 
 pub fn Arrival.by_phone(stranded: Stranded) -> Arrival {
   past = stranded.past
-  Arrival {
+  var calling = Arrival {
     everyone: stranded.party,
     party: stranded.party,
-    notes: Notes { refused_by: past.refused_by, left_briskly: not past.is_slow },
-    was_slow: past.is_slow,
+    notes: Notes { refused_by: past.refused_by },
     ever_refused_by: past.ever_refused_by,
     caller: Caller {
       guest: stranded.guest,
@@ -77,6 +78,9 @@ pub fn Arrival.by_phone(stranded: Stranded) -> Arrival {
       turned_away_by: past.turned_away_by + [stranded.at],
     },
   }
+
+  calling.carry_over(pace_on_leaving(past))
+  calling
 }
 
 // What's kept about the party that's being helped, if it leaves for beds now.
@@ -112,26 +116,7 @@ pub fn Arrival.turn_down(edit self, place: PlaceId) {
 pub fn Arrival.reply(edit self, question: Question, reply: Reply) {
   @notes.replies.set(question, reply)
   for edit memory in @memories { memory.replies.set(question, :unasked) }
-}
-
-// Whether to allow for a slow walk, unless the coordinator unticks it.
-pub fn Arrival.starts_slow(self) -> Bool {
-  claim if @notes.travel is none {
-    result == (@has_slow_walker() or (@party.children > 0 and not @notes.left_briskly))
-  }
-
-  is_slow_for_children = @party.children > 0 and not @notes.left_briskly
-  is_slow_for_children or @notes.replies.to(:stairs) == :told(:step_free) or @was_slow
-}
-
-// They're timed slowly, or will be unless that's unticked, whichever group the children are in.
-pub spec fn Arrival.has_slow_walker(self) -> Bool {
-  @notes.travel?.is_slow else (@notes.replies.to(:stairs) == :told(:step_free) or @was_slow)
-}
-
-// What `was_slow` becomes when the groups change, since the notes don't outlast that.
-fn Arrival.has_been_slow(self) -> Bool {
-  @was_slow or @notes.replies.to(:stairs) == :told(:step_free) or @notes.travel?.is_slow == true
+  @slow_down_for(reply)
 }
 
 // `first` is helped now, and the rest wait. There may be only one car, so if they have one, `first`
@@ -144,12 +129,13 @@ pub fn Arrival.split(edit self, first: Party, mode: Mode?) -> Bool {
   claim if not result { identical(self, old self) }
 
   rest = @party.without(first) else return false
-  @was_slow = @has_been_slow()
+  pace = @pace_of_new_group()
   replies = @notes.replies.for_some()
   @waiting.push(Group { party: rest, replies })
   @memories.push(Memory { replies: @notes.replies, refused_by: @notes.refused_by })
   @party = first
-  @notes = Notes { replies, travel: @notes.travel, left_briskly: false }
+  @notes = Notes { replies, travel: @notes.travel }
+  @carry_over(pace)
   if @has_car() and mode is some(own) and edit @notes.travel is some(way) { way.mode = own }
   true
 }
@@ -158,9 +144,8 @@ pub fn Arrival.split(edit self, first: Party, mode: Mode?) -> Bool {
 pub fn Arrival.rejoin(edit self) -> Bool {
   claim @waiting.size <= old @waiting.size and @gone == old @gone and @everyone == old @everyone
 
-  has_been_slow = @has_been_slow()
+  pace = @pace_of_new_group()
   other = @waiting.pop() else return false
-  @was_slow = has_been_slow
   @party = Party {
     adults: @party.adults + other.party.adults,
     children: @party.children + other.party.children,
@@ -170,6 +155,7 @@ pub fn Arrival.rejoin(edit self) -> Bool {
   memory = @memories.pop() else Memory {}
   replies = @notes.replies.for_more().filled_from(memory.replies)
   @notes = Notes { replies, refused_by: memory.refused_by }
+  @carry_over(pace)
   true
 }
 
@@ -211,16 +197,14 @@ pub fn Arrival.recounted(self, everyone: Party, way: Travel?) -> Arrival {
   has_same_people = everyone.adults == @party.adults and everyone.children == @party.children
   replies = if has_same_people { @notes.replies } else { @notes.replies.for_more() }
   refused_by: List<PlaceId> = if everyone == @party { @notes.refused_by } else { [] }
-  left_briskly = has_same_people and @notes.left_briskly
-  notes = Notes { replies, travel: way, refused_by, left_briskly }
-  is_unticked = @notes.travel?.is_slow == true and way?.is_slow == false
-  Arrival {
+  var next = Arrival {
     everyone,
     party: everyone,
-    notes,
-    was_slow: @has_been_slow() and not is_unticked,
+    notes: Notes { replies, travel: way, refused_by },
     ever_refused_by: @ever_refused_by,
-    memories: [],
     caller: @caller,
   }
+
+  next.carry_over(@pace_on_recount(has_same_people, way))
+  next
 }

@@ -4,7 +4,7 @@
 // nothing but call `apply`, so its claims hold for whatever the page does. Nothing calls it. It's
 // there so that the rule can be read by itself, and has a proof of its own, which stays small.
 import json { Json }
-import ./arrival { Arrival, Caller, Memory, Stage }
+import ./arrival { Arrival, Caller, Memory, Stage, is_assumed_slow }
 import ./away { Departure, Expected, Past, Stranded }
 import ./commands { Answer, Command, Entry, Event, Outcome, Refusal }
 import ./directory { PlaceId }
@@ -201,9 +201,6 @@ fn Desk.reply(edit self, question: Question, reply: Reply, now: Minute) {
   is_correction = arrival.notes.replies.to(question) != :unasked
   arrival.reply(question, reply)
 
-  // Someone who can't take the stairs shouldn't be timed at a brisk walk.
-  if reply == :told(:step_free) and edit arrival.notes.travel is some(way) { way.is_slow = true }
-
   // The question was asked for one place, so stay with that if it's still possible.
   if not is_correction
       and arrival.notes.stage is :calling(place)
@@ -367,7 +364,7 @@ fn Desk.past_from_log(self, hold: Hold) -> Past {
   said_no = PlaceId.all.filter(place => events.has(:heard(place, :refused)))
   has_split = events.any(event => event is :split(_))
   Past {
-    is_slow: hold.party.children > 0,
+    is_slow: is_assumed_slow(hold.party),
     refused_by: if has_split { [] } else { said_no },
     ever_refused_by: said_no,
     turned_away_by: [],

@@ -45,7 +45,7 @@ pub view Correcting(guest: Arrival, answer: Correction, on.close) {
       on.done={recount(value.0, value.1)}
     />
     :travel => <TravelCard
-      starts_slow={guest.notes.travel?.is_slow else false}
+      starts_slow={guest.starts_slow()}
       chosen={guest.notes.travel?.mode}
       on.done={change(:travel(value))}
     />
