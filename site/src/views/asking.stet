@@ -1,92 +1,8 @@
 // The cards that ask the party something.
 import icons { Icon }
-import ../rules/party { Party, beds_text }
 import ../rules/questions { Question, Reply }
 import ../rules/travel { Mode, Travel }
-import ../tonight
-import ./controls { Card, Stepper }
-
-// `travel` is how they've said that they'll go, and `hold` is theirs if they already have beds.
-pub view PartyCard(
-  eyebrow: Str,
-  intro: Str,
-  start: Party,
-  travel: Travel? = none,
-  is_by_phone: Bool = false,
-  hold: Int? = none,
-  on.done: (Party, Travel?),
-) {
-  var adults = start.adults
-  var children = start.children
-  var pets = start.pets
-  live counted = Party { adults: @adults, children: @children, pets: @pets }
-
-  // A car may leave with any adult, so it counts only while there are as many as when it was given.
-  var given_mode = travel?.mode
-  var adults_when_given = start.adults
-  live mode = if @given_mode == :car and @adults < @adults_when_given { none } else { @given_mode }
-
-  // A first child ticks the slow walk, until the box is next pressed.
-  var was_ticked = travel?.is_slow == true
-  var had_children = start.children > 0
-  live is_slow = @was_ticked or (@children > 0 and not @had_children)
-
-  live way = @mode.map(chosen => Travel { mode: chosen, is_slow: @is_slow })
-  live needs_a_mode = travel is not none and @mode is none
-  live problem = if hold is some(id) and @way is some(shown) {
-    tonight.refusal_of([:change_hold(id, @counted, shown)])
-  } else {
-    none
-  }
-
-  task forget_children {
-    run while @children == 0
-
-    @had_children = false
-  }
-
-  fn pick(chosen: Mode) {
-    @given_mode = chosen
-    @adults_when_given = @adults
-  }
-
-  fn tick(is_ticked: Bool) {
-    @was_ticked = is_ticked
-    @had_children = @children > 0
-  }
-
-  <Card
-    eyebrow={eyebrow}
-    title={if is_by_phone { "Who's on the phone?" } else { "Who's at the door?" }}
-  >
-    <p class="muted">{intro}</p>
-    <Stepper label="Adults" icon={icons.user} count={edit @adults} least={1}/>
-    <Stepper label="Children" icon={icons.baby} count={edit @children}/>
-    <Stepper label="Pets" icon={icons.dog} count={edit @pets}/>
-    <small class="muted">"A service animal isn't a pet, so leave it out of the count."</small>
-    if travel is not none {
-      <ModeGrid question="How will they travel?" chosen={@mode} on.choose={pick(value)}/>
-      <SlowWalk is_ticked={@is_slow} on.change={tick(value)}/>
-    }
-    if @needs_a_mode {
-      <p class="alert" role="status">"The driver may have gone, so ask how they'll travel now."</p>
-    }
-    if @problem is some(refusal) {
-      <p class="alert warning" role="alert">
-        "{refusal.text()} The hold is still for {start.text()}. To look again for this party, "
-        "release the beds first."
-      </p>
-    }
-    <button
-      class="primary large"
-      disabled={@needs_a_mode or @problem is not none}
-      on.click={on.done((@counted, @way))}
-    >
-      if hold is none { "Find " } else { "Change to " }
-      {beds_text(@counted.beds())}
-    </button>
-  </Card>
-}
+import ./controls { Card }
 
 pub fn mode_icon(mode: Mode) -> icons.Drawing {
   match mode {
@@ -108,7 +24,7 @@ pub view TravelCard(starts_slow: Bool, chosen: Mode? = none, on.done: Travel) {
   </Card>
 }
 
-view SlowWalk(is_ticked: Bool, on.change: Bool) {
+pub view SlowWalk(is_ticked: Bool, on.change: Bool) {
   <label>
     <input type="checkbox" checked={is_ticked} on.change={on.change(checked)}/>
     "Allow for a slow walk"

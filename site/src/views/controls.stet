@@ -13,12 +13,14 @@ pub view Card(eyebrow: Str, title: Str, children: view()) {
   </section>
 }
 
+// `on.step` is given 1 or -1.
 pub view Stepper(
   label: Str,
   icon: icons.Drawing,
-  edit count: Count,
+  count: Count,
   least: Count = 0,
   most: Count = most_of_a_kind,
+  on.step: Int,
 ) {
   <div class="stepper" role="group" aria-label={label}>
     <Icon name={icon}/>
@@ -26,17 +28,17 @@ pub view Stepper(
     <button
       type="button"
       aria-label="Fewer {label.lower_ascii()}"
-      disabled={@count <= least}
-      on.click={@count -= 1}
+      disabled={count <= least}
+      on.click={on.step(-1)}
     >
       <Icon name={icons.minus}/>
     </button>
-    <output>"{@count}"</output>
+    <output>"{count}"</output>
     <button
       type="button"
       aria-label="More {label.lower_ascii()}"
-      disabled={@count >= most}
-      on.click={@count += 1}
+      disabled={count >= most}
+      on.click={on.step(1)}
     >
       <Icon name={icons.plus}/>
     </button>

@@ -1,17 +1,16 @@
 // The main screen, which shows one step at a time.
 import icons { Icon }
 import ../rules/arrival { Arrival }
-import ../rules/directory
-import ../rules/party { Party }
 import ../rules/step { Step }
 import ../tonight { perform }
-import ./asking { PartyCard, QuestionCard, TravelCard }
+import ./asking { QuestionCard, TravelCard }
 import ./calling { CallCard }
 import ./call_order { CallOrder }
 import ./correcting { Correcting }
 import ./endings { NoBedCard, OverdueCard, SendCard }
 import ./on_their_way { OnTheirWay }
 import ./party_bar { Correction, PartyBar }
+import ./party_form { WelcomeCard }
 import ./splitting { SplitButton }
 import ./town_map { TownMap }
 
@@ -32,7 +31,11 @@ pub view Door() {
           next={next}
         />
       } else {
-        <Welcome key={tonight.guests}/>
+        <WelcomeCard
+          key={tonight.guests}
+          is_first={tonight.guests == 0}
+          on.done={perform([:welcome(value)])}
+        />
         if tonight.can_undo { <div class="row tools"><UndoButton/></div> }
       }
     </div>
@@ -42,23 +45,6 @@ pub view Door() {
       <CallOrder/>
     </div>
   </main>
-}
-
-view Welcome() {
-  live is_first = tonight.guests == 0
-
-  <PartyCard
-    eyebrow="{directory.home_name} is full tonight"
-    intro={
-      if @is_first {
-        "A couple with a dog need somewhere to sleep. Answer for them, or for anyone else, and you'll be told who to call first."
-      } else {
-        "What the places told you earlier is remembered, so this should be quicker."
-      }
-    }
-    start={if @is_first { Party { adults: 2, pets: 1 } } else { Party { adults: 1 } }}
-    on.done={perform([:welcome(value.0)])}
-  />
 }
 
 view Helping(guest: Arrival, next: Step) {

@@ -37,15 +37,28 @@ pub view SplitDialog(party: Party, title: Str, first: Party, then: [Command] = [
       <Stepper
         label="Adults"
         icon={icons.user}
-        count={edit @adults}
+        count={@adults}
         least={1}
         most={party.adults - 1}
+        on.step={@adults += value}
       />
       if party.children > 0 {
-        <Stepper label="Children" icon={icons.baby} count={edit @children} most={party.children}/>
+        <Stepper
+          label="Children"
+          icon={icons.baby}
+          count={@children}
+          most={party.children}
+          on.step={@children += value}
+        />
       }
       if party.pets > 0 {
-        <Stepper label="Pets" icon={icons.dog} count={edit @pets} most={party.pets}/>
+        <Stepper
+          label="Pets"
+          icon={icons.dog}
+          count={@pets}
+          most={party.pets}
+          on.step={@pets += value}
+        />
       }
       <dl class="groups">
         <div><dt>"First"</dt><dd>{@going.text()}</dd></div>
