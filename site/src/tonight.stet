@@ -3,11 +3,10 @@ import json { Json }
 import storage
 import extra/undo
 import widgets/toasts
+import ./entered_count
 import ./rules/board { Board }
 import ./rules/commands { Command, Refusal }
-import ./rules/count { Count, Entered }
 import ./rules/desk { Desk }
-import ./rules/directory { PlaceId }
 import ./rules/night { NightClock, morning }
 import ./rules/slip
 import ./rules/step { next_step, search_for }
@@ -22,9 +21,6 @@ fn new_night(began: Moment) -> Saved { Saved { clock: NightClock { began }, desk
 var opened_at = Clock.now()
 var moment = Clock.now()
 var history = undo.History<Saved>.new(max_steps: 100)
-
-// The count outlives the call's card, so that it can be saved with whatever is done next.
-var entered = Entered {}
 
 // A night isn't saved until something is entered, so that just opening the page can't save over one
 // that it can't read. Until then, its clock is kept here.
@@ -48,15 +44,8 @@ pub live stranded = @store.value.desk.stranded
 pub live arrival = @store.value.desk.arrival
 pub live search = if @arrival is some(guest) { search_for(guest, @now) } else { none }
 pub live step = @arrival.map(guest => next_step(guest, @ledger, @now))
-live on_the_phone = @step?.phone_call()?.0
 live turned_away_by = @arrival?.caller?.turned_away_by else []
 pub live board = Board(@search, @step?.place(), @ledger, @now, turned_away_by: @turned_away_by)
-
-pub live count = if @on_the_phone is some(place) {
-  @entered.count(place, @log, @ledger)
-} else {
-  Count {}
-}
 
 pub live handout = if @arrival is some(guest) {
   slip.for_arrival(guest, @ledger, @now)
@@ -79,20 +68,6 @@ task keep_first_clock {
   } else if @first_clock.value is not none {
     @first_clock.set(none)
   }
-}
-
-// Undo or another tab can end the call too, and a count mustn't carry over to the next.
-task drop_entered_count {
-  restart on @guest_number, @on_the_phone
-
-  @entered = Entered {}
-}
-
-// Undo can cut the log back to before the count was entered, and what's logged next is still newer.
-task follow_the_log {
-  restart on @log.size
-
-  @entered.log_size = min(@entered.log_size, @log.size)
 }
 
 // Last night's counts would mislead, so they go in the morning, or when the page is next opened.
@@ -119,27 +94,6 @@ pub fn skip_ahead() {
   @store.change(saved => saved.clock.minutes_skipped += skip_minutes)
 }
 
-pub fn enter_count(text: Str) { @entered = Entered { text, log_size: @log.size } }
-
-// A count is worth remembering even if this party isn't going there.
-fn with_entered_count(all: [Command]) -> List<Command> {
-  if @on_the_phone is some(place)
-      and @count.beds is some(free)
-      and not @count.is_saved
-      and all.all(command => needs_count_first(command, place)) {
-    return [Command.note_count(place, free)] + all
-  }
-
-  all
-}
-
-// An outcome doesn't end the call. If it changes that very place's beds, the count is saved ahead
-// of it, so that the desk and the card then agree.
-fn needs_count_first(command: Command, place: PlaceId) -> Bool {
-  id = command.ended_hold() else return not command.settles_count()
-  @ledger.holds.get(id)?.place == place and command is not :follow_up(_, :got_in)
-}
-
 // Carries out any commands but a split.
 pub fn perform(all: [Command]) -> ignorable Bool {
   proved require all.all(command => command is not :split(..))
@@ -155,7 +109,7 @@ fn carry_out(all: [Command]) -> Bool {
   // The clock is read again here, since a device that has slept may not have ticked yet.
   at = Clock.now()
   @moment = at
-  given = with_entered_count(all)
+  given = entered_count.ahead_of(all)
   before = @store.change(saved => {
     desk = saved.desk.after(given, saved.clock.time_at(at))
     replace(edit saved, Saved { ..saved, desk })
@@ -164,7 +118,7 @@ fn carry_out(all: [Command]) -> Bool {
     return false
   }
 
-  if all.any(command => command.ended_hold() is none) { @entered = Entered {} }
+  entered_count.clear_after(all)
   @history.record(before)
   true
 }

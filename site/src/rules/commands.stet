@@ -34,13 +34,6 @@ pub type Command =
 pub type Outcome = got_in | never_came | turned_away(Reason)
 pub type Reason = not_this_party | no_beds
 
-// The command gives its own word on the place's beds, in place of any count that was entered.
-pub fn Command.settles_count(self) -> Bool { self is :hold(..) | :hear(_, :beds(_) | :no_answer) }
-
-pub fn Command.ended_hold(self) -> Int? {
-  if self is :release(id) | :follow_up(id, _) { id } else { none }
-}
-
 // How a call ended, if it didn't end with beds being held.
 pub type Answer = no_answer | refused | beds(Beds)
 
@@ -97,18 +90,6 @@ pub fn Event.text(self) -> Text {
     :followed_up(place, party, :turned_away(:no_beds)) =>
       "{place.details().name} turned away {party.text()}, and had no beds after all."
   }
-}
-
-pub fn Event.beds_given_back(self, place: PlaceId) -> Int {
-  match self {
-    :released(to, party) | :followed_up(to, party, :never_came | :turned_away(:not_this_party))
-      if to == place => party.beds()
-    else => 0
-  }
-}
-
-pub fn Event.empties(self, place: PlaceId) -> Bool {
-  self is :followed_up(at, _, :turned_away(:no_beds)) and at == place
 }
 
 pub fn Event.people_without_beds(self) -> Int {

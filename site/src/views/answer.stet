@@ -1,4 +1,5 @@
 // Takes down what a place said on the phone.
+import ../entered_count
 import ../rules/directory { PlaceId }
 import ../rules/ledger { Beds }
 import ../rules/party { Party, beds_text }
@@ -11,7 +12,7 @@ pub view AnswerForm(place: PlaceId, party: Party, is_in_reach: Bool) {
     <h2>"What did they say?"</h2>
     <CountPicker/>
     <div class="outcome" aria-live="polite">
-      if tonight.count.beds is some(beds) {
+      if entered_count.shown.beds is some(beds) {
         <Outcome place={place} party={party} free={beds} is_in_reach={is_in_reach}/>
       }
     </div>

@@ -1,8 +1,8 @@
 // The count of free beds on the call's card.
+import ../entered_count
 import ../rules/count { advice }
 import ../rules/ledger { Beds }
 import ../rules/party { beds_text }
-import ../tonight
 
 const quick_counts: List<Beds> = [1, 2, 3, 4, 5, 6]
 
@@ -14,8 +14,8 @@ pub view CountPicker() {
         type="button"
         class="choice"
         aria-label="{beds_text(count)} free"
-        aria-pressed={tonight.count.beds == count}
-        on.click={tonight.enter_count("{count}")}
+        aria-pressed={entered_count.shown.beds == count}
+        on.click={entered_count.enter("{count}")}
       >
         "{count}"
       </button>
@@ -24,10 +24,10 @@ pub view CountPicker() {
       inputmode="numeric"
       aria-label="Another number"
       placeholder="7+"
-      aria-invalid={tonight.count.is_unreadable()}
-      value={tonight.count.text}
-      on.input={tonight.enter_count(value)}
+      aria-invalid={entered_count.shown.is_unreadable()}
+      value={entered_count.shown.text}
+      on.input={entered_count.enter(value)}
     />
-    if tonight.count.is_unreadable() { <p role="alert">{advice}</p> }
+    if entered_count.shown.is_unreadable() { <p role="alert">{advice}</p> }
   </div>
 }
