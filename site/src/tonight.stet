@@ -1,8 +1,9 @@
-// The page's state, which is the desk and its clock. They're saved in the browser together.
+// The saved night, which is the desk and its clock, and the ways that the page can change it.
 import json { Json }
 import storage
 import extra/undo
 import widgets/toasts
+import ./clock
 import ./entered_count
 import ./rules/board { Board }
 import ./rules/commands { Command, Refusal }
@@ -18,19 +19,14 @@ Saved is Json
 
 fn new_night(began: Moment) -> Saved { Saved { clock: NightClock { began }, desk: Desk() } }
 
-var opened_at = Clock.now()
-var moment = Clock.now()
 var history = undo.History<Saved>.new(max_steps: 100)
 
-// A night isn't saved until something is entered, so that just opening the page can't save over one
-// that it can't read. Until then, its clock is kept here.
-live first_clock = storage.slot<NightClock?>("first_clock", none, shows_notice: false)
-live began = @first_clock.value?.began else @opened_at
-
 // Undo would wipe out another tab's work, so it can't go back past that.
-live store = storage.slot("tonight", new_night(@began), on.outside_change: @history.clear())
+live store =
+  storage.slot("tonight", new_night(clock.unsaved_began), on.outside_change: @history.clear())
 
-pub live now = @store.value.clock.time_at(@moment)
+pub live now = @store.value.clock.time_at(clock.moment)
+pub live is_saved = @store.found is not none
 pub live is_night_lost = @store.is_unreadable
 pub live can_undo = @history.can_undo()
 pub live guests = @store.value.desk.guests
@@ -53,23 +49,6 @@ pub live handout = if @arrival is some(guest) {
   none
 }
 
-task keep_time {
-  loop {
-    @moment = Clock.now()
-    await sleep(2s)
-  }
-}
-
-task keep_first_clock {
-  restart on @store.found is none
-
-  if @store.found is none {
-    if @first_clock.value is none { @first_clock.set(NightClock { began: Clock.now() }) }
-  } else if @first_clock.value is not none {
-    @first_clock.set(none)
-  }
-}
-
 // Last night's counts would mislead, so they go in the morning, or when the page is next opened.
 task end_the_night {
   run while @now >= morning
@@ -79,9 +58,9 @@ task end_the_night {
 }
 
 pub fn start_new_night() {
-  @moment = Clock.now()
+  clock.tick()
   @history.clear()
-  @store.set(new_night(@moment))
+  @store.set(new_night(clock.moment))
 
   // The slot keeps a copy of a night that it couldn't read, and of one that lost anything when it
   // was saved over, which the line above may have done. Either may have personal answers in it.
@@ -107,8 +86,8 @@ pub fn split_by_choice(all: [Command]) { _ = carry_out(all) }
 // Does all of the commands or none of them, and tells the coordinator if it's none.
 fn carry_out(all: [Command]) -> Bool {
   // The clock is read again here, since a device that has slept may not have ticked yet.
-  at = Clock.now()
-  @moment = at
+  clock.tick()
+  at = clock.moment
   given = entered_count.ahead_of(all)
   before = @store.change(saved => {
     desk = saved.desk.after(given, saved.clock.time_at(at))
