@@ -102,7 +102,7 @@ fn carry_out(all: [Command]) -> Bool {
   true
 }
 
-// Why `perform` would turn these down just now, if it would.
+// Why `perform` would refuse these just now, if it would.
 pub fn refusal_of(all: [Command]) -> Refusal? {
   _ = @store.value.desk.after(all, @now) catch refusal { return refusal }
   none

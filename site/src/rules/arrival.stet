@@ -17,16 +17,19 @@ pub type Stage = looking | calling(PlaceId) | held(id: Int)
 pub data Notes {
   replies: Replies = Replies {},
   travel: Travel? = none,
-  refused_by: List<PlaceId> = [],
+  not_for_party: List<PlaceId> = [],
   stage: Stage = :looking,
   // With `Arrival.was_slow`, this is how a `Pace` is saved.
   left_briskly: Bool = false,
 }
 
+pub Notes is Json { not_for_party as "refused_by" }
+
 pub data Group { party: Party, replies: Replies }
 
 // What a party had on record just before it split, less any question that's had a reply since.
-pub data Memory { replies: Replies = Replies {}, refused_by: List<PlaceId> = [] }
+pub data Memory { replies: Replies = Replies {}, not_for_party: List<PlaceId> = [] }
+pub Memory is Json { not_for_party as "refused_by" }
 
 // People who are being helped by phone, at the door that last turned them away. `guest` is the
 // number that they had at ours.
@@ -41,9 +44,9 @@ pub type Arrival {
   pub readonly gone: List<Party> = [],
   // With `Notes.left_briskly`, this is how a `Pace` is saved.
   was_slow: Bool = false,
-  // Each place that has been in `refused_by` for any of them. It may be called again when things
+  // Each place that has been in `not_for_party` for any of them. It may be called again when things
   // change, but it's never their fallback, since nobody asks a fallback first.
-  pub readonly ever_refused_by: List<PlaceId> = [],
+  pub readonly ever_not_for_party: List<PlaceId> = [],
   // One for each split that nobody has left since. As in `waiting`, the latest split's is last.
   pub readonly memories: List<Memory> = [],
   // It's none if they're at our door.
@@ -57,7 +60,7 @@ pub type Arrival {
     == @party.children + @waiting.sum(it => it.party.children) + @gone.sum(it => it.children)
   claim @everyone.pets == @party.pets + @waiting.sum(it => it.party.pets) + @gone.sum(it => it.pets)
 
-pub Arrival is Json
+pub Arrival is Json { ever_not_for_party as "ever_refused_by" }
 
 pub fn Arrival.new(everyone: Party) -> Arrival {
   claim result.everyone == everyone and result.party == everyone and result.is_together()
@@ -70,8 +73,8 @@ pub fn Arrival.by_phone(stranded: Stranded) -> Arrival {
   var calling = Arrival {
     everyone: stranded.party,
     party: stranded.party,
-    notes: Notes { refused_by: past.refused_by },
-    ever_refused_by: past.ever_refused_by,
+    notes: Notes { not_for_party: past.not_for_party },
+    ever_not_for_party: past.ever_not_for_party,
     caller: Caller {
       guest: stranded.guest,
       at: stranded.at,
@@ -87,8 +90,8 @@ pub fn Arrival.by_phone(stranded: Stranded) -> Arrival {
 pub fn Arrival.past(self) -> Past {
   Past {
     is_slow: @notes.travel?.is_slow == true,
-    refused_by: @notes.refused_by,
-    ever_refused_by: @ever_refused_by,
+    not_for_party: @notes.not_for_party,
+    ever_not_for_party: @ever_not_for_party,
     turned_away_by: @turned_away_by(),
   }
 }
@@ -106,10 +109,10 @@ pub fn Arrival.is_together(self) -> Bool { @waiting.is_empty() and @gone.is_empt
 
 pub fn Arrival.has_car(self) -> Bool { @notes.travel?.mode == :car }
 
-// The place said no to the party that's being helped, or they said no to it.
-pub fn Arrival.turn_down(edit self, place: PlaceId) {
-  @notes.refused_by.push(place)
-  @ever_refused_by.push(place)
+// The place said no to the party that's being helped, or they skipped it or released its beds.
+pub fn Arrival.mark_not_for_party(edit self, place: PlaceId) {
+  @notes.not_for_party.push(place)
+  @ever_not_for_party.push(place)
 }
 
 // Takes down a reply. Whatever was said to that question before a split can no longer be relied on.
@@ -132,7 +135,7 @@ pub fn Arrival.split(edit self, first: Party, mode: Mode?) -> Bool {
   pace = @pace_of_new_group()
   replies = @notes.replies.for_some()
   @waiting.push(Group { party: rest, replies })
-  @memories.push(Memory { replies: @notes.replies, refused_by: @notes.refused_by })
+  @memories.push(Memory { replies: @notes.replies, not_for_party: @notes.not_for_party })
   @party = first
   @notes = Notes { replies, travel: @notes.travel }
   @carry_over(pace)
@@ -154,7 +157,7 @@ pub fn Arrival.rejoin(edit self) -> Bool {
 
   memory = @memories.pop() else Memory {}
   replies = @notes.replies.for_more().filled_from(memory.replies)
-  @notes = Notes { replies, refused_by: memory.refused_by }
+  @notes = Notes { replies, not_for_party: memory.not_for_party }
   @carry_over(pace)
   true
 }
@@ -178,7 +181,7 @@ pub fn Arrival.move_on(edit self) -> Bool {
 pub fn Arrival.recounted(self, everyone: Party, way: Travel?) -> Arrival {
   claim result.party == everyone and result.is_together()
 
-  claim if everyone == @party { result.notes.refused_by == @notes.refused_by }
+  claim if everyone == @party { result.notes.not_for_party == @notes.not_for_party }
 
   // Answers are kept only for the same people.
   claim every question: Question {
@@ -196,12 +199,12 @@ pub fn Arrival.recounted(self, everyone: Party, way: Travel?) -> Arrival {
 
   has_same_people = everyone.adults == @party.adults and everyone.children == @party.children
   replies = if has_same_people { @notes.replies } else { @notes.replies.for_more() }
-  refused_by: List<PlaceId> = if everyone == @party { @notes.refused_by } else { [] }
+  not_for_party: List<PlaceId> = if everyone == @party { @notes.not_for_party } else { [] }
   var next = Arrival {
     everyone,
     party: everyone,
-    notes: Notes { replies, travel: way, refused_by },
-    ever_refused_by: @ever_refused_by,
+    notes: Notes { replies, travel: way, not_for_party },
+    ever_not_for_party: @ever_not_for_party,
     caller: @caller,
   }
 

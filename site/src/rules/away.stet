@@ -1,4 +1,5 @@
 // The parties that have left for held beds, and aren't yet known to be in them.
+import json { Json }
 import ./directory { PlaceId }
 import ./ledger { Hold }
 import ./night { Minute }
@@ -9,9 +10,14 @@ const minutes_until_late = 15
 // All that's kept to help a party again if it's turned away. It has no personal answer in it.
 pub data Past {
   is_slow: Bool,
-  refused_by: List<PlaceId>,
-  ever_refused_by: List<PlaceId>,
+  not_for_party: List<PlaceId>,
+  ever_not_for_party: List<PlaceId>,
   turned_away_by: List<PlaceId>,
+}
+
+pub Past is Json {
+  not_for_party as "refused_by"
+  ever_not_for_party as "ever_refused_by"
 }
 
 // What's noted as a party leaves.

@@ -173,7 +173,7 @@ fn Desk.call_after_change(self, changed: Arrival, now: Minute) -> Stage {
 
 fn best_call(arrival: Arrival, ledger: Ledger, now: Minute) -> Stage {
   claim if search_for(arrival, now) is some(search) { is_best(result, search, ledger) }
-  claim if result is :calling(place) { not arrival.notes.refused_by.has(place) }
+  claim if result is :calling(place) { not arrival.notes.not_for_party.has(place) }
 
   search = search_for(arrival, now) else return :looking
   best = ranking.calls(search, ledger).first() else return :looking
@@ -223,10 +223,11 @@ fn Desk.choose(edit self, place: PlaceId, now: Minute) {
   @arrival = arrival
 }
 
-// A place that's merely out of reach isn't turned down, so a taxi can bring it back.
+// A place that's merely out of reach isn't marked "Not for this party", so a taxi can bring it
+// back.
 fn Desk.pass_over(edit self, place: PlaceId, now: Minute) {
   var arrival = @still_looking()
-  if @can_call(arrival, place, now) { arrival.turn_down(place) }
+  if @can_call(arrival, place, now) { arrival.mark_not_for_party(place) }
   @suggest_for(arrival, now)
 }
 
@@ -236,7 +237,7 @@ fn Desk.hear(edit self, place: PlaceId, answer: Answer, now: Minute) {
     :no_answer => @ledger.hear_nothing(place, now)
     :refused => {
       @ledger.get_through(place)
-      arrival.turn_down(place)
+      arrival.mark_not_for_party(place)
     }
     :beds(free) => @ledger.hear(place, free, now)
   }
@@ -365,8 +366,8 @@ fn Desk.past_from_log(self, hold: Hold) -> Past {
   has_split = events.any(event => event is :split(_))
   Past {
     is_slow: is_assumed_slow(hold.party),
-    refused_by: if has_split { [] } else { said_no },
-    ever_refused_by: said_no,
+    not_for_party: if has_split { [] } else { said_no },
+    ever_not_for_party: said_no,
     turned_away_by: [],
   }
 }

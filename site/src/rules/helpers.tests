@@ -11,7 +11,7 @@ pub fn couple_with_dog(now: Minute = pm(9), mode: Mode = :foot) -> Search {
     party: Party { adults: 2, pets: 1 },
     replies: Replies {},
     travel: Travel { mode },
-    refused_by: [],
+    not_for_party: [],
     from: directory.home,
     now,
   }

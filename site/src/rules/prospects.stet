@@ -13,15 +13,16 @@ import ./travel { Travel, Trip, is_in_time }
 pub const door_margin = 5
 pub const minutes_before_retry = 10
 
-// A party that's at `from` at the time `now`. `refused_by` has the places that said no to them, and
-// `ever_refused_by` also has those that did so before they split, rejoined or were recounted.
-// `turned_away_by` has those that they went to and weren't let in to, which can't be tried again.
+// A party that's at `from` at the time `now`. `not_for_party` has the places that are marked "Not
+// for this party", since they said no, were skipped or had their beds released.
+// `ever_not_for_party` also has those from before a split, a rejoin or a recount. `turned_away_by`
+// has the places that they went to and weren't let in to, which can't be tried again.
 pub data Search {
   party: Party,
   replies: Replies,
   travel: Travel,
-  refused_by: List<PlaceId>,
-  ever_refused_by: List<PlaceId> = [],
+  not_for_party: List<PlaceId>,
+  ever_not_for_party: List<PlaceId> = [],
   turned_away_by: List<PlaceId> = [],
   from: Corner,
   now: Minute,
@@ -55,7 +56,7 @@ pub type Obstacle =
   | closed
   | too_far
   | too_late
-  | refused
+  | not_for_party
   | too_few_beds(free: Int)
   | unanswered(at: Minute)
 
@@ -64,7 +65,7 @@ pub fn Search.obstacle(self, ledger: Ledger, place: Place) -> Obstacle? {
   claim (result is none)
     == (fit.bar(place, @party, @replies) is none
       and @trip_to(place.corner, place.closes) is not none
-      and not @refused_by.has(place.id)
+      and not @not_for_party.has(place.id)
       and not @turned_away_by.has(place.id)
       and not (ledger.free(place.id) is some(free) and free < @party.beds())
       and not (ledger.unanswered_at(place.id) is some(at) and @now < at + minutes_before_retry))
@@ -73,7 +74,7 @@ pub fn Search.obstacle(self, ledger: Ledger, place: Place) -> Obstacle? {
   if @turned_away_by.has(place.id) { return :turned_away }
   if fit.bar(place, @party, @replies) is some(bar) { return :barred(bar) }
   if @trip_to(place.corner, place.closes) is none { return @why_out_of_reach(place) }
-  if @refused_by.has(place.id) { return :refused }
+  if @not_for_party.has(place.id) { return :not_for_party }
   if ledger.free(place.id) is some(free) and free < @party.beds() { return :too_few_beds(free) }
   if ledger.unanswered_at(place.id) is some(at) and @now < at + minutes_before_retry {
     return :unanswered(at)
@@ -88,7 +89,9 @@ fn Search.why_out_of_reach(self, place: Place) -> Obstacle {
 }
 
 // What a place said on the phone can change, so the coordinator may still choose to call it.
-pub fn Obstacle.allows_call(self) -> Bool { self is :refused | :too_few_beds(_) | :unanswered(_) }
+pub fn Obstacle.allows_call(self) -> Bool {
+  self is :not_for_party | :too_few_beds(_) | :unanswered(_)
+}
 
 // Declining a question never takes a place off the list that an answer would have left on it.
 pub proof fn declining_loses_no_call(

@@ -137,8 +137,8 @@ pub proof fn declining_moves_no_call(
 pub fn turned_away(search: Search, sent: Call) -> Search {
   claim result.from == sent.place.details().corner
   claim result.now == sent.trip.latest_arrival + 10
-  claim result.refused_by == search.refused_by + search.ever_refused_by + [sent.place]
-  claim every place in search.ever_refused_by { result.refused_by.has(place) }
+  claim result.not_for_party == search.not_for_party + search.ever_not_for_party + [sent.place]
+  claim every place in search.ever_not_for_party { result.not_for_party.has(place) }
   claim result.party == search.party and result.travel == search.travel
   claim result.replies == search.replies and result.turned_away_by == search.turned_away_by
 
@@ -146,7 +146,7 @@ pub fn turned_away(search: Search, sent: Call) -> Search {
     ..search,
     from: sent.place.details().corner,
     now: sent.trip.latest_arrival + minutes_to_be_turned_away,
-    refused_by: search.refused_by + search.ever_refused_by + [sent.place],
+    not_for_party: search.not_for_party + search.ever_not_for_party + [sent.place],
   }
 }
 
@@ -155,7 +155,7 @@ pub fn fallback(stranded: Search, ledger: Ledger) -> Call? {
   claim (result is none) == calls(stranded, ledger).is_empty()
   claim if result is some(call) {
     is_sound(stranded, call)
-      and not stranded.refused_by.has(call.place)
+      and not stranded.not_for_party.has(call.place)
       and stranded.obstacle(ledger, call.place.details()) is none
       and every other in calls(stranded, ledger) { other.chance <= call.chance }
   }

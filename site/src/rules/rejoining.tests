@@ -30,7 +30,7 @@ type Turn =
   | try_again(Shelter)
 
 // What the page shows about the group that's being helped.
-data Shown { replies: List<Reply>, refused_by: List<PlaceId> }
+data Shown { replies: List<Reply>, not_for_party: List<PlaceId> }
 data Split { people: List<Int>, before: Shown, answered_since: List<Question> = [] }
 
 // The last of `groups` is being helped.
@@ -40,7 +40,7 @@ fn shown(desk: Desk) -> Shown {
   notes = desk.arrival?.notes else panic("someone is at the door")
   Shown {
     replies: Question.all.map(asked => notes.replies.to(asked)),
-    refused_by: notes.refused_by,
+    not_for_party: notes.not_for_party,
   }
 }
 
@@ -58,9 +58,9 @@ fn Diary.rejoin(edit self, apart: Shown) -> Shown {
   people = (@helped() + @helped()).sorted()
   @groups.push(people)
   replies = apart.replies.map(reply => if reply == :declined { reply } else { :unasked })
-  var due = Shown { replies, refused_by: [] }
+  var due = Shown { replies, not_for_party: [] }
   theirs = @splits.last_where(split => split.people == people) else return due
-  due.refused_by = theirs.before.refused_by
+  due.not_for_party = theirs.before.not_for_party
   for i, question in Question.all {
     if not theirs.answered_since.has(question) { due.replies[i] = theirs.before.replies[i] }
   }

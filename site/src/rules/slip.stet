@@ -107,7 +107,7 @@ pub fn for_arrival(arrival: Arrival, ledger: Ledger, now: Minute) -> Slip? {
 
   // The fallback never leads to a door that has said no to any of them.
   claim if result is some(written) and written.fallback is some(second) {
-    every place in arrival.ever_refused_by { second.corner != place.details().corner }
+    every place in arrival.ever_not_for_party { second.corner != place.details().corner }
   }
 
   // Neither half leads to a door that has turned them away.

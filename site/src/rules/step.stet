@@ -46,8 +46,8 @@ pub fn search_for(arrival: Arrival, now: Minute) -> Search? {
       and search.now == now
       and arrival.notes.travel == search.travel
       and search.replies == arrival.notes.replies
-      and search.refused_by == arrival.notes.refused_by
-      and search.ever_refused_by == arrival.ever_refused_by
+      and search.not_for_party == arrival.notes.not_for_party
+      and search.ever_not_for_party == arrival.ever_not_for_party
       and search.turned_away_by == arrival.turned_away_by()
   }
 
@@ -55,8 +55,8 @@ pub fn search_for(arrival: Arrival, now: Minute) -> Search? {
     party: arrival.party,
     replies: arrival.notes.replies,
     travel: try arrival.notes.travel,
-    refused_by: arrival.notes.refused_by,
-    ever_refused_by: arrival.ever_refused_by,
+    not_for_party: arrival.notes.not_for_party,
+    ever_not_for_party: arrival.ever_not_for_party,
     turned_away_by: arrival.turned_away_by(),
     from: arrival.corner(),
     now,

@@ -63,7 +63,7 @@ pub fn obstacle_text(obstacle: Obstacle) -> Text {
     :closed => "Intake has closed"
     :too_far => "Too far to walk"
     :too_late => "Can't get there in time"
-    :refused => "Not for this party"
+    :not_for_party => "Not for this party"
     :too_few_beds(0) => "Full"
     :too_few_beds(free) => "Only {beds_text(free)} left"
     :unanswered(at) => "No answer at {time_text(at)}"

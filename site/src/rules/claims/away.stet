@@ -65,8 +65,8 @@ pub fn Desk.keeps_everyone_who_is_turned_away(edit self, command: Command, now: 
       and before.notes.stage is :held(id) {
     @departures.get(id)?.past is some(past)
       and past.is_slow == (before.notes.travel?.is_slow == true)
-      and past.refused_by == before.notes.refused_by
-      and past.ever_refused_by == before.ever_refused_by
+      and past.not_for_party == before.notes.not_for_party
+      and past.ever_not_for_party == before.ever_not_for_party
       and past.turned_away_by == before.turned_away_by()
   }
 
@@ -103,8 +103,8 @@ pub fn Desk.keeps_everyone_who_is_turned_away(edit self, command: Command, now: 
       and arrival.caller?.at == row.at
       and (@guest() == row.guest and @guests == old @guests)
       and arrival.turned_away_by() == row.past.turned_away_by + [row.at]
-      and arrival.notes.refused_by == row.past.refused_by
-      and arrival.ever_refused_by == row.past.ever_refused_by
+      and arrival.notes.not_for_party == row.past.not_for_party
+      and arrival.ever_not_for_party == row.past.ever_not_for_party
       and (arrival.notes.travel is none and arrival.starts_slow() == row.past.is_slow)
       and every question: Question { @reply_to(question) == :unasked }
   }

@@ -24,12 +24,12 @@ spec fn is_best(stage: Stage, search: Search, ledger: Ledger) -> Bool {
   }
 }
 
-spec fn Desk.is_turned_down(self, place: PlaceId) -> Bool {
-  @arrival is some(arrival) and arrival.notes.refused_by.has(place)
+spec fn Desk.is_not_for_party(self, place: PlaceId) -> Bool {
+  @arrival is some(arrival) and arrival.notes.not_for_party.has(place)
 }
 
-spec fn Desk.was_ever_turned_down(self, place: PlaceId) -> Bool {
-  @arrival is some(arrival) and arrival.ever_refused_by.has(place)
+spec fn Desk.was_ever_not_for_party(self, place: PlaceId) -> Bool {
+  @arrival is some(arrival) and arrival.ever_not_for_party.has(place)
 }
 
 pub fn Desk.suggests_one_call_at_a_time(edit self, command: Command, now: Minute) {
@@ -66,44 +66,48 @@ pub fn Desk.suggests_one_call_at_a_time(edit self, command: Command, now: Minute
 
 pub fn Desk.remembers_each_no(edit self, command: Command, now: Minute) {
   // A place is marked if it says no, or is skipped while it's in reach.
-  claim if succeeds and command is :hear(place, :refused) { @is_turned_down(place) }
+  claim if succeeds and command is :hear(place, :refused) { @is_not_for_party(place) }
   claim if succeeds and command is :pass_over(place) and old @could_go_to(place, now) {
-    @is_turned_down(place)
+    @is_not_for_party(place)
   }
 
-  // A place is written off only if it said no, or was turned down while they could have gone there.
+  // It's marked only if it said no, or was skipped or released while they could have gone there.
   // Running out of time doesn't count, since a faster way of traveling may yet get them there.
   claim every place: PlaceId {
-    if @is_turned_down(place) and not old @is_turned_down(place) {
+    if @is_not_for_party(place) and not old @is_not_for_party(place) {
       command == :hear(place, :refused)
-        or (command == :rejoin and (old @memory()).refused_by.has(place))
-        or ((old @called_back(command)) is some(row) and row.past.refused_by.has(place))
+        or (command == :rejoin and (old @memory()).not_for_party.has(place))
+        or ((old @called_back(command)) is some(row) and row.past.not_for_party.has(place))
         or (old @could_go_to(place, now)
           and (command == :pass_over(place)
             or (command is :release(id) and (old @ledger.holds).get(id)?.place == place)))
     }
   }
 
-  // It stays written off for as long as that same party is being helped.
+  // It stays marked for as long as that same party is being helped.
   claim every place: PlaceId {
-    if old @is_turned_down(place)
+    if old @is_not_for_party(place)
         and command != :finish
         and @arrival?.party == old @arrival?.party {
-      @is_turned_down(place)
+      @is_not_for_party(place)
     }
   }
 
   // Such a place is on the card only by hand, and only until that one call ends.
-  claim if succeeds and @arrival?.notes.stage is some(:calling(place)) and @is_turned_down(place) {
+  claim if succeeds
+      and @arrival?.notes.stage is some(:calling(place))
+      and @is_not_for_party(place) {
     command == :choose(place)
       or (old @arrival?.notes.stage == :calling(place)
         and command is not (:hear(..) | :pass_over(_) | :rejoin | :finish))
   }
 
-  // A no is on record until the last of them has left, so that the place can't be their fallback.
-  claim if succeeds and command is :hear(place, :refused) { @was_ever_turned_down(place) }
+  // A mark is on record until the last of them has left, so that the place can't be their fallback.
+  claim if succeeds and command is :hear(place, :refused) { @was_ever_not_for_party(place) }
   claim every place: PlaceId {
-    if old @was_ever_turned_down(place) and @arrival is not none { @was_ever_turned_down(place) }
+    if old @was_ever_not_for_party(place) and @arrival is not none {
+      @was_ever_not_for_party(place)
+    }
   }
 
   @apply(command, now)

@@ -53,7 +53,7 @@ pub fn Desk.rejoins_as_it_was(edit self, command: Command, now: Minute) {
     match command {
       :split(..) => (old @arrival?.notes) is some(notes)
         and @memories()
-          == before + [Memory { replies: notes.replies, refused_by: notes.refused_by }]
+          == before + [Memory { replies: notes.replies, not_for_party: notes.not_for_party }]
       :rejoin => @memories() == before[..max(0, before.size - 1)]
       :finish => @memories().is_empty()
       :reply(..) => @memories().size == before.size
@@ -66,7 +66,7 @@ pub fn Desk.rejoins_as_it_was(edit self, command: Command, now: Minute) {
   claim if succeeds and command is :reply(question, _) {
     every i, before in old @memories() {
       @memories().get(i) is some(after)
-        and after.refused_by == before.refused_by
+        and after.not_for_party == before.not_for_party
         and every other: Question {
           after.replies.to(other)
             == if other == question { :unasked } else { before.replies.to(other) }
@@ -81,7 +81,7 @@ pub fn Desk.rejoins_as_it_was(edit self, command: Command, now: Minute) {
 
   claim if succeeds and command == :rejoin {
     memory = old @memory()
-    @arrival?.notes.refused_by == memory.refused_by
+    @arrival?.notes.not_for_party == memory.not_for_party
       and @arrival?.notes.travel is none
       and every question: Question {
         @reply_to(question)
