@@ -227,11 +227,11 @@ test "that count isn't lost if the outcome is undone, or saved again if somethin
   expect tab.is_visible("{if is_outcome_undone { 4 } else { 6 }} beds left as of 9:00 pm")
 }
 
-table Outcome | presses: List<Text> {
-  got_in      | ["They got in"]
-  never_came  | ["They never came"]
-  refused     | ["They were turned away", "Not this party"]
-  no_beds     | ["They were turned away", "No beds after all"]
+table Button | presses: List<Text> {
+  got_in     | ["They got in"]
+  never_came | ["They never came"]
+  refused    | ["They were turned away", "Not this party"]
+  no_beds    | ["They were turned away", "No beds after all"]
 }
 
 table Ending | label: Str {
@@ -249,7 +249,7 @@ Night is Json
 // Arrivals 1 and 2 have that many beds at Northgate, and arrival 3 is going elsewhere.
 type Guest = Int where 1 <= it <= 3
 type Typed = Int where 1 <= it <= 9
-type Turn = enter(Typed) | record(Guest, Outcome, is_in_other_tab: Bool) | undo
+type Turn = enter(Typed) | record(Guest, Button, is_in_other_tab: Bool) | undo
 type Turns = List<Turn> where it.size <= 6
 
 fn free_at_northgate(tab: BrowserTab) -> Int? {
@@ -260,7 +260,7 @@ fn free_at_northgate(tab: BrowserTab) -> Int? {
 // Northgate's beds, on the card and on record.
 data Pencil { entered: Int?, kept: Int, listed: List<Guest> }
 
-fn Pencil.record(edit self, guest: Guest, outcome: Outcome, is_in_other_tab: Bool) {
+fn Pencil.record(edit self, guest: Guest, outcome: Button, is_in_other_tab: Bool) {
   @listed.retain(other => other != guest)
   if guest == 3 or outcome == :got_in { return }
   if not is_in_other_tab { @kept = @entered else @kept }

@@ -4,7 +4,7 @@ import ./rules/commands { Command }
 import ./rules/desk { Desk }
 import ./rules/directory { PlaceId }
 import ./rules/night { evening }
-import ./rules/party { Count, Party }
+import ./rules/party { Headcount, Party }
 import ./rules/travel { Travel }
 
 // The couple with a dog, on foot, at the first question.
@@ -57,7 +57,7 @@ pub fn night_after(given: [Command]) -> BrowserTab {
 }
 
 // A party comes by car, and has beds held at a place that has five free.
-pub fn placing(adults: Count, place: PlaceId) -> List<Command> {
+pub fn placing(adults: Headcount, place: PlaceId) -> List<Command> {
   [:welcome(Party { adults }), :travel(Travel { mode: :car }), :hold(place, 5)]
 }
 

@@ -38,13 +38,13 @@ pub live on_their_way = @store.value.desk.on_their_way()
 pub live holds_in_doubt = @store.value.desk.holds_in_doubt()
 pub live stranded = @store.value.desk.stranded
 pub live arrival = @store.value.desk.arrival
-pub live search = if @arrival is some(guest) { search_for(guest, @now) } else { none }
-pub live step = @arrival.map(guest => next_step(guest, @ledger, @now))
+pub live search = if @arrival is some(arrival) { search_for(arrival, @now) } else { none }
+pub live step = @arrival.map(arrival => next_step(arrival, @ledger, @now))
 live turned_away_by = @arrival?.caller?.turned_away_by else []
 pub live board = Board(@search, @step?.place(), @ledger, @now, turned_away_by: @turned_away_by)
 
-pub live handout = if @arrival is some(guest) {
-  slip.for_arrival(guest, @ledger, @now)
+pub live handout = if @arrival is some(arrival) {
+  slip.for_arrival(arrival, @ledger, @now)
 } else {
   none
 }

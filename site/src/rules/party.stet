@@ -3,10 +3,10 @@ import json { Json }
 
 pub const most_of_a_kind = 20
 
-pub type Count = Int where 0 <= it <= most_of_a_kind
+pub type Headcount = Int where 0 <= it <= most_of_a_kind
 
 // Every party has an adult, so no split can leave children or pets by themselves.
-pub data Party { adults: Count, children: Count = 0, pets: Count = 0 } where adults >= 1
+pub data Party { adults: Headcount, children: Headcount = 0, pets: Headcount = 0 } where adults >= 1
 pub Party is Json
 
 // Each person takes a bed, and a pet doesn't.

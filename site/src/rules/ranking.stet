@@ -151,16 +151,16 @@ pub fn turned_away(search: Search, sent: Call) -> Search {
 }
 
 // They get only one more try, so it goes to the likeliest place and not to the most urgent.
-pub fn fallback(stranded: Search, ledger: Ledger) -> Call? {
-  claim (result is none) == calls(stranded, ledger).is_empty()
+pub fn fallback(second_try: Search, ledger: Ledger) -> Call? {
+  claim (result is none) == calls(second_try, ledger).is_empty()
   claim if result is some(call) {
-    is_sound(stranded, call)
-      and not stranded.not_for_party.has(call.place)
-      and stranded.obstacle(ledger, call.place.details()) is none
-      and every other in calls(stranded, ledger) { other.chance <= call.chance }
+    is_sound(second_try, call)
+      and not second_try.not_for_party.has(call.place)
+      and second_try.obstacle(ledger, call.place.details()) is none
+      and every other in calls(second_try, ledger) { other.chance <= call.chance }
   }
 
-  calls(stranded, ledger).min_by(call => (-call.chance, call.trip.arrives))
+  calls(second_try, ledger).min_by(call => (-call.chance, call.trip.arrives))
 }
 
 pub fn trip_to_warming_room(search: Search) -> Trip? {

@@ -49,15 +49,15 @@ spec fn Destination.leads_to_warming_room(self, search: Search) -> Bool {
     and gets_there(search, @trip, directory.warming_room, directory.warming_room_closes)
 }
 
-// The fallback for people who are as `stranded` says. It's a shelter if any is worth a call, and
+// The fallback for the search from the first door. It's a shelter if any is worth a call, and
 // otherwise the warming room, and there's none only if that's out of reach too.
-spec fn is_best_fallback(second: Destination?, stranded: Search, ledger: Ledger) -> Bool {
-  if ranking.fallback(stranded, ledger) is some(call) {
-    return second is some(other) and other.leads_to(call.place, stranded)
+spec fn is_best_fallback(second: Destination?, second_try: Search, ledger: Ledger) -> Bool {
+  if ranking.fallback(second_try, ledger) is some(call) {
+    return second is some(other) and other.leads_to(call.place, second_try)
   }
 
-  if second is some(room) { return room.leads_to_warming_room(stranded) }
-  ranking.trip_to_warming_room(stranded) is none
+  if second is some(room) { return room.leads_to_warming_room(second_try) }
+  ranking.trip_to_warming_room(second_try) is none
 }
 
 pub data Slip { promise: Text, first: Destination, fallback: Destination? }
@@ -145,11 +145,11 @@ fn for_bed(search: Search, ledger: Ledger, sent: Call) -> Slip {
   claim if not search.turned_away_by.has(sent.place) { result.avoids(search.turned_away_by) }
 
   proof directory.doors_are_apart()
-  stranded = ranking.turned_away(search, sent)
+  second_try = ranking.turned_away(search, sent)
   first = shelter(search, sent)
   follows_a_taxi = first.is_by_taxi()
-  other = ranking.fallback(stranded, ledger).map(call => shelter(search, call))
-  second = if other is none { warming_room(stranded) } else { other }
+  other = ranking.fallback(second_try, ledger).map(call => shelter(search, call))
+  second = if other is none { warming_room(second_try) } else { other }
   Slip {
     promise: "{beds_text(search.party.beds())} held for {search.party.text()}",
     first,

@@ -13,7 +13,7 @@ pub view AnswerForm(place: PlaceId, party: Party, is_in_reach: Bool) {
     <CountPicker/>
     <div class="outcome" aria-live="polite">
       if entered_count.shown.beds is some(beds) {
-        <Outcome place={place} party={party} free={beds} is_in_reach={is_in_reach}/>
+        <HoldOrCallOn place={place} party={party} free={beds} is_in_reach={is_in_reach}/>
       }
     </div>
     <div class="others">
@@ -30,7 +30,7 @@ pub view AnswerForm(place: PlaceId, party: Party, is_in_reach: Bool) {
   </div>
 }
 
-view Outcome(place: PlaceId, party: Party, free: Beds, is_in_reach: Bool) {
+view HoldOrCallOn(place: PlaceId, party: Party, free: Beds, is_in_reach: Bool) {
   if not is_in_reach { return }
   if free >= party.beds() {
     <button class="primary large" on.click={perform([:hold(place, free)])}>

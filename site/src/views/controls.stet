@@ -1,6 +1,6 @@
 // Small parts that several cards share.
 import icons { Icon }
-import ../rules/party { Count, most_of_a_kind }
+import ../rules/party { Headcount, most_of_a_kind }
 
 // One step. Its heading takes the focus, so that a screen reader reads each step as it comes.
 pub view Card(eyebrow: Str, title: Str, children: view()) {
@@ -17,9 +17,9 @@ pub view Card(eyebrow: Str, title: Str, children: view()) {
 pub view Stepper(
   label: Str,
   icon: icons.Drawing,
-  count: Count,
-  least: Count = 0,
-  most: Count = most_of_a_kind,
+  count: Headcount,
+  least: Headcount = 0,
+  most: Headcount = most_of_a_kind,
   on.step: Int,
 ) {
   <div class="stepper" role="group" aria-label={label}>

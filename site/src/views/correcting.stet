@@ -8,7 +8,7 @@ import ./asking { QuestionCard, TravelCard }
 import ./party_bar { Correction }
 import ./party_form { ChangeHoldCard, RecountCard }
 
-pub view Correcting(guest: Arrival, answer: Correction, on.close) {
+pub view Correcting(arrival: Arrival, answer: Correction, on.close) {
   fn change(command: Command) {
     proved require command is not :split(..)
 
@@ -18,34 +18,34 @@ pub view Correcting(guest: Arrival, answer: Correction, on.close) {
 
   fn change_hold(id: Int, party: Party, way: Travel) {
     // The same answers leave nothing to save, or for Undo to take back.
-    if party == guest.party and guest.notes.travel == way { return on.close() }
+    if party == arrival.party and arrival.notes.travel == way { return on.close() }
     change(:change_hold(id, party, way))
   }
 
   match answer {
-    :party => if guest.notes.stage is :held(id) {
+    :party => if arrival.notes.stage is :held(id) {
       <ChangeHoldCard
-        key={guest.notes.travel}
-        guest={guest}
+        key={arrival.notes.travel}
+        arrival={arrival}
         hold={id}
         on.done={change_hold(id, value.0, value.1)}
       />
     } else {
       <RecountCard
-        key={guest.notes.travel}
-        guest={guest}
+        key={arrival.notes.travel}
+        arrival={arrival}
         on.done={change(:recount(value.0, value.1))}
       />
     }
     :travel => <TravelCard
-      starts_slow={guest.starts_slow()}
-      chosen={guest.notes.travel?.mode}
+      starts_slow={arrival.starts_slow()}
+      chosen={arrival.notes.travel?.mode}
       on.done={change(:travel(value))}
     />
     :reply(question) => <QuestionCard
       question={question}
       reason="They can change their answer, or take it back."
-      chosen={guest.notes.replies.to(question)}
+      chosen={arrival.notes.replies.to(question)}
       on.done={change(:reply(question, value))}
     />
   }

@@ -23,11 +23,11 @@ pub view Door() {
           "Any beds that were being held are no longer listed here."
         </p>
       }
-      if tonight.arrival is some(guest) and tonight.step is some(next) {
+      if tonight.arrival is some(arrival) and tonight.step is some(next) {
         // A form that's half filled in for one party mustn't carry over to another.
         <Helping
-          key={(tonight.guest_number, guest.caller, guest.party, guest.gone.size)}
-          guest={guest}
+          key={(tonight.guest_number, arrival.caller, arrival.party, arrival.gone.size)}
+          arrival={arrival}
           next={next}
         />
       } else {
@@ -47,25 +47,27 @@ pub view Door() {
   </main>
 }
 
-view Helping(guest: Arrival, next: Step) {
+view Helping(arrival: Arrival, next: Step) {
   var correcting: Correction? = none
 
   // Choosing a place from the list, or a step in another tab, abandons the correction. So does
   // running out of time for held beds, since the form would hide the warning not to send them.
   task follow_the_desk {
-    restart on guest.notes.stage, next is :overdue(_)
+    restart on arrival.notes.stage, next is :overdue(_)
 
     @correcting = none
   }
 
-  <PartyBar guest={guest} next={next} on.correct={@correcting = value}/>
+  <PartyBar arrival={arrival} next={next} on.correct={@correcting = value}/>
   if @correcting is some(answer) {
-    <Correcting key={answer} guest={guest} answer={answer} on.close={@correcting = none}/>
+    <Correcting key={answer} arrival={arrival} answer={answer} on.close={@correcting = none}/>
   } else {
-    <CurrentStep guest={guest} next={next}/>
+    <CurrentStep arrival={arrival} next={next}/>
     <div class="row tools">
       <UndoButton/>
-      <SplitButton guest={guest} class="ghost"><Icon name={icons.split}/>"Split up…"</SplitButton>
+      <SplitButton arrival={arrival} class="ghost">
+        <Icon name={icons.split}/>"Split up…"
+      </SplitButton>
       if next is not (:send(_) | :overdue(_) | :no_bed) {
         <button class="ghost end" on.click={perform([:finish])}>"They've left"</button>
       }
@@ -80,11 +82,11 @@ view UndoButton() {
   </button>
 }
 
-view CurrentStep(guest: Arrival, next: Step) {
+view CurrentStep(arrival: Arrival, next: Step) {
   if next == :ask_travel {
     <TravelCard
-      key={guest.starts_slow()}
-      starts_slow={guest.starts_slow()}
+      key={arrival.starts_slow()}
+      starts_slow={arrival.starts_slow()}
       on.done={perform([:travel(value)])}
     />
   }
@@ -104,9 +106,9 @@ view CurrentStep(guest: Arrival, next: Step) {
       chosen={:unasked}
       on.done={perform([:reply(need.question, value)])}
     />
-    :send(_) => <SendCard guest={guest}/>
-    :overdue(place) => <OverdueCard guest={guest} place={place}/>
-    :no_bed => <NoBedCard guest={guest} search={search}/>
+    :send(_) => <SendCard arrival={arrival}/>
+    :overdue(place) => <OverdueCard arrival={arrival} place={place}/>
+    :no_bed => <NoBedCard arrival={arrival} search={search}/>
     :ask_travel | :call(_) | :missed(_) => {}
   }
 }

@@ -8,11 +8,11 @@ import ../rules/travel { Travel }
 import ../tonight { perform }
 import ./splitting { SplitButton }
 
-pub view LastTries(guest: Arrival, search: Search) {
+pub view LastTries(arrival: Arrival, search: Search) {
   live retry = tonight.board.in_play.first()?.place
   live taxi = Travel { ..search.travel, mode: :taxi }
   live by_taxi = gained(Search { ..search, travel: @taxi })
-  live alone = gained_alone(guest)
+  live alone = gained_alone(arrival)
 
   if @retry is none and @by_taxi == 0 and @alone == 0 { return }
   <ul class="tries" aria-label="Before you send them">
@@ -33,7 +33,7 @@ pub view LastTries(guest: Arrival, search: Search) {
     if @alone > 0 {
       <li>
         <span>"{more_places(@alone)} might take one adult alone."</span>
-        <SplitButton guest={guest} class="small">"Ask them…"</SplitButton>
+        <SplitButton arrival={arrival} class="small">"Ask them…"</SplitButton>
       </li>
     }
   </ul>
@@ -47,9 +47,9 @@ fn gained(other: Search) -> Int {
 
 // Tries a split on a copy. An adult who goes alone leaves the pets and children with the others,
 // and might be the one who keeps the car.
-fn gained_alone(guest: Arrival) -> Int {
-  var apart = copy guest
-  if not apart.split(Party { adults: 1 }, guest.notes.travel?.mode) { return 0 }
+fn gained_alone(arrival: Arrival) -> Int {
+  var apart = copy arrival
+  if not apart.split(Party { adults: 1 }, arrival.notes.travel?.mode) { return 0 }
   gained(search_for(apart, tonight.now) else panic("a split keeps their way of traveling"))
 }
 

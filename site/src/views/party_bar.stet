@@ -9,25 +9,25 @@ import ./asking { mode_icon }
 // An answer that the coordinator has gone back to.
 pub type Correction = party | travel | reply(Question)
 
-pub view PartyBar(guest: Arrival, next: Step, on.correct: Correction) {
-  live has_beds = guest.notes.stage is :held(_)
+pub view PartyBar(arrival: Arrival, next: Step, on.correct: Correction) {
+  live has_beds = arrival.notes.stage is :held(_)
 
   <section class="bar" aria-label="This party">
-    if guest.caller is some(caller) {
+    if arrival.caller is some(caller) {
       <p class="caller">
         <Icon name={icons.map_pin}/>
         "Arrival {caller.guest} is on the phone from {caller.at.details().name}, "
-        "{guest.corner().text()}."
+        "{arrival.corner().text()}."
       </p>
     }
     <div class="chips">
       <Chip
         icon={icons.users}
-        label={guest.party.text()}
-        disabled={next is :overdue(_) or not guest.is_together()}
+        label={arrival.party.text()}
+        disabled={next is :overdue(_) or not arrival.is_together()}
         on.click={on.correct(:party)}
       />
-      if guest.notes.travel is some(way) {
+      if arrival.notes.travel is some(way) {
         <Chip
           icon={mode_icon(way.mode)}
           label={if way.is_slow { "{way.mode.label}, slow walk" } else { "{way.mode.label}" }}
@@ -36,7 +36,7 @@ pub view PartyBar(guest: Arrival, next: Step, on.correct: Correction) {
         />
       }
       for question in Question.all {
-        match guest.notes.replies.to(question) {
+        match arrival.notes.replies.to(question) {
           :unasked => {}
           :declined => <Chip
             icon={icons.eye_off}
@@ -53,10 +53,10 @@ pub view PartyBar(guest: Arrival, next: Step, on.correct: Correction) {
         }
       }
     </div>
-    if not guest.waiting.is_empty() {
+    if not arrival.waiting.is_empty() {
       <p class="waiting">
         <span>
-          "Still to help: {guest.waiting.reversed().map(group => group.party.text()).join("; ")}"
+          "Still to help: {arrival.waiting.reversed().map(group => group.party.text()).join("; ")}"
         </span>
         if not @has_beds {
           <button class="link" on.click={perform([:rejoin])}>"Bring them back together"</button>

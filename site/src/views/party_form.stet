@@ -29,10 +29,10 @@ pub view WelcomeCard(is_first: Bool, on.done: Party) {
   </Card>
 }
 
-pub view RecountCard(guest: Arrival, on.done: (Party, Travel?)) {
-  var form = PartyForm(guest.party, travel: guest.notes.travel)
+pub view RecountCard(arrival: Arrival, on.done: (Party, Travel?)) {
+  var form = PartyForm(arrival.party, travel: arrival.notes.travel)
 
-  <Card eyebrow="Change an answer" title={title_for(guest)}>
+  <Card eyebrow="Change an answer" title={title_for(arrival)}>
     <p class="muted">
       "If the people change, any personal questions that matter will be asked again."
     </p>
@@ -47,8 +47,8 @@ pub view RecountCard(guest: Arrival, on.done: (Party, Travel?)) {
   </Card>
 }
 
-pub view ChangeHoldCard(guest: Arrival, hold: Int, on.done: (Party, Travel)) {
-  var form = PartyForm(guest.party, travel: guest.notes.travel)
+pub view ChangeHoldCard(arrival: Arrival, hold: Int, on.done: (Party, Travel)) {
+  var form = PartyForm(arrival.party, travel: arrival.notes.travel)
   live problem = if @form.travel() is some(way) {
     tonight.refusal_of([:change_hold(hold, @form.party, way)])
   } else {
@@ -62,12 +62,12 @@ pub view ChangeHoldCard(guest: Arrival, hold: Int, on.done: (Party, Travel)) {
 
   place = tonight.ledger.holds.get(hold)?.place.details() else return
 
-  <Card eyebrow="Change an answer" title={title_for(guest)}>
+  <Card eyebrow="Change an answer" title={title_for(arrival)}>
     <p class="muted">"Call {place.name} on {place.phone} to tell them"</p>
     <Fields form={edit @form}/>
     if @problem is some(refusal) {
       <p class="alert warning" role="alert">
-        "{refusal.text()} The hold is still for {guest.party.text()}. To look again for this "
+        "{refusal.text()} The hold is still for {arrival.party.text()}. To look again for this "
         "party, release the beds first."
       </p>
     }
@@ -81,8 +81,8 @@ pub view ChangeHoldCard(guest: Arrival, hold: Int, on.done: (Party, Travel)) {
   </Card>
 }
 
-fn title_for(guest: Arrival) -> Str {
-  if guest.caller is none { "Who's at the door?" } else { "Who's on the phone?" }
+fn title_for(arrival: Arrival) -> Str {
+  if arrival.caller is none { "Who's at the door?" } else { "Who's on the phone?" }
 }
 
 view Fields(edit form: PartyForm) {

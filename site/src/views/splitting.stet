@@ -85,14 +85,14 @@ pub view SplitDialog(party: Party, title: Str, first: Party, then: [Command] = [
 }
 
 // Opens the dialog for a party that's free to split.
-pub view SplitButton(guest: Arrival, children: view(), ...button) {
+pub view SplitButton(arrival: Arrival, children: view(), ...button) {
   var is_open = false
 
-  if guest.party.adults == 1 or guest.notes.stage is :held(_) { return }
+  if arrival.party.adults == 1 or arrival.notes.stage is :held(_) { return }
   <button on.click={@is_open = true} ...>children()</button>
   if @is_open {
     <SplitDialog
-      party={guest.party}
+      party={arrival.party}
       title="Who should be helped first?"
       first={Party { adults: 1 }}
       on.close={@is_open = false}
