@@ -150,6 +150,14 @@ fn Desk.suggest_for(edit self, take arrival: Arrival, now: Minute) {
 
 // Stores a change to what's known about them.
 fn Desk.amend(edit self, take arrival: Arrival, now: Minute) {
+  // The proofs in claims/calls.stet use this, so that they needn't read the search.
+  claim if old @on_the_phone(now) is some(place) and @could_go_to(place, now) {
+    @arrival?.notes.stage == :calling(place)
+  } else {
+    @arrival is some(after)
+      and if search_for(after, now) is some(search) { is_best(after.notes.stage, search, @ledger) }
+  }
+
   var next = arrival
   next.notes.stage = @call_after_change(next, now)
   @arrival = next
@@ -158,9 +166,6 @@ fn Desk.amend(edit self, take arrival: Arrival, now: Minute) {
 // Someone may be on the phone, so a call that's on the card stays if they could still go there.
 fn Desk.call_after_change(self, changed: Arrival, now: Minute) -> Stage {
   claim result is not :held(_)
-  claim if @on_the_phone(now) is some(place) and @can_call(changed, place, now) {
-    result == :calling(place)
-  }
 
   if @arrival is some(before)
       and step.next_step(before, @ledger, now).phone_call() is some((place, _))

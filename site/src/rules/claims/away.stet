@@ -31,15 +31,21 @@ pub fn Desk.lists_everyone_who_leaves(edit self, command: Command, now: Minute) 
     }
   }
 
+  @apply(command, now)
+}
+
+pub fn Desk.keeps_a_party_listed(edit self, command: Command, now: Minute) {
   // It stays listed, just as it was, until an outcome is recorded for it.
   claim every id: Int {
     if (old @expected(id)) is some(row) and (old @outcome_of(command))?.0 != id {
-      @departures.get(id) == (old @departures).get(id) and @expected(id) == row
+      @expected(id) == row
     }
-  } by {
-    cases command  // This makes the proof much quicker.
   }
 
+  @apply(command, now)
+}
+
+pub fn Desk.takes_any_outcome(edit self, command: Command, now: Minute) {
   // A listed party takes any outcome at any time. That's logged, and ends its hold and no other.
   // Nothing changes for whoever is being helped.
   claim if (old @outcome_of(command)) is some((id, outcome)) {
@@ -58,8 +64,8 @@ pub fn Desk.lists_everyone_who_leaves(edit self, command: Command, now: Minute) 
   @apply(command, now)
 }
 
-pub fn Desk.keeps_everyone_who_is_turned_away(edit self, command: Command, now: Minute) {
-  // What's noted as they leave is what's there if they're turned away.
+pub fn Desk.keeps_what_is_noted_as_they_leave(edit self, command: Command, now: Minute) {
+  // Their pace and the places to avoid are noted as they leave.
   claim if command is :finish
       and (old @arrival) is some(before)
       and before.notes.stage is :held(id) {
@@ -70,12 +76,23 @@ pub fn Desk.keeps_everyone_who_is_turned_away(edit self, command: Command, now: 
       and past.turned_away_by == before.turned_away_by()
   }
 
+  // That stays as it is while they're listed, and is what's there if they're turned away.
+  claim every id: Int {
+    if old @expected(id) is not none and (old @outcome_of(command))?.0 != id {
+      @departures.get(id) == (old @departures).get(id)
+    }
+  }
+
   claim if command is :follow_up(id, :turned_away(_))
       and old @expected(id) is not none
       and (old @departures).get(id) is some(noted) {
     @stranded.first()?.past == noted.past
   }
 
+  @apply(command, now)
+}
+
+pub fn Desk.helps_those_who_are_turned_away(edit self, command: Command, now: Minute) {
   // A party that's turned away goes to the top of those who are waiting, at the door that it was
   // sent to. Nobody else joins them, and nobody leaves them but to be helped.
   claim if command is :follow_up(id, :turned_away(_)) and (old @expected(id)) is some(row) {

@@ -3,6 +3,8 @@ part of desk
 
 // The place whose call is on the card, so that someone may be speaking to it.
 spec fn Desk.on_the_phone(self, now: Minute) -> PlaceId? {
+  opaque  // Otherwise a proof reads the whole search here, and runs out of room for `apply`.
+
   claim if result is some(place) { @arrival?.notes.stage == :calling(place) }
 
   match step.next_step(try @arrival, @ledger, now) {
@@ -32,17 +34,19 @@ spec fn Desk.was_ever_not_for_party(self, place: PlaceId) -> Bool {
   @arrival is some(arrival) and arrival.ever_not_for_party.has(place)
 }
 
-pub fn Desk.suggests_one_call_at_a_time(edit self, command: Command, now: Minute) {
+pub fn Desk.stays_with_the_call(edit self, command: Command, now: Minute) {
   // While they could still go to the place that's on the phone, only ending that call moves it on.
   // Otherwise what that place says would be put down to another.
   claim if command is not (:hear(..) | :hold(..) | :pass_over(_) | :choose(_) | :finish)
       and old @on_the_phone(now) is some(place)
       and @could_go_to(place, now) {
     @arrival?.notes.stage == :calling(place)
-  } by {
-    cases command  // This makes the proof much quicker.
   }
 
+  @apply(command, now)
+}
+
+pub fn Desk.suggests_the_best_call(edit self, command: Command, now: Minute) {
   // When a call ends with no beds, or an answer changes and there's no call to stay with, the call
   // that's suggested is the best that there is.
   claim if succeeds and @arrival is some(arrival) and search_for(arrival, now) is some(search) {

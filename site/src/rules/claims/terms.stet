@@ -12,6 +12,8 @@ spec fn Desk.is_looking(self) -> Bool {
 
 // The place's rules allow them, it hasn't turned them away, and they can get there in time.
 spec fn Desk.could_go_to(self, id: PlaceId, now: Minute) -> Bool {
+  opaque  // Otherwise a proof reads the whole search here, and runs out of room for `apply`.
+
   place = id.details()
   @arrival is some(arrival)
     and search_for(arrival, now) is some(search)
