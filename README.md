@@ -1,292 +1,229 @@
 # Who to Call for a Bed
 
 It's nine at night, the shelter is full, and a couple with a dog is at the door. This page tells the
-coordinator who to phone, one call at a time, and ends with directions and a fallback.
+shelter's coordinator who to phone, one call at a time, and asks the party as little as it can. It ends
+with a slip that has directions and a fallback. It then follows the party until they're in, and remembers
+what each place said for the next arrival.
 
-The town, its shelters and their numbers are made up, so don't use it to find a real bed. It's
-written in Stet, whose pages are experimental, and has been tried only in Chromium.
+The town, its shelters and their numbers are made up, so don't use it to find a real bed.
 
-    stet run --watch    # serves it at http://127.0.0.1:8080 (needs Node 22.15 or later)
+## Running it
+
+The page is written in Stet, and has no server. It needs Node 22.15 or later to run on your machine.
+
+    stet run --watch    # serves it at http://127.0.0.1:8080
     stet test           # runs the tests
     stet prove          # proves the claims
     stet release        # writes the site to site/dist
 
-## Using it
+The page's clock starts at 9:00 pm, and the couple are already filled in. Nobody will pick up the phone, so
+you decide what each place says. Do this by 9:15 pm, since the best call changes as doors close:
 
-1. Say who's at the door and how they can travel. A personal question comes up only when the next
-   place to call has a rule about it, and they can always decline.
-2. Make the call that's shown, and enter what was said. Since nobody will pick up, you decide. A count
-   is a whole number from 0 to 999, and the card says so if anything else is typed.
-3. When beds are held, print or copy the slip. If none turn up, the slip is for the warming room, and
-   the page says whether a taxi, another try or a split might help.
-4. A party that leaves for held beds is listed under **On their way** until you say that they got in,
-   never came or were turned away. If they were turned away, **Help them now** starts again by phone.
+1. Press **Find 2 beds**, then **On foot**, and then **Yes, stairs are fine**.
+2. The card says to call St. Brendan's Hall. Press **5** under "Beds free", and then **They'll hold 2 beds**.
+3. Their slip is now on the card. Press **Copy as a message**, which gives this:
 
-Click an answer above the card to change it, or use Undo. **Tonight** has the log and the held beds,
-which can be given back, and **Directory** has every place. The clock starts at nine when the page is
-first opened and runs at the real speed, through reloads too, and **+15 min** skips it ahead.
+```
+St. Brendan's Hall, Birch St & 3rd Ave · 555-0114
+2 beds held for 2 adults and 1 pet.
+Leave by 9:20 pm. Intake closes at 9:45 pm.
+1. Go 2 blocks west on Elm St to 3rd Ave.
+2. Go 3 blocks north on 3rd Ave to Birch St.
+3. Use the red door beside the church, and go up one flight.
+If you're turned away, call Lantern House on 555-0104.
 
-## Changing the numbers
+If that falls through: Second Wind, Alder St & 4th Ave · 555-0108
+No bed is held, so call first. It's 8 min on foot from the first door. Set out by 10:47 pm, as it closes at 11:00 pm.
+1. Go 1 block east on Birch St to 4th Ave.
+2. Go 1 block north on 4th Ave to Alder St.
+3. Go in through the old bakery's front door.
+Needs a check: Sober house.
 
-Once travel has been given, the form for adults, children and pets also shows the four ways of traveling
-and the slow walk, as they stand. The party then travels as the form says, and one Undo takes it all back.
-- Adding a first child ticks the slow walk, which can be unticked again.
-- If a party with a car loses an adult, no way is picked, and the button is off until one is.
+If you're stuck, call the night outreach van on 555-0199.
+```
 
-While a slip with held beds is on the card, the party's chip still opens that form, which says who to
-call and tell. The other chips stay locked, and so does this one after a split.
-- The hold stays at the same place, for the same arrival, and is now for the new party. So are the
-  slip, its fallback, its vouchers, Tonight and the party's row once it leaves.
-- The place's beds left go down or up by the difference, and keep their "as of" time.
-- New numbers are logged. Travel alone can be changed too, which logs nothing. Giving the same numbers
-  and travel again changes nothing.
-- The rest is as for any change of numbers, but no question is asked. A rule whose answer was dropped
-  is marked on the slip as needing a check.
-- The change is refused if the place has too few beds left, if its rules don't take the new party, or
-  if they couldn't get there in time that way. The form says why, and the hold stays as it was.
+To change an answer, press its chip above the card, or use **Undo**. **Tonight** has the log and the held
+beds, and can start a new night. **Directory** lists every place, and **+15 min** skips the clock ahead.
 
-## Following a party
+## What is proved, and what is only tested
 
-The list is by due time, and then in order of leaving. A party is due when its slip says as it leaves,
-or five minutes before intake closes if "They left in time". It's late from 15 minutes after that, or
-from closing if that's sooner, but the clock never frees a bed. Its slip has our number.
+These are proved, whatever the coordinator does:
 
-| Outcome | The beds | The party |
-|-|-|-|
-| They got in | count as "Checked in", and can't be released | leaves the list |
-| They never came, or Release on Tonight | are given back | counts as "Never arrived" |
-| Turned away, "Not this party" | are given back | waits at the top of the list |
-| Turned away, "No beds after all" | go, and the place is full, though other holds stay | the same |
+- **Nobody is sent somewhere they can't reach in time.** A call is suggested, beds are held and a slip is
+  written only for a trip that ends at least five minutes before intake closes. Setting out at "Leave by"
+  still leaves time for the fallback. Nobody is sent back to a place that turned them away.
+- **A declined question never rules a place out,** and that place's rule is listed as needing a check.
+  Nobody is put down as having said something that they didn't say.
+- **Beds are counted exactly.** A hold is for just the party on the slip, and never for more beds than were
+  offered. Its beds come back at most once, and never after check-in. Making, changing or ending it changes
+  no other hold, and no other place's count.
+- **A party is split only by choice,** from the split dialog, and nobody is lost or counted twice. A rejoin
+  brings back no answer that has since been changed.
+- **Everyone who leaves for held beds stays listed** until exactly one outcome is recorded, and everyone
+  who's turned away stays listed until they're helped.
+- **When a call ends with no beds, the next is the best that's left,** and a call stays on the card as the
+  rules below say. A place that's "Not for this party" is their call only if it's chosen by hand.
+- **Trips are timed as the party said that it travels.** No step gives a group a car that it wasn't said to
+  have, and the group that's being helped keeps its slow walk through a split or a rejoin.
 
-After "No beds after all", each other hold at that place has a warning to call and check, on its card and
-its row, for as long as it lasts. That isn't printed or copied, and a hold that's made later has none.
+The proofs take the speeds and the bus timetable as given, and stop before a slip is put into words. A test
+follows those words with its own speeds and timetable, for each place, way of traveling and minute.
 
-No outcome ends the call on the card or another party's hold. If beds come back to the place that's on the
-card, a count that's been entered goes up by as many, and "No beds after all" clears it. Undo puts it back.
+The rest is only tested. That includes all that the page draws, that each button gives the right command,
+the count on a call's card, a car that leaves with its driver, the call that's suggested when a first answer
+rules a place out, the warnings and hints, the clock, saving, Undo and tabs. The proofs cover only steps
+that don't crash, and it's only tested that none does. The proof that only the dialog can split a party
+rests on an experimental part of Stet.
 
-A party that's waiting can be helped once nobody else is being helped. That works as at our door, except
-that:
-- Every trip starts at the door that turned them away, and they keep their arrival number.
-- A place that turned them away is never again their call or fallback, even if they split, rejoin or
-  are recounted. "Not for this party" marks stay, and a place that ever said no isn't their fallback.
-- Travel is asked again, with the slow walk as they left. Personal questions are asked again as needed.
-- The script says "on the other line". There are no vouchers, so a taxi is told that we're paying.
-- The page says "Who's on the phone?", "Pay for a taxi" and "still there", in place of "Who's at the
-  door?", "Use a voucher" and "still here".
-- If even the warming room is out of reach, the outreach van is sent to their corner.
+## The rules
 
-## The rules that it keeps
+### Calls
 
-A place is "worth a call" if its rules allow the party and they can get there in time. It isn't if it
-turned them away, is marked "Not for this party", is known to have too few beds, or didn't answer in the
-last ten minutes. "The desk" is the page's record of the night, and a "command" is one change to it.
+- A place is worth a call if its rules allow the party, and they can get there five minutes before intake
+  closes. It isn't if it turned them away, is marked "Not for this party", is known to have too few beds, or
+  didn't answer in the last ten minutes. In those last three cases, it can still be tried by hand.
+- Calls favor places that are likely to have beds, are near, and will soon be out of reach. The chances are
+  invented.
+- A call stays on the card until it's ended, another is chosen or the party rejoins, so a better one may be
+  second in the list. A new answer or a split moves it on only if the party then can't go there.
+- A place is marked "Not for this party" if it says no, or if it's skipped or its beds are released while the
+  party could have gone there. Trying it by hand is for one call, and doesn't lift the mark. A split or a
+  change of numbers makes a new party, which has no marks.
+- A personal question is asked only when the next place has a rule about it. If they'd rather not say, it
+  isn't asked again, and the rule needs a check on the call, the list and the slip.
 
-**Nobody is sent somewhere they can't reach before intake closes, from where they really are.**
-- Proved: trips start at our door, or for a party that's helped by phone, at the place that held its
-  beds and turned it away. That stays so however they split, rejoin or are recounted. The page can't be
-  told that they've moved on from there, even to their fallback.
-- Proved: a call is suggested, beds are held and a slip is written only for a trip that ends at the
-  directory's door at least five minutes before the directory's closing time. That's so if they leave
-  now, and at any minute up to the trip's "leave by" time.
-- Proved: the slip is for the place that holds their beds, or for the warming room if there are none.
-  Its name, corner, phone number and closing time are the directory's, and so are its fallback's.
-- Proved: "leave by" covers the fallback. Whenever they leave up to then, they can spend ten minutes
-  at the first door and still reach it in time.
-- Proved: the fallback is the likeliest other shelter that would then be worth a call, or else the
-  warming room. It's missing only if that's out of reach too. It's never a place that has said no to
-  any of them, though once a group has left, a later no counts only for those who were told it.
-- Proved: no call is suggested to a place that turned them away, no beds are held there for them, and
-  neither half of their slip leads to it.
-- Proved: each route joins its two corners, by a means that they have, with at most 45 minutes on
-  foot. A place isn't called out of reach if one of the routes found for it would be in time.
-- Proved: after a split, no group is timed by car unless it was said to have one. A party with a car
-  can't split without saying how the first group travels, and that group is timed that way, at the
-  party's pace. A group that was saved in mid-split by a page that didn't ask keeps the car.
-- Proved: a slow walk isn't forgotten when the group being helped splits, rejoins or is recounted,
-  unless the recount itself says that they aren't slow.
-- Proved: after a change of numbers, with beds held or not, they're timed by just the way and the pace
-  that came with that command. It's only tested that those are the ones that the form showed, that it
-  unpicks the car when an adult goes, and that it ticks the slow walk for a first child.
-- The proofs take each route's speed and bus timetable as given, and stop before a slip is put into
-  words. A test follows the words, with its own speeds and timetable, for each place, way of
-  traveling and minute of the night. It also checks that the vouchers to hand out are exactly the
-  taxi rides on the slip, and that none is shown twice. It does the same for every seventh minute
-  from each shelter's door, where there are no vouchers.
-- Also only tested: that no other pair of bus stops would keep a shelter in reach from our door, that
-  a group that waited starts with the slow walk ticked, the clock, and what the page draws.
+### Counts of beds
 
-**Everyone who leaves for held beds stays listed until exactly one outcome is recorded, and everyone
-who's turned away stays listed until they're helped.**
-- Proved: a group is listed when it leaves for held beds, and at no other time, with the due time
-  given above. Its row stays as it is until it has an outcome. The list has each such group, earliest
-  due first. A row is late exactly from 15 minutes after it's due, or from closing if that's sooner.
-- Proved: a listed party takes any outcome at any time, and never a second. That's logged, and changes
-  no other hold and nothing that's on record for the party that's being helped.
-- Proved: a party that's turned away goes to the top, and leaves the list only to be helped, which
-  works exactly when nobody else is. It starts with its own number, the pace and the refusals that
-  were noted as it left, and no personal answer.
-- Only tested: that ties are in order of leaving, that each button gives its own row's outcome, that a
-  count for another place is left alone, Tonight's figures, the words on the call, slip and card,
-  which holds are warned that their place has since had no beds, what's recovered from an older save,
-  Undo, reloading and tabs.
-- The list is part of the night, so it goes at 6 am, or when a new night is started.
+- A count is a whole number from 0 to 999, and the card says so if anything else is typed. It leaves out the
+  beds that are already held for us. "They're full" is a count of none.
+- A hold takes a bed for each adult and child, and none for a pet.
+- A count that's entered is saved when the call ends, an answer changes or the party splits or leaves. "No
+  answer" drops it, and "They're full" replaces it. It never carries over to another call.
+- Another party's outcome leaves the count on the card, and saves it first if it changes that place's beds.
+  The count goes up by any beds that come back there, even past 999, and "No beds after all" clears it. Undo
+  takes that back, but leaves alone a count that was entered after the outcome.
 
-**A hold's beds come back at most once, and never after check-in.**
-- Proved: an outcome ends the hold, and a hold that has ended can't be released or given an outcome.
-  Check-in changes no count of free beds. "They never came" and "Not this party" give back just that
-  hold's beds, and "No beds after all" leaves none. No other place's count changes.
-- Only tested: that beds which come back during a call to that place stay in the count, however the call
-  ends, unless a new count is entered. Outcomes, entries and Undo are drawn at random, from two tabs.
+### Trips and slips
 
-**A declined question leaves a place marked as needing a check, and never rules it out.**
-- Proved: the desk keeps a reply just as it was given, and never records an answer that wasn't given.
-  For the group being helped, a declined question stays declined until they reply again or leave, and
-  a group that splits off inherits it. The next step never asks one that stands answered or declined.
-- Proved: declining loses no place that was worth a call, or that any answer would have kept at the
-  same pace. If the question hadn't been answered before, it changes no place's score, and the call
-  that it was asked for goes ahead.
-- Proved: each rule about that question is listed as needing a check, and the slip has such a note.
-- Only tested: that "They'd rather not say" gives that reply, and the mark's words on the call, the
-  list and the slip. Each of the five questions is tried.
+- Every route is by a means that the party has, with at most 45 minutes on foot. A trip by bus uses one line,
+  between the stops that are nearest to its two ends. Pets may ride.
+- A call's "In reach until" is for any route. A slip's "Leave by" is for the route that it describes, so it
+  may be earlier. Once it's too late to set out, the card asks whether they've left.
+- The slow walk starts ticked if the party has children, needs a step-free place, or was slow before it
+  split or rejoined. A party that's helped by phone starts with the pace that it left with, and a brisk one
+  lasts only while the same people are together. Saying "step-free" ticks the box, and taking that back
+  doesn't untick it. Adding a first child in the form ticks it too, and taking that child off again takes
+  back the tick. The coordinator can untick it, and if that's done in the form, the earlier slow walk
+  is forgotten.
+- The fallback is the likeliest other shelter that would be worth a call if they left at "Leave by" and
+  spent ten minutes at the first door. It's never a place that was marked for them, even before a split or a
+  change of numbers. No bed is held there. If there's no such shelter it's the warming room, and if that's
+  out of reach too, the slip has only the outreach van's number.
+- If no beds turn up, the slip is for the warming room, and the card says whether a taxi, another try or a
+  split might help. The hint about a split counts the places in reach of one adult who keeps any car.
+- A taxi voucher is good for one ride. The card says how many to hand out, counting the fallback's, and that
+  line isn't printed or copied.
 
-**Beds confirmed for one party are subtracted exactly.**
-- Proved: a count that's heard is the count that's kept. A hold leaves what the place said it had,
-  less a bed for each adult and child, and changes no other place's count or anyone else's hold.
-- Proved: for a party that's still looking, a hold succeeds exactly when there are beds enough, the
-  place's rules allow it, it hasn't turned them away and they can get there. The ledger never holds
-  more than was offered.
-- Proved: a release ends the hold that was named and no other, and gives back just its beds, once.
-  Only an outcome or a change to a hold can also change a count, and a command that's refused changes
+### Changing the numbers
+
+- Answers are kept only if there are as many adults and children as before. A declined question stays
+  declined.
+- Once travel has been given, the form shows that too, and the party then travels as the form says. A car
+  counts only while there are as many adults as when it was picked, so losing one asks again. One Undo takes
+  back the whole change.
+- While a slip with held beds is on the card, the numbers and the travel can still be changed, unless the
+  party has split. Their other answers are locked. The form says who to call and tell, and asks no personal
+  question, so a rule whose answer was dropped needs a check.
+- The hold then stays at the same place, and it and the slip are for the new party. The place's count moves by
+  the difference, and keeps its "as of" time. Tonight's "due from" becomes the time that they'd get there by
+  leaving at once. New numbers are logged, and new travel alone isn't. Giving the same ones again changes
   nothing.
-- Only tested: that the page passes on the hold that was picked and the count that was entered,
-  however the call ends, the figures that it shows, Undo, reloading, and sharing the night between tabs.
+- That change is refused if the place has too few beds left, if its rules don't take the new party, or if
+  they couldn't get there in time. The form says why, and the hold stays as it was.
 
-**The hold, the slip and Tonight always agree on who the party is.**
-- Proved: whatever is done, a party that has beds has a hold for exactly its adults, children and pets,
-  and its slip promises beds to that party. When it leaves, it's listed with that hold.
-- Proved: a hold can be changed exactly when its slip is on the card, they haven't split, the place has
-  the extra beds and would let the new party in, and that party can get there in time. It stays at the
-  same place, for the same arrival, they still have a slip, and it's logged just if the numbers differ.
-  The same numbers and travel, or a change that's refused, change nothing.
-- Proved: answers are kept only if the adults and children are as many as before, and a declined
-  question stays declined.
-- Only tested: that Tonight draws each hold as it's kept, its "due from" time, the words of the form and
-  the log, that the form's button makes the change that it shows, Undo, reloading and tabs.
-- This is about the slip on the card. One that was printed or copied before a change is out of date.
+### Splitting
 
-**Changing one party's numbers never changes another party's hold, or another place's count.**
-- Proved: no other hold changes, nor any other place's count, nor any "as of" time. The place's own count
-  moves by exactly the difference in beds, and never below zero.
+- Each group needs an adult, and the groups are helped in turn. A group that has left is a party of its own,
+  so a place that says no to it afterward is still open to the others.
+- A party with a car is asked how its first group will travel. Any other party's first group travels as the
+  party did. The second group is asked in its turn.
+- When the very people who split rejoin, they get back the answers and the marks that they had. A question
+  that has had a reply since is asked again, unless it stands declined. If a group has left, the rejoin makes
+  a new party, which keeps only what stands declined. Travel is always asked again.
 
-**A party is split only by choice.**
-- Proved: no command but "split" divides a party, and nothing on the page but the split dialog can
-  give it. Claims about a page rest on an experimental part of Stet.
-- Proved: the groups are the ones that the command names, each has an adult, and a hold is for the
-  whole of the group being helped. Nobody is lost or counted twice in splitting and rejoining, and
-  when one group leaves, the next is helped.
-- Only tested: that the dialog gives that command only when "They choose to split" is pressed, and
-  with the numbers and the way of traveling that it shows. Undo can also bring back a split that they
-  chose earlier.
+### After they leave
 
-**A party that rejoins gets back what it had, but no answer that has changed since.**
-- Proved: a split remembers the party's answers and the places marked "Not for this party". A later
-  reply takes that question out of what's remembered, and it's all erased when any group leaves.
-- Proved: a rejoin gives back just what's remembered from the latest split, keeps any question that
-  stands declined, and asks how they travel. When the last group leaves, the desk keeps no answer.
-- Only tested: that what comes back belongs to those very people however splits are nested, that it
-  survives a reload, that the browser's save loses what the desk does, and that an older save opens.
+A party that leaves for held beds is listed under **On their way**, by due time and then in order of leaving.
+It's due when its slip says, or five minutes before intake closes if "They left in time". It's late from 15
+minutes after that, or from closing if that's sooner, but the clock never frees a bed.
 
-**Calls favor likely places whose intake closes soon.**
-- Proved: the ranking has every place that's worth a call and no other, best score first. A call's
-  score comes from its own chance and trip, and rises with the chance. If there's any chance, it also
-  rises with a shorter trip (under 70 minutes) and with less time to spare (from 100 minutes down to 2).
-- Proved: the time to spare lasts until none of their routes would get them there.
-- Proved: a call that's on the card stays until it's ended, another is chosen, the party rejoins, or a
-  change means that they can't go there. The call that's suggested next is the best, and the list leaves
-  out no place that's worth a call.
-- Proved: a place is marked "Not for this party" only if it said no, or was skipped or given back while
-  they could have gone there. That may have been before a split that they've since taken back, or
-  before they left and were turned away.
-- Proved: the mark stays until that party leaves, splits, rejoins or changes its numbers. Meanwhile the
-  place is their call only if it's chosen by hand, and only until that one call ends.
-- Only tested: the chances themselves, which are invented, the order of the list as it's drawn, the
-  hints about a taxi or a split, and what's suggested when a first reply rules a place out.
+| Outcome | What happens to the beds | What happens to the party |
+|-|-|-|
+| They got in | They can no longer be released. | It counts as "Checked in". |
+| They never came, or Release on Tonight | They're given back. | It counts as "Never arrived". |
+| Turned away, "Not this party" | They're given back. | It waits at the top of the list. |
+| Turned away, "No beds after all" | They're gone, and the place is full. | It waits at the top of the list. |
 
-The proofs are about calls that return. That the page doesn't panic is only tested. A saved night is
-checked as it's loaded. One that breaks the desk's rules is replaced by a fresh night, with a warning.
+- "They were turned away" records nothing until there's a reason. No outcome ends the call on the card, or
+  another party's hold.
+- After "No beds after all", each other hold that's then at that place has a warning to call and check, for
+  as long as it lasts. The warning isn't printed or copied, and "They're full" doesn't cause one.
+- A party that's waiting can be helped by phone once nobody else is being helped, and then leaves the list.
+  It keeps its arrival number and its marks, and is asked its travel and any personal questions again. Its
+  trips start at the door that turned it away, and that place is never again its call or its fallback.
+- By phone, the card's words say that they aren't at our door. There are no vouchers, so a taxi is told that
+  we're paying. If even the warming room is out of reach, the outreach van is sent to their corner.
 
-## What was decided where the brief is silent
+### The clock and the save
 
-- The suggested call stays put until it's answered, so it can't change while someone's on the phone.
-  Changing an answer or splitting moves it on only if they then can't go there, so a better call may
-  be second in the list.
-- A count of free beds leaves out those already held for us, and the script asks for it that way. It's
-  saved with whatever is done next, so a reload before that loses it. An outcome saves it first only if it
-  changes that very place's beds. Beds that come back can take it past 999. "They're full" is a new count,
-  of none. A count that's entered after an outcome is the place's own word, so Undo leaves it alone.
-- "They were turned away" records nothing until there's a reason. The last party to be turned away is
-  at the very top, and its row goes when "Help them now" is pressed. The list is hidden while empty.
-- Only "No beds after all" puts a warning on a hold, since "They're full" is about the beds besides ours.
-  A later count doesn't lift it, and nor does a change to the hold.
-- A group that has left is a party of its own, so a place that turns it away is still open to the
-  other groups. Tonight's "due from" is still the earliest that they could have been there.
+- The clock starts at nine when the page is first opened, and runs at the real speed, through reloads too.
+  The night is saved in this browser, and shared by its tabs, until that clock reaches 6 am.
+- Personal answers are erased from the save when the party leaves.
+- A save that can't be read, or that breaks the rules above, is replaced by a fresh night, with a warning. It
+  isn't saved over until something is entered or the new night ends.
+- A night that an older page saved still opens, with a guess for whatever that page didn't keep. A party
+  that it saw off is due at Tonight's "due from" time, and is slow only if it has children. The places that
+  said no to that party are read from the log, so they're never its fallback, and are marked unless it had
+  split. A group that was saved in mid-split keeps the car, and rejoins as a new party.
+
+## Known limits
+
+- The page can't be told that a party has moved on. One that rings from its fallback is timed from the first
+  door, and the fallback may be suggested to it.
+- A change of numbers or a split can drop an answer such as "No, someone doesn't" about ID. The fallback may
+  then be a place that's sure to refuse that person, and is marked only as needing a check.
+- The fallback can need the same check as the first door, so both may turn the party away for one reason.
+- After a change to a hold, nothing says to replace a slip that was already printed or copied.
 - A hold grows only into the beds that the place is known to have left. If it now says that it has more,
-  release the beds, change the numbers and call it again. A change moves Tonight's "due from" to when the
-  new party would get there by leaving at once. Once it's too late to set out there's no slip, so the chip
-  is locked, and a form that's open gives way to the warning.
-- In the form, a car counts only while there are as many adults as when it was picked. So putting the
-  adult back brings it back, and losing another asks again. Taking back a first child takes back its tick.
-- The slow walk is kept for a party that's on its way, even if "step-free" was what ticked it. For one
-  that an older page saw off, it starts ticked only if there are children. The places that said no are
-  then read from the log, which doesn't have those that were skipped. They're never its fallback, and
-  are marked unless the arrival had split.
-- A place that's full isn't suggested again that night, unless beds are given back. One that said no
-  isn't suggested again to that party, and one that didn't answer comes back after ten minutes. Any of
-  them can be tried again by hand, which lifts no mark. A split or a change of numbers makes a new party,
-  which a place that said no may be asked about.
-- When the very people who split rejoin, they get back the answers and the "Not for this party" marks
-  that they had just before. A question that has had a reply since is asked again, unless it stands
-  declined. If a group has left, or the split was saved by a page that didn't remember it, the rejoin
-  makes a new party, which keeps only what stands declined. Travel is always asked again.
-- When a party with a car splits, the dialog asks how the first group will travel, and won't hold beds
-  that it can't reach that way. Any other party's first group travels as the party did, since each
-  group can have its own voucher. The second group is asked in its turn. The hint that a split might
-  help counts the places in reach of an adult who keeps the car.
-- A trip by bus uses one line, between the stops that are nearest to its two ends. For five trips from
-  one shelter to another, other stops would keep the door in reach for up to nine minutes longer. A
-  call's "In reach until" is for any route, and a slip's "Leave by" is for the one that it describes,
-  so may be earlier.
-- Nobody is asked to walk for more than 45 minutes. Unless it's unticked, a slow walk is assumed for
-  children, for anyone who says they need a step-free place, and for every part of a slow party that
-  splits. Taking back "step-free" leaves it ticked, so that nobody is hurried. Pets may ride the bus.
-- The fallback must work for a party that waits until "Leave by". It's the likeliest shelter that they
-  could still reach if they left then and spent ten minutes at the first door, or else the warming
-  room, even if leaving at once would keep another shelter in reach. No bed is held there, and the slip
-  says so. If neither is in reach, it has only the outreach van's number.
-- A taxi voucher is good for one ride, and a party can have two. Above a slip that has a taxi ride,
-  the card says how many to give them, counting the fallback's. That line isn't printed or copied. If
-  both trips are by taxi, the fallback says "Show the second voucher".
-- The night is saved in this browser until its clock reaches 6 am. Personal answers are erased from
-  the save when the party leaves, though Undo can bring them back until the page is closed. A save
-  that can't be read, or that another version of the page saved over, is kept aside, answers and all,
-  until the next night begins. A page from before parties were followed can't read a night that has
-  an outcome in it, and one from before holds could be changed can't read a night with such a change.
-  No earlier page can read a night in which returned beds took a count past 999.
-- Opening the page saves only its clock. So a night that can't be read keeps its warning, and isn't saved
-  over, until something is entered or the new night ends.
-- Tabs share one night, but a browser has no lock on its storage. If two save within a few
-  milliseconds, one change can be lost. A browser that's killed can lose its last minute of changes.
-- The owner has accepted those limits on Undo, on two tabs and on a killed browser.
+  release the beds, change the numbers, and find the place under "Set aside" to call it again.
+- A bed that's given back counts as free, even at a place that has just had "No beds after all". That place
+  may then be the next party's first call.
+- A count is dated when it's saved, and not when it's entered. A reload before it's saved loses it.
+- If nobody picked up anywhere, nothing suggests waiting. Another try is offered only after the ten minutes,
+  when the party may have gone.
+- For five trips from one shelter to another, a further bus stop would keep the door in reach for up to nine
+  minutes longer than the page says.
+- At 6 am, a party that has no outcome is erased with the night, and the notice doesn't mention it.
+- Setting the device's clock back sets the page's clock back too, which reopens doors that had closed.
+- The warning about a night that can't be read is shown only on The door. Pressing "+15 min" on another
+  screen first uses it up, so it's never seen.
+- An older page may be unable to read a night that has an outcome, a changed hold or a count past 999. It
+  then starts afresh, and one press there loses the night for good.
+- A save that can't be read, or that another version of the page saved over, is kept aside until the next
+  night begins, personal answers and all. Nothing on the page mentions that copy, or can bring it back.
+- Until the page is closed, Undo can bring back the personal answers of a party that has left, or a split
+  that they chose earlier.
+- If two tabs save within a few milliseconds, one change can be lost. A browser that's killed can lose its
+  last minute of changes.
+- Stet's pages are experimental, and this one has been tried only in Chromium.
 
 ## The code
 
-site/src/rules has the rules, with no vars or views. `Desk.apply` in desk.stet is the one way that the
-desk changes, and step.stet says what comes next. site/src/tonight.stet keeps the state, and
-site/src/views draws it.
+AGENTS.md says where things are. The page uses Stet's look, icons, dialog, toasts, data_table, zoomable and
+undo. It leaves out these parts:
 
-It uses Stet's look, icons, dialog, toasts, data_table, zoomable and undo. These parts were left:
-- **tabs**, since the three screens have addresses, so that Back works.
-- **tooltips**, since each reason is written out, where it can be read on a phone.
-- **shortcuts**, since a stray key could answer for a place, and each step is a few buttons.
-- **data_table** for the order of calls, the parties on their way and the log, whose order is their
-  meaning and mustn't be changed by sorting. The directory uses it.
+- It has no **tabs**, since the three screens have addresses, so that Back works.
+- It has no **tooltips**, since each reason is written out, where it can be read on a phone.
+- It has no **shortcuts**, since a stray key could answer for a place, and each step is a few buttons.
+- It uses **data_table** only for the directory. The calls, the parties on their way and the log mustn't be
+  sorted, since their order is their meaning.

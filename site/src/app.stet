@@ -1,5 +1,5 @@
-// A referral guide for a shelter that's full. rules/ decides everything, tonight.stet keeps the
-// state, and views/ draws it.
+// A referral guide for a shelter that's full. rules/ decides everything, the files beside this one
+// keep the state, and views/ draws it.
 import calls { CallError }
 import ./rules/desk
 import ./tonight

@@ -1,9 +1,34 @@
-import test_tabs { css, open_tab }
+import test_tabs { css, open_tab, wait }
 import ./helpers {
   calling_brendan, couple_holding, couple_on_foot, heading, older_night, press, turn_away,
 }
 
 with test_tabs
+
+test "the example in the README gives the slip that it shows" {
+  tab = open_tab("/")
+  wait(1m * each(0..=15))
+  press(tab, ["Find 2 beds", "On foot", "Yes, stairs are fine", "5 beds free"])
+  press(tab, ["They'll hold 2 beds", "Copy as a message"])
+  expect (tab.copied() else "").lines() == [
+    "St. Brendan's Hall, Birch St & 3rd Ave · 555-0114",
+    "2 beds held for 2 adults and 1 pet.",
+    "Leave by 9:20 pm. Intake closes at 9:45 pm.",
+    "1. Go 2 blocks west on Elm St to 3rd Ave.",
+    "2. Go 3 blocks north on 3rd Ave to Birch St.",
+    "3. Use the red door beside the church, and go up one flight.",
+    "If you're turned away, call Lantern House on 555-0104.",
+    "",
+    "If that falls through: Second Wind, Alder St & 4th Ave · 555-0108",
+    "No bed is held, so call first. It's 8 min on foot from the first door. Set out by 10:47 pm, as it closes at 11:00 pm.",
+    "1. Go 1 block east on Birch St to 4th Ave.",
+    "2. Go 1 block north on 4th Ave to Alder St.",
+    "3. Go in through the old bakery's front door.",
+    "Needs a check: Sober house.",
+    "",
+    "If you're stuck, call the night outreach van on 555-0199.",
+  ]
+}
 
 test "the couple are asked one personal question before the first call" {
   tab = couple_on_foot()
