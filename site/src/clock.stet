@@ -1,5 +1,4 @@
-// The real time, and when a night that hasn't been saved yet began. A saved night has its own
-// clock.
+// The real time, and the clock of a night that hasn't been saved yet.
 import storage
 import ./rules/night { NightClock }
 import ./tonight

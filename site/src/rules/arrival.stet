@@ -118,8 +118,20 @@ pub fn Arrival.mark_not_for_party(edit self, place: PlaceId) {
 // Takes down a reply. Whatever was said to that question before a split can no longer be relied on.
 pub fn Arrival.reply(edit self, question: Question, reply: Reply) {
   @notes.replies.set(question, reply)
-  for edit memory in @memories { memory.replies.set(question, :unasked) }
+  forget(edit @memories, question)
   @slow_down_for(reply)
+}
+
+fn forget(edit memories: List<Memory>, question: Question) {
+  claim memories.size == old memories.size
+  claim every i, before in old memories {
+    memories[i].not_for_party == before.not_for_party and every other: Question {
+      memories[i].replies.to(other)
+        == if other == question { :unasked } else { before.replies.to(other) }
+    }
+  }
+
+  for edit memory in memories { memory.replies.set(question, :unasked) }
 }
 
 // `first` is helped now, and the rest wait. There may be only one car, so if they have one, `first`
@@ -130,6 +142,7 @@ pub fn Arrival.split(edit self, first: Party, mode: Mode?) -> Bool {
   claim result == ((old @party).without(first) is not none)
   claim if result { @party == first and @everyone == old @everyone }
   claim if not result { identical(self, old self) }
+  claim if old @has_slow_walker() { @has_slow_walker() }
 
   rest = @party.without(first) else return false
   pace = @pace_of_new_group()
@@ -146,6 +159,7 @@ pub fn Arrival.split(edit self, first: Party, mode: Mode?) -> Bool {
 // Takes back the latest split. Returns false if nobody's waiting.
 pub fn Arrival.rejoin(edit self) -> Bool {
   claim @waiting.size <= old @waiting.size and @gone == old @gone and @everyone == old @everyone
+  claim if old @has_slow_walker() { @has_slow_walker() }
 
   pace = @pace_of_new_group()
   other = @waiting.pop() else return false
@@ -196,6 +210,7 @@ pub fn Arrival.recounted(self, everyone: Party, way: Travel?) -> Arrival {
   }
 
   claim result.notes.travel == way and result.caller == @caller
+  claim if @has_slow_walker() and way?.is_slow != false { result.has_slow_walker() }
 
   has_same_people = everyone.adults == @party.adults and everyone.children == @party.children
   replies = if has_same_people { @notes.replies } else { @notes.replies.for_more() }

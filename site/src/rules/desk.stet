@@ -228,8 +228,7 @@ fn Desk.choose(edit self, place: PlaceId, now: Minute) {
   @arrival = arrival
 }
 
-// A place that's merely out of reach isn't marked "Not for this party", so a taxi can bring it
-// back.
+// A place that's merely out of reach isn't marked, so a taxi can bring it back.
 fn Desk.pass_over(edit self, place: PlaceId, now: Minute) {
   var arrival = @still_looking()
   if @can_call(arrival, place, now) { arrival.mark_not_for_party(place) }
@@ -269,6 +268,9 @@ fn Desk.earliest_at(self, arrival: Arrival, place: PlaceId, now: Minute) -> Minu
 }
 
 fn Desk.hold(edit self, place: PlaceId, free: Beds, now: Minute) {
+  // The rule's own proof is quicker if this is settled here.
+  claim succeeds == old @may_hold(place, free, now)
+
   var arrival = @still_looking()
   party = arrival.party
   due = @earliest_at(arrival, place, now)
